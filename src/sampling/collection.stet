@@ -1,0 +1,79 @@
+// What the museum holds: its specimens, and the pieces that are left from earlier sampling.
+import json { Json }
+
+pub type Milligrams = Int where it >= 0
+
+// An id, a treatment or a researcher. Names are compared exactly.
+pub type Name = Text where is_name(it), "must be printable text, with no space at either end"
+
+fn is_name(text: Str) -> Bool {
+  not text.is_empty() and text == text.trim() and not text.chars.any(c => c.is_unsafe_to_print())
+}
+
+pub data Specimen {
+  id: Name,
+  remaining_mg: Milligrams,
+  reserve_mg: Milligrams,
+  cut_waste_mg: Milligrams,  // What each cut loses, on top of the piece itself.
+  treatments: List<Name>,
+}
+
+// A part that has been cut from a specimen.
+pub data Piece { id: Name, specimen: Name, mass_mg: Milligrams, treatments: List<Name> }
+
+pub data Collection {
+  // Every treatment has to be declared here, or a misspelled one would seem to spoil nothing.
+  treatments: List<Name>,
+  specimens: List<Specimen>,
+  leftovers: List<Piece>,
+}
+
+pub Collection is Json
+
+// A mistake in the curator's records. `record` is the id of the one that has it.
+pub type Mistake =
+  | repeated_id(record: Name)
+  | unknown_specimen(record: Name, specimen: Name)
+  | unknown_treatment(record: Name, treatment: Name)
+
+pub Mistake is Shown {
+  fn text(self) -> Text {
+    match self {
+      :repeated_id(record) => "the id {record} is used twice"
+      :unknown_specimen(record, specimen) => "{record} names an unknown specimen, {specimen}"
+      :unknown_treatment(record, treatment) => "{record} names an undeclared treatment, {treatment}"
+    }
+  }
+}
+
+// The names that a collection declares, for checking the records that refer to them.
+pub type Catalog { pub readonly specimens: Map<Name, Specimen>, treatments: Set<Name> }
+
+// Fails at the collection's first mistake.
+pub fn Catalog.new(collection: Collection) -> Catalog {
+  var catalog = Catalog { specimens: Map(), treatments: Set.of(collection.treatments) }
+  for specimen in collection.specimens {
+    if catalog.specimens.has(specimen.id) { fail Mistake.repeated_id(specimen.id) }
+    catalog.check_treatments(specimen.id, specimen.treatments)
+    catalog.specimens[specimen.id] = specimen
+  }
+
+  var leftover_ids = Set<Name>()
+  for leftover in collection.leftovers {
+    if not leftover_ids.add(leftover.id) { fail Mistake.repeated_id(leftover.id) }
+    catalog.check_specimen(leftover.id, leftover.specimen)
+    catalog.check_treatments(leftover.id, leftover.treatments)
+  }
+
+  catalog
+}
+
+pub fn Catalog.check_specimen(self, record: Name, specimen: Name) {
+  if not @specimens.has(specimen) { fail Mistake.unknown_specimen(record, specimen) }
+}
+
+pub fn Catalog.check_treatments(self, record: Name, treatments: [Name]) {
+  for treatment in treatments {
+    if not @treatments.has(treatment) { fail Mistake.unknown_treatment(record, treatment) }
+  }
+}

@@ -1,0 +1,15 @@
+// Short ways to write the records that tests need.
+import ./collection { Collection, Milligrams, Name, Piece, Specimen }
+
+// A specimen with a reserve of 100 mg, which loses 5 mg at each cut.
+pub fn specimen(id: Name, spare_mg: Int, treatments: List<Name> = []) -> Specimen {
+  Specimen { id, remaining_mg: 100 + spare_mg, reserve_mg: 100, cut_waste_mg: 5, treatments }
+}
+
+pub fn piece(id: Name, source: Name, mass_mg: Milligrams, treatments: List<Name> = []) -> Piece {
+  Piece { id, specimen: source, mass_mg, treatments }
+}
+
+pub fn museum(specimens: List<Specimen>, leftovers: List<Piece> = []) -> Collection {
+  Collection { treatments: ["x-ray", "stain", "glue"], specimens, leftovers }
+}
