@@ -1,5 +1,6 @@
 // Short ways to write the records that tests need.
 import ./collection { Collection, Milligrams, Name, Piece, Specimen }
+import ./round { Rank, Request, Round }
 
 // A specimen with a reserve of 100 mg, which loses 5 mg at each cut.
 pub fn specimen(id: Name, spare_mg: Int, treatments: List<Name> = []) -> Specimen {
@@ -13,3 +14,19 @@ pub fn piece(id: Name, source: Name, mass_mg: Milligrams, treatments: List<Name>
 pub fn museum(specimens: List<Specimen>, leftovers: List<Piece> = []) -> Collection {
   Collection { treatments: ["x-ray", "stain", "glue"], specimens, leftovers }
 }
+
+pub fn request(
+  id: Name,
+  needs_mg: Milligrams,
+  consumes_mg: Milligrams,
+  accepts: List<Name> = ["bone"],
+  applies: List<Name> = [],
+  spoiled_by: List<Name> = [],
+  rank: Rank = 1,
+) -> Request {
+  Request { id, researcher: "Ada", rank, accepts, needs_mg, consumes_mg, applies, spoiled_by }
+}
+
+pub fn spring(requests: List<Request>) -> Round { Round { name: "spring", requests } }
+
+pub fn ids_of(requests: [Request]) -> Text { requests.map(each => "{each.id}").join(" ") }
