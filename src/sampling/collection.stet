@@ -68,6 +68,10 @@ pub fn Catalog.new(collection: Collection) -> Catalog {
   catalog
 }
 
+pub fn Catalog.specimen(self, id: Name) -> read Specimen {
+  @specimens.get(id) else panic("every record's specimens are checked before planning")
+}
+
 pub fn Catalog.check_specimen(self, record: Name, specimen: Name) {
   if not @specimens.has(specimen) { fail Mistake.unknown_specimen(record, specimen) }
 }

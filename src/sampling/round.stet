@@ -41,5 +41,8 @@ pub fn Round.check(self, catalog: Catalog) {
   }
 }
 
+// The round's cuts are labeled with this and a number.
+pub fn Round.label_prefix(self) -> Text { "{@name}/" }
+
 // Requests of equal rank stay in the order that they were listed in.
 pub fn Round.ranked(self) -> List<Request> { @requests.sorted_by(request => request.rank) }

@@ -13,6 +13,12 @@ pub fn Sample.shared_with(self, study: Request) -> Sample? {
   Sample { piece: @piece, studies: try @order_with(study, @piece.mass_mg) }
 }
 
+// The same for a piece that hasn't been cut yet, and so can grow, by `extra_mg` at most.
+pub fn Sample.enlarged_for(self, study: Request, extra_mg: Milligrams) -> Sample? {
+  studies = try @order_with(study, @piece.mass_mg + extra_mg)
+  Sample { piece: Piece { ..@piece, mass_mg: chain.mass_needed(studies) }, studies }
+}
+
 fn Sample.order_with(self, study: Request, mass_mg: Milligrams) -> List<Request>? {
   if not study.accepts.has(@piece.specimen) { return none }
   if study.spoiler_in(@piece.treatments) is not none { return none }

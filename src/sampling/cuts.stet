@@ -1,0 +1,87 @@
+// Plans new cuts. This is the only module that takes anything from a specimen.
+import ./collection { Catalog, Milligrams, Name, Piece, Specimen }
+import ./round { Request }
+import ./sample { Sample }
+
+pub type Cuts {
+  pub readonly catalog: Catalog,
+  label_prefix: Text,
+  pub readonly samples: List<Sample>,  // One for each cut.
+}
+
+// One way to serve a request.
+data Offer {
+  sample: Sample,
+  replaces: Size?,  // The planned cut that it enlarges, if it isn't a new one.
+  cost_mg: Int,     // How much more the specimen loses.
+  spare_mg: Int,    // What the specimen could spare beforehand.
+}
+
+pub fn Cuts.new(take catalog: Catalog, label_prefix: Str) -> Cuts {
+  Cuts { catalog, label_prefix, samples: [] }
+}
+
+// What the specimen will weigh after the cuts that are planned so far.
+pub fn Cuts.remaining_mg(self, id: Name) -> Milligrams {
+  specimen = @catalog.specimen(id)
+  var remaining_mg = specimen.remaining_mg
+  for cut in @samples {
+    if cut.piece.specimen == id { remaining_mg -= cut.piece.mass_mg + specimen.cut_waste_mg }
+  }
+
+  remaining_mg
+}
+
+// A specimen that came in below its reserve has nothing to spare.
+pub fn Cuts.spare_mg(self, id: Name) -> Milligrams {
+  max(0, @remaining_mg(id) - @catalog.specimen(id).reserve_mg)
+}
+
+// Returns false, and changes nothing, if no specimen can provide for the request.
+pub fn Cuts.serve(edit self, request: Request) -> Bool {
+  offers = request.accepts.flat_map(id => @offers(request, id))
+  chosen = offers.min_by(drawbacks) else return false
+  if chosen.replaces is some(at) {
+    @samples[at] = chosen.sample
+  } else {
+    @samples.push(chosen.sample)
+  }
+
+  true
+}
+
+// The least material wins, then the fewest cuts, and then the specimen with the most to spare.
+fn drawbacks(offer: Offer) -> (Int, Bool, Int) {
+  (offer.cost_mg, offer.replaces is none, -offer.spare_mg)
+}
+
+fn Cuts.offers(self, request: Request, id: Name) -> List<Offer> {
+  spare_mg = @spare_mg(id)
+  var offers = List<Offer>()
+  for at, cut in @samples {
+    if cut.piece.specimen != id { continue }
+    enlarged = cut.enlarged_for(request, spare_mg) else continue
+    cost_mg = enlarged.piece.mass_mg - cut.piece.mass_mg
+    offers.push(Offer { sample: enlarged, replaces: at, cost_mg, spare_mg })
+  }
+
+  if @new_cut(request, @catalog.specimen(id), spare_mg) is some(offer) { offers.push(offer) }
+  offers
+}
+
+fn Cuts.new_cut(self, request: Request, specimen: Specimen, spare_mg: Milligrams) -> Offer? {
+  empty = Piece {
+    id: "{@label_prefix}{@samples.size + 1}",
+    specimen: specimen.id,
+    mass_mg: 0,
+    treatments: specimen.treatments,
+  }
+
+  cut = try Sample(empty).enlarged_for(request, try Milligrams.of(spare_mg - specimen.cut_waste_mg))
+  Offer {
+    sample: cut,
+    replaces: none,
+    cost_mg: cut.piece.mass_mg + specimen.cut_waste_mg,
+    spare_mg,
+  }
+}

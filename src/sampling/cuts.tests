@@ -1,0 +1,48 @@
+import ./fixtures { ids_of, museum, request, specimen }
+
+// Describes each cut that's planned for these requests.
+fn cuts_for(specimens: List<Specimen>, ranked: [Request]) -> List<Text> {
+  var cuts = Cuts(Catalog(museum(specimens)), "spring/")
+  for next in ranked { _ = cuts.serve(next) }
+  cuts.samples.map(cut => "{cut.piece.mass_mg} {cut.piece.specimen}: {ids_of(cut.studies)}")
+}
+
+test "a cut and its waste may reach the reserve, but not pass it" {
+  expect cuts_for([specimen("bone", 15)], [request("dna", 10, 10)]) == ["10 bone: dna"]
+  expect cuts_for([specimen("bone", each(14, 4, 0, -50))], [request("dna", 10, 10)]).is_empty()
+}
+
+test "compatible studies share one cut, and so its waste" {
+  ranked = [request("dna", 10, 10), request("date", 20, 20), request("photo", 25, 0)]
+  expect cuts_for([specimen("bone", 35)], ranked) == ["30 bone: photo dna date"]
+  expect cuts_for([specimen("bone", 34)], ranked) == ["25 bone: photo dna"]
+}
+
+test "studies that can't share are charged the waste of a cut each" {
+  scan = request("scan", 10, 0, applies: ["x-ray"])
+  dna = request("dna", 10, 10, spoiled_by: ["x-ray"])
+  expect cuts_for([specimen("bone", 30)], [scan, dna]) == ["10 bone: scan", "10 bone: dna"]
+  expect cuts_for([specimen("bone", 29)], [scan, dna]) == ["10 bone: scan"]
+}
+
+test "a specimen's own treatments can rule it out" {
+  dna = request("dna", 10, 10, ["bone", "tooth"], spoiled_by: ["glue"])
+  specimens: List<Specimen> = [specimen("bone", 900, ["glue"]), specimen("tooth", 15)]
+  expect cuts_for(specimens, [dna]) == ["10 tooth: dna"]
+}
+
+test "the specimen that loses least is picked, or else the one with most to spare" {
+  dna = request("dna", 10, 10, ["bone", "tooth"])
+  bone = specimen("bone", 50)
+  tooth = specimen("tooth", 60)
+  expect cuts_for([bone, tooth], [dna]) == ["10 tooth: dna"]
+  expect cuts_for([bone, Specimen { ..tooth, cut_waste_mg: 6 }], [dna]) == ["10 bone: dna"]
+}
+
+test "the largest masses don't overflow" {
+  most = Int.max_value()
+  whale = Specimen { ..specimen("bone", 0), remaining_mg: most, reserve_mg: 0 }
+  ranked = [request("a", most, most), request("b", most - 5, most - 5), request("c", 1, 1)]
+  expect cuts_for([whale], ranked) == ["{most - 5} bone: b"]
+  expect cuts_for([Specimen { ..whale, cut_waste_mg: most }], ranked).is_empty()
+}
