@@ -35,6 +35,7 @@ pub type Mistake =
   | repeated_id(record: Name)
   | unknown_specimen(record: Name, specimen: Name)
   | unknown_treatment(record: Name, treatment: Name)
+  | round_name_reused(record: Name)
 
 pub Mistake is Shown {
   fn text(self) -> Text {
@@ -42,6 +43,7 @@ pub Mistake is Shown {
       :repeated_id(record) => "the id {record} is used twice"
       :unknown_specimen(record, specimen) => "{record} names an unknown specimen, {specimen}"
       :unknown_treatment(record, treatment) => "{record} names an undeclared treatment, {treatment}"
+      :round_name_reused(record) => "leftover {record} is from an earlier round of the same name"
     }
   }
 }
@@ -70,6 +72,16 @@ pub fn Catalog.new(collection: Collection) -> Catalog {
 
 pub fn Catalog.specimen(self, id: Name) -> read Specimen {
   @specimens.get(id) else panic("every record's specimens are checked before planning")
+}
+
+// A leftover is assumed to have had its specimen's treatments, as well as its own.
+pub fn Catalog.with_all_treatments(self, leftover: Piece) -> Piece {
+  var treatments = List<Name>()
+  for treatment in @specimen(leftover.specimen).treatments + leftover.treatments {
+    treatments.push_unique(treatment)
+  }
+
+  Piece { ..leftover, treatments }
 }
 
 pub fn Catalog.check_specimen(self, record: Name, specimen: Name) {

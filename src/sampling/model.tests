@@ -1,8 +1,8 @@
 // Small generated cases, and a slow model that judges them by trying every order. The model calls
 // none of the library's code.
-import ./collection { Name }
-import ./fixtures { request }
-import ./round { Request }
+import ./collection { Collection, Name, Specimen }
+import ./fixtures { museum, piece, request, specimen, spring }
+import ./round { Request, Round }
 
 pub type Amount = Int where 0 <= it <= 6
 
@@ -17,16 +17,62 @@ pub table Treated | names: List<Name> {
   mounted         | ["stain", "glue"]
 }
 
-pub data DrawnStudy { extra_mg: Amount, consumes_mg: Amount, applies: Treated, spoiled_by: Treated }
+pub table Accepted | ids: List<Name> {
+  bone             | ["bone"]
+  leaf             | ["leaf"]
+  either           | ["leaf", "bone"]
+  repeated         | ["bone", "bone"]
+}
+
+pub data DrawnStudy {
+  rank: Amount,
+  accepts: Accepted,
+  extra_mg: Amount,
+  consumes_mg: Amount,
+  applies: Treated,
+  spoiled_by: Treated,
+}
 
 pub fn study_of(drawn: DrawnStudy, number: Int) -> Request {
   request(
     "r{number}",
     max(1, drawn.consumes_mg + drawn.extra_mg),
     drawn.consumes_mg,
+    accepts: drawn.accepts.ids,
     applies: drawn.applies.names,
     spoiled_by: drawn.spoiled_by.names,
+    rank: drawn.rank + 1,
   )
+}
+
+pub data DrawnSpecimen { size: Amount, offset_mg: Amount, waste_mg: Amount, treated: Treated }
+pub data DrawnLeftover { source: Accepted, size: Amount, treated: Treated }
+
+pub data World {
+  bone: DrawnSpecimen,
+  leaf: DrawnSpecimen,
+  leftovers: [DrawnLeftover?; 3],
+  studies: [DrawnStudy?; 7],
+}
+
+pub fn World.collection(self) -> Collection {
+  drawn = @leftovers.filter_map(leftover => leftover)
+  leftovers = List.filled_by(drawn.size, at => {
+    piece("old {at}", drawn[at].source.ids[0], 2 * drawn[at].size, drawn[at].treated.names)
+  })
+
+  museum([specimen_of(@bone, "bone"), specimen_of(@leaf, "leaf")], leftovers)
+}
+
+pub fn World.round(self) -> Round {
+  drawn = @studies.filter_map(study => study)
+  spring(List.filled_by(drawn.size, at => study_of(drawn[at], at)))
+}
+
+// The smallest ones start below their reserve.
+fn specimen_of(drawn: DrawnSpecimen, id: Name) -> Specimen {
+  spare_mg = 6 * drawn.size + drawn.offset_mg - 2
+  Specimen { ..specimen(id, spare_mg, drawn.treated.names), cut_waste_mg: drawn.waste_mg }
 }
 
 // Passes a piece from hand to hand, and says whether every study could use it.
