@@ -2,13 +2,16 @@
 import ./collection { Catalog, Collection, Mistake }
 import ./cuts { Cuts }
 import ./leftovers
+import ./reasons { Reason }
 import ./round { Request, Round }
 import ./sample { Sample }
+
+pub data Refused { request: Request, reasons: List<Reason> }
 
 pub type Allocation {
   pub readonly leftovers: List<Sample>,  // One for each of the collection's, in its order.
   pub readonly cuts: Cuts,
-  pub readonly refused: List<Request>,
+  pub readonly refused: List<Refused>,
 }
 
 // Every request is offered the leftovers before anything is cut. Both passes go by rank.
@@ -17,9 +20,11 @@ pub fn allocate(collection: Collection, round: Round) -> Allocation {
   pieces = collection.leftovers.map(leftover => catalog.with_all_treatments(leftover))
   lending = leftovers.lend(pieces, round.ranked())
 
-  var cuts = Cuts(catalog, round.label_prefix()), refused = List<Request>()
+  var cuts = Cuts(catalog, round.label_prefix()), refused = List<Refused>()
   for request in lending.unserved {
-    if not cuts.serve(request) { refused.push(request) }
+    if not cuts.serve(request) {
+      refused.push(Refused { request, reasons: reasons.explain(request, pieces, cuts) })
+    }
   }
 
   Allocation { leftovers: lending.samples, cuts, refused }

@@ -1,6 +1,8 @@
 import ./fixtures { ids_of, museum, piece, request, specimen, spring }
 import ./model { World }
 
+fn Allocation.refused_requests(self) -> List<Request> { @refused.map(refused => refused.request) }
+
 test "a leftover of any acceptable specimen is used before a cut" {
   holdings = museum([specimen("bone", 900), specimen("tooth", -1)], [piece("chip", "tooth", 10)])
   allocation = allocate(holdings, spring([request("dna", 10, 10, ["bone", "tooth"])]))
@@ -11,12 +13,12 @@ test "a leftover of any acceptable specimen is used before a cut" {
 test "a leftover counts as having had its specimen's treatments" {
   holdings = museum([specimen("bone", 900, ["glue"])], [piece("chip", "bone", 10)])
   allocation = allocate(holdings, spring([request("dna", 10, 10, spoiled_by: ["glue"])]))
-  expect ids_of(allocation.refused) == "dna"
+  expect ids_of(allocation.refused_requests()) == "dna"
 }
 
 test "scarce material goes to the better rank, wherever it's listed" {
   listed = spring([request("second", 10, 10, rank: 2), request("first", 10, 10)])
-  expect ids_of(allocate(museum([specimen("bone", 15)]), listed).refused) == "second"
+  expect ids_of(allocate(museum([specimen("bone", 15)]), listed).refused_requests()) == "second"
 }
 
 test "a round can't give out the labels of an earlier one" {
@@ -26,7 +28,8 @@ test "a round can't give out the labels of an earlier one" {
 
 test "no request is cut for or refused while a leftover could serve it" (world: World) {
   allocation = allocate(world.collection(), world.round())
-  for study in allocation.cuts.samples.flat_map(cut => cut.studies) + allocation.refused {
+  for study in allocation.cuts.samples.flat_map(cut => cut.studies)
+      + allocation.refused_requests() {
     for leftover in allocation.leftovers {
       if not study.accepts.has(leftover.piece.specimen) { continue }
       sharing = leftover.studies.filter(other => other.rank <= study.rank) + [study]
@@ -41,7 +44,7 @@ test "no request is refused while a new or a larger cut could serve it" (world: 
     planned = allocation.cuts.samples.filter(cut => cut.piece.specimen == source.id)
     taken_mg = planned.sum(cut => cut.piece.mass_mg + source.cut_waste_mg)
     spare_mg = source.remaining_mg - taken_mg - source.reserve_mg
-    for study in allocation.refused.filter(refused => refused.accepts.has(source.id)) {
+    for study in allocation.refused_requests().filter(refused => refused.accepts.has(source.id)) {
       expect not model.works([study], spare_mg - source.cut_waste_mg, source.treatments)
       for cut in planned {
         largest_mg = cut.piece.mass_mg + spare_mg

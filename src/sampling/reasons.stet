@@ -1,0 +1,102 @@
+// Explains a refusal, with a reason for each specimen and piece that the request would accept.
+import json { Json }
+import ./chain
+import ./collection { Milligrams, Name, Piece }
+import ./cuts { Cuts }
+import ./round { Request }
+import ./sample { Sample }
+
+pub type Reason =
+  | specimen_spoiled(Spoilage)
+  | cut_breaks_reserve(CutShortage)
+  | sharing_breaks_reserve(Shortage)  // A planned cut would have to grow by too much.
+  | incompatible_studies(Source)      // No order lets it share a planned cut, however large.
+  | leftover_spoiled(Spoilage)
+  | leftover_too_light(Shortage)
+  | leftover_promised(Source)
+
+// In each of these, `source` is the id of the specimen or the piece.
+pub data Source { source: Name }
+pub data Spoilage { source: Name, treatment: Name }
+pub data Shortage { source: Name, needs_mg: Milligrams, available_mg: Milligrams }
+
+pub data CutShortage {
+  source: Name,
+  needs_mg: Milligrams,
+  waste_mg: Milligrams,
+  available_mg: Milligrams,
+}
+
+pub Reason is Json { tag = :member("kind") }
+
+pub Reason is Shown {
+  fn text(self) -> Text {
+    match self {
+      :specimen_spoiled(why) => "specimen {why.source} is spoiled for this study by {why.treatment}"
+      :cut_breaks_reserve(why) => "a new cut would take {why.needs_mg} mg and {why.waste_mg} mg of waste, but specimen {why.source} can spare {why.available_mg} mg"
+      :sharing_breaks_reserve(why) => "sharing sample {why.source} would take {why.needs_mg} mg more, but its specimen can spare {why.available_mg} mg"
+      :incompatible_studies(why) =>
+        "no order lets it share sample {why.source} with the studies ranked ahead"
+      :leftover_spoiled(why) => "leftover {why.source} is spoiled for this study by {why.treatment}"
+      :leftover_too_light(why) =>
+        "leftover {why.source} weighs {why.available_mg} mg, but {why.needs_mg} mg is needed"
+      :leftover_promised(why) =>
+        "leftover {why.source} can't be shared with the studies ranked ahead"
+    }
+  }
+}
+
+// `cuts` are those that were planned when the request was refused, so a reason never blames a cut
+// for a worse rank.
+pub fn explain(refused: Request, leftovers: [Piece], cuts: Cuts) -> List<Reason> {
+  var reasons = List<Reason>()
+  for id in Set.of(refused.accepts) {
+    for leftover in leftovers {
+      if leftover.specimen == id { reasons.push(against_leftover(refused, leftover)) }
+    }
+
+    specimen = cuts.catalog.specimen(id)
+    if refused.spoiler_in(specimen.treatments) is some(treatment) {
+      reasons.push(:specimen_spoiled(Spoilage { source: id, treatment }))
+      continue
+    }
+
+    available_mg = cuts.spare_mg(id)
+    for cut in cuts.samples {
+      if cut.piece.specimen == id { reasons.push(against_sharing(refused, cut, available_mg)) }
+    }
+
+    reasons.push(:cut_breaks_reserve(CutShortage {
+      source: id,
+      needs_mg: refused.needs_mg,
+      waste_mg: specimen.cut_waste_mg,
+      available_mg,
+    }))
+  }
+
+  reasons
+}
+
+fn against_leftover(refused: Request, leftover: Piece) -> Reason {
+  source = leftover.id
+  if refused.spoiler_in(leftover.treatments) is some(treatment) {
+    :leftover_spoiled(Spoilage { source, treatment })
+  } else if leftover.mass_mg < refused.needs_mg {
+    :leftover_too_light(Shortage {
+      source,
+      needs_mg: refused.needs_mg,
+      available_mg: leftover.mass_mg,
+    })
+  } else {
+    :leftover_promised(Source { source })
+  }
+}
+
+fn against_sharing(refused: Request, cut: Sample, available_mg: Milligrams) -> Reason {
+  source = cut.piece.id
+  order = chain.arrange(cut.studies + [refused], Int.max_value())
+    else return :incompatible_studies(Source { source })
+
+  needs_mg = chain.mass_needed(order) - cut.piece.mass_mg
+  :sharing_breaks_reserve(Shortage { source, needs_mg, available_mg })
+}

@@ -1,0 +1,47 @@
+import ./allocation { allocate }
+import ./collection { Collection }
+import ./fixtures { museum, piece, request, specimen, spring }
+
+// Why the first refused request was refused.
+fn reasons_for(holdings: Collection, requests: List<Request>) -> List<Text> {
+  allocate(holdings, spring(requests)).refused[0].reasons.map(reason => "{reason}")
+}
+
+test "each acceptable specimen gets one reason" {
+  holdings = museum([specimen("bone", 14), specimen("tooth", 90, ["glue"]), specimen("leaf", 90)])
+  dna = request("dna", 10, 10, ["bone", "tooth", "bone"], spoiled_by: ["stain", "glue"])
+  expect reasons_for(holdings, [dna]) == [
+    "a new cut would take 10 mg and 5 mg of waste, but specimen bone can spare 14 mg",
+    "specimen tooth is spoiled for this study by glue",
+  ]
+}
+
+test "each leftover that was passed over gets a reason" {
+  holdings = museum(
+    [specimen("bone", -3)],
+    [piece("a", "bone", 50, ["glue"]), piece("b", "bone", 9), piece("c", "bone", 10)],
+  )
+  dna = request("dna", 10, 10, spoiled_by: ["glue"])
+  expect reasons_for(holdings, [dna, Request { ..dna, id: "rna" }]) == [
+    "leftover a is spoiled for this study by glue",
+    "leftover b weighs 9 mg, but 10 mg is needed",
+    "leftover c can't be shared with the studies ranked ahead",
+    "a new cut would take 10 mg and 5 mg of waste, but specimen bone can spare 0 mg",
+  ]
+}
+
+test "each planned cut that couldn't be shared gets a reason" {
+  scan = request("scan", 10, 0, applies: ["x-ray"])
+  dna = request("dna", 10, 6, spoiled_by: ["x-ray"])
+  expect reasons_for(museum([specimen("bone", 35)]), [scan, dna, Request { ..dna, id: "rna" }]) == [
+    "no order lets it share sample spring/1 with the studies ranked ahead",
+    "sharing sample spring/2 would take 6 mg more, but its specimen can spare 5 mg",
+    "a new cut would take 10 mg and 5 mg of waste, but specimen bone can spare 5 mg",
+  ]
+}
+
+test "a reason gives what was spare at the request's own turn" {
+  requests: List<Request> = [request("large", 50, 50), request("small", 9, 9, rank: 2)]
+  expect reasons_for(museum([specimen("bone", 40)]), requests)
+    == ["a new cut would take 50 mg and 5 mg of waste, but specimen bone can spare 40 mg"]
+}
