@@ -1,0 +1,94 @@
+// The library's entry point, which turns a collection and a round into what the curator has to do.
+import json { Json }
+import ./allocation { allocate }
+import ./collection { Collection, Milligrams, Name }
+import ./cuts { Cuts }
+import ./reasons { Reason }
+import ./round { Round }
+import ./sample { Sample }
+
+pub data Plan {
+  cutting: List<CuttingInstruction>,
+  handovers: List<HandoverOrder>,
+  refusals: List<Refusal>,  // In order of rank.
+}
+
+// All the cuts to make in one specimen.
+pub data CuttingInstruction {
+  specimen: Name,
+  before_mg: Milligrams,
+  after_mg: Milligrams,
+  reserve_mg: Milligrams,
+  cuts: List<Cut>,
+}
+
+pub data Cut { sample: Name, mass_mg: Milligrams, waste_mg: Milligrams }
+
+// Who gets one sample, from first to last.
+pub data HandoverOrder { sample: Name, specimen: Name, origin: Origin, steps: List<Step> }
+
+pub type Origin = leftover | new_cut
+
+pub data Step {
+  request: Name,
+  researcher: Name,
+  receives_mg: Milligrams,
+  passes_on_mg: Milligrams,
+  applies: List<Name>,
+}
+
+pub data Refusal { request: Name, researcher: Name, reasons: List<Reason> }
+
+pub Plan is Json
+
+// Fails with a `Mistake` if the records contradict each other.
+pub fn Plan.new(collection: Collection, round: Round) -> Plan {
+  allocation = allocate(collection, round)
+  cuts = allocation.cuts
+  cut_specimens = Set.of(cuts.samples.map(cut => cut.piece.specimen)).keys()
+  lent = allocation.leftovers.filter(leftover => not leftover.studies.is_empty())
+  Plan {
+    cutting: cut_specimens.map(id => instruction_for(id, cuts)),
+    handovers: lent.map(leftover => order_for(leftover, :leftover))
+      + cuts.samples.map(cut => order_for(cut, :new_cut)),
+    refusals: allocation.refused.map(refused => Refusal {
+      request: refused.request.id,
+      researcher: refused.request.researcher,
+      reasons: refused.reasons,
+    }),
+  }
+}
+
+fn instruction_for(id: Name, cuts: Cuts) -> CuttingInstruction {
+  specimen = cuts.catalog.specimen(id)
+  own = cuts.samples.filter(cut => cut.piece.specimen == id)
+  CuttingInstruction {
+    specimen: id,
+    before_mg: specimen.remaining_mg,
+    after_mg: cuts.remaining_mg(id),
+    reserve_mg: specimen.reserve_mg,
+    cuts: own.map(cut => Cut {
+      sample: cut.piece.id,
+      mass_mg: cut.piece.mass_mg,
+      waste_mg: specimen.cut_waste_mg,
+    }),
+  }
+}
+
+fn order_for(sample: Sample, origin: Origin) -> HandoverOrder {
+  var steps = List<Step>(), receives_mg = sample.piece.mass_mg
+  for study in sample.studies {
+    passes_on_mg = receives_mg - study.consumes_mg
+    steps.push(Step {
+      request: study.id,
+      researcher: study.researcher,
+      receives_mg,
+      passes_on_mg,
+      applies: study.applies,
+    })
+
+    receives_mg = passes_on_mg
+  }
+
+  HandoverOrder { sample: sample.piece.id, specimen: sample.piece.specimen, origin, steps }
+}

@@ -1,0 +1,79 @@
+import ./collection { Piece }
+import ./fixtures { museum, piece, request, specimen, spring }
+import ./model { World }
+
+test "a plan says what to cut, and what each study receives" {
+  requests = spring([request("dna", 12, 10), request("scan", 8, 0, applies: ["x-ray"])])
+  plan = Plan(museum([specimen("bone", 50)], [piece("crumb", "bone", 1)]), requests)
+  expect plan.cutting == [
+    CuttingInstruction {
+      specimen: "bone",
+      before_mg: 150,
+      after_mg: 133,
+      reserve_mg: 100,
+      cuts: [Cut { sample: "spring/1", mass_mg: 12, waste_mg: 5 }],
+    },
+  ]
+  expect plan.handovers.map(order => order.sample) == ["spring/1"]
+  expect plan.handovers[0].steps.map(
+    step => "{step.request} {step.receives_mg} {step.passes_on_mg}"
+  ) == ["scan 12 12", "dna 12 2"]
+}
+
+// Does what the plan says, as a technician would, and expects that no step does any harm. Returns
+// what the museum holds afterward.
+fn carry_out(plan: Plan, take holdings: Collection, round: Round) -> Collection {
+  for instruction in plan.cutting { make_cuts(instruction, edit holdings) }
+  for order in plan.handovers {
+    edit held =
+      holdings.leftovers.first_where(other => other.id == order.sample) else panic("no such sample")
+    expect held.specimen == order.specimen
+    hand_over(order.steps, edit held, round)
+  }
+
+  holdings.leftovers.retain(leftover => leftover.mass_mg > 0)
+  holdings
+}
+
+fn make_cuts(instruction: CuttingInstruction, edit holdings: Collection) {
+  edit source = holdings.specimens.first_where(other => other.id == instruction.specimen)
+    else panic("no such specimen")
+  expect instruction.before_mg == source.remaining_mg
+  for cut in instruction.cuts {
+    expect holdings.leftovers.all(leftover => leftover.id != cut.sample)
+    source.remaining_mg -= cut.mass_mg + source.cut_waste_mg
+    expect source.remaining_mg >= source.reserve_mg
+    holdings.leftovers.push(piece(cut.sample, source.id, cut.mass_mg, source.treatments))
+  }
+
+  expect instruction.after_mg == source.remaining_mg
+}
+
+fn hand_over(steps: [Step], edit held: Piece, round: Round) {
+  var is_damaged = false
+  for step in steps {
+    study =
+      round.requests.first_where(other => other.id == step.request) else panic("no such request")
+    expect study.accepts.has(held.specimen)
+    expect held.mass_mg == step.receives_mg and held.mass_mg >= study.needs_mg
+    expect study.spoiled_by.all(treatment => not held.treatments.has(treatment))
+    expect study.consumes_mg > 0 or not is_damaged
+    is_damaged = study.consumes_mg > 0
+    held.mass_mg -= study.consumes_mg
+    for treatment in study.applies { held.treatments.push_unique(treatment) }
+    expect held.mass_mg == step.passes_on_mg
+  }
+}
+
+test "carrying out a plan harms no specimen and no study" (world: World) {
+  plan = Plan(world.collection(), world.round())
+  _ = carry_out(plan, world.collection(), world.round())
+}
+
+test "every request gets one answer, and every refusal a reason" (world: World) {
+  plan = Plan(world.collection(), world.round())
+  granted = plan.handovers.flat_map(order => order.steps.map(step => step.request))
+  answered = granted + plan.refusals.map(refusal => refusal.request)
+  expect answered.sorted() == world.round().requests.map(asked => asked.id)
+  expect plan.refusals.all(refusal => not refusal.reasons.is_empty())
+}
