@@ -21,6 +21,8 @@ pub fn Cuts.new(take catalog: Catalog, label_prefix: Str) -> Cuts {
   Cuts { catalog, label_prefix, samples: [] }
 }
 
+pub fn Cuts.specimen_ids(self) -> Set<Name> { Set.of(@samples.map(cut => cut.piece.specimen)) }
+
 // What the specimen will weigh after the cuts that are planned so far.
 pub fn Cuts.remaining_mg(self, id: Name) -> Milligrams {
   specimen = @catalog.specimen(id)

@@ -1,10 +1,10 @@
 // The library's entry point, which turns a collection and a round into what the curator has to do.
 import json { Json }
 import ./allocation { allocate }
-import ./collection { Collection, Milligrams, Name }
+import ./collection { Collection, Milligrams, Name, Piece }
 import ./cuts { Cuts }
 import ./reasons { Reason }
-import ./round { Round }
+import ./round { Request, Round }
 import ./sample { Sample }
 
 pub data Plan {
@@ -45,10 +45,9 @@ pub Plan is Json
 pub fn Plan.new(collection: Collection, round: Round) -> Plan {
   allocation = allocate(collection, round)
   cuts = allocation.cuts
-  cut_specimens = Set.of(cuts.samples.map(cut => cut.piece.specimen)).keys()
   lent = allocation.leftovers.filter(leftover => not leftover.studies.is_empty())
   Plan {
-    cutting: cut_specimens.map(id => instruction_for(id, cuts)),
+    cutting: cuts.specimen_ids().keys().map(id => instruction_for(id, cuts)),
     handovers: lent.map(leftover => order_for(leftover, :leftover))
       + cuts.samples.map(cut => order_for(cut, :new_cut)),
     refusals: allocation.refused.map(refused => Refusal {
@@ -91,4 +90,35 @@ fn order_for(sample: Sample, origin: Origin) -> HandoverOrder {
   }
 
   HandoverOrder { sample: sample.piece.id, specimen: sample.piece.specimen, origin, steps }
+}
+
+// What the museum will hold once the round's plan has been carried out, for the next round to start
+// from. Every piece that isn't used up is a leftover there. It fails as `Plan.new` does.
+pub fn collection_after(take collection: Collection, round: Round) -> Collection {
+  allocation = allocate(collection, round)
+  cut_ids = allocation.cuts.specimen_ids()
+  for edit specimen in collection.specimens {
+    if cut_ids.has(specimen.id) {
+      specimen.remaining_mg = allocation.cuts.remaining_mg(specimen.id)
+    }
+  }
+
+  // This starts from the curator's own record of each leftover, so that a treatment that's only
+  // assumed doesn't get written down as a fact.
+  var pieces = List<Piece>()
+  for at, leftover in collection.leftovers {
+    pieces.push(piece_after(leftover, allocation.leftovers[at].studies))
+  }
+
+  for cut in allocation.cuts.samples { pieces.push(piece_after(cut.piece, cut.studies)) }
+  Collection { ..collection, leftovers: pieces.filter(piece => piece.mass_mg > 0) }
+}
+
+fn piece_after(take piece: Piece, studies: [Request]) -> Piece {
+  for study in studies {
+    piece.mass_mg -= study.consumes_mg
+    for treatment in study.applies { piece.treatments.push_unique(treatment) }
+  }
+
+  piece
 }

@@ -1,4 +1,3 @@
-import ./collection { Piece }
 import ./fixtures { museum, piece, request, specimen, spring }
 import ./model { World }
 
@@ -65,9 +64,10 @@ fn hand_over(steps: [Step], edit held: Piece, round: Round) {
   }
 }
 
-test "carrying out a plan harms no specimen and no study" (world: World) {
+test "carrying out a plan does no harm, and leaves what was predicted" (world: World) {
   plan = Plan(world.collection(), world.round())
-  _ = carry_out(plan, world.collection(), world.round())
+  expect carry_out(plan, world.collection(), world.round())
+    == collection_after(world.collection(), world.round())
 }
 
 test "every request gets one answer, and every refusal a reason" (world: World) {
@@ -76,4 +76,15 @@ test "every request gets one answer, and every refusal a reason" (world: World) 
   answered = granted + plan.refusals.map(refusal => refusal.request)
   expect answered.sorted() == world.round().requests.map(asked => asked.id)
   expect plan.refusals.all(refusal => not refusal.reasons.is_empty())
+}
+
+test "what one round leaves is used in the next, unless it was spoiled" {
+  first = spring([request("scan", 12, 0, applies: ["x-ray"])])
+  later = collection_after(museum([specimen("bone", 20)]), first)
+  expect later == museum([specimen("bone", 3)], [piece("spring/1", "bone", 12, ["x-ray"])])
+
+  requests: List<Request> = [request("dna", 5, 5, spoiled_by: ["x-ray"]), request("date", 5, 5)]
+  plan = Plan(later, Round { name: "autumn", requests })
+  expect plan.handovers.map(order => "{order.sample} {order.steps[0].request}") == ["spring/1 date"]
+  expect plan.refusals.map(refusal => refusal.request) == ["dna"]
 }
