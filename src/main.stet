@@ -3,6 +3,7 @@ import cli
 import io
 import json { Json }
 import system
+import ./report
 import ./sampling/collection { Collection }
 import ./sampling/plan { Plan, collection_after }
 import ./sampling/round { Round }
@@ -11,10 +12,10 @@ import ./sampling/round { Round }
 data Options {
   collection: cli.File,
   round: cli.File,
-  print: Output = :json,  // the plan, or the collection after it
+  print: Output = :text,  // the plan as text or JSON, or the collection after it
 }
 
-type Output = json | after
+type Output = text | json | after
 
 Options is cli.Cli {
   collection as "COLLECTION", round as "ROUND", print as "--print"
@@ -31,6 +32,7 @@ fn read_json<T: Json + Owned>(file: cli.File) -> T {
 
 fn render(output: Output, collection: Collection, round: Round) -> Text {
   match output {
+    :text => report.describe(Plan(collection, round))
     :json => json.pretty(json.encode(Plan(collection, round)))
     :after => json.pretty(json.encode(collection_after(collection, round)))
   }

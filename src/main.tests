@@ -94,3 +94,23 @@ test "a missing file or operand exits with 2" with scenarios {
     expect run_command("c").exit_code == 2
   })
 }
+
+const demo_collection: [u8] = embed "../demo/collection.json"
+const demo_round: [u8] = embed "../demo/round.json"
+const demo_plan: [u8] = embed "../demo/plan.txt"
+
+test "the demo prints its plan" with scenarios {
+  with_tool(() => {
+    write_file("c", demo_collection)
+    write_file("r", demo_round)
+    expect run_command("c r") == CommandResult { stdout: demo_plan.utf8_lossy() }
+  })
+}
+
+test "an empty round has an empty plan" with scenarios {
+  with_tool(() => {
+    write_file("r", `{"name":"autumn","requests":[]}`)
+    expect run_command("c r").stdout
+      == "CUTTING INSTRUCTIONS\nNone.\n\nHANDOVER ORDERS\nNone.\n\nREFUSALS\nNone.\n"
+  })
+}

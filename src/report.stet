@@ -1,0 +1,53 @@
+// Words a plan for the curator to read.
+import ./sampling/plan { CuttingInstruction, HandoverOrder, Plan, Refusal, Step }
+
+pub fn describe(plan: Plan) -> Text {
+  [
+    section("CUTTING INSTRUCTIONS", plan.cutting.flat_map(cutting_lines)),
+    section("HANDOVER ORDERS", plan.handovers.flat_map(handover_lines)),
+    section("REFUSALS", plan.refusals.flat_map(refusal_lines)),
+  ].join("\n\n")
+}
+
+fn section(title: Str, lines: [Text]) -> Text {
+  if lines.is_empty() { "{title}\nNone." } else { "{title}\n{lines.join("\n")}" }
+}
+
+fn cutting_lines(instruction: CuttingInstruction) -> List<Text> {
+  CuttingInstruction { specimen, before_mg, after_mg, reserve_mg, cuts } = instruction
+  var lines: List<Text> = [
+    "{specimen}: {before_mg} mg before, {after_mg} mg after, {reserve_mg} mg reserved",
+  ]
+  for cut in cuts {
+    lines.push("  - cut {cut.mass_mg} mg as sample {cut.sample}, with {cut.waste_mg} mg of waste")
+  }
+
+  lines
+}
+
+fn handover_lines(order: HandoverOrder) -> List<Text> {
+  origin = match order.origin {
+    :leftover => "left over"
+    :new_cut => "newly cut"
+  }
+
+  var lines: List<Text> = ["Sample {order.sample}, {origin} from {order.specimen}"]
+  for at, step in order.steps {
+    lines.push("  {at + 1}. {describe_step(step, is_last: at == order.steps.size - 1)}")
+  }
+
+  lines
+}
+
+fn describe_step(step: Step, is_last: Bool) -> Text {
+  var text = "{step.request} ({step.researcher}) receives {step.receives_mg} mg"
+  if not step.applies.is_empty() { text += ", applies {step.applies.join(" and ")}," }
+  if step.passes_on_mg == 0 { return "{text} and uses it up" }
+  "{text} and {if is_last { "returns" } else { "passes on" }} {step.passes_on_mg} mg"
+}
+
+fn refusal_lines(refusal: Refusal) -> List<Text> {
+  var lines: List<Text> = ["{refusal.request} ({refusal.researcher})"]
+  for reason in refusal.reasons { lines.push("  - {reason}") }
+  lines
+}
