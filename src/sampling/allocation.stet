@@ -21,8 +21,8 @@ pub fn allocate(collection: Collection, round: Round) -> Allocation {
   lending = leftovers.lend(pieces, round.ranked())
 
   var cuts = Cuts(catalog, round.label_prefix()), refused = List<Refused>()
-  for request in lending.unserved {
-    if not cuts.serve(request) {
+  for at, request in lending.unserved {
+    if not cuts.serve(request, lending.unserved[at + 1..]) {
       refused.push(Refused { request, reasons: reasons.explain(request, pieces, cuts) })
     }
   }

@@ -64,5 +64,5 @@ fn may_go_last(studies: [Request], last: Size) -> Bool {
 }
 
 fn may_precede(earlier: Request, later: Request) -> Bool {
-  (earlier.is_harmless() or not later.is_harmless()) and later.spoiler_in(earlier.applies) is none
+  (earlier.is_harmless() or not later.is_harmless()) and later.tolerates(earlier.applies)
 }

@@ -40,9 +40,9 @@ pub fn Cuts.spare_mg(self, id: Name) -> Milligrams {
 }
 
 // Returns false, and changes nothing, if no specimen can provide for the request.
-pub fn Cuts.serve(edit self, request: Request) -> Bool {
+pub fn Cuts.serve(edit self, request: Request, waiting: [Request]) -> Bool {
   offers = request.accepts.flat_map(id => @offers(request, id))
-  chosen = offers.min_by(drawbacks) else return false
+  chosen = offers.min_by(offer => drawbacks(offer, waiting)) else return false
   if chosen.replaces is some(at) {
     @samples[at] = chosen.sample
   } else {
@@ -52,9 +52,26 @@ pub fn Cuts.serve(edit self, request: Request) -> Bool {
   true
 }
 
-// The least material wins, then the fewest cuts, and then the specimen with the most to spare.
-fn drawbacks(offer: Offer) -> (Int, Bool, Int) {
-  (offer.cost_mg, offer.replaces is none, -offer.spare_mg)
+// An offer that crowds nobody out wins. Then it's the least material, the fewest cuts, and last,
+// the specimen with the most to spare.
+fn drawbacks(offer: Offer, waiting: [Request]) -> (Bool, Int, Bool, Int) {
+  (crowds_out(offer, waiting), offer.cost_mg, offer.replaces is none, -offer.spare_mg)
+}
+
+// Whether the offer leaves less than will be consumed by waiting requests that have no other
+// choice.
+fn crowds_out(offer: Offer, waiting: [Request]) -> Bool {
+  piece = offer.sample.piece
+  var wanted_mg: i128 = 0
+  for other in waiting {
+    if other.accepts_only(piece.specimen)
+        and other.tolerates(piece.treatments)
+        and other.consumes_mg <= offer.spare_mg {
+      wanted_mg += other.consumes_mg
+    }
+  }
+
+  offer.cost_mg > 0 and offer.spare_mg - offer.cost_mg < wanted_mg
 }
 
 fn Cuts.offers(self, request: Request, id: Name) -> List<Offer> {

@@ -3,7 +3,7 @@ import ./fixtures { ids_of, museum, request, specimen }
 // Describes each cut that's planned for these requests.
 fn cuts_for(specimens: List<Specimen>, ranked: [Request]) -> List<Text> {
   var cuts = Cuts(Catalog(museum(specimens)), "spring/")
-  for next in ranked { _ = cuts.serve(next) }
+  for at, next in ranked { _ = cuts.serve(next, ranked[at + 1..]) }
   cuts.samples.map(cut => "{cut.piece.mass_mg} {cut.piece.specimen}: {ids_of(cut.studies)}")
 }
 
@@ -37,6 +37,19 @@ test "the specimen that loses least is picked, or else the one with most to spar
   tooth = specimen("tooth", 60)
   expect cuts_for([bone, tooth], [dna]) == ["10 tooth: dna"]
   expect cuts_for([bone, Specimen { ..tooth, cut_waste_mg: 6 }], [dna]) == ["10 bone: dna"]
+}
+
+test "a request with a choice leaves room for one without, if that one has a chance" {
+  specimens: List<Specimen> = [specimen("bone", 20), specimen("tooth", 15)]
+  dna = request("dna", 10, 10, ["bone", "tooth"])
+  expect cuts_for(specimens, [dna, request("date", 6, 6)]) == ["10 tooth: dna", "6 bone: date"]
+  expect cuts_for(specimens, [dna, request("date", 5, 5)]) == ["15 bone: dna date"]
+  expect cuts_for(specimens, [dna, request("date", 99, 99)]) == ["10 bone: dna"]
+}
+
+test "a better rank never gives up its only choice" {
+  expect cuts_for([specimen("bone", 20)], [request("dna", 10, 10), request("date", 6, 6)])
+    == ["10 bone: dna"]
 }
 
 test "the largest masses don't overflow" {

@@ -10,24 +10,33 @@ pub data Lending {
 
 pub fn lend(pieces: [Piece], ranked: [Request]) -> Lending {
   var samples = pieces.map(piece => Sample(piece)), unserved = List<Request>()
-  for request in ranked {
-    if not place(edit samples, request) { unserved.push(request) }
+  for at, request in ranked {
+    if not place(edit samples, request, ranked[at + 1..]) { unserved.push(request) }
   }
 
   Lending { samples, unserved }
 }
 
 // Returns false if no leftover suits the request.
-fn place(edit samples: List<Sample>, request: Request) -> Bool {
+fn place(edit samples: List<Sample>, request: Request, waiting: [Request]) -> Bool {
   var offers = List<(Size, Sample)>()
   for at, leftover in samples {
     if leftover.shared_with(request) is some(offer) { offers.push((at, offer)) }
   }
 
-  (at, chosen) = offers.min_by(((_, offer)) => worth(offer.piece)) else return false
+  (at, chosen) = offers.min_by(((_, offer)) => worth(offer.piece, waiting)) else return false
   samples[at] = chosen
   true
 }
 
-// The most treated piece goes first and then the lightest, to keep clean and large ones for later.
-fn worth(piece: Piece) -> (Int, Int) { (-piece.treatments.size, piece.mass_mg) }
+// A piece that a waiting request may depend on goes last. Otherwise the most treated one goes
+// first, and then the lightest, to keep clean and large ones for the future.
+fn worth(piece: Piece, waiting: [Request]) -> (Bool, Int, Int) {
+  is_wanted = waiting.any(other => {
+    other.accepts_only(piece.specimen)
+      and other.tolerates(piece.treatments)
+      and other.needs_mg <= piece.mass_mg
+  })
+
+  (is_wanted, -piece.treatments.size, piece.mass_mg)
+}

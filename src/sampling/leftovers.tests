@@ -26,3 +26,9 @@ test "clean and large leftovers are kept for later" {
   expect lent([large, small], [request("dna", 10, 10)]) == ["", "dna", ""]
   expect lent([large, small, glued], [request("dna", 10, 10)]) == ["", "", "dna", ""]
 }
+
+test "a request with a choice leaves a leftover for one without" {
+  ranked = [request("dna", 10, 10, ["bone", "tooth"]), request("date", 10, 10)]
+  expect lent([piece("chip", "bone", 10), piece("root", "tooth", 50)], ranked)
+    == ["date", "dna", ""]
+}

@@ -25,10 +25,14 @@ pub Round is Json
 
 pub fn Request.is_harmless(self) -> Bool { @consumes_mg == 0 }
 
+pub fn Request.accepts_only(self, specimen: Name) -> Bool { @accepts.all(id => id == specimen) }
+
 // Returns the first of these treatments that would spoil a sample for this study.
 pub fn Request.spoiler_in(self, treatments: [Name]) -> read Name? {
   treatments.first_where(treatment => @spoiled_by.has(treatment))
 }
+
+pub fn Request.tolerates(self, treatments: [Name]) -> Bool { @spoiler_in(treatments) is none }
 
 // Fails at the round's first mistake.
 pub fn Round.check(self, catalog: Catalog) {

@@ -21,6 +21,6 @@ pub fn Sample.enlarged_for(self, study: Request, extra_mg: Milligrams) -> Sample
 
 fn Sample.order_with(self, study: Request, mass_mg: Milligrams) -> List<Request>? {
   if not study.accepts.has(@piece.specimen) { return none }
-  if study.spoiler_in(@piece.treatments) is not none { return none }
+  if not study.tolerates(@piece.treatments) { return none }
   chain.arrange(@studies + [study], mass_mg)
 }
