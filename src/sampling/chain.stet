@@ -1,4 +1,5 @@
 // Puts studies in an order in which they can all use one piece, each passing it on to the next.
+import ./chain_rules { can_go_last, can_share, consumed, has_enough, is_chain, is_safe_handover }
 import ./collection { Milligrams }
 import ./round { Request }
 
@@ -8,10 +9,28 @@ import ./round { Request }
 // This is Lawler's scheduling rule. The order is built from the end, and the last place goes to the
 // study that hands back the least, among those that all the others may precede.
 pub fn arrange(studies: [Request], mass_mg: Milligrams) -> List<Request>? {
+  claim if result is some(found) { is_permutation(found, studies) and is_chain(found, mass_mg) }
+  claim if result is none { not can_share(studies, mass_mg) }
+
+  prove if can_share(studies, mass_mg) and studies.size > 0 { consumed(studies) <= mass_mg } by {
+    chain_rules.someone_can_go_last(studies, mass_mg)
+  }
+
   var left_mg = try mass_left(studies, mass_mg)
   var waiting = copy studies, order = List<Request>()
   while not waiting.is_empty() {
-    study = waiting.remove(try best_last(waiting, left_mg))
+    invariant is_permutation(waiting + order, studies)
+    invariant left_mg == mass_mg - consumed(waiting) and is_chain(order, left_mg)
+    invariant every earlier in waiting {
+      every later in order { is_safe_handover(earlier, later) }
+    }
+
+    invariant if can_share(studies, mass_mg) { can_share(waiting, mass_mg) }
+
+    proof chain_rules.someone_can_go_last(waiting, mass_mg)
+    last = try best_last(waiting, left_mg)
+    proof chain_rules.fewer_can_share(waiting, last, mass_mg)
+    study = waiting.remove(last)
     left_mg += study.consumes_mg
     order.insert(0, study)
   }
@@ -21,6 +40,12 @@ pub fn arrange(studies: [Request], mass_mg: Milligrams) -> List<Request>? {
 
 // Returns none if the studies consume more than there is.
 pub fn mass_left(studies: [Request], mass_mg: Milligrams) -> Milligrams? {
+  claim if result is some(left) {
+    left == mass_mg - consumed(studies)
+  } else {
+    consumed(studies) > mass_mg
+  }
+
   var left_mg = mass_mg
   for study in studies { left_mg = try Milligrams.of(left_mg - study.consumes_mg) }
   left_mg
@@ -28,6 +53,11 @@ pub fn mass_left(studies: [Request], mass_mg: Milligrams) -> Milligrams? {
 
 // The lightest piece that will do for an order that `arrange` returned.
 pub fn mass_needed(order: [Request]) -> Milligrams {
+  claim has_enough(order, result)
+  claim every mass_mg: Milligrams {
+    if has_enough(order, mass_mg) { result <= mass_mg }
+  }
+
   var needed_mg: Milligrams = 0, consumed_mg: Milligrams = 0
   for study in order {
     needed_mg = max(needed_mg, consumed_mg + study.needs_mg)
@@ -40,8 +70,22 @@ pub fn mass_needed(order: [Request]) -> Milligrams {
 // `left_mg` is what remains once all the studies are done. In a tie the one that's listed later
 // goes last, so that a newcomer doesn't jump the queue for no reason.
 fn best_last(studies: [Request], left_mg: Milligrams) -> Size? {
+  claim if result is some(last) {
+    can_go_last(studies, last, left_mg)
+  } else {
+    every last in 0..studies.size { not can_go_last(studies, last, left_mg) }
+  }
+
   var best: Size? = none, most_mg: Int = left_mg
   for at, study in reverse studies {
+    invariant most_mg <= left_mg
+    invariant if best is some(last) {
+      can_go_last(studies, last, left_mg)
+    } else {
+      most_mg == left_mg
+        and every last in at..studies.size { not can_go_last(studies, last, left_mg) }
+    }
+
     returns_mg = study.needs_mg - study.consumes_mg
     if returns_mg <= most_mg and may_go_last(studies, at) {
       best = at
@@ -55,6 +99,8 @@ fn best_last(studies: [Request], left_mg: Milligrams) -> Size? {
 // The studies are mostly in order already, so an obstacle is likeliest to be near the end.
 fn may_go_last(studies: [Request], last: Size) -> Bool {
   require last < studies.size
+  claim result
+    == every at in 0..studies.size { at == last or is_safe_handover(studies[at], studies[last]) }
 
   for at, study in reverse studies {
     if at != last and not may_precede(study, studies[last]) { return false }
@@ -64,5 +110,7 @@ fn may_go_last(studies: [Request], last: Size) -> Bool {
 }
 
 fn may_precede(earlier: Request, later: Request) -> Bool {
+  claim result == is_safe_handover(earlier, later)
+
   (earlier.is_harmless() or not later.is_harmless()) and later.tolerates(earlier.applies)
 }
