@@ -30,7 +30,6 @@ pub spec fn has_enough(order: [Request], mass_mg: Int) -> Bool {
 
 // A piece of this mass can go through the studies in some order.
 pub spec fn can_share(studies: [Request], mass_mg: Int) -> Bool {
-  opaque
   any order: [Request] { is_permutation(order, studies) and is_chain(order, mass_mg) }
 }
 
@@ -50,17 +49,39 @@ pub proof fn fewer_can_share(studies: [Request], at: Int, mass_mg: Int) {
       can_share(studies.without(at), mass_mg)
     }
   } by {
-    drop_from_order(order, studies, at, mass_mg)
+    place = place_in(order, studies, at)
+    drop_from_chain(order, place, mass_mg)
+    prove is_permutation(order.without(place), studies.without(at))
   }
 }
 
-proof fn drop_from_order(order: [Request], studies: [Request], at: Int, mass_mg: Int) {
-  require 0 <= at < studies.size, is_permutation(order, studies), is_chain(order, mass_mg)
-  claim can_share(studies.without(at), mass_mg)
+// So a study that didn't fit on a piece still doesn't, after a newcomer has joined it.
+pub proof fn joining_makes_no_room(
+  studies: [Request],
+  newcomer: Request,
+  joined: [Request],
+  other: Request,
+  mass_mg: Int,
+) {
+  require is_permutation(joined, studies + [newcomer])
+  claim if can_share(joined + [other], mass_mg) { can_share(studies + [other], mass_mg) }
 
-  place = place_in(order, studies, at)
-  prove is_permutation(order.without(place), studies.without(at))
-  drop_from_chain(order, place, mass_mg)
+  everyone = studies + [other] + [newcomer]
+  prove is_permutation(joined + [other], everyone)
+  listing_is_ignored(joined + [other], everyone, mass_mg)
+  fewer_can_share(everyone, studies.size + 1, mass_mg)
+  prove identical(everyone.without(studies.size + 1), studies + [other])
+}
+
+proof fn listing_is_ignored(a: [Request], b: [Request], mass_mg: Int) {
+  require is_permutation(a, b)
+  claim if can_share(a, mass_mg) { can_share(b, mass_mg) }
+
+  prove every order: [Request] {
+    if is_permutation(order, a) { is_permutation(order, b) }
+  } by {
+    permutation_transitive(order, a, b)
+  }
 }
 
 proof fn drop_from_chain(order: [Request], place: Int, mass_mg: Int) {

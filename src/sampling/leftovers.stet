@@ -1,16 +1,32 @@
 // Serves requests from the pieces that are left from earlier sampling.
 import ./collection { Piece }
 import ./round { Request }
-import ./sample { Sample }
+import ./sample { Sample, times_served }
 
 pub data Lending {
   samples: List<Sample>,    // One for each leftover, even if no study gets it.
   unserved: List<Request>,  // Still in order of rank.
 }
 
+pub spec fn none_could_serve(samples: [Sample], study: Request) -> Bool {
+  every leftover in samples { not leftover.could_serve(study) }
+}
+
 pub fn lend(pieces: [Piece], ranked: [Request]) -> Lending {
+  claim result.samples.map(leftover => leftover.piece) == pieces
+  claim every study in result.unserved { none_could_serve(result.samples, study) }
+  claim every study: Request {
+    times_served(result.samples, study) + result.unserved.count_of(study) == ranked.count_of(study)
+  }
+
   var samples = pieces.map(piece => Sample(piece)), unserved = List<Request>()
   for at, request in ranked {
+    invariant samples.map(leftover => leftover.piece) == pieces
+    invariant every study in unserved { none_could_serve(samples, study) }
+    invariant every study: Request {
+      times_served(samples, study) + unserved.count_of(study) == ranked[..at].count_of(study)
+    }
+
     if not place(edit samples, request, ranked[at + 1..]) { unserved.push(request) }
   }
 
@@ -19,8 +35,25 @@ pub fn lend(pieces: [Piece], ranked: [Request]) -> Lending {
 
 // Returns false if no leftover suits the request.
 fn place(edit samples: List<Sample>, request: Request, waiting: [Request]) -> Bool {
+  claim samples.map(leftover => leftover.piece) == (old samples).map(leftover => leftover.piece)
+  claim result or none_could_serve(samples, request)
+  claim every study: Request {
+    if none_could_serve(old samples, study) { none_could_serve(samples, study) }
+  }
+
+  claim every study: Request {
+    times_served(samples, study)
+      == times_served(old samples, study) + (if result and study == request { 1 } else { 0 })
+  }
+
   var offers = List<(Size, Sample)>()
   for at, leftover in samples {
+    invariant every (index, offer) in offers {
+      index < samples.size and offer.extends(samples[index], request)
+    }
+
+    invariant offers.size > 0 or none_could_serve(samples[..at], request)
+
     if leftover.shared_with(request) is some(offer) { offers.push((at, offer)) }
   }
 

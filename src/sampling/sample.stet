@@ -1,16 +1,52 @@
 // A piece, and the studies that it goes to.
 import ./chain
+import ./chain_rules { can_share, is_chain, spoils }
 import ./collection { Milligrams, Piece }
 import ./round { Request }
 
 // The studies are in handover order.
 pub type Sample { pub readonly piece: Piece, pub readonly studies: List<Request> }
+  claim every study in @studies { suits(@piece, study) }
+  claim is_chain(@studies, @piece.mass_mg)
+
+pub spec fn suits(piece: Piece, study: Request) -> Bool {
+  study.accepts.has(piece.specimen) and not spoils(piece.treatments, study)
+}
+
+// There's an order in which the piece could serve this study, along with those that it has.
+pub spec fn Sample.could_serve(self, study: Request) -> Bool {
+  suits(@piece, study) and can_share(@studies + [study], @piece.mass_mg)
+}
+
+// This is the `earlier` sample with one more study, and with no room for any that didn't fit there.
+pub spec fn Sample.extends(self, earlier: Sample, study: Request) -> Bool {
+  @piece == earlier.piece
+    and is_permutation(@studies, earlier.studies + [study])
+    and every other: Request {
+      if @could_serve(other) { earlier.could_serve(other) }
+    }
+}
+
+pub spec fn times_served(samples: [Sample], study: Request) -> Int {
+  samples.sum(sample => sample.studies.count_of(study))
+}
 
 pub fn Sample.new(piece: Piece) -> Sample { Sample { piece, studies: [] } }
 
 // Returns none if the piece can't serve this study as well as those that it has, in any order.
 pub fn Sample.shared_with(self, study: Request) -> Sample? {
-  Sample { piece: @piece, studies: try @order_with(study, @piece.mass_mg) }
+  claim if result is some(fuller) { fuller.extends(self, study) } else { not @could_serve(study) }
+
+  studies = try @order_with(study, @piece.mass_mg)
+  prove every other: Request {
+    if can_share(studies + [other], @piece.mass_mg) {
+      can_share(@studies + [other], @piece.mass_mg)
+    }
+  } by {
+    chain_rules.joining_makes_no_room(@studies, study, studies, other, @piece.mass_mg)
+  }
+
+  Sample { piece: @piece, studies }
 }
 
 // The same for a piece that hasn't been cut yet, and so can grow, by `extra_mg` at most.
