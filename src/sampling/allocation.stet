@@ -1,10 +1,10 @@
 // Decides a round: which piece each request gets, if any.
-import ./collection { Catalog, Collection, Mistake }
-import ./cuts { Cuts }
-import ./leftovers
+import ./collection { Catalog, Collection, Mistake, Name, Piece, Specimen }
+import ./cuts { Cuts, could_cut_for, keeps_reserve }
+import ./leftovers { none_could_serve }
 import ./reasons { Reason }
 import ./round { Request, Round }
-import ./sample { Sample }
+import ./sample { Sample, times_served }
 
 pub data Refused { request: Request, reasons: List<Reason> }
 
@@ -14,14 +14,88 @@ pub type Allocation {
   pub readonly refused: List<Refused>,
 }
 
+spec fn times_refused(refused: [Refused], study: Request) -> Int {
+  refused.count(refusal => refusal.request == study)
+}
+
+// The piece is this leftover, with its own treatments and its specimen's.
+spec fn matches_record(piece: Piece, leftover: Piece, specimens: [Specimen]) -> Bool {
+  piece == Piece { ..leftover, treatments: piece.treatments } and every specimen in specimens {
+    if specimen.id == leftover.specimen {
+      every name: Name {
+        piece.treatments.has(name)
+          == (leftover.treatments.has(name) or specimen.treatments.has(name))
+      }
+    }
+  }
+}
+
 // Every request is offered the leftovers before anything is cut. Both passes go by rank.
 pub fn allocate(collection: Collection, round: Round) -> Allocation {
+  // No cut takes a specimen below its reserve.
+  claim if succeeds {
+    every specimen in collection.specimens { keeps_reserve(result.cuts.samples, specimen) }
+  }
+
+  // Nothing is cut for a study that a leftover could have served.
+  claim if succeeds {
+    every study: Request {
+      if times_served(result.cuts.samples, study) > 0 { none_could_serve(result.leftovers, study) }
+    }
+  }
+
+  // Every request gets exactly one answer.
+  claim if succeeds {
+    every study: Request {
+      times_served(result.leftovers, study)
+          + times_served(result.cuts.samples, study)
+          + times_refused(result.refused, study)
+        == round.requests.count_of(study)
+    }
+  }
+
+  // Nobody is refused who could have had a leftover, or a cut of their own.
+  claim if succeeds {
+    every refusal in result.refused {
+      none_could_serve(result.leftovers, refusal.request)
+        and every specimen in collection.specimens {
+          not could_cut_for(result.cuts.samples, specimen, refusal.request)
+        }
+    }
+  }
+
+  // A Sample's own claims rest on what its piece is said to be, so the pieces match the records.
+  claim if succeeds {
+    every cut in result.cuts.samples {
+      every specimen in collection.specimens {
+        if specimen.id == cut.piece.specimen { cut.piece.treatments == specimen.treatments }
+      }
+    }
+  }
+
+  claim if succeeds {
+    result.leftovers.size == collection.leftovers.size
+      and every at, leftover in collection.leftovers {
+        matches_record(result.leftovers[at].piece, leftover, collection.specimens)
+      }
+  }
+
   catalog = checked_catalog(collection, round)
   pieces = collection.leftovers.map(leftover => catalog.with_all_treatments(leftover))
   lending = leftovers.lend(pieces, round.ranked())
 
   var cuts = Cuts(catalog, round.label_prefix()), refused = List<Refused>()
   for at, request in lending.unserved {
+    invariant every specimen in collection.specimens { cuts.catalog.lists(specimen) }
+    invariant every study: Request {
+      times_served(cuts.samples, study) + times_refused(refused, study)
+        == lending.unserved[..at].count_of(study)
+    }
+
+    invariant every refusal in refused {
+      none_could_serve(lending.samples, refusal.request) and cuts.cannot_cut_for(refusal.request)
+    }
+
     if not cuts.serve(request, lending.unserved[at + 1..]) {
       refused.push(Refused { request, reasons: reasons.explain(request, pieces, cuts) })
     }

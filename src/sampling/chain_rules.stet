@@ -39,6 +39,13 @@ pub spec fn can_go_last(studies: [Request], last: Int, left_mg: Int) -> Bool {
     and every at in 0..studies.size { at == last or is_safe_handover(studies[at], studies[last]) }
 }
 
+pub proof fn one_can_share(study: Request, mass_mg: Int) {
+  claim if study.needs_mg <= mass_mg { can_share([study], mass_mg) }
+
+  prove is_permutation([study], [study])
+  prove if study.needs_mg <= mass_mg { is_chain([study], mass_mg) }
+}
+
 // Leaving a study out never hurts the rest.
 pub proof fn fewer_can_share(studies: [Request], at: Int, mass_mg: Int) {
   require 0 <= at < studies.size

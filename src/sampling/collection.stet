@@ -50,11 +50,22 @@ pub Mistake is Shown {
 
 // The names that a collection declares, for checking the records that refer to them.
 pub type Catalog { pub readonly specimens: Map<Name, Specimen>, treatments: Set<Name> }
+  claim every id, specimen in @specimens { specimen.id == id }
+
+pub spec fn Catalog.lists(self, specimen: Specimen) -> Bool {
+  @specimens.get(specimen.id) == specimen
+}
 
 // Fails at the collection's first mistake.
 pub fn Catalog.new(collection: Collection) -> Catalog {
+  claim if succeeds {
+    every specimen in collection.specimens { result.lists(specimen) }
+  }
+
   var catalog = Catalog { specimens: Map(), treatments: Set.of(collection.treatments) }
-  for specimen in collection.specimens {
+  for at, specimen in collection.specimens {
+    invariant every earlier in collection.specimens[..at] { catalog.lists(earlier) }
+
     if catalog.specimens.has(specimen.id) { fail Mistake.repeated_id(specimen.id) }
     catalog.check_treatments(specimen.id, specimen.treatments)
     catalog.specimens[specimen.id] = specimen
@@ -76,6 +87,13 @@ pub fn Catalog.specimen(self, id: Name) -> read Specimen {
 
 // A leftover is assumed to have had its specimen's treatments, as well as its own.
 pub fn Catalog.with_all_treatments(self, leftover: Piece) -> Piece {
+  claim result == Piece { ..leftover, treatments: result.treatments }
+  claim every treatment: Name {
+    result.treatments.has(treatment)
+      == (leftover.treatments.has(treatment)
+        or @specimen(leftover.specimen).treatments.has(treatment))
+  }
+
   var treatments = List<Name>()
   for treatment in @specimen(leftover.specimen).treatments + leftover.treatments {
     treatments.push_unique(treatment)

@@ -1,12 +1,43 @@
 // Plans new cuts. This is the only module that takes anything from a specimen.
+import ./chain_rules { spoils }
 import ./collection { Catalog, Milligrams, Name, Piece, Specimen }
 import ./round { Request }
-import ./sample { Sample }
+import ./sample { Sample, times_served }
 
 pub type Cuts {
   pub readonly catalog: Catalog,
   label_prefix: Text,
   pub readonly samples: List<Sample>,  // One for each cut.
+}
+  claim every _, specimen in @catalog.specimens { keeps_reserve(@samples, specimen) }
+  claim every cut in @samples {
+    @catalog.specimens.get(cut.piece.specimen)?.treatments == cut.piece.treatments
+  }
+
+// What these cuts take from the specimen, waste included.
+pub spec fn taken_from(cuts: [Sample], specimen: Specimen) -> Int {
+  cuts.sum(cut => if cut.piece.specimen == specimen.id {
+    cut.piece.mass_mg + specimen.cut_waste_mg
+  } else {
+    0
+  })
+}
+
+pub spec fn keeps_reserve(cuts: [Sample], specimen: Specimen) -> Bool {
+  taken_mg = taken_from(cuts, specimen)
+  taken_mg == 0 or specimen.remaining_mg - taken_mg >= specimen.reserve_mg
+}
+
+// After these cuts, the specimen could still give the study a piece of its own.
+pub spec fn could_cut_for(cuts: [Sample], specimen: Specimen, study: Request) -> Bool {
+  left_mg = specimen.remaining_mg - taken_from(cuts, specimen)
+  study.accepts.has(specimen.id)
+    and not spoils(specimen.treatments, study)
+    and left_mg - study.needs_mg - specimen.cut_waste_mg >= specimen.reserve_mg
+}
+
+pub spec fn Cuts.cannot_cut_for(self, study: Request) -> Bool {
+  every _, specimen in @catalog.specimens { not could_cut_for(@samples, specimen, study) }
 }
 
 // One way to serve a request.
@@ -17,6 +48,23 @@ data Offer {
   spare_mg: Int,    // What the specimen could spare beforehand.
 }
 
+spec fn Cuts.is_sound(self, offer: Offer, request: Request) -> Bool {
+  piece = offer.sample.piece
+  specimen = @catalog.specimens.get(piece.specimen) else return false
+  spare_mg = max(0, specimen.remaining_mg - taken_from(@samples, specimen) - specimen.reserve_mg)
+  piece.treatments == specimen.treatments
+    and if offer.replaces is some(at) {
+      at < @samples.size
+        and @samples[at].piece.specimen == piece.specimen
+        and piece.mass_mg - @samples[at].piece.mass_mg <= spare_mg
+        and piece.mass_mg >= @samples[at].piece.mass_mg
+        and is_permutation(offer.sample.studies, @samples[at].studies + [request])
+    } else {
+      piece.mass_mg + specimen.cut_waste_mg <= spare_mg
+        and is_permutation(offer.sample.studies, [request])
+    }
+}
+
 pub fn Cuts.new(take catalog: Catalog, label_prefix: Str) -> Cuts {
   Cuts { catalog, label_prefix, samples: [] }
 }
@@ -25,9 +73,13 @@ pub fn Cuts.specimen_ids(self) -> Set<Name> { Set.of(@samples.map(cut => cut.pie
 
 // What the specimen will weigh after the cuts that are planned so far.
 pub fn Cuts.remaining_mg(self, id: Name) -> Milligrams {
+  claim result == @catalog.specimen(id).remaining_mg - taken_from(@samples, @catalog.specimen(id))
+
   specimen = @catalog.specimen(id)
   var remaining_mg = specimen.remaining_mg
-  for cut in @samples {
+  for at, cut in @samples {
+    invariant remaining_mg == specimen.remaining_mg - taken_from(@samples[..at], specimen)
+
     if cut.piece.specimen == id { remaining_mg -= cut.piece.mass_mg + specimen.cut_waste_mg }
   }
 
@@ -41,7 +93,18 @@ pub fn Cuts.spare_mg(self, id: Name) -> Milligrams {
 
 // Returns false, and changes nothing, if no specimen can provide for the request.
 pub fn Cuts.serve(edit self, request: Request, waiting: [Request]) -> Bool {
-  offers = request.accepts.flat_map(id => @offers(request, id))
+  claim identical(@catalog, old @catalog)
+  claim result or @cannot_cut_for(request)
+  claim every study: Request {
+    if (old self).cannot_cut_for(study) { @cannot_cut_for(study) }
+  }
+
+  claim every study: Request {
+    times_served(@samples, study)
+      == times_served(old @samples, study) + (if result and study == request { 1 } else { 0 })
+  }
+
+  offers = @offers(request)
   chosen = offers.min_by(offer => drawbacks(offer, waiting)) else return false
   if chosen.replaces is some(at) {
     @samples[at] = chosen.sample
@@ -74,10 +137,33 @@ fn crowds_out(offer: Offer, waiting: [Request]) -> Bool {
   offer.cost_mg > 0 and offer.spare_mg - offer.cost_mg < wanted_mg
 }
 
-fn Cuts.offers(self, request: Request, id: Name) -> List<Offer> {
+fn Cuts.offers(self, request: Request) -> List<Offer> {
+  claim every offer in result { @is_sound(offer, request) }
+  claim result.size > 0 or @cannot_cut_for(request)
+
+  var offers = List<Offer>()
+  for at, id in request.accepts {
+    invariant every offer in offers { @is_sound(offer, request) }
+    invariant offers.size > 0 or every tried in request.accepts[..at] {
+      @catalog.specimens.get(tried) is some(specimen)
+        and not could_cut_for(@samples, specimen, request)
+    }
+
+    offers.append(@offers_from(id, request))
+  }
+
+  offers
+}
+
+fn Cuts.offers_from(self, id: Name, request: Request) -> List<Offer> {
+  claim every offer in result { @is_sound(offer, request) }
+  claim result.size > 0 or not could_cut_for(@samples, @catalog.specimen(id), request)
+
   spare_mg = @spare_mg(id)
   var offers = List<Offer>()
   for at, cut in @samples {
+    invariant every offer in offers { @is_sound(offer, request) }
+
     if cut.piece.specimen != id { continue }
     enlarged = cut.enlarged_for(request, spare_mg) else continue
     cost_mg = enlarged.piece.mass_mg - cut.piece.mass_mg
@@ -89,6 +175,7 @@ fn Cuts.offers(self, request: Request, id: Name) -> List<Offer> {
 }
 
 fn Cuts.new_cut(self, request: Request, specimen: Specimen, spare_mg: Milligrams) -> Offer? {
+  proof chain_rules.one_can_share(request, spare_mg - specimen.cut_waste_mg)
   empty = Piece {
     id: "{@label_prefix}{@samples.size + 1}",
     specimen: specimen.id,

@@ -51,8 +51,17 @@ pub fn Sample.shared_with(self, study: Request) -> Sample? {
 
 // The same for a piece that hasn't been cut yet, and so can grow, by `extra_mg` at most.
 pub fn Sample.enlarged_for(self, study: Request, extra_mg: Milligrams) -> Sample? {
+  claim if result is some(larger) {
+    larger.piece == Piece { ..@piece, mass_mg: larger.piece.mass_mg }
+      and @piece.mass_mg <= larger.piece.mass_mg <= @piece.mass_mg + extra_mg
+      and is_permutation(larger.studies, @studies + [study])
+  } else {
+    not (suits(@piece, study) and can_share(@studies + [study], @piece.mass_mg + extra_mg))
+  }
+
   studies = try @order_with(study, @piece.mass_mg + extra_mg)
-  Sample { piece: Piece { ..@piece, mass_mg: chain.mass_needed(studies) }, studies }
+  mass_mg = max(@piece.mass_mg, chain.mass_needed(studies))
+  Sample { piece: Piece { ..@piece, mass_mg }, studies }
 }
 
 fn Sample.order_with(self, study: Request, mass_mg: Milligrams) -> List<Request>? {
