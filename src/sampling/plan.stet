@@ -1,8 +1,8 @@
 // The library's entry point, which turns a collection and a round into what the curator has to do.
 import json { Json }
 import ./allocation { allocate }
-import ./collection { Collection, Milligrams, Name, Piece }
-import ./cuts { Cuts }
+import ./collection { Collection, Milligrams, Name, Piece, Specimen }
+import ./cuts { Cuts, taken_from }
 import ./reasons { Reason }
 import ./round { Request, Round }
 import ./sample { Sample }
@@ -41,8 +41,25 @@ pub data Refusal { request: Name, researcher: Name, reasons: List<Reason> }
 
 pub Plan is Json
 
+spec fn CuttingInstruction.taken_from(self, specimen: Specimen) -> Int {
+  @cuts.sum(cut => cut.mass_mg + specimen.cut_waste_mg)
+}
+
+// Judged by the curator's own records, it takes nothing from the reserve.
+spec fn CuttingInstruction.is_safe_for(self, collection: Collection) -> Bool {
+  every specimen in collection.specimens {
+    if specimen.id == @specimen {
+      @taken_from(specimen) <= max(0, specimen.remaining_mg - specimen.reserve_mg)
+    }
+  }
+}
+
 // Fails with a `Mistake` if the records contradict each other.
 pub fn Plan.new(collection: Collection, round: Round) -> Plan {
+  claim if succeeds {
+    every instruction in result.cutting { instruction.is_safe_for(collection) }
+  }
+
   allocation = allocate(collection, round)
   cuts = allocation.cuts
   lent = allocation.leftovers.filter(leftover => not leftover.studies.is_empty())
@@ -59,6 +76,10 @@ pub fn Plan.new(collection: Collection, round: Round) -> Plan {
 }
 
 fn instruction_for(id: Name, cuts: Cuts) -> CuttingInstruction {
+  claim result.specimen == id
+  claim result.taken_from(cuts.catalog.specimen(id))
+    == taken_from(cuts.samples, cuts.catalog.specimen(id))
+
   specimen = cuts.catalog.specimen(id)
   own = cuts.samples.filter(cut => cut.piece.specimen == id)
   CuttingInstruction {
@@ -75,6 +96,9 @@ fn instruction_for(id: Name, cuts: Cuts) -> CuttingInstruction {
 }
 
 fn order_for(sample: Sample, origin: Origin) -> HandoverOrder {
+  claim result.sample == sample.piece.id
+  claim result.steps.map(step => step.request) == sample.studies.map(study => study.id)
+
   var steps = List<Step>(), receives_mg = sample.piece.mass_mg
   for study in sample.studies {
     passes_on_mg = receives_mg - study.consumes_mg
