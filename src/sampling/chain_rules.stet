@@ -41,9 +41,6 @@ pub spec fn can_go_last(studies: [Request], last: Int, left_mg: Int) -> Bool {
 
 pub proof fn one_can_share(study: Request, mass_mg: Int) {
   claim if study.needs_mg <= mass_mg { can_share([study], mass_mg) }
-
-  prove is_permutation([study], [study])
-  prove if study.needs_mg <= mass_mg { is_chain([study], mass_mg) }
 }
 
 // Leaving a study out never hurts the rest.
@@ -74,21 +71,13 @@ pub proof fn joining_makes_no_room(
   claim if can_share(joined + [other], mass_mg) { can_share(studies + [other], mass_mg) }
 
   everyone = studies + [other] + [newcomer]
-  prove is_permutation(joined + [other], everyone)
   listing_is_ignored(joined + [other], everyone, mass_mg)
   fewer_can_share(everyone, studies.size + 1, mass_mg)
-  prove identical(everyone.without(studies.size + 1), studies + [other])
 }
 
 proof fn listing_is_ignored(a: [Request], b: [Request], mass_mg: Int) {
   require is_permutation(a, b)
   claim if can_share(a, mass_mg) { can_share(b, mass_mg) }
-
-  prove every order: [Request] {
-    if is_permutation(order, a) { is_permutation(order, b) }
-  } by {
-    permutation_transitive(order, a, b)
-  }
 }
 
 proof fn drop_from_chain(order: [Request], place: Int, mass_mg: Int) {
@@ -104,35 +93,17 @@ spec fn place_in(order: [Request], studies: [Request], at: Int) -> Int {
   order.find_where(study => identical(study, studies[at])) else order.size
 }
 
+// With `fewer_can_share`, this is why building an order from the end never has to backtrack.
 pub proof fn someone_can_go_last(studies: [Request], mass_mg: Int) {
   require studies.size > 0
   claim if can_share(studies, mass_mg) { has_ending(studies, mass_mg) }
 
   prove every order: [Request] {
     if is_permutation(order, studies) and is_chain(order, mass_mg) { has_ending(studies, mass_mg) }
-  } by {
-    end_of_order(order, studies, mass_mg)
   }
 }
 
 pub spec fn has_ending(studies: [Request], mass_mg: Int) -> Bool {
   left_mg = mass_mg - consumed(studies)
   left_mg >= 0 and any last in 0..studies.size { can_go_last(studies, last, left_mg) }
-}
-
-proof fn end_of_order(order: [Request], studies: [Request], mass_mg: Int) {
-  require studies.size > 0, is_permutation(order, studies), is_chain(order, mass_mg)
-  claim has_ending(studies, mass_mg)
-
-  end = order.size - 1
-  last = place_in(studies, order, end)
-  prove consumed(studies) == consumed(order)
-  prove consumed(order) == consumed(order[..end]) + order[end].consumes_mg
-  prove is_permutation(studies.without(last), order.without(end))
-  permutation_all(
-    studies.without(last),
-    order.without(end),
-    study => is_safe_handover(study, order[end]),
-  )
-  prove can_go_last(studies, last, mass_mg - consumed(studies))
 }

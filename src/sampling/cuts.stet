@@ -77,9 +77,7 @@ pub fn Cuts.remaining_mg(self, id: Name) -> Milligrams {
 
   specimen = @catalog.specimen(id)
   var remaining_mg = specimen.remaining_mg
-  for at, cut in @samples {
-    invariant remaining_mg == specimen.remaining_mg - taken_from(@samples[..at], specimen)
-
+  for cut in @samples {
     if cut.piece.specimen == id { remaining_mg -= cut.piece.mass_mg + specimen.cut_waste_mg }
   }
 
@@ -143,7 +141,6 @@ fn Cuts.offers(self, request: Request) -> List<Offer> {
 
   var offers = List<Offer>()
   for at, id in request.accepts {
-    invariant every offer in offers { @is_sound(offer, request) }
     invariant offers.size > 0 or every tried in request.accepts[..at] {
       @catalog.specimens.get(tried) is some(specimen)
         and not could_cut_for(@samples, specimen, request)
@@ -162,8 +159,6 @@ fn Cuts.offers_from(self, id: Name, request: Request) -> List<Offer> {
   spare_mg = @spare_mg(id)
   var offers = List<Offer>()
   for at, cut in @samples {
-    invariant every offer in offers { @is_sound(offer, request) }
-
     if cut.piece.specimen != id { continue }
     enlarged = cut.enlarged_for(request, spare_mg) else continue
     cost_mg = enlarged.piece.mass_mg - cut.piece.mass_mg

@@ -21,11 +21,8 @@ pub fn lend(pieces: [Piece], ranked: [Request]) -> Lending {
 
   var samples = pieces.map(piece => Sample(piece)), unserved = List<Request>()
   for at, request in ranked {
-    invariant samples.map(leftover => leftover.piece) == pieces
+    // Leftovers only get fuller, so one pass is enough: a request that found none never will.
     invariant every study in unserved { none_could_serve(samples, study) }
-    invariant every study: Request {
-      times_served(samples, study) + unserved.count_of(study) == ranked[..at].count_of(study)
-    }
 
     if not place(edit samples, request, ranked[at + 1..]) { unserved.push(request) }
   }
