@@ -39,7 +39,7 @@ pub fn arrange(studies: [Request], mass_mg: Milligrams) -> List<Request>? {
 }
 
 // Returns none if the studies consume more than there is.
-pub fn mass_left(studies: [Request], mass_mg: Milligrams) -> Milligrams? {
+fn mass_left(studies: [Request], mass_mg: Milligrams) -> Milligrams? {
   claim if result is some(left) {
     left == mass_mg - consumed(studies)
   } else {

@@ -48,6 +48,7 @@ data Offer {
   spare_mg: Int,    // What the specimen could spare beforehand.
 }
 
+// Taking the offer adds just this request, and costs no more than its specimen can spare.
 spec fn Cuts.is_sound(self, offer: Offer, request: Request) -> Bool {
   piece = offer.sample.piece
   specimen = @catalog.specimens.get(piece.specimen) else return false

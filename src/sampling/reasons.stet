@@ -33,8 +33,12 @@ pub Reason is Shown {
   fn text(self) -> Text {
     match self {
       :specimen_spoiled(why) => "specimen {why.source} is spoiled for this study by {why.treatment}"
-      :cut_breaks_reserve(why) => "a new cut would take {why.needs_mg} mg and {why.waste_mg} mg of waste, but specimen {why.source} can spare {why.available_mg} mg"
-      :sharing_breaks_reserve(why) => "sharing sample {why.source} would take {why.needs_mg} mg more, but its specimen can spare {why.available_mg} mg"
+      :cut_breaks_reserve(why) =>
+        "a new cut would take {why.needs_mg} mg and {why.waste_mg} mg of waste, "
+          + "but specimen {why.source} can spare {why.available_mg} mg"
+      :sharing_breaks_reserve(why) =>
+        "sharing sample {why.source} would take {why.needs_mg} mg more, "
+          + "but its specimen can spare {why.available_mg} mg"
       :incompatible_studies(why) =>
         "no order lets it share sample {why.source} with the studies ranked ahead"
       :leftover_spoiled(why) => "leftover {why.source} is spoiled for this study by {why.treatment}"
