@@ -9,12 +9,34 @@
   out a spoiled one.
 - **What about a specimen that's already below its reserve?** It's accepted and never cut. Its
   leftovers can still be used, as they count toward neither its remaining mass nor its reserve.
+- **Should a granted study be moved to make room for another?** It isn't. A leftover counts as
+  suitable only if it can serve a request along with the better-ranked studies that it already has.
 
 ## Rules that must always hold
 1. No cut takes a specimen below its protected reserve, in whole milligrams with waste included.
 2. A sample never goes to a study after a treatment that spoils it for that study.
-3. Nothing is cut for a study that a leftover could have served.
+3. Nothing is cut for a study that a suitable leftover could serve.
 4. On any one piece, harmless tests come before destructive ones.
 5. A study gets a specimen that it accepts, and at least the mass that it needs.
 6. Every request is either granted once or refused, and it isn't refused while there's material
    for it.
+
+## Other rules
+- Requests of equal rank are served in the order that they're listed in.
+- Among suitable leftovers, a request avoids one that would suit a waiting request that accepts no
+  other specimen. Then it takes the most treated, then the lightest, then the first listed.
+- Among cuts, a request avoids one that would leave too little for what's consumed by waiting
+  requests that accept no other specimen. Then it takes the one that costs the least material, then
+  an enlarged cut over a new one, then the specimen with the most to spare, then its first listed.
+- Studies that share a cut pay its waste once. Passing a piece on wastes nothing, so a study's own
+  losses belong in its `consumes_mg`.
+- A piece travels whole. Leftovers are neither split nor pooled.
+- A study isn't spoiled by a treatment that it applies itself.
+- "Harmless first" holds within a round. What a destructive study returns can go to a harmless test
+  in a later one.
+- Names are compared exactly, and can't be blank, padded or hold control characters.
+- Ids are unique among specimens, among leftovers and among requests.
+- Any mistake in the records stops the whole round, as skipping one request could give its material
+  to a worse rank.
+- A round is rejected if a leftover's id begins with the round's name and a slash, since a new label
+  could repeat it.
