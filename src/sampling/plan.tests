@@ -31,6 +31,7 @@ fn carry_out(plan: Plan, take holdings: Collection, round: Round) -> Collection 
   }
 
   holdings.leftovers.retain(leftover => leftover.mass_mg > 0)
+  holdings.leftovers.sort_by(leftover => leftover.id)  // They're filed by label, and not as cut.
   holdings
 }
 
@@ -87,4 +88,16 @@ test "what one round leaves is used in the next, unless it was spoiled" {
   plan = Plan(later, Round { name: "autumn", requests })
   expect plan.handovers.map(order => "{order.sample} {order.steps[0].request}") == ["spring/1 date"]
   expect plan.refusals.map(refusal => refusal.request) == ["dna"]
+}
+
+test "cuts are grouped by specimen, but their leftovers are listed by label" {
+  holdings = museum([specimen("bone", 50), specimen("leaf", 50)])
+  requests = spring([
+    request("scan", 1, 0, applies: ["x-ray"], spoiled_by: ["glue"]),
+    request("photo", 1, 0, ["leaf"]),
+    request("mount", 1, 0, applies: ["glue"], spoiled_by: ["x-ray"]),
+  ])
+  expect Plan(holdings, requests).cutting[0].cuts.map(cut => cut.sample) == ["spring/1", "spring/3"]
+  expect collection_after(holdings, requests).leftovers.map(leftover => leftover.id)
+    == ["spring/1", "spring/2", "spring/3"]
 }
