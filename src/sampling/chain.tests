@@ -51,5 +51,6 @@ test "an order is found whenever there is one, and no other needs less" (
     order = found else continue
     expect order.sorted_by(study => study.id) == studies
     expect mass_needed(order) <= mass_mg and model.works(order, mass_needed(order))
+    expect studies.is_empty() or not model.any_order_works(studies, mass_needed(order) - 1)
   }
 }
