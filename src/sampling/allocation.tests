@@ -3,6 +3,8 @@ import ./model { World }
 
 fn Allocation.refused_requests(self) -> List<Request> { @refused.map(refused => refused.request) }
 
+fn Allocation.cut_specimens(self) -> List<Name> { @cuts.samples.map(cut => cut.piece.specimen) }
+
 test "a leftover of any acceptable specimen is used before a cut" {
   holdings = museum([specimen("bone", 900), specimen("tooth", -1)], [piece("chip", "tooth", 10)])
   allocation = allocate(holdings, spring([request("dna", 10, 10, ["bone", "tooth"])]))
@@ -19,6 +21,18 @@ test "a leftover counts as having had its specimen's treatments" {
 test "scarce material goes to the better rank, wherever it's listed" {
   listed = spring([request("second", 10, 10, rank: 2), request("first", 10, 10)])
   expect ids_of(allocate(museum([specimen("bone", 15)]), listed).refused_requests()) == "second"
+}
+
+test "a round's cuts steer away from what a later request depends on" {
+  holdings = museum([specimen("bone", 20), specimen("tooth", 15)])
+  listed = spring([request("dna", 10, 10, ["bone", "tooth"]), request("date", 6, 6, rank: 2)])
+  expect allocate(holdings, listed).cut_specimens() == ["tooth", "bone"]
+}
+
+test "no cut steers away for a request that a leftover serves" {
+  holdings = museum([specimen("bone", 20), specimen("tooth", 15)], [piece("chip", "bone", 6)])
+  listed = spring([request("dna", 10, 10, ["bone", "tooth"]), request("date", 6, 6, rank: 2)])
+  expect allocate(holdings, listed).cut_specimens() == ["bone"]
 }
 
 test "a round can't give out the labels of an earlier one" {

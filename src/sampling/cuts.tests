@@ -47,6 +47,34 @@ test "a request with a choice leaves room for one without, if that one has a cha
   expect cuts_for(specimens, [dna, request("date", 99, 99)]) == ["10 bone: dna"]
 }
 
+test "no room is left for a request that the specimen is spoiled for" {
+  specimens: List<Specimen> = [specimen("bone", 20, ["glue"]), specimen("tooth", 15)]
+  ranked = [request("dna", 10, 10, ["bone", "tooth"]), request("date", 6, 6, spoiled_by: ["glue"])]
+  expect cuts_for(specimens, ranked) == ["10 bone: dna"]
+}
+
+test "joining a cut for free crowds nobody out, even on a specimen that's in demand" {
+  ranked = [
+    request("dna", 10, 10),
+    request("photo", 10, 0, ["bone", "tooth"]),
+    request("date", 6, 6),
+    request("diet", 6, 6),
+  ]
+  expect cuts_for([specimen("bone", 25), specimen("tooth", 900)], ranked)
+    == ["16 bone: photo dna date"]
+}
+
+test "a cut is enlarged if a new one would cost the same" {
+  tooth = Specimen { ..specimen("tooth", 900), cut_waste_mg: 0 }
+  ranked = [request("dna", 10, 10), request("date", 10, 10, ["tooth", "bone"])]
+  expect cuts_for([specimen("bone", 50), tooth], ranked) == ["20 bone: dna date"]
+}
+
+test "between equal specimens, the one that the request lists first is cut" {
+  dna = request("dna", 10, 10, ["tooth", "bone"])
+  expect cuts_for([specimen("bone", 50), specimen("tooth", 50)], [dna]) == ["10 tooth: dna"]
+}
+
 test "a better rank never gives up its only choice" {
   expect cuts_for([specimen("bone", 20)], [request("dna", 10, 10), request("date", 6, 6)])
     == ["10 bone: dna"]

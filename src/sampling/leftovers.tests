@@ -32,3 +32,20 @@ test "a request with a choice leaves a leftover for one without" {
   expect lent([piece("chip", "bone", 10), piece("root", "tooth", 50)], ranked)
     == ["date", "dna", ""]
 }
+
+test "a leftover isn't left for a request that it's spoiled for" {
+  ranked = [request("dna", 10, 10, ["bone", "tooth"]), request("date", 9, 9, spoiled_by: ["glue"])]
+  expect lent([piece("chip", "bone", 10, ["glue"]), piece("root", "tooth", 50)], ranked)
+    == ["dna", "", "date"]
+}
+
+test "a leftover isn't left for a request that it's too light for" {
+  ranked = [request("dna", 10, 10, ["bone", "tooth"]), request("date", 11, 1)]
+  expect lent([piece("chip", "bone", 10), piece("root", "tooth", 50)], ranked)
+    == ["dna", "", "date"]
+}
+
+test "between equal leftovers, the one that the collection lists first is used" {
+  dna = request("dna", 10, 10, ["tooth", "bone"])
+  expect lent([piece("chip", "bone", 10), piece("root", "tooth", 10)], [dna]) == ["dna", "", ""]
+}
