@@ -1,5 +1,6 @@
 // What the museum holds: its specimens, and the pieces that are left from earlier sampling.
 import json { Json }
+import unicode
 
 pub type Milligrams = Int where it >= 0
 
@@ -7,7 +8,9 @@ pub type Milligrams = Int where it >= 0
 pub type Name = Text where is_name(it), "must be printable text, with no space at either end"
 
 fn is_name(text: Str) -> Bool {
-  not text.is_empty() and text == text.trim() and not text.chars.any(c => c.is_unsafe_to_print())
+  not text.is_empty()
+    and text == unicode.trim(text)
+    and not text.chars.any(c => c.is_unsafe_to_print())
 }
 
 pub data Specimen {

@@ -27,3 +27,8 @@ test "a name can't be blank, padded or able to forge a line of a report" {
   expect not is_name(each("", " ", "bone ", " bone", "bone\nleaf"))
   expect is_name(each("NHM 1887.4/b", "Zoë Müller"))
 }
+
+test "a space that isn't ASCII is padding too" {
+  expect not is_name(each("\u{a0}", "glue\u{a0}", "\u{3000}glue"))
+  expect is_name("gold\u{a0}coat")
+}
