@@ -1,3 +1,5 @@
+import random
+import ./curator
 import ./fixtures { ids_of, museum, piece, request, specimen, spring }
 import ./model { World }
 
@@ -71,5 +73,24 @@ test "no request is refused while a new or a larger cut could serve it" (world: 
 test "no cut is a milligram heavier than its studies need" (world: World) {
   for cut in allocate(world.collection(), world.round()).cuts.samples {
     expect not model.any_order_works(cut.studies, cut.piece.mass_mg - 1)
+  }
+}
+
+fn describe(held: Piece, studies: [Request]) -> Text {
+  "{held.id}, {held.mass_mg} mg of {held.specimen}: {ids_of(studies.sorted_by(study => study.id))}"
+}
+
+// Preferences only matter in a busy round, which generated worlds seldom are.
+test "a round is decided as a curator would decide it by hand" (seed: u64) {
+  var rng = random.new(seed)
+  for _ in 0..10 {
+    world = model.busy_world(edit rng)
+    allocation = allocate(world.collection(), world.round())
+    by_hand = curator.decide(world.collection(), world.round())
+    expect allocation.leftovers.map(lent => describe(lent.piece, lent.studies))
+      == by_hand.leftovers.map(lent => describe(lent.piece, lent.studies))
+    expect allocation.cuts.samples.map(cut => describe(cut.piece, cut.studies))
+      == by_hand.cuts.map(cut => describe(cut.piece, cut.studies))
+    expect allocation.refused_requests() == by_hand.refused
   }
 }

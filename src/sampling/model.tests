@@ -1,5 +1,6 @@
 // Small generated cases, and a slow model that judges them by trying every order. The model calls
 // none of the library's code.
+import random
 import ./collection { Collection, Name, Specimen }
 import ./fixtures { museum, piece, request, specimen, spring }
 import ./round { Request, Round }
@@ -68,6 +69,52 @@ pub fn World.round(self) -> Round {
   drawn = @studies.filter_map(study => study)
   spring(List.filled_by(drawn.size, at => study_of(drawn[at], at)))
 }
+
+// A world with every request and most leftovers present, and every value equally likely.
+pub fn busy_world(edit rng: random.Rng) -> World {
+  var world = World {
+    bone: draw_specimen(edit rng),
+    leaf: draw_specimen(edit rng),
+    leftovers: [none; 3],
+    studies: [none; 7],
+  }
+
+  for edit leftover in world.leftovers {
+    if rng.below(4) == 0 { continue }
+    leftover = DrawnLeftover {
+      source: draw_accepted(edit rng),
+      size: rng.below(7),
+      treated: draw_treated(edit rng),
+    }
+  }
+
+  for edit study in world.studies { study = draw_study(edit rng) }
+  world
+}
+
+fn draw_specimen(edit rng: random.Rng) -> DrawnSpecimen {
+  DrawnSpecimen {
+    size: rng.below(7),
+    offset_mg: rng.below(7),
+    waste_mg: rng.below(7),
+    treated: draw_treated(edit rng),
+  }
+}
+
+fn draw_study(edit rng: random.Rng) -> DrawnStudy {
+  DrawnStudy {
+    rank: rng.below(7),
+    accepts: draw_accepted(edit rng),
+    extra_mg: rng.below(7),
+    consumes_mg: rng.below(7),
+    applies: draw_treated(edit rng),
+    spoiled_by: draw_treated(edit rng),
+  }
+}
+
+fn draw_treated(edit rng: random.Rng) -> Treated { Treated.all[rng.below(Treated.all.size)] }
+
+fn draw_accepted(edit rng: random.Rng) -> Accepted { Accepted.all[rng.below(Accepted.all.size)] }
 
 // The smallest ones start below their reserve.
 fn specimen_of(drawn: DrawnSpecimen, id: Name) -> Specimen {

@@ -1,0 +1,111 @@
+// A curator who decides a whole round by hand, following NOTES.md and trying every order of
+// studies. Like the rest of the model, it calls none of the library's code.
+import ./collection { Collection, Name, Piece, Specimen }
+import ./fixtures { piece }
+import ./model { any_order_works }
+import ./round { Request, Round }
+
+// A piece and its studies, in no particular order.
+pub data Grant { piece: Piece, studies: List<Request> }
+
+pub data Decision { leftovers: List<Grant>, cuts: List<Grant>, refused: List<Request> }
+
+// A way to cut for a request. `at` is past the planned cuts if it's a new one.
+data Choice { at: Int, grant: Grant, drawbacks: (Bool, Int, Bool, Int) }
+
+pub fn decide(collection: Collection, round: Round) -> Decision {
+  var leftovers = collection.leftovers.map(leftover => unlent(leftover, collection))
+  var unserved = List<Request>()
+  ranked = round.requests.sorted_by(request => request.rank)
+  for at, request in ranked {
+    if not lend(edit leftovers, request, ranked[at + 1..]) { unserved.push(request) }
+  }
+
+  var cuts = List<Grant>(), refused = List<Request>()
+  for at, request in unserved {
+    label: Name = "{round.name}/{cuts.size + 1}"
+    choices = request.accepts.flat_map(id => {
+      choices_in(specimen_in(collection, id), cuts, label, request, unserved[at + 1..])
+    })
+
+    match choices.min_by(choice => choice.drawbacks) {
+      none => refused.push(request)
+      some(best) if best.at == cuts.size => cuts.push(best.grant)
+      some(best) => cuts[best.at] = best.grant
+    }
+  }
+
+  Decision { leftovers, cuts, refused }
+}
+
+fn specimen_in(collection: Collection, id: Name) -> Specimen {
+  collection.specimens.first_where(specimen => specimen.id == id) else panic("no such specimen")
+}
+
+fn unlent(leftover: Piece, collection: Collection) -> Grant {
+  undergone = leftover.treatments + specimen_in(collection, leftover.specimen).treatments
+  Grant { piece: Piece { ..leftover, treatments: Set.of(undergone).keys() }, studies: [] }
+}
+
+// The waiting requests that accept only this piece's specimen, and that the piece wouldn't spoil.
+fn dependents(material: Piece, waiting: [Request]) -> List<Request> {
+  waiting.filter(other => {
+    other.accepts.all(id => id == material.specimen)
+      and not other.spoiled_by.any(treatment => material.treatments.has(treatment))
+  })
+}
+
+fn lend(edit leftovers: List<Grant>, request: Request, waiting: [Request]) -> Bool {
+  var suitable = List<(Bool, Int, Int, Int)>()
+  for at, leftover in leftovers {
+    held = leftover.piece
+    if request.accepts.has(held.specimen)
+        and any_order_works(leftover.studies + [request], held.mass_mg, held.treatments) {
+      is_wanted = dependents(held, waiting).any(other => other.needs_mg <= held.mass_mg)
+      suitable.push((is_wanted, -held.treatments.size, held.mass_mg, at))
+    }
+  }
+
+  (_, _, _, best) = suitable.min() else return false
+  leftovers[best].studies.push(request)
+  true
+}
+
+fn choices_in(
+  source: Specimen,
+  cuts: [Grant],
+  label: Name,
+  request: Request,
+  waiting: [Request],
+) -> List<Choice> {
+  own = cuts.filter(cut => cut.piece.specimen == source.id)
+  taken_mg = own.sum(cut => cut.piece.mass_mg + source.cut_waste_mg)
+  spare_mg = source.remaining_mg - taken_mg - source.reserve_mg
+  uncut = Grant { piece: piece(label, source.id, 0, source.treatments), studies: [] }
+  hopeful = dependents(uncut.piece, waiting).filter(other => other.consumes_mg <= spare_mg)
+  wanted_mg = hopeful.sum(other => other.consumes_mg)
+
+  var choices = List<Choice>()
+  for at, cut in cuts + [uncut] {
+    if cut.piece.specimen != source.id { continue }
+    is_new = at == cuts.size
+    waste_mg = if is_new { source.cut_waste_mg } else { 0 }
+    studies = cut.studies + [request]
+    mass_mg = lightest_piece(studies, source.treatments) else continue
+    cost_mg = mass_mg - cut.piece.mass_mg + waste_mg
+    if cost_mg > spare_mg { continue }
+
+    crowds_out = cost_mg > 0 and cost_mg + wanted_mg > spare_mg
+    grant = Grant { piece: Piece { ..cut.piece, mass_mg }, studies }
+    choices.push(Choice { at, grant, drawbacks: (crowds_out, cost_mg, is_new, -spare_mg) })
+  }
+
+  choices
+}
+
+fn lightest_piece(studies: [Request], treatments: [Name]) -> Int? {
+  var mass_mg = studies.sum(study => study.needs_mg)
+  if not any_order_works(studies, mass_mg, treatments) { return none }
+  while any_order_works(studies, mass_mg - 1, treatments) { mass_mg -= 1 }
+  mass_mg
+}
