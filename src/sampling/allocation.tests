@@ -40,6 +40,7 @@ test "no cut steers away for a request that a leftover serves" {
 test "a round can't give out the labels of an earlier one" {
   holdings = museum([specimen("bone", 900)], [piece("spring/1", "bone", 10)])
   expect allocate(holdings, spring([])) fails :round_name_reused("spring/1")
+  expect allocate(holdings, Round { name: "spr", requests: [] }) succeeds
 }
 
 test "no request is cut for or refused while a leftover could serve it" (world: World) {

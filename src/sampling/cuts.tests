@@ -44,6 +44,7 @@ test "a request with a choice leaves room for one without, if that one has a cha
   dna = request("dna", 10, 10, ["bone", "tooth"])
   expect cuts_for(specimens, [dna, request("date", 6, 6)]) == ["10 tooth: dna", "6 bone: date"]
   expect cuts_for(specimens, [dna, request("date", 5, 5)]) == ["15 bone: dna date"]
+  expect cuts_for(specimens, [dna, request("date", 20, 20)]) == ["10 tooth: dna"]
   expect cuts_for(specimens, [dna, request("date", 99, 99)]) == ["10 bone: dna"]
 }
 

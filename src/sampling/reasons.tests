@@ -45,3 +45,30 @@ test "a reason gives what was spare at the request's own turn" {
   expect reasons_for(museum([specimen("bone", 40)]), requests)
     == ["a new cut would take 50 mg and 5 mg of waste, but specimen bone can spare 40 mg"]
 }
+
+test "a leftover is judged by the mass that's needed, and not by what's consumed" {
+  holdings = museum([specimen("bone", 0)], [piece("chip", "bone", 9)])
+  expect reasons_for(holdings, [request("dna", 10, 1)])[0]
+    == "leftover chip weighs 9 mg, but 10 mg is needed"
+}
+
+test "a leftover's reason can be a treatment of its specimen" {
+  holdings = museum([specimen("bone", 90, ["glue"])], [piece("chip", "bone", 50)])
+  expect reasons_for(holdings, [request("dna", 10, 10, spoiled_by: ["glue"])]) == [
+    "leftover chip is spoiled for this study by glue",
+    "specimen bone is spoiled for this study by glue",
+  ]
+}
+
+test "a reason says how much a cut would grow, and leaves out other specimens' cuts" {
+  holdings = museum([specimen("bone", 16), specimen("leaf", 90)])
+  requests: List<Request> = [
+    request("veins", 9, 0, ["leaf"]),
+    request("photo", 10, 0),
+    request("dna", 14, 12),
+  ]
+  expect reasons_for(holdings, requests) == [
+    "sharing sample spring/2 would take 4 mg more, but its specimen can spare 1 mg",
+    "a new cut would take 14 mg and 5 mg of waste, but specimen bone can spare 1 mg",
+  ]
+}
