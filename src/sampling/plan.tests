@@ -1,3 +1,4 @@
+import random
 import ./fixtures { museum, piece, request, specimen, spring }
 import ./model { World }
 
@@ -27,7 +28,9 @@ fn carry_out(plan: Plan, take holdings: Collection, round: Round) -> Collection 
     edit held =
       holdings.leftovers.first_where(other => other.id == order.sample) else panic("no such sample")
     expect held.specimen == order.specimen
-    hand_over(order.steps, edit held, round)
+    source = holdings.specimens.first_where(other => other.id == order.specimen)
+      else panic("no such specimen")
+    hand_over(order.steps, edit held, source, round)
   }
 
   holdings.leftovers.retain(leftover => leftover.mass_mg > 0)
@@ -49,7 +52,7 @@ fn make_cuts(instruction: CuttingInstruction, edit holdings: Collection) {
   expect instruction.after_mg == source.remaining_mg
 }
 
-fn hand_over(steps: [Step], edit held: Piece, round: Round) {
+fn hand_over(steps: [Step], edit held: Piece, source: Specimen, round: Round) {
   var is_damaged = false
   for step in steps {
     study =
@@ -57,6 +60,7 @@ fn hand_over(steps: [Step], edit held: Piece, round: Round) {
     expect study.accepts.has(held.specimen)
     expect held.mass_mg == step.receives_mg and held.mass_mg >= study.needs_mg
     expect study.spoiled_by.all(treatment => not held.treatments.has(treatment))
+    expect study.spoiled_by.all(treatment => not source.treatments.has(treatment))
     expect study.consumes_mg > 0 or not is_damaged
     is_damaged = study.consumes_mg > 0
     held.mass_mg -= study.consumes_mg
@@ -69,6 +73,18 @@ test "carrying out a plan does no harm, and leaves what was predicted" (world: W
   plan = Plan(world.collection(), world.round())
   expect carry_out(plan, world.collection(), world.round())
     == collection_after(world.collection(), world.round())
+}
+
+test "round after round does no harm, and the records keep up with the shelves" (seed: u64) {
+  var rng = random.new(seed)
+  var records = model.busy_world(edit rng).collection()
+  var shelves = records
+  for year in 1..=5 {
+    round = Round { ..model.busy_world(edit rng).round(), name: "year {year}" }
+    shelves = carry_out(Plan(records, round), shelves, round)
+    records = collection_after(records, round)
+    expect records == shelves
+  }
 }
 
 test "every request gets one answer, and every refusal a reason" (world: World) {
