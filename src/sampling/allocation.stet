@@ -1,6 +1,7 @@
 // Decides a round: which piece each request gets, if any.
 import ./collection { Catalog, Collection, Mistake, Name, Piece, Specimen }
-import ./cuts { Cuts, could_cut_for, keeps_reserve }
+import ./cut_rules { could_cut_for, keeps_reserve }
+import ./cuts { Cuts }
 import ./leftovers { none_could_serve }
 import ./reasons { Reason }
 import ./round { Request, Round }
@@ -54,7 +55,7 @@ pub fn allocate(collection: Collection, round: Round) -> Allocation {
     }
   }
 
-  // Nobody is refused who could have had a leftover, or a cut of their own.
+  // Nobody is refused who could have had a leftover, a cut of their own or a share of a larger one.
   claim if succeeds {
     every refusal in result.refused {
       none_could_serve(result.leftovers, refusal.request)

@@ -1,8 +1,9 @@
 // Plans new cuts. This is the only module that takes anything from a specimen.
-import ./chain_rules { spoils }
+import ./chain_rules
 import ./collection { Catalog, Milligrams, Name, Piece, Specimen }
+import ./cut_rules { could_cut_for, could_join, keeps_reserve, taken_from }
 import ./round { Request }
-import ./sample { Sample, times_served }
+import ./sample { Sample, suits, times_served }
 
 pub type Cuts {
   pub readonly catalog: Catalog,
@@ -13,28 +14,6 @@ pub type Cuts {
   claim every cut in @samples {
     @catalog.specimens.get(cut.piece.specimen)?.treatments == cut.piece.treatments
   }
-
-// What these cuts take from the specimen, waste included.
-pub spec fn taken_from(cuts: [Sample], specimen: Specimen) -> Int {
-  cuts.sum(cut => if cut.piece.specimen == specimen.id {
-    cut.piece.mass_mg + specimen.cut_waste_mg
-  } else {
-    0
-  })
-}
-
-pub spec fn keeps_reserve(cuts: [Sample], specimen: Specimen) -> Bool {
-  taken_mg = taken_from(cuts, specimen)
-  taken_mg == 0 or specimen.remaining_mg - taken_mg >= specimen.reserve_mg
-}
-
-// After these cuts, the specimen could still give the study a piece of its own.
-pub spec fn could_cut_for(cuts: [Sample], specimen: Specimen, study: Request) -> Bool {
-  left_mg = specimen.remaining_mg - taken_from(cuts, specimen)
-  study.accepts.has(specimen.id)
-    and not spoils(specimen.treatments, study)
-    and left_mg - study.needs_mg - specimen.cut_waste_mg >= specimen.reserve_mg
-}
 
 pub spec fn Cuts.cannot_cut_for(self, study: Request) -> Bool {
   every _, specimen in @catalog.specimens { not could_cut_for(@samples, specimen, study) }
@@ -56,10 +35,8 @@ spec fn Cuts.is_sound(self, offer: Offer, request: Request) -> Bool {
   piece.treatments == specimen.treatments
     and if offer.replaces is some(at) {
       at < @samples.size
-        and @samples[at].piece.specimen == piece.specimen
+        and offer.sample.enlarges(@samples[at], request)
         and piece.mass_mg - @samples[at].piece.mass_mg <= spare_mg
-        and piece.mass_mg >= @samples[at].piece.mass_mg
-        and is_permutation(offer.sample.studies, @samples[at].studies + [request])
     } else {
       piece.mass_mg + specimen.cut_waste_mg <= spare_mg
         and is_permutation(offer.sample.studies, [request])
@@ -106,8 +83,10 @@ pub fn Cuts.serve(edit self, request: Request, waiting: [Request]) -> Bool {
   offers = @offers(request)
   chosen = offers.min_by(offer => drawbacks(offer, waiting)) else return false
   if chosen.replaces is some(at) {
+    proof cut_rules.enlarging_makes_no_room(@samples, at, chosen.sample, request)
     @samples[at] = chosen.sample
   } else {
+    proof cut_rules.cutting_makes_no_room(@samples, chosen.sample)
     @samples.push(chosen.sample)
   }
 
@@ -160,6 +139,12 @@ fn Cuts.offers_from(self, id: Name, request: Request) -> List<Offer> {
   spare_mg = @spare_mg(id)
   var offers = List<Offer>()
   for at, cut in @samples {
+    invariant offers.size > 0 or every tried in @samples[..at] {
+      not (tried.piece.specimen == id
+        and suits(tried.piece, request)
+        and could_join(tried, request, spare_mg))
+    }
+
     if cut.piece.specimen != id { continue }
     enlarged = cut.enlarged_for(request, spare_mg) else continue
     cost_mg = enlarged.piece.mass_mg - cut.piece.mass_mg

@@ -2,7 +2,8 @@
 import json { Json }
 import ./allocation { allocate }
 import ./collection { Collection, Milligrams, Name, Piece, Specimen }
-import ./cuts { Cuts, taken_from }
+import ./cut_rules { taken_from }
+import ./cuts { Cuts }
 import ./reasons { Reason }
 import ./round { Request, Round }
 import ./sample { Sample }

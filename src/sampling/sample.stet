@@ -27,6 +27,13 @@ pub spec fn Sample.extends(self, earlier: Sample, study: Request) -> Bool {
     }
 }
 
+// This is the `earlier` cut with one more study, and perhaps more mass.
+pub spec fn Sample.enlarges(self, earlier: Sample, study: Request) -> Bool {
+  @piece == Piece { ..earlier.piece, mass_mg: @piece.mass_mg }
+    and @piece.mass_mg >= earlier.piece.mass_mg
+    and is_permutation(@studies, earlier.studies + [study])
+}
+
 pub spec fn times_served(samples: [Sample], study: Request) -> Int {
   samples.sum(sample => sample.studies.count_of(study))
 }
@@ -52,9 +59,7 @@ pub fn Sample.shared_with(self, study: Request) -> Sample? {
 // The same for a piece that hasn't been cut yet, and so can grow, by `extra_mg` at most.
 pub fn Sample.enlarged_for(self, study: Request, extra_mg: Milligrams) -> Sample? {
   claim if result is some(larger) {
-    larger.piece == Piece { ..@piece, mass_mg: larger.piece.mass_mg }
-      and @piece.mass_mg <= larger.piece.mass_mg <= @piece.mass_mg + extra_mg
-      and is_permutation(larger.studies, @studies + [study])
+    larger.enlarges(self, study) and larger.piece.mass_mg <= @piece.mass_mg + extra_mg
   } else {
     not (suits(@piece, study) and can_share(@studies + [study], @piece.mass_mg + extra_mg))
   }
