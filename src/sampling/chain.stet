@@ -11,6 +11,11 @@ import ./round { Request }
 pub fn arrange(studies: [Request], mass_mg: Milligrams) -> List<Request>? {
   claim if result is some(found) { is_permutation(found, studies) and is_chain(found, mass_mg) }
   claim if result is none { not can_share(studies, mass_mg) }
+  claim if result is some(found) {
+    every other_mg: Milligrams {
+      if can_share(studies, other_mg) { has_enough(found, other_mg) }
+    }
+  }
 
   prove if can_share(studies, mass_mg) and studies.size > 0 { consumed(studies) <= mass_mg } by {
     chain_rules.someone_can_go_last(studies, mass_mg)
@@ -25,11 +30,24 @@ pub fn arrange(studies: [Request], mass_mg: Milligrams) -> List<Request>? {
       every later in order { is_safe_handover(earlier, later) }
     }
 
-    invariant if can_share(studies, mass_mg) { can_share(waiting, mass_mg) }
+    invariant every other_mg: Milligrams {
+      if can_share(studies, other_mg) {
+        can_share(waiting, other_mg) and has_enough(order, other_mg - consumed(waiting))
+      }
+    }
 
     proof chain_rules.someone_can_go_last(waiting, mass_mg)
     last = try best_last(waiting, left_mg)
-    proof chain_rules.fewer_can_share(waiting, last, mass_mg)
+    prove every other_mg: Milligrams {
+      if can_share(waiting, other_mg) {
+        can_share(waiting.without(last), other_mg)
+          and can_go_last(waiting, last, other_mg - consumed(waiting))
+      }
+    } by {
+      chain_rules.someone_can_go_last(waiting, other_mg)
+      chain_rules.fewer_can_share(waiting, last, other_mg)
+    }
+
     study = waiting.remove(last)
     left_mg += study.consumes_mg
     order.insert(0, study)
@@ -71,7 +89,9 @@ pub fn mass_needed(order: [Request]) -> Milligrams {
 // goes last, so that a newcomer doesn't jump the queue for no reason.
 fn best_last(studies: [Request], left_mg: Milligrams) -> Size? {
   claim if result is some(last) {
-    can_go_last(studies, last, left_mg)
+    can_go_last(studies, last, left_mg) and every other in 0..studies.size {
+      not can_go_last(studies, other, studies[last].needs_mg - studies[last].consumes_mg - 1)
+    }
   } else {
     every last in 0..studies.size { not can_go_last(studies, last, left_mg) }
   }
@@ -79,11 +99,12 @@ fn best_last(studies: [Request], left_mg: Milligrams) -> Size? {
   var best: Size? = none, most_mg: Int = left_mg
   for at, study in reverse studies {
     invariant most_mg <= left_mg
+    invariant every other in at..studies.size { not can_go_last(studies, other, most_mg) }
     invariant if best is some(last) {
       can_go_last(studies, last, left_mg)
+        and most_mg == studies[last].needs_mg - studies[last].consumes_mg - 1
     } else {
       most_mg == left_mg
-        and every last in at..studies.size { not can_go_last(studies, last, left_mg) }
     }
 
     returns_mg = study.needs_mg - study.consumes_mg

@@ -94,7 +94,7 @@ pub proof fn joining_makes_no_room(
   fewer_can_share(everyone, studies.size + 1, mass_mg)
 }
 
-proof fn listing_is_ignored(a: [Request], b: [Request], mass_mg: Int) {
+pub proof fn listing_is_ignored(a: [Request], b: [Request], mass_mg: Int) {
   require is_permutation(a, b)
   claim if can_share(a, mass_mg) { can_share(b, mass_mg) }
 }

@@ -11,6 +11,7 @@ pub type Cuts {
   pub readonly samples: List<Sample>,  // One for each cut.
 }
   claim every _, specimen in @catalog.specimens { keeps_reserve(@samples, specimen) }
+  claim every cut in @samples { cut.is_lightest() }
   claim every cut in @samples {
     @catalog.specimens.get(cut.piece.specimen)?.treatments == cut.piece.treatments
   }
@@ -33,6 +34,7 @@ spec fn Cuts.is_sound(self, offer: Offer, request: Request) -> Bool {
   specimen = @catalog.specimens.get(piece.specimen) else return false
   spare_mg = max(0, specimen.remaining_mg - taken_from(@samples, specimen) - specimen.reserve_mg)
   piece.treatments == specimen.treatments
+    and offer.sample.is_lightest()
     and if offer.replaces is some(at) {
       at < @samples.size
         and offer.sample.enlarges(@samples[at], request)

@@ -34,6 +34,9 @@ pub spec fn Sample.enlarges(self, earlier: Sample, study: Request) -> Bool {
     and is_permutation(@studies, earlier.studies + [study])
 }
 
+// No order of its studies would do with a milligram less.
+pub spec fn Sample.is_lightest(self) -> Bool { not can_share(@studies, @piece.mass_mg - 1) }
+
 pub spec fn times_served(samples: [Sample], study: Request) -> Int {
   samples.sum(sample => sample.studies.count_of(study))
 }
@@ -64,8 +67,20 @@ pub fn Sample.enlarged_for(self, study: Request, extra_mg: Milligrams) -> Sample
     not (suits(@piece, study) and can_share(@studies + [study], @piece.mass_mg + extra_mg))
   }
 
+  claim if result is some(larger) and (@piece.mass_mg == 0 or @is_lightest()) {
+    larger.is_lightest()
+  }
+
   studies = try @order_with(study, @piece.mass_mg + extra_mg)
   mass_mg = max(@piece.mass_mg, chain.mass_needed(studies))
+  prove if can_share(studies, mass_mg - 1) {
+    mass_mg == @piece.mass_mg and mass_mg > 0 and not @is_lightest()
+  } by {
+    chain_rules.listing_is_ignored(studies, @studies + [study], mass_mg - 1)
+    chain_rules.sharing_needs_no_less(@studies, study, mass_mg - 1)
+    chain_rules.fewer_can_share(@studies + [study], @studies.size, mass_mg - 1)
+  }
+
   Sample { piece: Piece { ..@piece, mass_mg }, studies }
 }
 
