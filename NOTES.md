@@ -1,6 +1,11 @@
 # Notes
 
 ## Open questions
+- **May steering help a worse rank at a better one's expense?** Today it can. If rank 1 has a
+  choice, it may steer away from what rank 3 depends on, and so use up what rank 2 would have had.
+  Rank 2 is then refused, though it would have been granted had rank 3 not applied. The material
+  goes to rank 1, so rule 7 holds. Dropping steering would end this, but refuse some requests that
+  are granted now. The test "steering for a worse rank…" in allocation.tests has an example.
 - **What makes a test harmless?** Here, that it consumes no mass. It may still apply a treatment, as
   a CT scan applies X-rays. If that would spoil a destructive study, the two get separate samples,
   since a harmless test never goes second.
@@ -20,6 +25,7 @@
 5. A study gets a specimen that it accepts, and at least the mass that it needs.
 6. Every request is either granted once or refused, and it isn't refused while there's material
    for it.
+7. No request is refused, or misses a leftover, for lack of material that goes to a worse rank.
 
 ## Other rules
 - Requests of equal rank are served in the order that they're listed in.

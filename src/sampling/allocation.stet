@@ -2,9 +2,10 @@
 import ./collection { Catalog, Collection, Mistake, Name, Piece, Specimen }
 import ./cut_rules { could_cut_for, keeps_reserve }
 import ./cuts { Cuts }
-import ./leftovers { none_could_serve }
+import ./leftovers { none_could_make_way, none_could_serve }
+import ./rank_rules { has_room, portions, serves_none_worse }
 import ./reasons { Reason }
-import ./round { Request, Round }
+import ./round { Rank, Request, Round }
 import ./sample { Sample, times_served }
 
 pub data Refused { request: Request, reasons: List<Reason> }
@@ -65,6 +66,28 @@ pub fn allocate(collection: Collection, round: Round) -> Allocation {
     }
   }
 
+  // Nobody misses out on a leftover because a worse rank was given it.
+  claim if succeeds {
+    every study: Request {
+      if times_served(result.cuts.samples, study) + times_refused(result.refused, study) > 0 {
+        none_could_make_way(result.leftovers, study)
+      }
+    }
+  }
+
+  // Nobody is refused for lack of what's cut for worse ranks.
+  claim if succeeds {
+    every refusal in result.refused {
+      every specimen in collection.specimens {
+        every rank: Rank {
+          if rank >= refusal.request.rank {
+            not has_room(portions(result.cuts.samples), rank, specimen, refusal.request)
+          }
+        }
+      }
+    }
+  }
+
   // A Sample's own claims rest on what its piece is said to be, so the pieces match the records.
   claim if succeeds {
     every cut in result.cuts.samples {
@@ -97,9 +120,21 @@ pub fn allocate(collection: Collection, round: Round) -> Allocation {
       none_could_serve(lending.samples, refusal.request) and cuts.cannot_cut_for(refusal.request)
     }
 
+    invariant if at < lending.unserved.size {
+      serves_none_worse(cuts.samples, lending.unserved[at].rank)
+    }
+
+    invariant every refusal in refused {
+      every rank: Rank {
+        if rank >= refusal.request.rank { cuts.is_full_at(rank, refusal.request) }
+      }
+    }
+
     if not cuts.serve(request, lending.unserved[at + 1..]) {
       refused.push(Refused { request, reasons: reasons.explain(request, pieces, cuts) })
     }
+
+    proof cuts.is_full_for_later_ranks()
   }
 
   Allocation { leftovers: lending.samples, cuts, refused }

@@ -31,6 +31,16 @@ test "a round's cuts steer away from what a later request depends on" {
   expect allocate(holdings, listed).cut_specimens() == ["tooth", "bone"]
 }
 
+// This is the first open question in NOTES.md.
+test "steering for a worse rank can use up what a middle rank would have had" {
+  holdings = museum([specimen("bone", 20), specimen("tooth", 15)])
+  dna = request("dna", 10, 10, ["bone", "tooth"], spoiled_by: ["x-ray"])
+  scan = request("scan", 10, 0, ["tooth"], applies: ["x-ray"], rank: 2)
+  date = request("date", 6, 6, rank: 3)
+  expect allocate(holdings, spring([dna, scan])).refused.is_empty()
+  expect allocate(holdings, spring([dna, scan, date])).refused_requests() == [scan]
+}
+
 test "no cut steers away for a request that a leftover serves" {
   holdings = museum([specimen("bone", 20), specimen("tooth", 15)], [piece("chip", "bone", 6)])
   listed = spring([request("dna", 10, 10, ["bone", "tooth"]), request("date", 6, 6, rank: 2)])

@@ -2,7 +2,8 @@
 import ./chain_rules
 import ./collection { Catalog, Milligrams, Name, Piece, Specimen }
 import ./cut_rules { could_cut_for, could_join, keeps_reserve, taken_from }
-import ./round { Request }
+import ./rank_rules { has_room, makes_no_room_above, portions, serves_none_worse }
+import ./round { Rank, Request }
 import ./sample { Sample, suits, times_served }
 
 pub type Cuts {
@@ -18,6 +19,27 @@ pub type Cuts {
 
 pub spec fn Cuts.cannot_cut_for(self, study: Request) -> Bool {
   every _, specimen in @catalog.specimens { not could_cut_for(@samples, specimen, study) }
+}
+
+// The same, even if the cuts only served the studies down to this rank.
+pub spec fn Cuts.is_full_at(self, rank: Rank, study: Request) -> Bool {
+  every _, specimen in @catalog.specimens {
+    not has_room(portions(@samples), rank, specimen, study)
+  }
+}
+
+pub proof fn Cuts.is_full_for_later_ranks(self) {
+  claim every study: Request {
+    every rank: Rank {
+      if serves_none_worse(@samples, rank) and @cannot_cut_for(study) { @is_full_at(rank, study) }
+    }
+  } by {
+    prove every _, specimen in @catalog.specimens {
+      not has_room(portions(@samples), rank, specimen, study)
+    } by {
+      rank_rules.nobody_to_strike_out(@samples, rank, specimen, study)
+    }
+  }
 }
 
 // One way to serve a request.
@@ -82,13 +104,21 @@ pub fn Cuts.serve(edit self, request: Request, waiting: [Request]) -> Bool {
       == times_served(old @samples, study) + (if result and study == request { 1 } else { 0 })
   }
 
+  claim if serves_none_worse(old @samples, request.rank) {
+    serves_none_worse(@samples, request.rank)
+  }
+
+  claim makes_no_room_above(request.rank, old @samples, @samples)
+
   offers = @offers(request)
   chosen = offers.min_by(offer => drawbacks(offer, waiting)) else return false
   if chosen.replaces is some(at) {
     proof cut_rules.enlarging_makes_no_room(@samples, at, chosen.sample, request)
+    proof rank_rules.worse_sharer_is_ignored(@samples, at, chosen.sample, request)
     @samples[at] = chosen.sample
   } else {
     proof cut_rules.cutting_makes_no_room(@samples, chosen.sample)
+    proof rank_rules.worse_cut_is_ignored(@samples, chosen.sample, request)
     @samples.push(chosen.sample)
   }
 

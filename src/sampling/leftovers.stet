@@ -1,5 +1,6 @@
 // Serves requests from the pieces that are left from earlier sampling.
 import ./collection { Piece }
+import ./rank_rules { could_make_way, is_ranked, serves_none_worse }
 import ./round { Request }
 import ./sample { Sample, times_served }
 
@@ -12,6 +13,10 @@ pub spec fn none_could_serve(samples: [Sample], study: Request) -> Bool {
   every leftover in samples { not leftover.could_serve(study) }
 }
 
+pub spec fn none_could_make_way(samples: [Sample], study: Request) -> Bool {
+  every leftover in samples { not could_make_way(leftover, study) }
+}
+
 pub fn lend(pieces: [Piece], ranked: [Request]) -> Lending {
   claim result.samples.map(leftover => leftover.piece) == pieces
   claim every study in result.unserved { none_could_serve(result.samples, study) }
@@ -19,12 +24,30 @@ pub fn lend(pieces: [Piece], ranked: [Request]) -> Lending {
     times_served(result.samples, study) + result.unserved.count_of(study) == ranked.count_of(study)
   }
 
+  claim if is_ranked(ranked) {
+    is_ranked(result.unserved)
+      and every study in result.unserved { none_could_make_way(result.samples, study) }
+  }
+
   var samples = pieces.map(piece => Sample(piece)), unserved = List<Request>()
   for at, request in ranked {
     // Leftovers only get fuller, so one pass is enough: a request that found none never will.
     invariant every study in unserved { none_could_serve(samples, study) }
+    invariant if is_ranked(ranked) {
+      is_ranked(unserved) and every study in unserved { none_could_make_way(samples, study) }
+    }
+
+    invariant if is_ranked(ranked) and at < ranked.size {
+      serves_none_worse(samples, ranked[at].rank)
+        and every study in unserved { study.rank <= ranked[at].rank }
+    }
 
     if not place(edit samples, request, ranked[at + 1..]) { unserved.push(request) }
+    prove every study in unserved {
+      if serves_none_worse(samples, study.rank) { none_could_make_way(samples, study) }
+    } by {
+      rank_rules.nobody_to_make_way(samples, study)
+    }
   }
 
   Lending { samples, unserved }
@@ -43,6 +66,13 @@ fn place(edit samples: List<Sample>, request: Request, waiting: [Request]) -> Bo
       == times_served(old samples, study) + (if result and study == request { 1 } else { 0 })
   }
 
+  claim if serves_none_worse(old samples, request.rank) { serves_none_worse(samples, request.rank) }
+  claim every study: Request {
+    if study.rank < request.rank and none_could_make_way(old samples, study) {
+      none_could_make_way(samples, study)
+    }
+  }
+
   var offers = List<(Size, Sample)>()
   for at, leftover in samples {
     invariant every (index, offer) in offers {
@@ -55,6 +85,7 @@ fn place(edit samples: List<Sample>, request: Request, waiting: [Request]) -> Bo
   }
 
   (at, chosen) = offers.min_by(((_, offer)) => worth(offer.piece, waiting)) else return false
+  proof rank_rules.worse_borrower_is_ignored(samples[at], chosen, request)
   samples[at] = chosen
   true
 }
