@@ -34,6 +34,8 @@ spec fn matches_record(piece: Piece, leftover: Piece, specimens: [Specimen]) -> 
 
 // Every request is offered the leftovers before anything is cut. Both passes go by rank.
 pub fn allocate(collection: Collection, round: Round) -> Allocation {
+  claim succeeds == (collection.is_sound() and round.is_sound_for(collection))
+
   // No cut takes a specimen below its reserve.
   claim if succeeds {
     every specimen in collection.specimens { keeps_reserve(result.cuts.samples, specimen) }
@@ -104,6 +106,14 @@ pub fn allocate(collection: Collection, round: Round) -> Allocation {
       }
   }
 
+  // Each cut is from a known specimen, and has a label of its own.
+  claim if succeeds {
+    result.cuts.samples.all_distinct(cut => cut.piece.id) and every cut in result.cuts.samples {
+      collection.has_specimen(cut.piece.specimen)
+        and every leftover in collection.leftovers { leftover.id != cut.piece.id }
+    }
+  }
+
   catalog = checked_catalog(collection, round)
   pieces = collection.leftovers.map(leftover => catalog.with_all_treatments(leftover))
   lending = leftovers.lend(pieces, round.ranked())
@@ -111,6 +121,7 @@ pub fn allocate(collection: Collection, round: Round) -> Allocation {
   var cuts = Cuts(catalog, round.label_prefix()), refused = List<Refused>()
   for at, request in lending.unserved {
     invariant every specimen in collection.specimens { cuts.catalog.lists(specimen) }
+    invariant cuts.catalog.is_for(collection) and cuts.label_prefix == round.name + "/"
     invariant every study: Request {
       times_served(cuts.samples, study) + times_refused(refused, study)
         == lending.unserved[..at].count_of(study)
@@ -137,10 +148,16 @@ pub fn allocate(collection: Collection, round: Round) -> Allocation {
     proof cuts.is_full_for_later_ranks()
   }
 
+  proof cuts.labels_differ()
   Allocation { leftovers: lending.samples, cuts, refused }
 }
 
 fn checked_catalog(collection: Collection, round: Round) -> Catalog {
+  claim succeeds == (collection.is_sound() and round.is_sound_for(collection))
+  claim if succeeds {
+    result.is_for(collection) and every specimen in collection.specimens { result.lists(specimen) }
+  }
+
   catalog = Catalog(collection)
   round.check(catalog)
 

@@ -33,6 +33,24 @@ pub data Collection {
 
 pub Collection is Json
 
+pub spec fn Collection.has_specimen(self, id: Name) -> Bool {
+  any specimen in @specimens { specimen.id == id }
+}
+
+pub spec fn Collection.declares(self, treatments: [Name]) -> Bool {
+  every treatment in treatments { @treatments.has(treatment) }
+}
+
+// No id is repeated, and every name refers to something.
+pub spec fn Collection.is_sound(self) -> Bool {
+  @specimens.all_distinct(specimen => specimen.id)
+    and @leftovers.all_distinct(leftover => leftover.id)
+    and (every specimen in @specimens { @declares(specimen.treatments) })
+    and every leftover in @leftovers {
+      @has_specimen(leftover.specimen) and @declares(leftover.treatments)
+    }
+}
+
 // A mistake in the curator's records. `record` is the id of the one that has it.
 pub type Mistake =
   | repeated_id(record: Name)
@@ -59,8 +77,22 @@ pub spec fn Catalog.lists(self, specimen: Specimen) -> Bool {
   @specimens.get(specimen.id) == specimen
 }
 
+pub spec fn Catalog.declares(self, treatments: [Name]) -> Bool {
+  every treatment in treatments { @treatments.has(treatment) }
+}
+
+// It has just the collection's names.
+pub spec fn Catalog.is_for(self, collection: Collection) -> Bool {
+  every name: Name {
+    @specimens.has(name) == collection.has_specimen(name)
+      and @treatments.has(name) == collection.treatments.has(name)
+  }
+}
+
 // Fails at the collection's first mistake.
 pub fn Catalog.new(collection: Collection) -> Catalog {
+  claim succeeds == collection.is_sound()
+  claim if succeeds { result.is_for(collection) }
   claim if succeeds {
     every specimen in collection.specimens { result.lists(specimen) }
   }
@@ -68,6 +100,14 @@ pub fn Catalog.new(collection: Collection) -> Catalog {
   var catalog = Catalog { specimens: Map(), treatments: Set.of(collection.treatments) }
   for at, specimen in collection.specimens {
     invariant every earlier in collection.specimens[..at] { catalog.lists(earlier) }
+    invariant collection.specimens[..at].all_distinct(earlier => earlier.id)
+    invariant every earlier in collection.specimens[..at] {
+      collection.declares(earlier.treatments)
+    }
+
+    invariant every id, _ in catalog.specimens {
+      any earlier in collection.specimens[..at] { earlier.id == id }
+    }
 
     if catalog.specimens.has(specimen.id) { fail Mistake.repeated_id(specimen.id) }
     catalog.check_treatments(specimen.id, specimen.treatments)
@@ -75,7 +115,18 @@ pub fn Catalog.new(collection: Collection) -> Catalog {
   }
 
   var leftover_ids = Set<Name>()
-  for leftover in collection.leftovers {
+  for at, leftover in collection.leftovers {
+    invariant collection.leftovers[..at].all_distinct(earlier => earlier.id)
+    invariant every earlier in collection.leftovers[..at] {
+      leftover_ids.has(earlier.id)
+        and collection.has_specimen(earlier.specimen)
+        and collection.declares(earlier.treatments)
+    }
+
+    invariant every id in leftover_ids {
+      any earlier in collection.leftovers[..at] { earlier.id == id }
+    }
+
     if not leftover_ids.add(leftover.id) { fail Mistake.repeated_id(leftover.id) }
     catalog.check_specimen(leftover.id, leftover.specimen)
     catalog.check_treatments(leftover.id, leftover.treatments)
@@ -110,6 +161,8 @@ pub fn Catalog.check_specimen(self, record: Name, specimen: Name) {
 }
 
 pub fn Catalog.check_treatments(self, record: Name, treatments: [Name]) {
+  claim succeeds == @declares(treatments)
+
   for treatment in treatments {
     if not @treatments.has(treatment) { fail Mistake.unknown_treatment(record, treatment) }
   }

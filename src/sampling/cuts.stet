@@ -8,11 +8,12 @@ import ./sample { Sample, suits, times_served }
 
 pub type Cuts {
   pub readonly catalog: Catalog,
-  label_prefix: Text,
+  pub readonly label_prefix: Text,
   pub readonly samples: List<Sample>,  // One for each cut.
 }
   claim every _, specimen in @catalog.specimens { keeps_reserve(@samples, specimen) }
   claim every cut in @samples { cut.is_lightest() }
+  claim every at, cut in @samples { cut.piece.id == @label_prefix + signed_decimal(at + 1) }
   claim every cut in @samples {
     @catalog.specimens.get(cut.piece.specimen)?.treatments == cut.piece.treatments
   }
@@ -42,6 +43,17 @@ pub proof fn Cuts.is_full_for_later_ranks(self) {
   }
 }
 
+pub proof fn Cuts.labels_differ(self) {
+  claim @samples.all_distinct(cut => cut.piece.id)
+  claim every cut in @samples { cut.piece.id.starts_with(@label_prefix) }
+
+  prove every later in 0..@samples.size {
+    every earlier in 0..later { @samples[earlier].piece.id != @samples[later].piece.id }
+  } by {
+    distinct_ints_print_differently(earlier + 1, later + 1)
+  }
+}
+
 // One way to serve a request.
 data Offer {
   sample: Sample,
@@ -63,6 +75,7 @@ spec fn Cuts.is_sound(self, offer: Offer, request: Request) -> Bool {
         and piece.mass_mg - @samples[at].piece.mass_mg <= spare_mg
     } else {
       piece.mass_mg + specimen.cut_waste_mg <= spare_mg
+        and piece.id == @label_prefix + signed_decimal(@samples.size + 1)
         and is_permutation(offer.sample.studies, [request])
     }
 }
@@ -93,7 +106,7 @@ pub fn Cuts.spare_mg(self, id: Name) -> Milligrams {
 
 // Returns false, and changes nothing, if no specimen can provide for the request.
 pub fn Cuts.serve(edit self, request: Request, waiting: [Request]) -> Bool {
-  claim identical(@catalog, old @catalog)
+  claim identical(@catalog, old @catalog) and @label_prefix == old @label_prefix
   claim result or @cannot_cut_for(request)
   claim every study: Request {
     if (old self).cannot_cut_for(study) { @cannot_cut_for(study) }

@@ -57,6 +57,7 @@ spec fn CuttingInstruction.is_safe_for(self, collection: Collection) -> Bool {
 
 // Fails with a `Mistake` if the records contradict each other.
 pub fn Plan.new(collection: Collection, round: Round) -> Plan {
+  claim succeeds == (collection.is_sound() and round.is_sound_for(collection))
   claim if succeeds {
     every instruction in result.cutting { instruction.is_safe_for(collection) }
   }

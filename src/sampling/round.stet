@@ -1,6 +1,6 @@
 // What the researchers ask for: one round of ranked requests.
 import json { Json }
-import ./collection { Catalog, Milligrams, Mistake, Name }
+import ./collection { Catalog, Collection, Milligrams, Mistake, Name }
 
 pub type Rank = Int where it >= 1
 
@@ -34,15 +34,52 @@ pub fn Request.spoiler_in(self, treatments: [Name]) -> read Name? {
 
 pub fn Request.tolerates(self, treatments: [Name]) -> Bool { @spoiler_in(treatments) is none }
 
+// No id is repeated, every name is one of the collection's, and no leftover has this round's
+// labels.
+pub spec fn Round.is_sound_for(self, collection: Collection) -> Bool {
+  @requests.all_distinct(request => request.id)
+    and (every leftover in collection.leftovers { not leftover.id.starts_with(@name + "/") })
+    and every request in @requests {
+      collection.declares(request.applies)
+        and collection.declares(request.spoiled_by)
+        and every id in request.accepts { collection.has_specimen(id) }
+    }
+}
+
+spec fn Request.is_known_to(self, catalog: Catalog) -> Bool {
+  catalog.declares(@applies)
+    and catalog.declares(@spoiled_by)
+    and every id in @accepts { catalog.specimens.has(id) }
+}
+
 // Fails at the round's first mistake.
 pub fn Round.check(self, catalog: Catalog) {
+  claim succeeds
+    == (@requests.all_distinct(request => request.id)
+      and every request in @requests { request.is_known_to(catalog) })
+
   var ids = Set<Name>()
-  for request in @requests {
+  for at, request in @requests {
+    invariant @requests[..at].all_distinct(earlier => earlier.id)
+    invariant every earlier in @requests[..at] {
+      ids.has(earlier.id) and earlier.is_known_to(catalog)
+    }
+
+    invariant every id in ids {
+      any earlier in @requests[..at] { earlier.id == id }
+    }
+
     if not ids.add(request.id) { fail Mistake.repeated_id(request.id) }
-    for specimen in request.accepts { catalog.check_specimen(request.id, specimen) }
-    catalog.check_treatments(request.id, request.applies)
-    catalog.check_treatments(request.id, request.spoiled_by)
+    request.check(catalog)
   }
+}
+
+fn Request.check(self, catalog: Catalog) {
+  claim succeeds == @is_known_to(catalog)
+
+  for specimen in @accepts { catalog.check_specimen(@id, specimen) }
+  catalog.check_treatments(@id, @applies)
+  catalog.check_treatments(@id, @spoiled_by)
 }
 
 // The round's cuts are labeled with this and a number.
