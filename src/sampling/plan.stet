@@ -1,6 +1,8 @@
 // The library's entry point, which turns a collection and a round into what the curator has to do.
+part plan_rules, plan_proofs
+
 import json { Json }
-import ./allocation { allocate }
+import ./allocation { Allocation, allocate }
 import ./collection { Collection, Milligrams, Name, Piece, Specimen }
 import ./cut_rules { taken_from }
 import ./cuts { Cuts }
@@ -42,31 +44,29 @@ pub data Refusal { request: Name, researcher: Name, reasons: List<Reason> }
 
 pub Plan is Json
 
-spec fn CuttingInstruction.taken_from(self, specimen: Specimen) -> Int {
-  @cuts.sum(cut => cut.mass_mg + specimen.cut_waste_mg)
-}
-
-// Judged by the curator's own records, it takes nothing from the reserve.
-spec fn CuttingInstruction.is_safe_for(self, collection: Collection) -> Bool {
-  every specimen in collection.specimens {
-    if specimen.id == @specimen {
-      @taken_from(specimen) <= max(0, specimen.remaining_mg - specimen.reserve_mg)
-    }
-  }
-}
-
 // Fails with a `Mistake` if the records contradict each other.
 pub fn Plan.new(collection: Collection, round: Round) -> Plan {
   claim succeeds == (collection.is_sound() and round.is_sound_for(collection))
-  claim if succeeds {
-    every instruction in result.cutting { instruction.is_safe_for(collection) }
-  }
+
+  // All the instructions together take nothing from a specimen's reserve.
+  claim if succeeds { result.keeps_reserves(collection) }
+
+  // A specimen gets one instruction at most, and its figures agree with the records.
+  claim if succeeds { result.has_true_instructions(collection) }
 
   allocation = allocate(collection, round)
+  plan = write_out(allocation)
+  proof cutting_is_safe(plan, allocation.cuts, collection)
+  plan
+}
+
+fn write_out(allocation: Allocation) -> Plan {
+  claim instructs(result.cutting, allocation.cuts)
+
   cuts = allocation.cuts
   lent = allocation.leftovers.filter(leftover => not leftover.studies.is_empty())
   Plan {
-    cutting: cuts.specimen_ids().keys().map(id => instruction_for(id, cuts)),
+    cutting: instructions_for(cuts),
     handovers: lent.map(leftover => order_for(leftover, :leftover))
       + cuts.samples.map(cut => order_for(cut, :new_cut)),
     refusals: allocation.refused.map(refused => Refusal {
@@ -77,8 +77,15 @@ pub fn Plan.new(collection: Collection, round: Round) -> Plan {
   }
 }
 
+fn instructions_for(cuts: Cuts) -> List<CuttingInstruction> {
+  claim instructs(result, cuts)
+
+  cuts.specimen_ids().keys().map(id => instruction_for(id, cuts))
+}
+
 fn instruction_for(id: Name, cuts: Cuts) -> CuttingInstruction {
-  claim result.specimen == id
+  claim result.specimen == id and result.lists(cuts.samples)
+  claim result.agrees_with(cuts.catalog.specimen(id))
   claim result.taken_from(cuts.catalog.specimen(id))
     == taken_from(cuts.samples, cuts.catalog.specimen(id))
 
