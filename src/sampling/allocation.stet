@@ -32,6 +32,32 @@ spec fn matches_record(piece: Piece, leftover: Piece, specimens: [Specimen]) -> 
   }
 }
 
+pub spec fn Allocation.has_leftovers_of(self, collection: Collection) -> Bool {
+  @leftovers.size == collection.leftovers.size and every at, leftover in collection.leftovers {
+    matches_record(@leftovers[at].piece, leftover, collection.specimens)
+  }
+}
+
+// Each cut is from one of the collection's specimens, has its treatments, and has a new label.
+pub spec fn Allocation.has_cuts_from(self, collection: Collection) -> Bool {
+  @cuts.samples.all_distinct(cut => cut.piece.id) and every cut in @cuts.samples {
+    collection.has_specimen(cut.piece.specimen)
+      and (every leftover in collection.leftovers { leftover.id != cut.piece.id })
+      and every specimen in collection.specimens {
+        if specimen.id == cut.piece.specimen { cut.piece.treatments == specimen.treatments }
+      }
+  }
+}
+
+pub spec fn Allocation.answers(self, round: Round) -> Bool {
+  every study: Request {
+    times_served(@leftovers, study)
+        + times_served(@cuts.samples, study)
+        + times_refused(@refused, study)
+      == round.requests.count_of(study)
+  }
+}
+
 // Every request is offered the leftovers before anything is cut. Both passes go by rank.
 pub fn allocate(collection: Collection, round: Round) -> Allocation {
   claim succeeds == (collection.is_sound() and round.is_sound_for(collection))
@@ -49,14 +75,7 @@ pub fn allocate(collection: Collection, round: Round) -> Allocation {
   }
 
   // Every request gets exactly one answer.
-  claim if succeeds {
-    every study: Request {
-      times_served(result.leftovers, study)
-          + times_served(result.cuts.samples, study)
-          + times_refused(result.refused, study)
-        == round.requests.count_of(study)
-    }
-  }
+  claim if succeeds { result.answers(round) }
 
   // Nobody is refused who could have had a leftover, a cut of their own or a share of a larger one.
   claim if succeeds {
@@ -91,27 +110,11 @@ pub fn allocate(collection: Collection, round: Round) -> Allocation {
   }
 
   // A Sample's own claims rest on what its piece is said to be, so the pieces match the records.
+  claim if succeeds { result.has_leftovers_of(collection) }
+  claim if succeeds { result.has_cuts_from(collection) }
   claim if succeeds {
-    every cut in result.cuts.samples {
-      every specimen in collection.specimens {
-        if specimen.id == cut.piece.specimen { cut.piece.treatments == specimen.treatments }
-      }
-    }
-  }
-
-  claim if succeeds {
-    result.leftovers.size == collection.leftovers.size
-      and every at, leftover in collection.leftovers {
-        matches_record(result.leftovers[at].piece, leftover, collection.specimens)
-      }
-  }
-
-  // Each cut is from a known specimen, and has a label of its own.
-  claim if succeeds {
-    result.cuts.samples.all_distinct(cut => cut.piece.id) and every cut in result.cuts.samples {
-      collection.has_specimen(cut.piece.specimen)
-        and every leftover in collection.leftovers { leftover.id != cut.piece.id }
-    }
+    result.cuts.catalog.is_for(collection)
+      and every specimen in collection.specimens { result.cuts.catalog.lists(specimen) }
   }
 
   catalog = checked_catalog(collection, round)

@@ -3,12 +3,13 @@ part plan_rules, plan_proofs
 
 import json { Json }
 import ./allocation { Allocation, allocate }
+import ./chain_rules { consumed, is_chain, spoils }
 import ./collection { Collection, Milligrams, Name, Piece, Specimen }
 import ./cut_rules { taken_from }
 import ./cuts { Cuts }
 import ./reasons { Reason }
 import ./round { Request, Round }
-import ./sample { Sample }
+import ./sample { Sample, suits }
 
 pub data Plan {
   cutting: List<CuttingInstruction>,
@@ -54,14 +55,26 @@ pub fn Plan.new(collection: Collection, round: Round) -> Plan {
   // A specimen gets one instruction at most, and its figures agree with the records.
   claim if succeeds { result.has_true_instructions(collection) }
 
+  // A piece that's handed over is a leftover or is cut, and nothing else is cut.
+  claim if succeeds { result.hands_over_real_pieces(collection) }
+  claim if succeeds { result.cuts_only_what_is_handed_over() }
+
+  // No study gets a piece that's spoiled, too light or of the wrong specimen.
+  claim if succeeds {
+    every order in result.handovers { order.is_true_to(round) and order.is_safe(collection, round) }
+  }
+
   allocation = allocate(collection, round)
   plan = write_out(allocation)
   proof cutting_is_safe(plan, allocation.cuts, collection)
+  proof pieces_are_real(plan, allocation, collection)
+  proof orders_are_safe(plan, allocation, collection, round)
   plan
 }
 
 fn write_out(allocation: Allocation) -> Plan {
   claim instructs(result.cutting, allocation.cuts)
+  claim hands_over(result.handovers, allocation)
 
   cuts = allocation.cuts
   lent = allocation.leftovers.filter(leftover => not leftover.studies.is_empty())
@@ -105,11 +118,16 @@ fn instruction_for(id: Name, cuts: Cuts) -> CuttingInstruction {
 }
 
 fn order_for(sample: Sample, origin: Origin) -> HandoverOrder {
-  claim result.sample == sample.piece.id
-  claim result.steps.map(step => step.request) == sample.studies.map(study => study.id)
+  claim result.follows(sample) and result.origin == origin
 
   var steps = List<Step>(), receives_mg = sample.piece.mass_mg
-  for study in sample.studies {
+  for at, study in sample.studies {
+    invariant steps.size == at
+      and receives_mg == sample.piece.mass_mg - consumed(sample.studies[..at])
+    invariant every done, step in steps {
+      step.describes(sample.studies[done], sample.piece.mass_mg - consumed(sample.studies[..done]))
+    }
+
     passes_on_mg = receives_mg - study.consumes_mg
     steps.push(Step {
       request: study.id,

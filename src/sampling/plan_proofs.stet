@@ -1,12 +1,12 @@
 // Carries what's proved of an allocation over to the plan that's written from it.
 part of plan
 
+spec fn Cut.yields(self, piece: Piece) -> Bool { @sample == piece.id and @mass_mg == piece.mass_mg }
+
 // The instruction has just those of the cuts that are in its specimen.
 spec fn CuttingInstruction.lists(self, cuts: [Sample]) -> Bool {
   own = cuts.filter(cut => cut.piece.specimen == @specimen)
-  @cuts.size == own.size and every at, cut in @cuts {
-    cut.sample == own[at].piece.id and cut.mass_mg == own[at].piece.mass_mg
-  }
+  @cuts.size == own.size and every at, cut in @cuts { cut.yields(own[at].piece) }
 }
 
 spec fn instructs(cutting: [CuttingInstruction], cuts: Cuts) -> Bool {
@@ -46,4 +46,193 @@ proof fn cutting_is_safe(plan: Plan, cuts: Cuts, collection: Collection) {
   } by {
     totals_agree(plan, cuts, specimen)
   }
+}
+
+spec fn HandoverOrder.follows(self, source: Sample) -> Bool {
+  @sample == source.piece.id
+    and @specimen == source.piece.specimen
+    and @describes(source.studies, source.piece.mass_mg)
+}
+
+spec fn in_use(samples: [Sample]) -> [Sample] {
+  samples.filter(each => not each.studies.is_empty())
+}
+
+spec fn hands_over(orders: [HandoverOrder], decided: Allocation) -> Bool {
+  lent = in_use(decided.leftovers)
+  sources = lent + decided.cuts.samples
+  orders.size == sources.size and every at, order in orders {
+    order.follows(sources[at]) and (order.origin == :leftover) == (at < lent.size)
+  }
+}
+
+spec fn HandoverOrder.is_for(self, source: Sample, origin: Origin) -> Bool {
+  @follows(source) and @origin == origin and @steps.size > 0 and @mass_mg() == source.piece.mass_mg
+}
+
+proof fn orders_pair_with_samples(orders: [HandoverOrder], decided: Allocation) {
+  require hands_over(orders, decided)
+  claim every order in orders {
+    (any lent in decided.leftovers { order.is_for(lent, :leftover) })
+      or any cut in decided.cuts.samples { order.is_for(cut, :new_cut) }
+  }
+
+  claim every lent in in_use(decided.leftovers) {
+    any order in orders { order.is_for(lent, :leftover) }
+  }
+
+  claim every cut in decided.cuts.samples {
+    any order in orders { order.is_for(cut, :new_cut) }
+  }
+
+  used = in_use(decided.leftovers)
+  prove every cut in decided.cuts.samples { cut.studies.size > 0 }
+  prove every at, lent in used { orders[at].is_for(lent, :leftover) }
+  prove every at, cut in decided.cuts.samples { orders[used.size + at].is_for(cut, :new_cut) }
+}
+
+proof fn no_piece_is_sent_twice(
+  orders: [HandoverOrder],
+  decided: Allocation,
+  collection: Collection,
+) {
+  require hands_over(orders, decided), collection.is_sound()
+  require decided.has_leftovers_of(collection), decided.has_cuts_from(collection)
+  claim orders.all_distinct(order => order.sample)
+
+  prove decided.leftovers.all_distinct(lent => lent.piece.id)
+  prove in_use(decided.leftovers).all_distinct(lent => lent.piece.id)
+  prove every lent in decided.leftovers {
+    every cut in decided.cuts.samples { lent.piece.id != cut.piece.id }
+  }
+
+  prove (in_use(decided.leftovers) + decided.cuts.samples).all_distinct(source => source.piece.id)
+}
+
+proof fn listed_cuts_pair_with_samples(instruction: CuttingInstruction, cuts: [Sample]) {
+  require instruction.lists(cuts), cuts.all_distinct(cut => cut.piece.id)
+  claim instruction.cuts.all_distinct(listed => listed.sample)
+  claim every listed in instruction.cuts {
+    any cut in cuts {
+      cut.piece.specimen == instruction.specimen and listed.yields(cut.piece)
+    }
+  }
+
+  claim every cut in cuts {
+    if cut.piece.specimen == instruction.specimen {
+      any listed in instruction.cuts { listed.yields(cut.piece) }
+    }
+  }
+
+  own = cuts.filter(cut => cut.piece.specimen == instruction.specimen)
+  prove own.all_distinct(cut => cut.piece.id)
+  prove every at, cut in own { instruction.cuts[at].yields(cut.piece) }
+}
+
+proof fn pieces_are_real(plan: Plan, decided: Allocation, collection: Collection) {
+  require instructs(plan.cutting, decided.cuts), hands_over(plan.handovers, decided)
+  require collection.is_sound(),
+    decided.has_leftovers_of(collection),
+    decided.has_cuts_from(collection)
+  claim plan.hands_over_real_pieces(collection)
+  claim plan.cuts_only_what_is_handed_over()
+
+  cuts = decided.cuts.samples
+  orders_pair_with_samples(plan.handovers, decided)
+  no_piece_is_sent_twice(plan.handovers, decided, collection)
+  prove every instruction in plan.cutting {
+    instruction.cuts.all_distinct(cut => cut.sample) and every cut in instruction.cuts {
+      any order in plan.handovers { order.is_of_cut(cut, instruction.specimen) }
+    }
+  } by {
+    listed_cuts_pair_with_samples(instruction, cuts)
+  }
+
+  prove every instruction in plan.cutting {
+    every order in plan.handovers {
+      if order.origin == :new_cut and order.specimen == instruction.specimen {
+        any cut in instruction.cuts { order.is_of_cut(cut, instruction.specimen) }
+      }
+    }
+  } by {
+    listed_cuts_pair_with_samples(instruction, cuts)
+  }
+}
+
+spec fn serves_only(samples: [Sample], round: Round) -> Bool {
+  every source in samples {
+    every study in source.studies { round.requests.has(study) }
+  }
+}
+
+proof fn only_requests_are_served(decided: Allocation, round: Round) {
+  require decided.answers(round)
+  claim serves_only(decided.leftovers, round) and serves_only(decided.cuts.samples, round)
+
+  sample.studies_are_counted(decided.leftovers)
+  sample.studies_are_counted(decided.cuts.samples)
+}
+
+proof fn id_finds_request(requests: [Request], study: Request) {
+  require requests.all_distinct(request => request.id), requests.has(study)
+  claim requests.filter(request => request.id == study.id) == [study]
+}
+
+proof fn ids_find_requests(steps: [Step], studies: [Request], round: Round) {
+  require round.requests.all_distinct(request => request.id), steps.size == studies.size
+  require every at, study in studies { steps[at].request == study.id and round.requests.has(study) }
+  claim requests_named(steps, round) == studies
+
+  if steps.size > 0 {
+    last = steps.size - 1
+    ids_find_requests(steps[..last], studies[..last], round)
+    id_finds_request(round.requests, studies[last])
+  }
+}
+
+proof fn orders_name_their_studies(samples: [Sample], round: Round) {
+  require round.requests.all_distinct(request => request.id), serves_only(samples, round)
+  claim every order: HandoverOrder {
+    every source in samples {
+      if order.follows(source) { order.studies(round) == source.studies }
+    }
+  } by {
+    ids_find_requests(order.steps, source.studies, round)
+  }
+}
+
+proof fn fitness_is_as_recorded(decided: Allocation, collection: Collection) {
+  require collection.is_sound(), decided.has_leftovers_of(collection)
+  claim every at, lent in decided.leftovers {
+    every study: Request {
+      suits(lent.piece, study) == is_fit_for(study, lent.piece.id, lent.piece.specimen, collection)
+    }
+  } by {
+    only_key(collection.leftovers, leftover => leftover.id, at)
+    prove every specimen in collection.specimens {
+      if specimen.id == lent.piece.specimen {
+        spoils(lent.piece.treatments, study)
+          == (spoils(specimen.treatments, study)
+            or spoils(collection.leftovers[at].treatments, study))
+      }
+    }
+  }
+}
+
+proof fn orders_are_safe(plan: Plan, decided: Allocation, collection: Collection, round: Round) {
+  require hands_over(plan.handovers, decided),
+    decided.answers(round),
+    round.requests.all_distinct(request => request.id)
+  require collection.is_sound(),
+    decided.has_leftovers_of(collection),
+    decided.has_cuts_from(collection)
+  claim every order in plan.handovers {
+    order.is_true_to(round) and order.is_safe(collection, round)
+  }
+
+  orders_pair_with_samples(plan.handovers, decided)
+  only_requests_are_served(decided, round)
+  orders_name_their_studies(decided.leftovers, round)
+  orders_name_their_studies(decided.cuts.samples, round)
+  fitness_is_as_recorded(decided, collection)
 }

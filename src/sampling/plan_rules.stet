@@ -30,3 +30,89 @@ spec fn Plan.has_true_instructions(self, collection: Collection) -> Bool {
     any specimen in collection.specimens { instruction.agrees_with(specimen) }
   }
 }
+
+// What the piece weighs when it leaves the museum.
+spec fn HandoverOrder.mass_mg(self) -> Int { @steps.first()?.receives_mg else 0 }
+
+// The requests that the steps name.
+spec fn HandoverOrder.studies(self, round: Round) -> [Request] {
+  opaque
+  requests_named(@steps, round)
+}
+
+spec fn requests_named(steps: [Step], round: Round) -> [Request] {
+  steps.flat_map(step => round.requests.filter(request => request.id == step.request))
+}
+
+spec fn HandoverOrder.is_of_leftover(self, leftover: Piece) -> Bool {
+  @origin == :leftover
+    and @sample == leftover.id
+    and @specimen == leftover.specimen
+    and @mass_mg() == leftover.mass_mg
+}
+
+spec fn HandoverOrder.is_of_cut(self, cut: Cut, specimen: Name) -> Bool {
+  @origin == :new_cut
+    and @sample == cut.sample
+    and @specimen == specimen
+    and @mass_mg() == cut.mass_mg
+}
+
+spec fn Plan.has_cut_for(self, order: HandoverOrder) -> Bool {
+  any instruction in @cutting {
+    any cut in instruction.cuts { order.is_of_cut(cut, instruction.specimen) }
+  }
+}
+
+spec fn Plan.hands_over_real_pieces(self, collection: Collection) -> Bool {
+  @handovers.all_distinct(order => order.sample) and every order in @handovers {
+    match order.origin {
+      :leftover => any leftover in collection.leftovers { order.is_of_leftover(leftover) }
+      :new_cut => @has_cut_for(order)
+        and every leftover in collection.leftovers { leftover.id != order.sample }
+    }
+  }
+}
+
+spec fn Plan.cuts_only_what_is_handed_over(self) -> Bool {
+  every instruction in @cutting {
+    instruction.cuts.all_distinct(cut => cut.sample) and every cut in instruction.cuts {
+      any order in @handovers { order.is_of_cut(cut, instruction.specimen) }
+    }
+  }
+}
+
+spec fn Step.describes(self, study: Request, mass_mg: Int) -> Bool {
+  @request == study.id
+    and @researcher == study.researcher
+    and @receives_mg == mass_mg
+    and @passes_on_mg == mass_mg - study.consumes_mg
+    and @applies == study.applies
+}
+
+// Each step is one of the round's requests, and receives what the earlier ones left.
+spec fn HandoverOrder.is_true_to(self, round: Round) -> Bool {
+  @steps.size > 0 and @describes(@studies(round), @mass_mg())
+}
+
+spec fn HandoverOrder.describes(self, studies: [Request], mass_mg: Int) -> Bool {
+  @steps.size == studies.size and every at, step in @steps {
+    step.describes(studies[at], mass_mg - consumed(studies[..at]))
+  }
+}
+
+// Nothing that the records have for this piece, or for its specimen, spoils it for the study.
+spec fn is_fit_for(study: Request, sample: Name, source: Name, collection: Collection) -> Bool {
+  study.accepts.has(source)
+    and (every specimen in collection.specimens {
+      not (specimen.id == source and spoils(specimen.treatments, study))
+    })
+    and every leftover in collection.leftovers {
+      not (leftover.id == sample and spoils(leftover.treatments, study))
+    }
+}
+
+spec fn HandoverOrder.is_safe(self, collection: Collection, round: Round) -> Bool {
+  is_chain(@studies(round), @mass_mg())
+    and every study in @studies(round) { is_fit_for(study, @sample, @specimen, collection) }
+}

@@ -41,6 +41,13 @@ pub spec fn times_served(samples: [Sample], study: Request) -> Int {
   samples.sum(sample => sample.studies.count_of(study))
 }
 
+pub proof fn studies_are_counted(samples: [Sample]) {
+  claim every study: Request { times_served(samples, study) >= 0 }
+  claim every served in samples {
+    every study in served.studies { times_served(samples, study) > 0 }
+  }
+}
+
 pub fn Sample.new(piece: Piece) -> Sample { Sample { piece, studies: [] } }
 
 // Returns none if the piece can't serve this study as well as those that it has, in any order.
