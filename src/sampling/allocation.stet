@@ -3,7 +3,7 @@ import ./collection { Catalog, Collection, Mistake, Name, Piece, Specimen }
 import ./cut_rules { could_cut_for, keeps_reserve }
 import ./cuts { Cuts }
 import ./leftovers { none_could_make_way, none_could_serve }
-import ./rank_rules { has_room, portions, serves_none_worse }
+import ./rank_rules { is_out_of_reach, portions, serves_none_worse }
 import ./reasons { Reason }
 import ./round { Rank, Request, Round }
 import ./sample { Sample, times_served }
@@ -16,7 +16,7 @@ pub type Allocation {
   pub readonly refused: List<Refused>,
 }
 
-spec fn times_refused(refused: [Refused], study: Request) -> Int {
+pub spec fn times_refused(refused: [Refused], study: Request) -> Int {
   refused.count(refusal => refusal.request == study)
 }
 
@@ -58,6 +58,20 @@ pub spec fn Allocation.answers(self, round: Round) -> Bool {
   }
 }
 
+pub spec fn Allocation.lends_by_rank(self) -> Bool {
+  every study: Request {
+    if times_served(@cuts.samples, study) + times_refused(@refused, study) > 0 {
+      none_could_make_way(@leftovers, study)
+    }
+  }
+}
+
+pub spec fn Allocation.cuts_by_rank(self, collection: Collection) -> Bool {
+  every refusal in @refused {
+    is_out_of_reach(refusal.request, portions(@cuts.samples), collection.specimens)
+  }
+}
+
 // Every request is offered the leftovers before anything is cut. Both passes go by rank.
 pub fn allocate(collection: Collection, round: Round) -> Allocation {
   claim succeeds == (collection.is_sound() and round.is_sound_for(collection))
@@ -87,27 +101,9 @@ pub fn allocate(collection: Collection, round: Round) -> Allocation {
     }
   }
 
-  // Nobody misses out on a leftover because a worse rank was given it.
-  claim if succeeds {
-    every study: Request {
-      if times_served(result.cuts.samples, study) + times_refused(result.refused, study) > 0 {
-        none_could_make_way(result.leftovers, study)
-      }
-    }
-  }
-
-  // Nobody is refused for lack of what's cut for worse ranks.
-  claim if succeeds {
-    every refusal in result.refused {
-      every specimen in collection.specimens {
-        every rank: Rank {
-          if rank >= refusal.request.rank {
-            not has_room(portions(result.cuts.samples), rank, specimen, refusal.request)
-          }
-        }
-      }
-    }
-  }
+  // Nobody misses a leftover, or is refused, for lack of what goes to a worse rank.
+  claim if succeeds { result.lends_by_rank() }
+  claim if succeeds { result.cuts_by_rank(collection) }
 
   // A Sample's own claims rest on what its piece is said to be, so the pieces match the records.
   claim if succeeds { result.has_leftovers_of(collection) }

@@ -2,14 +2,15 @@
 part plan_rules, plan_proofs
 
 import json { Json }
-import ./allocation { Allocation, allocate }
-import ./chain_rules { consumed, is_chain, spoils }
+import ./allocation { Allocation, Refused, allocate, times_refused }
+import ./chain_rules { can_share, consumed, is_chain, spoils }
 import ./collection { Collection, Milligrams, Name, Piece, Specimen }
 import ./cut_rules { taken_from }
 import ./cuts { Cuts }
+import ./rank_rules { Portion, down_to, is_out_of_reach, portions }
 import ./reasons { Reason }
 import ./round { Request, Round }
-import ./sample { Sample, suits }
+import ./sample { Sample, suits, times_served }
 
 pub data Plan {
   cutting: List<CuttingInstruction>,
@@ -64,17 +65,33 @@ pub fn Plan.new(collection: Collection, round: Round) -> Plan {
     every order in result.handovers { order.is_true_to(round) and order.is_safe(collection, round) }
   }
 
+  // Every request is granted once or refused once.
+  claim if succeeds { result.answers(round) }
+
+  // A suitable leftover is used before a cut or a refusal, and goes to the better rank.
+  claim if succeeds { result.uses_leftovers_first(collection, round) }
+
+  // Nobody is refused while there's material for them, counting what's cut for worse ranks.
+  claim if succeeds { result.refuses_only_for_lack(collection, round) }
+
+  // No cut is heavier than its studies need, in any order.
+  claim if succeeds {
+    every cut in result.new_cuts(round) { not can_share(cut.studies, cut.mass_mg - 1) }
+  }
+
   allocation = allocate(collection, round)
   plan = write_out(allocation)
   proof cutting_is_safe(plan, allocation.cuts, collection)
-  proof pieces_are_real(plan, allocation, collection)
+  proof pieces_are_real(plan, allocation, collection, round)
   proof orders_are_safe(plan, allocation, collection, round)
+  proof all_are_answered(plan, allocation, collection, round)
+  proof leftovers_come_first(plan, allocation, collection, round)
+  proof refusals_are_fair(plan, allocation, collection, round)
   plan
 }
 
 fn write_out(allocation: Allocation) -> Plan {
-  claim instructs(result.cutting, allocation.cuts)
-  claim hands_over(result.handovers, allocation)
+  claim result.reports(allocation)
 
   cuts = allocation.cuts
   lent = allocation.leftovers.filter(leftover => not leftover.studies.is_empty())

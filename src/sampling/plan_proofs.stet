@@ -1,6 +1,21 @@
 // Carries what's proved of an allocation over to the plan that's written from it.
 part of plan
 
+// The plan says all that was decided, and nothing else.
+spec fn Plan.reports(self, decided: Allocation) -> Bool {
+  instructs(@cutting, decided.cuts)
+    and hands_over(@handovers, decided)
+    and refuses(@refusals, decided.refused)
+}
+
+spec fn fits_records(decided: Allocation, collection: Collection, round: Round) -> Bool {
+  collection.is_sound()
+    and round.requests.all_distinct(request => request.id)
+    and decided.has_leftovers_of(collection)
+    and decided.has_cuts_from(collection)
+    and decided.answers(round)
+}
+
 spec fn Cut.yields(self, piece: Piece) -> Bool { @sample == piece.id and @mass_mg == piece.mass_mg }
 
 // The instruction has just those of the cuts that are in its specimen.
@@ -129,11 +144,8 @@ proof fn listed_cuts_pair_with_samples(instruction: CuttingInstruction, cuts: [S
   prove every at, cut in own { instruction.cuts[at].yields(cut.piece) }
 }
 
-proof fn pieces_are_real(plan: Plan, decided: Allocation, collection: Collection) {
-  require instructs(plan.cutting, decided.cuts), hands_over(plan.handovers, decided)
-  require collection.is_sound(),
-    decided.has_leftovers_of(collection),
-    decided.has_cuts_from(collection)
+proof fn pieces_are_real(plan: Plan, decided: Allocation, collection: Collection, round: Round) {
+  require plan.reports(decided), fits_records(decided, collection, round)
   claim plan.hands_over_real_pieces(collection)
   claim plan.cuts_only_what_is_handed_over()
 
@@ -220,12 +232,7 @@ proof fn fitness_is_as_recorded(decided: Allocation, collection: Collection) {
 }
 
 proof fn orders_are_safe(plan: Plan, decided: Allocation, collection: Collection, round: Round) {
-  require hands_over(plan.handovers, decided),
-    decided.answers(round),
-    round.requests.all_distinct(request => request.id)
-  require collection.is_sound(),
-    decided.has_leftovers_of(collection),
-    decided.has_cuts_from(collection)
+  require plan.reports(decided), fits_records(decided, collection, round)
   claim every order in plan.handovers {
     order.is_true_to(round) and order.is_safe(collection, round)
   }
@@ -235,4 +242,133 @@ proof fn orders_are_safe(plan: Plan, decided: Allocation, collection: Collection
   orders_name_their_studies(decided.leftovers, round)
   orders_name_their_studies(decided.cuts.samples, round)
   fitness_is_as_recorded(decided, collection)
+}
+
+spec fn refuses(refusals: [Refusal], refused: [Refused]) -> Bool {
+  refusals.size == refused.size
+    and every at, refusal in refusals { refusal.is_to(refused[at].request) }
+}
+
+spec fn all_follow(orders: [HandoverOrder], samples: [Sample]) -> Bool {
+  orders.size == samples.size and every at, order in orders { order.follows(samples[at]) }
+}
+
+proof fn orders_split_by_origin(plan: Plan, decided: Allocation) {
+  require hands_over(plan.handovers, decided)
+  claim all_follow(plan.orders_from(:leftover), in_use(decided.leftovers))
+  claim all_follow(plan.orders_from(:new_cut), decided.cuts.samples)
+
+  split = in_use(decided.leftovers).size
+  lent = plan.handovers[..split]
+  cut = plan.handovers[split..]
+  prove identical(plan.handovers, lent + cut)
+  filter_all(lent, order => order.origin == :leftover)
+  filter_none(cut, order => order.origin == :leftover)
+  filter_none(lent, order => order.origin == :new_cut)
+  filter_all(cut, order => order.origin == :new_cut)
+  prove identical(plan.orders_from(:leftover), lent)
+  prove identical(plan.orders_from(:new_cut), cut)
+}
+
+proof fn steps_count_studies(
+  orders: [HandoverOrder],
+  samples: [Sample],
+  round: Round,
+  study: Request,
+) {
+  require all_follow(orders, samples), serves_only(samples, round)
+  require round.requests.all_distinct(request => request.id), round.requests.has(study)
+  claim times_named(orders, study.id) == times_served(samples, study)
+
+  prove every at, order in orders {
+    order.steps.count(step => step.request == study.id) == samples[at].studies.count_of(study)
+  } by {
+    prove every place, step in order.steps {
+      (step.request == study.id) == (samples[at].studies[place] == study)
+    }
+  }
+}
+
+proof fn all_are_answered(plan: Plan, decided: Allocation, collection: Collection, round: Round) {
+  require plan.reports(decided), fits_records(decided, collection, round)
+  claim plan.answers(round)
+  claim every study in round.requests { plan.counts_agree(decided, study) }
+
+  only_requests_are_served(decided, round)
+  orders_split_by_origin(plan, decided)
+  sample.studies_are_counted(decided.leftovers)
+  sample.studies_are_counted(decided.cuts.samples)
+  prove every refused in decided.refused { round.requests.has(refused.request) } by {
+    prove times_refused(decided.refused, refused.request) > 0
+  }
+
+  prove every study in round.requests { plan.counts_agree(decided, study) } by {
+    steps_count_studies(plan.orders_from(:leftover), in_use(decided.leftovers), round, study)
+    steps_count_studies(plan.orders_from(:new_cut), decided.cuts.samples, round, study)
+    prove times_served(in_use(decided.leftovers), study) == times_served(decided.leftovers, study)
+    prove every at, refusal in plan.refusals {
+      (refusal.request == study.id) == (decided.refused[at].request == study)
+    }
+  }
+
+  prove every study in round.requests { round.requests.count_of(study) == 1 }
+}
+
+spec fn Plan.counts_agree(self, decided: Allocation, study: Request) -> Bool {
+  @times_granted(study.id, :leftover) == times_served(decided.leftovers, study)
+    and @times_granted(study.id, :new_cut) == times_served(decided.cuts.samples, study)
+    and @times_refused(study.id) == times_refused(decided.refused, study)
+}
+
+proof fn labels_find_studies(
+  plan: Plan,
+  decided: Allocation,
+  collection: Collection,
+  round: Round,
+) {
+  require plan.reports(decided), fits_records(decided, collection, round)
+  claim every lent in decided.leftovers { plan.studies_on(lent.piece.id, round) == lent.studies }
+  claim every cut in decided.cuts.samples { plan.studies_on(cut.piece.id, round) == cut.studies }
+
+  orders_pair_with_samples(plan.handovers, decided)
+  no_piece_is_sent_twice(plan.handovers, decided, collection)
+  only_requests_are_served(decided, round)
+  orders_name_their_studies(decided.leftovers, round)
+  orders_name_their_studies(decided.cuts.samples, round)
+  prove decided.leftovers.all_distinct(lent => lent.piece.id)
+}
+
+proof fn leftovers_come_first(
+  plan: Plan,
+  decided: Allocation,
+  collection: Collection,
+  round: Round,
+) {
+  require plan.reports(decided), fits_records(decided, collection, round), decided.lends_by_rank()
+  claim plan.uses_leftovers_first(collection, round)
+
+  all_are_answered(plan, decided, collection, round)
+  labels_find_studies(plan, decided, collection, round)
+  fitness_is_as_recorded(decided, collection)
+  prove every at, leftover in collection.leftovers {
+    every study: Request {
+      plan.could_lend(leftover, study, collection, round)
+        == rank_rules.could_make_way(decided.leftovers[at], study)
+    }
+  }
+}
+
+proof fn refusals_are_fair(plan: Plan, decided: Allocation, collection: Collection, round: Round) {
+  require plan.reports(decided),
+    fits_records(decided, collection, round),
+    decided.cuts_by_rank(collection)
+  claim identical(plan.new_cuts(round), portions(decided.cuts.samples))
+  claim plan.refuses_only_for_lack(collection, round)
+
+  all_are_answered(plan, decided, collection, round)
+  orders_split_by_origin(plan, decided)
+  only_requests_are_served(decided, round)
+  orders_name_their_studies(decided.cuts.samples, round)
+  prove every cut in decided.cuts.samples { cut.studies.size > 0 }
+  prove identical(plan.new_cuts(round), portions(decided.cuts.samples))
 }

@@ -116,3 +116,80 @@ spec fn HandoverOrder.is_safe(self, collection: Collection, round: Round) -> Boo
   is_chain(@studies(round), @mass_mg())
     and every study in @studies(round) { is_fit_for(study, @sample, @specimen, collection) }
 }
+
+spec fn Plan.orders_from(self, origin: Origin) -> [HandoverOrder] {
+  @handovers.filter(order => order.origin == origin)
+}
+
+spec fn times_named(orders: [HandoverOrder], id: Name) -> Int {
+  orders.sum(order => order.steps.count(step => step.request == id))
+}
+
+spec fn Plan.times_granted(self, id: Name, origin: Origin) -> Int {
+  times_named(@orders_from(origin), id)
+}
+
+spec fn Plan.times_refused(self, id: Name) -> Int {
+  @refusals.count(refusal => refusal.request == id)
+}
+
+spec fn Refusal.is_to(self, study: Request) -> Bool {
+  @request == study.id and @researcher == study.researcher
+}
+
+spec fn Plan.answers(self, round: Round) -> Bool {
+  (every refusal in @refusals {
+    any study in round.requests { refusal.is_to(study) }
+  })
+    and every study in round.requests {
+      @times_granted(study.id, :leftover)
+          + @times_granted(study.id, :new_cut)
+          + @times_refused(study.id)
+        == 1
+    }
+}
+
+// The studies that the piece with this label goes to, if any.
+spec fn Plan.studies_on(self, label: Name, round: Round) -> [Request] {
+  order = @handovers.first_where(each => each.sample == label) else return []
+  order.studies(round)
+}
+
+// The leftover could serve the study in some order, along with those that it's given of the same
+// rank or a better one.
+spec fn Plan.could_lend(
+  self,
+  leftover: Piece,
+  study: Request,
+  collection: Collection,
+  round: Round,
+) -> Bool {
+  is_fit_for(study, leftover.id, leftover.specimen, collection)
+    and can_share(down_to(study.rank, @studies_on(leftover.id, round)) + [study], leftover.mass_mg)
+}
+
+spec fn Plan.uses_leftovers_first(self, collection: Collection, round: Round) -> Bool {
+  every study in round.requests {
+    every leftover in collection.leftovers {
+      if @could_lend(leftover, study, collection, round) {
+        @times_granted(study.id, :leftover) == 1
+      }
+    }
+  }
+}
+
+spec fn Plan.new_cuts(self, round: Round) -> [Portion] {
+  @orders_from(:new_cut).map(order => Portion {
+    specimen: order.specimen,
+    mass_mg: order.mass_mg(),
+    studies: order.studies(round),
+  })
+}
+
+spec fn Plan.refuses_only_for_lack(self, collection: Collection, round: Round) -> Bool {
+  every study in round.requests {
+    if @times_refused(study.id) > 0 {
+      is_out_of_reach(study, @new_cuts(round), collection.specimens)
+    }
+  }
+}

@@ -75,6 +75,15 @@ spec fn Portion.could_take(self, study: Request, rank: Rank, extra_mg: Int) -> B
   can_share(kept + [study], shaved_mg(kept, @mass_mg) + extra_mg)
 }
 
+// No specimen has room for the study, however many of the worse ranks are struck out.
+pub spec fn is_out_of_reach(study: Request, cuts: [Portion], specimens: [Specimen]) -> Bool {
+  every specimen in specimens {
+    every rank: Rank {
+      if rank >= study.rank { not has_room(cuts, rank, specimen, study) }
+    }
+  }
+}
+
 // With this rank and worse ones struck out, the later cuts have no room that the earlier ones
 // lacked.
 pub spec fn makes_no_room_above(struck: Rank, earlier: [Sample], later: [Sample]) -> Bool {
