@@ -149,11 +149,17 @@ pub fn Catalog.with_all_treatments(self, leftover: Piece) -> Piece {
   }
 
   var treatments = List<Name>()
-  for treatment in @specimen(leftover.specimen).treatments + leftover.treatments {
-    treatments.push_unique(treatment)
+  add_treatments(edit treatments, @specimen(leftover.specimen).treatments)
+  add_treatments(edit treatments, leftover.treatments)
+  Piece { ..leftover, treatments }
+}
+
+pub fn add_treatments(edit undergone: List<Name>, added: [Name]) {
+  claim every name: Name {
+    undergone.has(name) == ((old undergone).has(name) or added.has(name))
   }
 
-  Piece { ..leftover, treatments }
+  for treatment in added { undergone.push_unique(treatment) }
 }
 
 pub fn Catalog.check_specimen(self, record: Name, specimen: Name) {

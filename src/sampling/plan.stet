@@ -4,7 +4,7 @@ part plan_rules, plan_proofs
 import json { Json }
 import ./allocation { Allocation, Refused, allocate, times_refused }
 import ./chain_rules { can_share, consumed, is_chain, spoils }
-import ./collection { Collection, Milligrams, Name, Piece, Specimen }
+import ./collection { Collection, Milligrams, Name, Piece, Specimen, add_treatments }
 import ./cut_rules { taken_from }
 import ./cuts { Cuts }
 import ./rank_rules { Portion, down_to, is_out_of_reach, portions }
@@ -49,6 +49,9 @@ pub Plan is Json
 // Fails with a `Mistake` if the records contradict each other.
 pub fn Plan.new(collection: Collection, round: Round) -> Plan {
   claim succeeds == (collection.is_sound() and round.is_sound_for(collection))
+
+  // This lets `collection_after` speak of the same plan.
+  claim if succeeds { result.reports(allocate(collection, round)) }
 
   // All the instructions together take nothing from a specimen's reserve.
   claim if succeeds { result.keeps_reserves(collection) }
@@ -163,29 +166,75 @@ fn order_for(sample: Sample, origin: Origin) -> HandoverOrder {
 // What the museum will hold once the round's plan has been carried out, for the next round to start
 // from. Every piece that isn't used up is a leftover there. It fails as `Plan.new` does.
 pub fn collection_after(take collection: Collection, round: Round) -> Collection {
-  allocation = allocate(collection, round)
-  cut_ids = allocation.cuts.specimen_ids()
-  for edit specimen in collection.specimens {
-    if cut_ids.has(specimen.id) {
-      specimen.remaining_mg = allocation.cuts.remaining_mg(specimen.id)
+  spec before = old collection
+
+  // The next round accepts these records.
+  claim succeeds == (before.is_sound() and round.is_sound_for(before))
+  claim if succeeds { result.is_sound() and result.treatments == before.treatments }
+
+  // They show every milligram that the plan takes, and every treatment that it applies.
+  claim if Plan.new(before, round) returns planned {
+    succeeds
+      and planned.leaves_specimens(before.specimens, result.specimens)
+      and planned.leaves_pieces(before, round, result.leftovers)
+  }
+
+  // No specimen falls below its reserve, or further below it.
+  claim if succeeds {
+    result.specimens.size == before.specimens.size and every at, specimen in before.specimens {
+      result.specimens[at].remaining_mg >= min(specimen.remaining_mg, specimen.reserve_mg)
     }
   }
 
-  // This starts from the curator's own record of each leftover, so that a treatment that's only
-  // assumed doesn't get written down as a fact.
+  allocation = allocate(collection, round)
+  pieces = pieces_after(collection.leftovers, allocation)
+  deduct_cuts(edit collection.specimens, allocation.cuts)
+  after = Collection { ..collection, leftovers: pieces.filter(piece => piece.mass_mg > 0) }
+  proof records_stay_sound(allocation, before, round, pieces, after)
+  proof records_follow_the_plan(allocation, before, round, pieces, after)
+  after
+}
+
+fn deduct_cuts(edit specimens: List<Specimen>, cuts: Cuts) {
+  proved require every specimen in specimens { cuts.catalog.lists(specimen) }
+  claim are_cut_down(old specimens, cuts.samples, specimens)
+
+  cut_ids = cuts.specimen_ids()
+  prove every specimen in specimens {
+    cut_ids.has(specimen.id) or taken_from(cuts.samples, specimen) == 0
+  }
+
+  for edit specimen in specimens {
+    if cut_ids.has(specimen.id) { specimen.remaining_mg = cuts.remaining_mg(specimen.id) }
+  }
+}
+
+// This starts from the curator's own record of each leftover, so that a treatment that's only
+// assumed doesn't get written down as a fact.
+fn pieces_after(leftovers: [Piece], allocation: Allocation) -> List<Piece> {
+  require leftovers.size == allocation.leftovers.size
+  claim are_returned(result, leftovers, allocation)
+
   var pieces = List<Piece>()
-  for at, leftover in collection.leftovers {
+  for at, leftover in leftovers {
+    invariant pieces.size == at and every done in 0..at {
+      is_what_remains(pieces[done], leftovers[done], allocation.leftovers[done].studies)
+    }
+
     pieces.push(piece_after(leftover, allocation.leftovers[at].studies))
   }
 
-  for cut in allocation.cuts.samples { pieces.push(piece_after(cut.piece, cut.studies)) }
-  Collection { ..collection, leftovers: pieces.filter(piece => piece.mass_mg > 0) }
+  pieces + allocation.cuts.samples.map(cut => piece_after(cut.piece, cut.studies))
 }
 
 fn piece_after(take piece: Piece, studies: [Request]) -> Piece {
-  for study in studies {
+  claim is_what_remains(result, old piece, studies)
+
+  for at, study in studies {
+    invariant is_what_remains(piece, old piece, studies[..at])
+
     piece.mass_mg -= study.consumes_mg
-    for treatment in study.applies { piece.treatments.push_unique(treatment) }
+    add_treatments(edit piece.treatments, study.applies)
   }
 
   piece

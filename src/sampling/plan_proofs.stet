@@ -55,6 +55,9 @@ proof fn cutting_is_safe(plan: Plan, cuts: Cuts, collection: Collection) {
   require instructs(plan.cutting, cuts), cuts.catalog.is_for(collection)
   require every specimen in collection.specimens { cuts.catalog.lists(specimen) }
   claim plan.keeps_reserves(collection) and plan.has_true_instructions(collection)
+  claim every specimen in collection.specimens {
+    plan.taken_from(specimen) == taken_from(cuts.samples, specimen)
+  }
 
   prove every specimen in collection.specimens {
     plan.taken_from(specimen) == taken_from(cuts.samples, specimen)
@@ -371,4 +374,110 @@ proof fn refusals_are_fair(plan: Plan, decided: Allocation, collection: Collecti
   orders_name_their_studies(decided.cuts.samples, round)
   prove every cut in decided.cuts.samples { cut.studies.size > 0 }
   prove identical(plan.new_cuts(round), portions(decided.cuts.samples))
+}
+
+spec fn are_cut_down(before: [Specimen], cuts: [Sample], after: [Specimen]) -> Bool {
+  after.size == before.size and every at, specimen in before {
+    is_lighter_by(taken_from(cuts, specimen), specimen, after[at])
+  }
+}
+
+// The pieces are what remains of each leftover and then of each cut, even if that's nothing.
+spec fn are_returned(pieces: [Piece], leftovers: [Piece], decided: Allocation) -> Bool {
+  leftovers.size == decided.leftovers.size
+    and pieces.size == leftovers.size + decided.cuts.samples.size
+    and (every at, leftover in leftovers {
+      is_what_remains(pieces[at], leftover, decided.leftovers[at].studies)
+    })
+    and every at, cut in decided.cuts.samples {
+      is_what_remains(pieces[leftovers.size + at], cut.piece, cut.studies)
+    }
+}
+
+proof fn records_stay_sound(
+  decided: Allocation,
+  before: Collection,
+  round: Round,
+  pieces: [Piece],
+  after: Collection,
+) {
+  require fits_records(decided, before, round), round.is_sound_for(before)
+  require are_returned(pieces, before.leftovers, decided),
+    after.leftovers == pieces.filter(piece => piece.mass_mg > 0)
+  require are_cut_down(before.specimens, decided.cuts.samples, after.specimens),
+    after.treatments == before.treatments
+  claim after.is_sound()
+
+  only_requests_are_served(decided, round)
+  split = before.leftovers.size
+  prove every at in split..pieces.size {
+    is_what_remains(
+      pieces[at],
+      decided.cuts.samples[at - split].piece,
+      decided.cuts.samples[at - split].studies,
+    )
+  }
+
+  prove pieces.all_distinct(piece => piece.id)
+  prove every at, piece in pieces {
+    before.has_specimen(piece.specimen) and before.declares(piece.treatments)
+  } by {
+    cases at < split
+  }
+
+  prove every at, specimen in before.specimens {
+    after.specimens[at].id == specimen.id and after.has_specimen(specimen.id)
+  }
+}
+
+proof fn records_follow_the_plan(
+  decided: Allocation,
+  before: Collection,
+  round: Round,
+  pieces: [Piece],
+  after: Collection,
+) {
+  require fits_records(decided, before, round), decided.cuts.catalog.is_for(before)
+  require every specimen in before.specimens { decided.cuts.catalog.lists(specimen) }
+  require are_returned(pieces, before.leftovers, decided),
+    after.leftovers == pieces.filter(piece => piece.mass_mg > 0)
+  require are_cut_down(before.specimens, decided.cuts.samples, after.specimens)
+  claim every plan: Plan {
+    if plan.reports(decided) {
+      plan.leaves_specimens(before.specimens, after.specimens)
+        and plan.leaves_pieces(before, round, after.leftovers)
+    }
+  } by {
+    cutting_is_safe(plan, decided.cuts, before)
+    pieces_are_as_planned(plan, decided, before, round, pieces)
+  }
+}
+
+proof fn pieces_are_as_planned(
+  plan: Plan,
+  decided: Allocation,
+  collection: Collection,
+  round: Round,
+  pieces: [Piece],
+) {
+  require plan.reports(decided), fits_records(decided, collection, round)
+  require are_returned(pieces, collection.leftovers, decided)
+  claim plan.leaves_pieces(collection, round, pieces.filter(piece => piece.mass_mg > 0))
+
+  orders_pair_with_samples(plan.handovers, decided)
+  labels_find_studies(plan, decided, collection, round)
+  split = collection.leftovers.size
+  starts = collection.leftovers + decided.cuts.samples.map(cut => cut.piece)
+  prove every cut in decided.cuts.samples { plan.begins_with(cut.piece, collection) }
+  prove every before: Piece { plan.begins_with(before, collection) == starts.has(before) }
+  prove every at, before in starts {
+    is_what_remains(pieces[at], before, plan.studies_on(before.id, round))
+  } by {
+    cases at < split
+  }
+
+  prove every at, after in pieces {
+    plan.begins_with(starts[at], collection)
+      and is_what_remains(after, starts[at], plan.studies_on(starts[at].id, round))
+  }
 }

@@ -193,3 +193,60 @@ spec fn Plan.refuses_only_for_lack(self, collection: Collection, round: Round) -
     }
   }
 }
+
+spec fn Plan.leaves_specimens(self, before: [Specimen], after: [Specimen]) -> Bool {
+  after.size == before.size
+    and every at, specimen in before { is_lighter_by(@taken_from(specimen), specimen, after[at]) }
+}
+
+spec fn is_lighter_by(taken_mg: Int, before: Specimen, after: Specimen) -> Bool {
+  after == Specimen { ..before, remaining_mg: after.remaining_mg }
+    and after.remaining_mg == before.remaining_mg - taken_mg
+}
+
+// It's the same piece, less what the studies consume, and with the treatments that they apply.
+spec fn is_what_remains(after: Piece, before: Piece, studies: [Request]) -> Bool {
+  after.id == before.id
+    and after.specimen == before.specimen
+    and after.mass_mg == before.mass_mg - consumed(studies)
+    and every name: Name {
+      after.treatments.has(name)
+        == (before.treatments.has(name) or any study in studies { study.applies.has(name) })
+    }
+}
+
+// The museum has this piece once the cuts are made, and before any study begins.
+spec fn Plan.begins_with(self, piece: Piece, collection: Collection) -> Bool {
+  collection.leftovers.has(piece)
+    or (@cuts_out(piece) and any specimen in collection.specimens {
+      specimen.id == piece.specimen and specimen.treatments == piece.treatments
+    })
+}
+
+spec fn Plan.cuts_out(self, piece: Piece) -> Bool {
+  any order in @handovers {
+    order.origin == :new_cut
+      and order.sample == piece.id
+      and order.specimen == piece.specimen
+      and order.mass_mg() == piece.mass_mg
+  }
+}
+
+// Every piece that isn't used up is kept, as its studies leave it, and no others are.
+spec fn Plan.leaves_pieces(self, collection: Collection, round: Round, kept: [Piece]) -> Bool {
+  none_is_lost = every before: Piece {
+    if @begins_with(before, collection)
+        and before.mass_mg > consumed(@studies_on(before.id, round)) {
+      any after in kept {
+        is_what_remains(after, before, @studies_on(before.id, round))
+      }
+    }
+  }
+
+  none_is_lost and every after in kept {
+    after.mass_mg > 0 and any before: Piece {
+      @begins_with(before, collection)
+        and is_what_remains(after, before, @studies_on(before.id, round))
+    }
+  }
+}
