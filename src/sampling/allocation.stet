@@ -130,6 +130,7 @@ pub fn allocate(collection: Collection, round: Round) -> Allocation {
       none_could_serve(lending.samples, refusal.request) and cuts.cannot_cut_for(refusal.request)
     }
 
+    // At a request's turn, nothing has been cut for a worse rank.
     invariant if at < lending.unserved.size {
       serves_none_worse(cuts.samples, lending.unserved[at].rank)
     }

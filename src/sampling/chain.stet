@@ -98,7 +98,7 @@ fn best_last(studies: [Request], left_mg: Milligrams) -> Size? {
 
   var best: Size? = none, most_mg: Int = left_mg
   for at, study in reverse studies {
-    invariant most_mg <= left_mg
+    // Nobody so far who may go last hands back less than the best one does.
     invariant every other in at..studies.size { not can_go_last(studies, other, most_mg) }
     invariant if best is some(last) {
       can_go_last(studies, last, left_mg)

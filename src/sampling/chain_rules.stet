@@ -39,29 +39,6 @@ pub spec fn can_go_last(studies: [Request], last: Int, left_mg: Int) -> Bool {
     and every at in 0..studies.size { at == last or is_safe_handover(studies[at], studies[last]) }
 }
 
-pub proof fn one_can_share(study: Request, mass_mg: Int) {
-  claim if study.needs_mg <= mass_mg { can_share([study], mass_mg) }
-}
-
-pub proof fn more_mass_never_hurts(studies: [Request], lighter_mg: Int, heavier_mg: Int) {
-  claim if lighter_mg <= heavier_mg and can_share(studies, lighter_mg) {
-    can_share(studies, heavier_mg)
-  }
-}
-
-pub proof fn sharing_needs_no_less(others: [Request], study: Request, mass_mg: Int) {
-  claim if can_share(others + [study], mass_mg) { study.needs_mg <= mass_mg }
-
-  prove every order: [Request] {
-    if is_permutation(order, others + [study]) and is_chain(order, mass_mg) {
-      study.needs_mg <= mass_mg
-    }
-  } by {
-    place = place_in(order, others + [study], others.size)
-    prove consumed(order[..place]) >= 0
-  }
-}
-
 // Leaving a study out never hurts the rest.
 pub proof fn fewer_can_share(studies: [Request], at: Int, mass_mg: Int) {
   require 0 <= at < studies.size

@@ -49,7 +49,6 @@ pub proof fn enlarging_makes_no_room(cuts: [Sample], at: Int, larger: Sample, ne
     }
   } by {
     before_mg = spare_after(cuts, specimen)
-    after_mg = spare_after(cuts.with_item_at(at, larger), specimen)
     chain_rules.joining_makes_no_room(
       cuts[at].studies,
       newcomer,
@@ -57,7 +56,6 @@ pub proof fn enlarging_makes_no_room(cuts: [Sample], at: Int, larger: Sample, ne
       study,
       cuts[at].piece.mass_mg + before_mg,
     )
-    more_to_spare_never_hurts(cuts, study, after_mg, before_mg)
   }
 }
 
@@ -67,19 +65,5 @@ pub proof fn cutting_makes_no_room(cuts: [Sample], added: Sample) {
     every study: Request {
       if could_cut_for(cuts + [added], specimen, study) { could_cut_for(cuts, specimen, study) }
     }
-  } by {
-    after_mg = spare_after(cuts + [added], specimen)
-    chain_rules.sharing_needs_no_less(added.studies, study, added.piece.mass_mg + after_mg)
-    more_to_spare_never_hurts(cuts, study, after_mg, spare_after(cuts, specimen))
-  }
-}
-
-proof fn more_to_spare_never_hurts(cuts: [Sample], study: Request, less_mg: Int, more_mg: Int) {
-  require less_mg <= more_mg
-  claim every cut in cuts {
-    if could_join(cut, study, less_mg) { could_join(cut, study, more_mg) }
-  } by {
-    mass_mg = cut.piece.mass_mg
-    chain_rules.more_mass_never_hurts(cut.studies + [study], mass_mg + less_mg, mass_mg + more_mg)
   }
 }

@@ -46,12 +46,6 @@ pub proof fn Cuts.is_full_for_later_ranks(self) {
 pub proof fn Cuts.labels_differ(self) {
   claim @samples.all_distinct(cut => cut.piece.id)
   claim every cut in @samples { cut.piece.id.starts_with(@label_prefix) }
-
-  prove every later in 0..@samples.size {
-    every earlier in 0..later { @samples[earlier].piece.id != @samples[later].piece.id }
-  } by {
-    distinct_ints_print_differently(earlier + 1, later + 1)
-  }
 }
 
 // One way to serve a request.
@@ -201,7 +195,6 @@ fn Cuts.offers_from(self, id: Name, request: Request) -> List<Offer> {
 }
 
 fn Cuts.new_cut(self, request: Request, specimen: Specimen, spare_mg: Milligrams) -> Offer? {
-  proof chain_rules.one_can_share(request, spare_mg - specimen.cut_waste_mg)
   empty = Piece {
     id: "{@label_prefix}{@samples.size + 1}",
     specimen: specimen.id,

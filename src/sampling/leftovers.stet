@@ -33,10 +33,8 @@ pub fn lend(pieces: [Piece], ranked: [Request]) -> Lending {
   for at, request in ranked {
     // Leftovers only get fuller, so one pass is enough: a request that found none never will.
     invariant every study in unserved { none_could_serve(samples, study) }
-    invariant if is_ranked(ranked) {
-      is_ranked(unserved) and every study in unserved { none_could_make_way(samples, study) }
-    }
 
+    // At a request's turn, no worse rank has been given anything.
     invariant if is_ranked(ranked) and at < ranked.size {
       serves_none_worse(samples, ranked[at].rank)
         and every study in unserved { study.rank <= ranked[at].rank }

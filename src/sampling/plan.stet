@@ -144,9 +144,6 @@ fn order_for(sample: Sample, origin: Origin) -> HandoverOrder {
   for at, study in sample.studies {
     invariant steps.size == at
       and receives_mg == sample.piece.mass_mg - consumed(sample.studies[..at])
-    invariant every done, step in steps {
-      step.describes(sample.studies[done], sample.piece.mass_mg - consumed(sample.studies[..done]))
-    }
 
     passes_on_mg = receives_mg - study.consumes_mg
     steps.push(Step {
@@ -200,10 +197,6 @@ fn deduct_cuts(edit specimens: List<Specimen>, cuts: Cuts) {
   claim are_cut_down(old specimens, cuts.samples, specimens)
 
   cut_ids = cuts.specimen_ids()
-  prove every specimen in specimens {
-    cut_ids.has(specimen.id) or taken_from(cuts.samples, specimen) == 0
-  }
-
   for edit specimen in specimens {
     if cut_ids.has(specimen.id) { specimen.remaining_mg = cuts.remaining_mg(specimen.id) }
   }
@@ -230,9 +223,7 @@ fn pieces_after(leftovers: [Piece], allocation: Allocation) -> List<Piece> {
 fn piece_after(take piece: Piece, studies: [Request]) -> Piece {
   claim is_what_remains(result, old piece, studies)
 
-  for at, study in studies {
-    invariant is_what_remains(piece, old piece, studies[..at])
-
+  for study in studies {
     piece.mass_mg -= study.consumes_mg
     add_treatments(edit piece.treatments, study.applies)
   }

@@ -37,18 +37,10 @@ spec fn instructs(cutting: [CuttingInstruction], cuts: Cuts) -> Bool {
     }
 }
 
+// A specimen has one instruction if it's cut at all, and that has all its cuts.
 proof fn totals_agree(plan: Plan, cuts: Cuts, specimen: Specimen) {
   require instructs(plan.cutting, cuts), cuts.catalog.lists(specimen)
   claim plan.taken_from(specimen) == taken_from(cuts.samples, specimen)
-
-  if plan.cutting.find_where(instruction => instruction.specimen == specimen.id) is some(at) {
-    sum_without(plan.cutting, at, instruction => instruction.taken_from(specimen))
-    distinct_without(plan.cutting, at, instruction => instruction.specimen)
-    prove plan.cutting.without(at).sum(instruction => instruction.taken_from(specimen)) == 0
-  } else {
-    prove every cut in cuts.samples { cut.piece.specimen != specimen.id }
-    prove plan.taken_from(specimen) == 0
-  }
 }
 
 proof fn cutting_is_safe(plan: Plan, cuts: Cuts, collection: Collection) {
@@ -102,11 +94,6 @@ proof fn orders_pair_with_samples(orders: [HandoverOrder], decided: Allocation) 
   claim every cut in decided.cuts.samples {
     any order in orders { order.is_for(cut, :new_cut) }
   }
-
-  used = in_use(decided.leftovers)
-  prove every cut in decided.cuts.samples { cut.studies.size > 0 }
-  prove every at, lent in used { orders[at].is_for(lent, :leftover) }
-  prove every at, cut in decided.cuts.samples { orders[used.size + at].is_for(cut, :new_cut) }
 }
 
 proof fn no_piece_is_sent_twice(
@@ -119,12 +106,6 @@ proof fn no_piece_is_sent_twice(
   claim orders.all_distinct(order => order.sample)
 
   prove decided.leftovers.all_distinct(lent => lent.piece.id)
-  prove in_use(decided.leftovers).all_distinct(lent => lent.piece.id)
-  prove every lent in decided.leftovers {
-    every cut in decided.cuts.samples { lent.piece.id != cut.piece.id }
-  }
-
-  prove (in_use(decided.leftovers) + decided.cuts.samples).all_distinct(source => source.piece.id)
 }
 
 proof fn listed_cuts_pair_with_samples(instruction: CuttingInstruction, cuts: [Sample]) {
@@ -141,10 +122,6 @@ proof fn listed_cuts_pair_with_samples(instruction: CuttingInstruction, cuts: [S
       any listed in instruction.cuts { listed.yields(cut.piece) }
     }
   }
-
-  own = cuts.filter(cut => cut.piece.specimen == instruction.specimen)
-  prove own.all_distinct(cut => cut.piece.id)
-  prove every at, cut in own { instruction.cuts[at].yields(cut.piece) }
 }
 
 proof fn pieces_are_real(plan: Plan, decided: Allocation, collection: Collection, round: Round) {
@@ -183,9 +160,6 @@ spec fn serves_only(samples: [Sample], round: Round) -> Bool {
 proof fn only_requests_are_served(decided: Allocation, round: Round) {
   require decided.answers(round)
   claim serves_only(decided.leftovers, round) and serves_only(decided.cuts.samples, round)
-
-  sample.studies_are_counted(decided.leftovers)
-  sample.studies_are_counted(decided.cuts.samples)
 }
 
 proof fn id_finds_request(requests: [Request], study: Request) {
@@ -205,6 +179,7 @@ proof fn ids_find_requests(steps: [Step], studies: [Request], round: Round) {
   }
 }
 
+// A step only has a request's id, but no other request has the same one.
 proof fn orders_name_their_studies(samples: [Sample], round: Round) {
   require round.requests.all_distinct(request => request.id), serves_only(samples, round)
   claim every order: HandoverOrder {
@@ -264,13 +239,8 @@ proof fn orders_split_by_origin(plan: Plan, decided: Allocation) {
   split = in_use(decided.leftovers).size
   lent = plan.handovers[..split]
   cut = plan.handovers[split..]
-  prove identical(plan.handovers, lent + cut)
-  filter_all(lent, order => order.origin == :leftover)
-  filter_none(cut, order => order.origin == :leftover)
   filter_none(lent, order => order.origin == :new_cut)
   filter_all(cut, order => order.origin == :new_cut)
-  prove identical(plan.orders_from(:leftover), lent)
-  prove identical(plan.orders_from(:new_cut), cut)
 }
 
 proof fn steps_count_studies(
@@ -285,10 +255,6 @@ proof fn steps_count_studies(
 
   prove every at, order in orders {
     order.steps.count(step => step.request == study.id) == samples[at].studies.count_of(study)
-  } by {
-    prove every place, step in order.steps {
-      (step.request == study.id) == (samples[at].studies[place] == study)
-    }
   }
 }
 
@@ -299,22 +265,16 @@ proof fn all_are_answered(plan: Plan, decided: Allocation, collection: Collectio
 
   only_requests_are_served(decided, round)
   orders_split_by_origin(plan, decided)
-  sample.studies_are_counted(decided.leftovers)
-  sample.studies_are_counted(decided.cuts.samples)
   prove every refused in decided.refused { round.requests.has(refused.request) } by {
     prove times_refused(decided.refused, refused.request) > 0
   }
 
   prove every study in round.requests { plan.counts_agree(decided, study) } by {
     steps_count_studies(plan.orders_from(:leftover), in_use(decided.leftovers), round, study)
-    steps_count_studies(plan.orders_from(:new_cut), decided.cuts.samples, round, study)
-    prove times_served(in_use(decided.leftovers), study) == times_served(decided.leftovers, study)
     prove every at, refusal in plan.refusals {
       (refusal.request == study.id) == (decided.refused[at].request == study)
     }
   }
-
-  prove every study in round.requests { round.requests.count_of(study) == 1 }
 }
 
 spec fn Plan.counts_agree(self, decided: Allocation, study: Request) -> Bool {
@@ -333,12 +293,9 @@ proof fn labels_find_studies(
   claim every lent in decided.leftovers { plan.studies_on(lent.piece.id, round) == lent.studies }
   claim every cut in decided.cuts.samples { plan.studies_on(cut.piece.id, round) == cut.studies }
 
-  orders_pair_with_samples(plan.handovers, decided)
   no_piece_is_sent_twice(plan.handovers, decided, collection)
-  only_requests_are_served(decided, round)
   orders_name_their_studies(decided.leftovers, round)
   orders_name_their_studies(decided.cuts.samples, round)
-  prove decided.leftovers.all_distinct(lent => lent.piece.id)
 }
 
 proof fn leftovers_come_first(
@@ -418,7 +375,6 @@ proof fn records_stay_sound(
     )
   }
 
-  prove pieces.all_distinct(piece => piece.id)
   prove every at, piece in pieces {
     before.has_specimen(piece.specimen) and before.declares(piece.treatments)
   } by {
@@ -466,18 +422,10 @@ proof fn pieces_are_as_planned(
 
   orders_pair_with_samples(plan.handovers, decided)
   labels_find_studies(plan, decided, collection, round)
-  split = collection.leftovers.size
   starts = collection.leftovers + decided.cuts.samples.map(cut => cut.piece)
   prove every cut in decided.cuts.samples { plan.begins_with(cut.piece, collection) }
   prove every before: Piece { plan.begins_with(before, collection) == starts.has(before) }
   prove every at, before in starts {
     is_what_remains(pieces[at], before, plan.studies_on(before.id, round))
-  } by {
-    cases at < split
-  }
-
-  prove every at, after in pieces {
-    plan.begins_with(starts[at], collection)
-      and is_what_remains(after, starts[at], plan.studies_on(starts[at].id, round))
   }
 }

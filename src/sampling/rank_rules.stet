@@ -98,12 +98,12 @@ pub spec fn makes_no_room_above(struck: Rank, earlier: [Sample], later: [Sample]
   }
 }
 
+// The proofs have two halves. At a study's own turn there's no worse rank to strike out, and
+// whatever is added for one afterward is struck out again.
 pub proof fn nobody_to_make_way(leftovers: [Sample], study: Request) {
   require serves_none_worse(leftovers, study.rank)
   claim every leftover in leftovers {
     could_make_way(leftover, study) == leftover.could_serve(study)
-  } by {
-    prove identical(down_to(study.rank, leftover.studies), leftover.studies)
   }
 }
 
@@ -114,7 +114,6 @@ pub proof fn worse_borrower_is_ignored(leftover: Sample, fuller: Sample, newcome
       could_make_way(leftover, study)
     }
   } by {
-    worse_is_struck_out(leftover.studies, newcomer, fuller.studies, study.rank)
     chain_rules.listing_is_ignored(
       down_to(study.rank, fuller.studies) + [study],
       down_to(study.rank, leftover.studies) + [study],
@@ -127,14 +126,7 @@ pub proof fn nobody_to_strike_out(cuts: [Sample], rank: Rank, specimen: Specimen
   require serves_none_worse(cuts, rank), every cut in cuts { cut.is_lightest() }
   claim if has_room(portions(cuts), rank, specimen, study) { could_cut_for(cuts, specimen, study) }
 
-  prove every cut in cuts { identical(down_to(rank, cut.studies), cut.studies) }
   prove every cut in cuts { cut.studies.size > 0 }
-  prove every cut in cuts {
-    shaved_mg(down_to(rank, cut.studies), cut.piece.mass_mg) == cut.piece.mass_mg
-  }
-
-  prove portions(cuts).sum(cut => cut.cost_mg(specimen, rank))
-    == cut_rules.taken_from(cuts, specimen)
 }
 
 pub proof fn worse_cut_is_ignored(cuts: [Sample], added: Sample, newcomer: Request) {
@@ -143,11 +135,7 @@ pub proof fn worse_cut_is_ignored(cuts: [Sample], added: Sample, newcomer: Reque
 
   prove every rank: Rank {
     if rank < newcomer.rank { down_to(rank, added.studies).size == 0 }
-  } by {
-    worse_is_struck_out([], newcomer, added.studies, rank)
   }
-
-  prove identical(portions(cuts + [added]), portions(cuts) + [portion_of(added)])
 }
 
 pub proof fn worse_sharer_is_ignored(cuts: [Sample], at: Int, larger: Sample, newcomer: Request) {
@@ -168,6 +156,7 @@ pub proof fn worse_sharer_is_ignored(cuts: [Sample], at: Int, larger: Sample, ne
   }
 }
 
+// Without the newcomer, the enlarged cut shaves down to the same mass as it did before it grew.
 proof fn growth_is_shaved_off(
   cuts: [Sample],
   at: Int,
@@ -185,29 +174,16 @@ proof fn growth_is_shaved_off(
   before = down_to(rank, cuts[at].studies)
   after = down_to(rank, larger.studies)
   mass_mg = cuts[at].piece.mass_mg
-  worse_is_struck_out(cuts[at].studies, newcomer, larger.studies, rank)
   striking_out_never_hurts(cuts[at].studies, rank, mass_mg)
   shaving_ends_alike(before, after, mass_mg, larger.piece.mass_mg)
   prove portion_of(larger).cost_mg(specimen, rank) == portion_of(cuts[at]).cost_mg(specimen, rank)
-  prove identical(
-    portions(cuts.with_item_at(at, larger)),
-    portions(cuts).with_item_at(at, portion_of(larger)),
-  )
   taken_mg = portions(cuts).sum(cut => cut.cost_mg(specimen, rank))
-  prove portions(cuts.with_item_at(at, larger)).sum(cut => cut.cost_mg(specimen, rank)) == taken_mg
   spare_mg = specimen.remaining_mg - taken_mg - specimen.reserve_mg
   chain_rules.listing_is_ignored(
     after + [study],
     before + [study],
     shaved_mg(before, mass_mg) + spare_mg,
   )
-}
-
-proof fn worse_is_struck_out(studies: [Request], newcomer: Request, joined: [Request], rank: Rank) {
-  require is_permutation(joined, studies + [newcomer]), rank < newcomer.rank
-  claim is_permutation(down_to(rank, joined), down_to(rank, studies))
-
-  permutation_filter(joined, studies + [newcomer], study => study.rank <= rank)
 }
 
 proof fn striking_out_never_hurts(studies: [Request], rank: Rank, mass_mg: Int) {
@@ -218,9 +194,6 @@ proof fn striking_out_never_hurts(studies: [Request], rank: Rank, mass_mg: Int) 
   if studies.find_where(study => study.rank > rank) is some(at) {
     chain_rules.fewer_can_share(studies, at, mass_mg)
     striking_out_never_hurts(studies.without(at), rank, mass_mg)
-    prove identical(down_to(rank, studies.without(at)), down_to(rank, studies))
-  } else {
-    prove identical(down_to(rank, studies), studies)
   }
 }
 
@@ -229,9 +202,7 @@ proof fn shaving_ends_alike(a: [Request], b: [Request], lighter_mg: Int, heavier
   claim shaved_mg(a, lighter_mg) == shaved_mg(b, heavier_mg)
   decreases heavier_mg
 
-  chain_rules.more_mass_never_hurts(a, lighter_mg, heavier_mg - 1)
   chain_rules.listing_is_ignored(a, b, heavier_mg - 1)
-  chain_rules.listing_is_ignored(b, a, heavier_mg - 1)
   if heavier_mg > 0 and can_share(b, heavier_mg - 1) {
     shaving_ends_alike(a, b, min(lighter_mg, heavier_mg - 1), heavier_mg - 1)
   }

@@ -41,13 +41,6 @@ pub spec fn times_served(samples: [Sample], study: Request) -> Int {
   samples.sum(sample => sample.studies.count_of(study))
 }
 
-pub proof fn studies_are_counted(samples: [Sample]) {
-  claim every study: Request { times_served(samples, study) >= 0 }
-  claim every served in samples {
-    every study in served.studies { times_served(samples, study) > 0 }
-  }
-}
-
 pub fn Sample.new(piece: Piece) -> Sample { Sample { piece, studies: [] } }
 
 // Returns none if the piece can't serve this study as well as those that it has, in any order.
@@ -84,7 +77,6 @@ pub fn Sample.enlarged_for(self, study: Request, extra_mg: Milligrams) -> Sample
     mass_mg == @piece.mass_mg and mass_mg > 0 and not @is_lightest()
   } by {
     chain_rules.listing_is_ignored(studies, @studies + [study], mass_mg - 1)
-    chain_rules.sharing_needs_no_less(@studies, study, mass_mg - 1)
     chain_rules.fewer_can_share(@studies + [study], @studies.size, mass_mg - 1)
   }
 
