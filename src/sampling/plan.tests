@@ -87,6 +87,27 @@ test "round after round does no harm, and the records keep up with the shelves" 
   }
 }
 
+// The claims say nothing of a call that panics.
+test "the largest masses overflow nothing, from the plan to the next round's records" {
+  most = Int.max_value()
+  whale = Specimen {
+    ..specimen("bone", 0),
+    remaining_mg: most,
+    reserve_mg: each(0, 1, most),
+    cut_waste_mg: each(0, 1, most),
+  }
+
+  holdings = museum([whale], [piece("chip", "bone", each(0, most))])
+  dna = request("dna", most - 1, each(0, 1, most - 1))
+  round = spring([
+    dna,
+    request("date", most, each(0, 1, most)),
+    Request { ..dna, id: "rna" },
+    request("diet", 1, 1),
+  ])
+  expect carry_out(Plan(holdings, round), holdings, round) == collection_after(holdings, round)
+}
+
 test "every request gets one answer, and every refusal a reason" (world: World) {
   plan = Plan(world.collection(), world.round())
   granted = plan.handovers.flat_map(order => order.steps.map(step => step.request))
