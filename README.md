@@ -83,24 +83,49 @@ pub fn run_round(collection: Collection, round: Round) -> Collection {
 
 ## What's proved, and what's tested
 
-Whenever the records are accepted and a round is decided, it's proved of the decision that:
+It's proved that `Plan.new` and `collection_after` accept records exactly when no id is repeated,
+every specimen and treatment that's named is declared, and no leftover has the round's label prefix.
 
-- No cut takes a specimen below its reserve, waste included. That's also proved of the cutting
-  instructions that the library returns.
+Of the plan that `Plan.new` returns, judged by the curator's own records, it's proved that:
+
+- All the cutting instructions together take nothing from a specimen's reserve, waste included. A
+  specimen gets one instruction at most, and its figures agree with the records.
+- Each piece that's handed over is a recorded leftover, or has exactly one cut, of that specimen and
+  mass, under a label that no leftover has. It gets one handover order, and nothing else is cut.
 - No study gets a piece after a treatment that spoils it for that study, whether the treatment was
   on the specimen, on the leftover or from an earlier study.
-- No request is cut for, or refused, if a leftover could serve it along with the studies that the
-  leftover was given, in any order.
 - On each piece, the round's harmless tests come before its destructive ones.
-- Each study gets a specimen that it accepts, and at least the mass that it needs.
-- Each request is granted once or refused once, and isn't refused if a suitable specimen could still
-  spare a separate cut for it.
+- Each study gets a specimen that it accepts, and at least the mass that it needs. Its step has the
+  right researcher, masses and treatments.
+- No request is cut for, or refused, if a leftover could serve it in any order, along with the
+  studies of its own or a better rank that the leftover was given.
+- Each request is granted once or refused once. It isn't refused if a suitable specimen could spare
+  a new cut for it, or enlarge a planned one to share. That holds even with all worse ranks struck
+  out of the plan, and each cut shrunk to what the other studies need.
+- No cut is heavier than its studies need, in any order.
 
-The rest is only tested, by examples and against a slow model that tries every order: that better
-ranks go first; which piece or specimen is preferred; that a cut is no heavier than its studies
-need; that nobody is refused who could share a larger cut; the reasons for refusals; turning the
-decision into handover orders, text and JSON; the collection after a round; and that sound records
-are accepted and mistaken ones rejected.
+Of the collection that `collection_after` returns, it's proved that:
+
+- Each specimen is lighter by exactly what the plan cuts and wastes, and is otherwise unchanged.
+- Its leftovers are just the old and new pieces that aren't used up. Each is lighter by what its
+  studies consume, and has just the treatments that it began with and those that they apply.
+- It has no mistakes, so the next round can start from it.
+
+The claims are in src/sampling/plan.stet, and the `_rules.stet` files beside it define their terms.
+
+### Where the proofs stop
+
+- They cover calls that return. Overflow is checked at run time, as are the limits on a single name,
+  mass or request. That valid records never cause a panic is only tested.
+- The proof about rank leaves equal and better ranks on the pieces that they were given. A worse
+  rank's request can still sway which pieces those are, and so cost a better one its grant. See the
+  first question in NOTES.md.
+- Which piece or specimen is preferred, and who wins between equal ranks, are only tested, by
+  examples and against a slow model of a whole round.
+- The reasons for refusals, which mistake is reported, what counts as a name, reading JSON, the
+  printed text and JSON, and the exit codes are only tested, by examples.
+
+## Size and speed
 
 There are no size limits. 10,000 requests on 100,000 specimens take about a second. So do 1,000
 studies on a single piece, though that time grows at least with the cube of their number.
