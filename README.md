@@ -83,7 +83,7 @@ pub fn run_round(collection: Collection, round: Round) -> Collection {
 
 ## What's proved, and what's tested
 
-It's proved that `Plan.new` and `collection_after` accept records exactly when no id is repeated,
+It's proved that `Plan.new` and `collection_after` accept records exactly when no list repeats an id,
 every specimen and treatment that's named is declared, and no leftover has the round's label prefix.
 
 Of the plan that `Plan.new` returns, judged by the curator's own records, it's proved that:
