@@ -31,6 +31,20 @@ test "a round's cuts steer away from what a later request depends on" {
   expect allocate(holdings, listed).cut_specimens() == ["tooth", "bone"]
 }
 
+test "if a request has to crowd someone out, it's the worse rank" {
+  listed = spring([
+    request("dna", 10, 10, ["bone", "tooth"]),
+    request("date", 10, 10, ["bone"], rank: 2),
+    request("diet", 10, 10, ["tooth"], rank: 3),
+  ])
+  cuts_only = museum([specimen("bone", 20), specimen("tooth", 15)])
+  leftovers_only = museum(
+    [specimen("bone", 0), specimen("tooth", 0)],
+    [piece("chip", "bone", 10), piece("root", "tooth", 15)],
+  )
+  expect ids_of(allocate(each(cuts_only, leftovers_only), listed).refused_requests()) == "diet"
+}
+
 // This is the first open question in NOTES.md.
 test "steering for a worse rank can use up what a middle rank would have had" {
   holdings = museum([specimen("bone", 20), specimen("tooth", 15)])
