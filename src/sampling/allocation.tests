@@ -45,6 +45,37 @@ test "if a request has to crowd someone out, it's the worse rank" {
   expect ids_of(allocate(each(cuts_only, leftovers_only), listed).refused_requests()) == "diet"
 }
 
+// Each specimen has one leftover, one request accepts them all, and the others accept one each.
+// Every study uses up what it needs. In other rounds steering has to guess, as the next test shows.
+fn round_with_one_choice(edit rng: random.Rng) -> (Collection, List<Request>) {
+  ids: List<Name> = ["bone", "tooth", "leaf"]
+  holdings = museum(
+    ids.map(id => specimen(id, rng.below(25))),
+    ids.map(id => piece("old {id}", id, rng.below(10))),
+  )
+
+  chooser = rng.below(4)
+  ranked = List.filled_by(9, at => {
+    mass_mg = 1 + rng.below(12)
+    accepts: List<Name> = if at == chooser { ids } else { [ids[rng.below(3)]] }
+    request("r{at}", mass_mg, mass_mg, accepts, rank: at + 1)
+  })
+
+  (holdings, ranked)
+}
+
+test "where only one request has a choice, worse ranks cost nobody a grant" (seed: u64) {
+  var rng = random.new(seed)
+  for _ in 0..20 {
+    (holdings, ranked) = round_with_one_choice(edit rng)
+    refused = allocate(holdings, spring(ranked)).refused_requests()
+    for rank in 1..ranked.size {
+      without_worse = allocate(holdings, spring(ranked[..rank])).refused_requests()
+      expect ids_of(refused.filter(study => study.rank <= rank)) == ids_of(without_worse)
+    }
+  }
+}
+
 // This is the first open question in NOTES.md.
 test "steering for a worse rank can use up what a middle rank would have had" {
   holdings = museum([specimen("bone", 20), specimen("tooth", 15)])
