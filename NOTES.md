@@ -34,8 +34,10 @@
 - Among cuts, a request avoids one that would leave too little for what's consumed by waiting
   requests that accept no other specimen. Then it takes the one that costs the least material, then
   an enlarged cut over a new one, then the specimen with the most to spare, then its first listed.
-  No room is left for a request that the specimen is spoiled for, or that consumes more than it can
-  spare, and a cut that can be joined without growing is never avoided.
+  No room is left for a request that the specimen is spoiled for, or that consumes more than those
+  ahead of it would leave anyway, and a cut that can be joined without growing is never avoided.
+- If a request would avoid every leftover, or every cut, each is judged by the first waiting request
+  that it harms, and the one whose victim is furthest down the ranks is taken.
 - Studies that share a cut pay its waste once. Passing a piece on wastes nothing, so a study's own
   losses belong in its `consumes_mg`.
 - A piece travels whole. Leftovers are neither split nor pooled.

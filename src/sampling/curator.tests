@@ -11,7 +11,7 @@ pub data Grant { piece: Piece, studies: List<Request> }
 pub data Decision { leftovers: List<Grant>, cuts: List<Grant>, refused: List<Request> }
 
 // A way to cut for a request. `at` is past the planned cuts if it's a new one.
-data Choice { at: Int, grant: Grant, drawbacks: (Bool, Int, Bool, Int) }
+data Choice { at: Int, grant: Grant, drawbacks: (Int, Int, Bool, Int) }
 
 pub fn decide(collection: Collection, round: Round) -> Decision {
   var leftovers = collection.leftovers.map(leftover => unlent(leftover, collection))
@@ -55,14 +55,29 @@ fn dependents(material: Piece, waiting: [Request]) -> List<Request> {
   })
 }
 
+// How bad it is to harm these requests: 0 for none, and the most if one is next in line.
+fn harm_to(victims: [Request], waiting: [Request]) -> Int {
+  victims.filter_map(victim => waiting.find(victim)).map(at => waiting.size - at).max() else 0
+}
+
+// Those that get what they consume, if they take it in turn.
+fn provided_for(requests: [Request], spare_mg: Int) -> List<Request> {
+  var served = List<Request>()
+  for next in requests {
+    if (served + [next]).sum(study => study.consumes_mg) <= spare_mg { served.push(next) }
+  }
+
+  served
+}
+
 fn lend(edit leftovers: List<Grant>, request: Request, waiting: [Request]) -> Bool {
-  var suitable = List<(Bool, Int, Int, Int)>()
+  var suitable = List<(Int, Int, Int, Int)>()
   for at, leftover in leftovers {
     held = leftover.piece
     if request.accepts.has(held.specimen)
         and any_order_works(leftover.studies + [request], held.mass_mg, held.treatments) {
-      is_wanted = dependents(held, waiting).any(other => other.needs_mg <= held.mass_mg)
-      suitable.push((is_wanted, -held.treatments.size, held.mass_mg, at))
+      hopeful = dependents(held, waiting).filter(other => other.needs_mg <= held.mass_mg)
+      suitable.push((harm_to(hopeful, waiting), -held.treatments.size, held.mass_mg, at))
     }
   }
 
@@ -82,8 +97,7 @@ fn choices_in(
   taken_mg = own.sum(cut => cut.piece.mass_mg + source.cut_waste_mg)
   spare_mg = source.remaining_mg - taken_mg - source.reserve_mg
   uncut = Grant { piece: piece(label, source.id, 0, source.treatments), studies: [] }
-  hopeful = dependents(uncut.piece, waiting).filter(other => other.consumes_mg <= spare_mg)
-  wanted_mg = hopeful.sum(other => other.consumes_mg)
+  hopeful = provided_for(dependents(uncut.piece, waiting), spare_mg)
 
   var choices = List<Choice>()
   for at, cut in cuts + [uncut] {
@@ -95,9 +109,10 @@ fn choices_in(
     cost_mg = mass_mg - cut.piece.mass_mg + waste_mg
     if cost_mg > spare_mg { continue }
 
-    crowds_out = cost_mg > 0 and cost_mg + wanted_mg > spare_mg
+    still_hopeful = provided_for(hopeful, spare_mg - cost_mg)
+    harm = harm_to(hopeful.filter(other => not still_hopeful.has(other)), waiting)
     grant = Grant { piece: Piece { ..cut.piece, mass_mg }, studies }
-    choices.push(Choice { at, grant, drawbacks: (crowds_out, cost_mg, is_new, -spare_mg) })
+    choices.push(Choice { at, grant, drawbacks: (harm, cost_mg, is_new, -spare_mg) })
   }
 
   choices

@@ -132,26 +132,29 @@ pub fn Cuts.serve(edit self, request: Request, waiting: [Request]) -> Bool {
   true
 }
 
-// An offer that crowds nobody out wins. Then it's the least material, the fewest cuts, and last,
-// the specimen with the most to spare.
-fn drawbacks(offer: Offer, waiting: [Request]) -> (Bool, Int, Bool, Int) {
-  (crowds_out(offer, waiting), offer.cost_mg, offer.replaces is none, -offer.spare_mg)
+// The offer that crowds out nobody wins, or else the one that reaches furthest down the ranks
+// before it does. Then it's the least material, the fewest cuts, and last, the specimen with the
+// most to spare.
+fn drawbacks(offer: Offer, waiting: [Request]) -> (Int, Int, Bool, Int) {
+  unharmed = first_crowded_out(offer, waiting) else waiting.size
+  (-unharmed, offer.cost_mg, offer.replaces is none, -offer.spare_mg)
 }
 
-// Whether the offer leaves less than will be consumed by waiting requests that have no other
-// choice.
-fn crowds_out(offer: Offer, waiting: [Request]) -> Bool {
+// The waiting requests that have no other choice take what they consume, in turn. Returns the
+// position of the first that would get enough without this offer, but not with it.
+fn first_crowded_out(offer: Offer, waiting: [Request]) -> Size? {
   piece = offer.sample.piece
-  var wanted_mg: i128 = 0
-  for other in waiting {
+  var left_mg = offer.spare_mg
+  for at, other in waiting {
     if other.accepts_only(piece.specimen)
         and other.tolerates(piece.treatments)
-        and other.consumes_mg <= offer.spare_mg {
-      wanted_mg += other.consumes_mg
+        and other.consumes_mg <= left_mg {
+      left_mg -= other.consumes_mg
+      if left_mg < offer.cost_mg { return at }
     }
   }
 
-  offer.cost_mg > 0 and offer.spare_mg - offer.cost_mg < wanted_mg
+  none
 }
 
 fn Cuts.offers(self, request: Request) -> List<Offer> {

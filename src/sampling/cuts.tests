@@ -48,6 +48,17 @@ test "a request with a choice leaves room for one without, if that one has a cha
   expect cuts_for(specimens, [dna, request("date", 99, 99)]) == ["10 bone: dna"]
 }
 
+test "no room is left for a request that better ranks would crowd out anyway" {
+  ranked = [
+    request("dna", 5, 5, ["bone", "tooth"]),
+    request("date", 20, 20),
+    request("diet", 20, 20),
+    request("enamel", 10, 10, ["tooth"]),
+  ]
+  expect cuts_for([specimen("bone", 30), specimen("tooth", 15)], ranked)
+    == ["25 bone: dna date", "10 tooth: enamel"]
+}
+
 test "no room is left for a request that the specimen is spoiled for" {
   specimens: List<Specimen> = [specimen("bone", 20, ["glue"]), specimen("tooth", 15)]
   ranked = [request("dna", 10, 10, ["bone", "tooth"]), request("date", 6, 6, spoiled_by: ["glue"])]

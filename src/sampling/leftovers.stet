@@ -88,14 +88,15 @@ fn place(edit samples: List<Sample>, request: Request, waiting: [Request]) -> Bo
   true
 }
 
-// A piece that a waiting request may depend on goes last. Otherwise the most treated one goes
-// first, and then the lightest, to keep clean and large ones for the future.
-fn worth(piece: Piece, waiting: [Request]) -> (Bool, Int, Int) {
-  is_wanted = waiting.any(other => {
+// A piece that a waiting request may depend on goes last, and the better that request's rank, the
+// later. Otherwise the most treated one goes first, and then the lightest, to keep clean and large
+// ones for the future.
+fn worth(piece: Piece, waiting: [Request]) -> (Int, Int, Int) {
+  first_dependent = waiting.find_where(other => {
     other.accepts_only(piece.specimen)
       and other.tolerates(piece.treatments)
       and other.needs_mg <= piece.mass_mg
   })
 
-  (is_wanted, -piece.treatments.size, piece.mass_mg)
+  (-(first_dependent else waiting.size), -piece.treatments.size, piece.mass_mg)
 }
