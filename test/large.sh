@@ -50,3 +50,23 @@ write_inputs 1 1 1001 10005
 "$PROGRAM" collection.json round.json > out
 expect_lines 1 'cut 10000 mg as'
 expect_lines 1 '1000. r1000 (Ada) receives 10 mg and uses it up'
+
+# A thousand harmless tests share one cut, but one in the middle holds the two halves apart.
+cat > collection.json <<'END'
+{"treatments": ["stain", "glue"], "leftovers": [], "specimens": [
+  {"id": "s0", "remaining_mg": 155, "reserve_mg": 100, "cut_waste_mg": 5, "treatments": []}]}
+END
+awk 'BEGIN {
+  printf "{\"name\":\"spring\",\"requests\":["
+  for (i = 0; i < 1000; i++) {
+    printf "%s{\"id\":\"r%d\",\"researcher\":\"Ada\",\"rank\":1,", (i ? "," : ""), i
+    printf "\"accepts\":[\"s0\"],\"consumes_mg\":0,"
+    if (i == 0) print "\"needs_mg\":50,\"applies\":[\"stain\"],\"spoiled_by\":[\"glue\"]}"
+    else if (i % 2) print "\"needs_mg\":10,\"applies\":[],\"spoiled_by\":[\"stain\"]}"
+    else print "\"needs_mg\":50,\"applies\":[\"glue\"],\"spoiled_by\":[]}"
+  }
+  print "]}"
+}' > round.json
+timeout 30 "$PROGRAM" collection.json round.json > out
+expect_lines 1 'cut 50 mg as'
+expect_lines 1 '501. r0 (Ada) receives 50 mg, applies stain,'
