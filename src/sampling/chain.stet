@@ -1,6 +1,6 @@
 // Puts studies in an order in which they can all use one piece, each passing it on to the next.
 import ./chain_rules { can_go_last, can_share, consumed, has_enough, is_chain, is_safe_handover }
-import ./collection { Milligrams }
+import ./collection { Milligrams, Name }
 import ./round { Request }
 
 // Returns none if no order works on a piece of this mass. Otherwise it returns the order that would
@@ -22,9 +22,9 @@ pub fn arrange(studies: [Request], mass_mg: Milligrams) -> List<Request>? {
   }
 
   var left_mg = try mass_left(studies, mass_mg)
-  var waiting = copy studies, order = List<Request>()
+  var waiting = copy studies, order = List<Request>(), effects = Effects(studies)
   while not waiting.is_empty() {
-    invariant is_permutation(waiting + order, studies)
+    invariant is_permutation(waiting + order, studies) and effects.are_of(waiting)
     invariant left_mg == mass_mg - consumed(waiting) and is_chain(order, left_mg)
     invariant every earlier in waiting {
       every later in order { is_safe_handover(earlier, later) }
@@ -37,7 +37,7 @@ pub fn arrange(studies: [Request], mass_mg: Milligrams) -> List<Request>? {
     }
 
     proof chain_rules.someone_can_go_last(waiting, mass_mg)
-    last = try best_last(waiting, left_mg)
+    last = try best_last(waiting, left_mg, effects)
     prove every other_mg: Milligrams {
       if can_share(waiting, other_mg) {
         can_share(waiting.without(last), other_mg)
@@ -49,6 +49,7 @@ pub fn arrange(studies: [Request], mass_mg: Milligrams) -> List<Request>? {
     }
 
     study = waiting.remove(last)
+    effects.count(study, -1)
     left_mg += study.consumes_mg
     order.insert(0, study)
   }
@@ -87,7 +88,8 @@ pub fn mass_needed(order: [Request]) -> Milligrams {
 
 // `left_mg` is what remains once all the studies are done. In a tie the one that's listed later
 // goes last, so that a newcomer doesn't jump the queue for no reason.
-fn best_last(studies: [Request], left_mg: Milligrams) -> Size? {
+fn best_last(studies: [Request], left_mg: Milligrams, effects: Effects) -> Size? {
+  proved require effects.are_of(studies)
   claim if result is some(last) {
     can_go_last(studies, last, left_mg) and every other in 0..studies.size {
       not can_go_last(studies, other, studies[last].needs_mg - studies[last].consumes_mg - 1)
@@ -108,7 +110,7 @@ fn best_last(studies: [Request], left_mg: Milligrams) -> Size? {
     }
 
     returns_mg = study.needs_mg - study.consumes_mg
-    if returns_mg <= most_mg and may_go_last(studies, at) {
+    if returns_mg <= most_mg and may_go_last(studies, at, effects) {
       best = at
       most_mg = returns_mg - 1
     }
@@ -117,21 +119,53 @@ fn best_last(studies: [Request], left_mg: Milligrams) -> Size? {
   best
 }
 
-// The studies are mostly in order already, so an obstacle is likeliest to be near the end.
-fn may_go_last(studies: [Request], last: Size) -> Bool {
+// What some studies would do to a piece between them. With it, finding out whether one of them may
+// go last doesn't take a look at each of the others.
+type Effects { destructive: Int, times_applied: Map<Name, Int> }
+
+spec fn Effects.are_of(self, studies: [Request]) -> Bool {
+  @destructive == studies.count(study => study.consumes_mg > 0) and every treatment: Name {
+    (@times_applied.get(treatment) else 0)
+      == studies.sum(study => study.applies.count_of(treatment))
+  }
+}
+
+fn Effects.new(studies: [Request]) -> Effects {
+  claim result.are_of(studies)
+
+  var effects = Effects { destructive: 0, times_applied: Map() }
+  for at, study in studies {
+    invariant effects.are_of(studies[..at])
+
+    effects.count(study, 1)
+  }
+
+  effects
+}
+
+// `times` is 1 to count the study in, and -1 to count it out.
+fn Effects.count(edit self, study: Request, times: Int) {
+  claim @destructive == old @destructive + (if study.consumes_mg > 0 { times } else { 0 })
+  claim every treatment: Name {
+    (@times_applied.get(treatment) else 0)
+      == ((old @times_applied).get(treatment) else 0) + times * study.applies.count_of(treatment)
+  }
+
+  if not study.is_harmless() { @destructive += times }
+  for treatment in study.applies { @times_applied.get_or_insert(treatment, 0) += times }
+}
+
+fn may_go_last(studies: [Request], last: Size, effects: Effects) -> Bool {
   require last < studies.size
+  proved require effects.are_of(studies)
   claim result
     == every at in 0..studies.size { at == last or is_safe_handover(studies[at], studies[last]) }
 
-  for at, study in reverse studies {
-    if at != last and not may_precede(study, studies[last]) { return false }
-  }
+  study = studies[last]
+  if study.is_harmless() and effects.destructive > 0 { return false }
 
-  true
-}
-
-fn may_precede(earlier: Request, later: Request) -> Bool {
-  claim result == is_safe_handover(earlier, later)
-
-  (earlier.is_harmless() or not later.is_harmless()) and later.tolerates(earlier.applies)
+  // A study isn't spoiled by a treatment that only it applies.
+  study.spoiled_by.all(treatment => {
+    (effects.times_applied.get(treatment) else 0) == study.applies.count(own => own == treatment)
+  })
 }
