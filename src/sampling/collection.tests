@@ -32,3 +32,7 @@ test "a space that isn't ASCII is padding too" {
   expect not is_name(each("\u{a0}", "glue\u{a0}", "\u{3000}glue"))
   expect is_name("gold\u{a0}coat")
 }
+
+test "a character that can't be seen is padding too" {
+  expect not is_name(each("\u{200b}", "glue\u{200b}", "\u{feff}glue", "glue\u{ad}", "\u{3164}"))
+}
