@@ -36,3 +36,25 @@ test "a space that isn't ASCII is padding too" {
 test "a character that can't be seen is padding too" {
   expect not is_name(each("\u{200b}", "glue\u{200b}", "\u{feff}glue", "glue\u{ad}", "\u{3164}"))
 }
+
+fn characters_with(property: Str) -> List<Char> {
+  bounds = unicode.property_ranges(property) else panic("no such property")
+  var characters = List<Char>()
+  for range in bounds.chunks(2) {
+    for code in range[0]..=range[1] { characters.push(Char.of(u32(code)) else continue) }
+  }
+
+  characters
+}
+
+test "nothing invisible begins or ends a name, unless it's part of the last letter" {
+  for unseen in characters_with(each("White_Space", "Default_Ignorable_Code_Point")) {
+    expect not is_name("{unseen}") and not is_name("{unseen}glue")
+    expect is_name("glue{unseen}") == (unicode.grapheme_count("e{unseen}") == 1)
+  }
+}
+
+test "names that are spelled with invisible characters are accepted" {
+  // A variant of a kanji, a Malayalam letter that ends in a joiner, and a Persian half space.
+  expect is_name(each("辻\u{e0100}", "രാജന്\u{200d}", "علی\u{200c}رضا"))
+}
