@@ -44,7 +44,8 @@
 - A study isn't spoiled by a treatment that it applies itself.
 - "Harmless first" holds within a round. What a destructive study returns can go to a harmless test
   in a later one.
-- Names are compared exactly, and can't be blank, padded or hold control characters.
+- Names are compared exactly, and can't be blank, padded or hold control characters. An invisible
+  character counts as padding, unless it's part of the last letter, as a joiner is.
 - Ids are unique among specimens, among leftovers and among requests.
 - Any mistake in the records stops the whole round, as skipping one request could give its material
   to a worse rank.

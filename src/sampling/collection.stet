@@ -5,12 +5,20 @@ import unicode
 pub type Milligrams = Int where it >= 0
 
 // An id, a treatment or a researcher. Names are compared exactly.
-pub type Name = Text where is_name(it), "must be printable text, with no space at either end"
+pub type Name = Text
+  where is_name(it), "must be printable text, with no space or invisible character at either end"
 
 fn is_name(text: Str) -> Bool {
   not text.is_empty()
     and text == unicode.trim(text)
     and not text.chars.any(c => c.is_unsafe_to_print())
+    and not is_invisible(unicode.first_graphemes(text, 1))
+    and not is_invisible(text[unicode.grapheme_start(text, text.size - 1)..])
+}
+
+// This judges a whole grapheme, since some scripts end a letter with an invisible character.
+fn is_invisible(grapheme: Str) -> Bool {
+  grapheme.chars.all(c => c.is_space() or unicode.is_default_ignorable(c))
 }
 
 pub data Specimen {

@@ -58,3 +58,8 @@ test "names that are spelled with invisible characters are accepted" {
   // A variant of a kanji, a Malayalam letter that ends in a joiner, and a Persian half space.
   expect is_name(each("辻\u{e0100}", "രാജന്\u{200d}", "علی\u{200c}رضا"))
 }
+
+// A cut would panic otherwise.
+test "whatever a round may be named, its labels are names too" (text: Text) {
+  expect not is_name(text) or is_name("{text}/1")
+}
