@@ -72,3 +72,13 @@ test "a reason says how much a cut would grow, and leaves out other specimens' c
     "a new cut would take 14 mg and 5 mg of waste, but specimen bone can spare 1 mg",
   ]
 }
+
+test "a request that loses a tie isn't told that it was outranked" {
+  holdings = museum([specimen("bone", 15)], [piece("chip", "bone", 10)])
+  dye = request("dye", 10, 1, applies: ["stain"], spoiled_by: ["stain"])
+  tied: List<Request> = [dye, Request { ..dye, id: "tint" }, Request { ..dye, id: "ink" }]
+  expect reasons_for(holdings, tied)[..2] == [
+    "leftover chip can't be shared with the studies that were granted it first",
+    "no order lets it share sample spring/1 with the studies that were granted it first",
+  ]
+}
