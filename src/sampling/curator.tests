@@ -38,7 +38,7 @@ pub fn decide(collection: Collection, round: Round) -> Decision {
   Decision { leftovers, cuts, refused }
 }
 
-fn specimen_in(collection: Collection, id: Name) -> Specimen {
+pub fn specimen_in(collection: Collection, id: Name) -> Specimen {
   collection.specimens.first_where(specimen => specimen.id == id) else panic("no such specimen")
 }
 
@@ -118,7 +118,7 @@ fn choices_in(
   choices
 }
 
-fn lightest_piece(studies: [Request], treatments: [Name]) -> Int? {
+pub fn lightest_piece(studies: [Request], treatments: [Name]) -> Int? {
   var mass_mg = studies.sum(study => study.needs_mg)
   if not any_order_works(studies, mass_mg, treatments) { return none }
   while any_order_works(studies, mass_mg - 1, treatments) { mass_mg -= 1 }

@@ -1,6 +1,9 @@
-import ./allocation { allocate }
+import random
+import ./allocation { Allocation, allocate }
 import ./collection { Collection }
+import ./curator { lightest_piece }
 import ./fixtures { museum, piece, request, specimen, spring }
+import ./model { any_order_works }
 
 // Why the first refused request was refused.
 fn reasons_for(holdings: Collection, requests: List<Request>) -> List<Text> {
@@ -81,4 +84,80 @@ test "a request that loses a tie isn't told that it was outranked" {
     "leftover chip can't be shared with the studies that were granted it first",
     "no order lets it share sample spring/1 with the studies that were granted it first",
   ]
+}
+
+// What a refused request found at its turn: only the studies `ahead` of it had been given anything.
+data Turn { refused: Request, ahead: List<Request>, holdings: Collection, decided: Allocation }
+
+fn Turn.studies_on(self, source: Sample) -> List<Request> {
+  source.studies.filter(study => @ahead.has(study))
+}
+
+fn Turn.sample(self, id: Name) -> Sample {
+  (@decided.leftovers + @decided.cuts.samples).first_where(other => other.piece.id == id)
+    else panic("no such sample")
+}
+
+fn Turn.spare_mg(self, id: Name) -> Int {
+  source = curator.specimen_in(@holdings, id)
+  taken_mg = @decided.cuts.samples
+    .filter(cut => cut.piece.specimen == id and not @studies_on(cut).is_empty())
+    .sum(cut => lightest_mg(@studies_on(cut)) + source.cut_waste_mg)
+  max(0, source.remaining_mg - taken_mg - source.reserve_mg)
+}
+
+fn lightest_mg(studies: [Request]) -> Int { lightest_piece(studies, []) else panic("can't share") }
+
+fn Turn.bears_out(self, reason: Reason) -> Bool {
+  match reason {
+    :specimen_spoiled(why) => @refused.spoiled_by.has(why.treatment)
+      and curator.specimen_in(@holdings, why.source).treatments.has(why.treatment)
+    :leftover_spoiled(why) => @refused.spoiled_by.has(why.treatment)
+      and @sample(why.source).piece.treatments.has(why.treatment)
+    :leftover_too_light(why) => why.needs_mg == @refused.needs_mg
+      and why.available_mg == @sample(why.source).piece.mass_mg
+      and why.needs_mg > why.available_mg
+    :cut_breaks_reserve(why) => why.needs_mg == @refused.needs_mg
+      and why.waste_mg == curator.specimen_in(@holdings, why.source).cut_waste_mg
+      and why.available_mg == @spare_mg(why.source)
+      and why.needs_mg + why.waste_mg > why.available_mg
+    :sharing_breaks_reserve(why) => {
+      cut = @sample(why.source)
+      why.needs_mg == lightest_mg(@studies_on(cut) + [@refused]) - lightest_mg(@studies_on(cut))
+        and why.available_mg == @spare_mg(cut.piece.specimen)
+        and why.needs_mg > why.available_mg
+    }
+    :incompatible_studies(why) =>
+      lightest_piece(@blamed(reason, @sample(why.source)) + [@refused], []) is none
+    :leftover_promised(why) => {
+      lent = @sample(why.source)
+      any_order_works([@refused], lent.piece.mass_mg, lent.piece.treatments)
+        and not any_order_works(@blamed(reason, lent) + [@refused], lent.piece.mass_mg)
+    }
+  }
+}
+
+// A reason that speaks of rank has to hold of the better ranks alone.
+fn Turn.blamed(self, reason: Reason, source: Sample) -> List<Request> {
+  @studies_on(source).filter(study => study.rank < @refused.rank or not "{reason}".contains("rank"))
+}
+
+test "every reason for a refusal is true" (seed: u64) {
+  var rng = random.new(seed)
+  for _ in 0..5 {
+    world = model.busy_world(edit rng)
+    decided = allocate(world.collection(), world.round())
+    ranked = world.round().requests.sorted_by(asked => asked.rank)
+    for refusal in decided.refused {
+      at = ranked.find(refusal.request) else panic("no such request")
+      turn = Turn {
+        refused: refusal.request,
+        ahead: copy ranked[..at],
+        holdings: world.collection(),
+        decided,
+      }
+
+      expect refusal.reasons.filter(reason => not turn.bears_out(reason)) == []
+    }
+  }
 }
