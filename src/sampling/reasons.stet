@@ -40,12 +40,12 @@ pub Reason is Shown {
         "sharing sample {why.source} would take {why.needs_mg} mg more, "
           + "but its specimen can spare {why.available_mg} mg"
       :incompatible_studies(why) =>
-        "no order lets it share sample {why.source} with the studies ranked ahead"
+        "no order lets it share sample {why.source} with the studies that were granted it first"
       :leftover_spoiled(why) => "leftover {why.source} is spoiled for this study by {why.treatment}"
       :leftover_too_light(why) =>
         "leftover {why.source} weighs {why.available_mg} mg, but {why.needs_mg} mg is needed"
       :leftover_promised(why) =>
-        "leftover {why.source} can't be shared with the studies ranked ahead"
+        "leftover {why.source} can't be shared with the studies that were granted it first"
     }
   }
 }

@@ -28,7 +28,7 @@ test "each leftover that was passed over gets a reason" {
   expect reasons_for(holdings, [dna, Request { ..dna, id: "rna" }]) == [
     "leftover a is spoiled for this study by glue",
     "leftover b weighs 9 mg, but 10 mg is needed",
-    "leftover c can't be shared with the studies ranked ahead",
+    "leftover c can't be shared with the studies that were granted it first",
     "a new cut would take 10 mg and 5 mg of waste, but specimen bone can spare 0 mg",
   ]
 }
@@ -37,7 +37,7 @@ test "each planned cut that couldn't be shared gets a reason" {
   scan = request("scan", 10, 0, applies: ["x-ray"])
   dna = request("dna", 10, 6, spoiled_by: ["x-ray"])
   expect reasons_for(museum([specimen("bone", 35)]), [scan, dna, Request { ..dna, id: "rna" }]) == [
-    "no order lets it share sample spring/1 with the studies ranked ahead",
+    "no order lets it share sample spring/1 with the studies that were granted it first",
     "sharing sample spring/2 would take 6 mg more, but its specimen can spare 5 mg",
     "a new cut would take 10 mg and 5 mg of waste, but specimen bone can spare 5 mg",
   ]
