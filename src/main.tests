@@ -87,6 +87,14 @@ test "a request has to accept a known specimen" with scenarios {
   })
 }
 
+test "a round whose labels are taken is told just that" with scenarios {
+  with_tool(() => {
+    leftover = `"leftovers":[{"id":"spring/late/1","specimen":"bone","mass_mg":2,"treatments":[]}]`
+    expect complaint(`"leftovers":[]`, leftover)
+      == "leftover spring/late/1 begins as this round's labels would, so rename the round"
+  })
+}
+
 test "a missing file or operand exits with 2" with scenarios {
   with_tool(() => {
     expect run_command("c x")
