@@ -21,4 +21,4 @@ grep -qF '"origin": "leftover"' plan.json
 code=0
 "$PROGRAM" later.json spring.json 2> error.txt || code=$?
 test "$code" = 1
-grep -qF 'an earlier round of the same name' error.txt
+grep -qF 'so rename the round' error.txt

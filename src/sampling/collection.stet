@@ -64,7 +64,7 @@ pub type Mistake =
   | repeated_id(record: Name)
   | unknown_specimen(record: Name, specimen: Name)
   | unknown_treatment(record: Name, treatment: Name)
-  | round_name_reused(record: Name)
+  | round_name_reused(record: Name)  // A leftover's id begins with the round's name and a slash.
 
 pub Mistake is Shown {
   fn text(self) -> Text {
@@ -72,7 +72,8 @@ pub Mistake is Shown {
       :repeated_id(record) => "the id {record} is used twice"
       :unknown_specimen(record, specimen) => "{record} names an unknown specimen, {specimen}"
       :unknown_treatment(record, treatment) => "{record} names an undeclared treatment, {treatment}"
-      :round_name_reused(record) => "leftover {record} is from an earlier round of the same name"
+      :round_name_reused(record) =>
+        "leftover {record} begins as this round's labels would, so rename the round"
     }
   }
 }
