@@ -38,7 +38,8 @@ prints
 `--print json` gives the same plan as JSON. `--print after` gives the collection as it will be once
 the plan is carried out, with its new leftovers. Save that under a new name, for the next round. The
 command changes no file. It exits with 1 for a mistake in the records, 2 for a wrong argument or an
-unreadable file, and 3 if output was lost. A refusal isn't an error.
+unreadable file, and 3 if output was lost. A closed pipe, as after `| head`, ends it quietly with
+141. A refusal isn't an error.
 
 ## The records
 

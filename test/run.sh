@@ -22,3 +22,9 @@ code=0
 "$PROGRAM" later.json spring.json 2> error.txt || code=$?
 test "$code" = 1
 grep -qF 'so rename the round' error.txt
+
+# Output that can't be written has an exit code of its own.
+code=0
+"$PROGRAM" later.json autumn.json >&- 2> error.txt || code=$?
+test "$code" = 3
+grep -qF 'the output is incomplete' error.txt
