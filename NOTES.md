@@ -1,11 +1,25 @@
 # Notes
 
 ## Open questions
-- **May steering help a worse rank at a better one's expense?** Today it can. If rank 1 has a
-  choice, it may steer away from what rank 3 depends on, and so use up what rank 2 would have had.
-  Rank 2 is then refused, though it would have been granted had rank 3 not applied. The material
-  goes to rank 1, so rule 7 holds. Dropping steering would end this, but refuse some requests that
-  are granted now. The test "steering for a worse rank…" in allocation.tests has an example.
+- **Should a granted study be moved to make room for another?** It isn't. A leftover counts as
+  suitable only if it can serve a request along with the better-ranked studies that it already has.
+  So a specimen can be cut while a leftover lies unused, where a swap would have served both studies
+  from leftovers. That happened in about 1.6% of random rounds of eight requests for scarce
+  material. A request can be refused in the same way. If "a suitable leftover is always used before
+  a new cut" rules that out, the planner has to search through assignments, which can take very long
+  in a large round. The tests "a study isn't moved…" in allocation.tests have examples.
+- **May steering help a worse rank at a better one's expense?** Today it can, since steering only
+  guesses what others need. It overlooks harmless tests, and requests that have a choice themselves.
+  So rank 1 may steer away from what rank 3 depends on, and use up what such a rank 2 would have
+  had. That happened in about 0.2% of the same rounds. The material goes to rank 1, so rule 7 holds.
+  Dropping steering would end this, but granted 0.6% fewer requests there, and made more avoidable
+  cuts. The test "steering for a worse rank…" in allocation.tests has an example.
+- **Are "glue" and "Glue" one treatment?** Names are compared exactly. If a collection declares
+  both, or two spellings that look alike, a piece that's had one goes to a study that the other
+  spoils. The alternative is to reject a collection that declares both.
+- **Should the records remember past rounds?** They don't, so a round's name is only known to be
+  taken while one of its pieces is left. If all were used up, running it again cuts again, under the
+  same labels. Catching that needs a new field in the collection.
 - **What makes a test harmless?** Here, that it consumes no mass. It may still apply a treatment, as
   a CT scan applies X-rays. If that would spoil a destructive study, the two get separate samples,
   since a harmless test never goes second.
@@ -14,8 +28,8 @@
   out a spoiled one.
 - **What about a specimen that's already below its reserve?** It's accepted and never cut. Its
   leftovers can still be used, as they count toward neither its remaining mass nor its reserve.
-- **Should a granted study be moved to make room for another?** It isn't. A leftover counts as
-  suitable only if it can serve a request along with the better-ranked studies that it already has.
+- **Will other projects depend on the library?** Today they copy src/sampling/, as it isn't a
+  package that `stet add` takes. Making it one means settling which names are public.
 
 ## Rules that must always hold
 1. No cut takes a specimen below its protected reserve, in whole milligrams with waste included.
@@ -24,7 +38,7 @@
 4. On any one piece, harmless tests come before destructive ones.
 5. A study gets a specimen that it accepts, and at least the mass that it needs.
 6. Every request is either granted once or refused, and it isn't refused while there's material
-   for it.
+   for it, with the better ranks left on the pieces that they were given.
 7. No request is refused, or misses a leftover, for lack of material that goes to a worse rank.
 
 ## Other rules
@@ -50,4 +64,4 @@
 - Any mistake in the records stops the whole round, as skipping one request could give its material
   to a worse rank.
 - A round is rejected if a leftover's id begins with the round's name and a slash, since a new label
-  could repeat it.
+  could repeat it. That's so even if the rest of the id isn't a number.

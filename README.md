@@ -118,15 +118,24 @@ The claims are in src/sampling/plan.stet, and the `_rules.stet` files beside it 
 
 - They cover calls that return. Overflow is checked at run time, as are the limits on a single name,
   mass or request. That valid records never cause a panic is only tested.
-- The proof about rank leaves equal and better ranks on the pieces that they were given. A worse
-  rank's request can still sway which pieces those are, and so cost a better one its grant. See the
-  first question in NOTES.md.
-- Which piece or specimen is preferred, and who wins between equal ranks, are only tested, by
-  examples and against a slow model of a whole round.
-- The reasons for refusals, which mistake is reported, what counts as a name, reading JSON, the
-  printed text and JSON, and the exit codes are only tested, by examples.
+- The proofs about leftovers, refusals and rank leave equal and better ranks on the pieces that they
+  were given. Moving one of those might have saved a cut or a refusal. A worse rank's request can
+  also sway which pieces those are, and so cost a better one its grant. See the first two questions
+  in NOTES.md.
+- That studies share a cut when there's material for one each, which piece or specimen is preferred,
+  and who wins between equal ranks, are only tested, by examples and against a slow model of a whole
+  round. That the reasons for refusals are true is tested against that model too.
+- Which mistake is reported, what counts as a name, reading JSON, the printed text and JSON, and the
+  exit codes are only tested, mostly by examples.
 
 ## Size and speed
 
-There are no size limits. 10,000 requests on 100,000 specimens take about a second. So do 1,000
-studies on a single piece, though that time grows at least with the cube of their number.
+There are no size limits, but the time grows faster than the round does.
+
+| Round | Takes about | Grows with |
+|-|-|-|
+| 10,000 requests on 100,000 specimens, each accepting one | 2 s | the square of the requests |
+| The same, each accepting 20 | 30 s | that, times the specimens that each accepts |
+| The first again, with 100,000 leftovers | 20 s | the requests times the leftovers |
+| 1,000 requests that could each use any of 1,000 leftovers | 3 s | the cube of that number |
+| 1,000 studies on a single piece | 1 to 3 s | the cube of that number |

@@ -76,7 +76,7 @@ test "where only one request has a choice, worse ranks cost nobody a grant" (see
   }
 }
 
-// This is the first open question in NOTES.md.
+// This and the next two are open questions in NOTES.md.
 test "steering for a worse rank can use up what a middle rank would have had" {
   holdings = museum([specimen("bone", 20), specimen("tooth", 15)])
   dna = request("dna", 10, 10, ["bone", "tooth"], spoiled_by: ["x-ray"])
@@ -84,6 +84,23 @@ test "steering for a worse rank can use up what a middle rank would have had" {
   date = request("date", 6, 6, rank: 3)
   expect allocate(holdings, spring([dna, scan])).refused.is_empty()
   expect allocate(holdings, spring([dna, scan, date])).refused_requests() == [scan]
+}
+
+test "a study isn't moved to another leftover to save a cut" {
+  holdings = museum(
+    [specimen("bone", 90), specimen("tooth", 90), specimen("skull", 90)],
+    [piece("chip", "bone", 10), piece("root", "tooth", 50)],
+  )
+  dna = request("dna", 10, 10, ["bone", "tooth"])
+  date = request("date", 10, 10, ["bone", "skull"], rank: 2)
+  expect allocate(holdings, spring([dna, date])).cut_specimens() == ["bone"]
+}
+
+test "a study isn't moved to another specimen to save a refusal" {
+  holdings = museum([specimen("bone", 20), specimen("tooth", 15)])
+  dna = request("dna", 10, 10, ["bone", "tooth"])
+  date = request("date", 15, 15, ["bone", "tooth"], rank: 2)
+  expect allocate(holdings, spring([dna, date])).refused_requests() == [date]
 }
 
 test "no cut steers away for a request that a leftover serves" {

@@ -10,7 +10,7 @@ pub type Reason =
   | specimen_spoiled(Spoilage)
   | cut_breaks_reserve(CutShortage)
   | sharing_breaks_reserve(Shortage)  // A planned cut would have to grow by too much.
-  | incompatible_studies(Source)      // No order lets it share a planned cut, however large.
+  | incompatible_studies(Source)      // No order lets it share a planned cut, even of 2^63 - 1 mg.
   | leftover_spoiled(Spoilage)
   | leftover_too_light(Shortage)
   | leftover_promised(Source)
