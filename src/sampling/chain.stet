@@ -164,8 +164,30 @@ fn may_go_last(studies: [Request], last: Size, effects: Effects) -> Bool {
   study = studies[last]
   if study.is_harmless() and effects.destructive > 0 { return false }
 
+  prove every treatment in study.spoiled_by {
+    ((effects.times_applied.get(treatment) else 0) == study.applies.count(own => own == treatment))
+      == is_applied_by_no_other(studies, last, treatment)
+  } by {
+    tally_shows_others(studies, last, treatment)
+  }
+
   // A study isn't spoiled by a treatment that only it applies.
   study.spoiled_by.all(treatment => {
     (effects.times_applied.get(treatment) else 0) == study.applies.count(own => own == treatment)
   })
+}
+
+spec fn is_applied_by_no_other(studies: [Request], own: Int, treatment: Name) -> Bool {
+  every at in 0..studies.size { at == own or not studies[at].applies.has(treatment) }
+}
+
+proof fn tally_shows_others(studies: [Request], own: Int, treatment: Name) {
+  require 0 <= own < studies.size
+  claim is_applied_by_no_other(studies, own, treatment)
+    == (studies.sum(study => study.applies.count_of(treatment))
+      == studies[own].applies.count_of(treatment))
+
+  others = studies.without(own)
+  prove (others.sum(study => study.applies.count_of(treatment)) == 0)
+    == every other in others { not other.applies.has(treatment) }
 }
