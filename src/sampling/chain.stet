@@ -134,11 +134,7 @@ fn Effects.new(studies: [Request]) -> Effects {
   claim result.are_of(studies)
 
   var effects = Effects { destructive: 0, times_applied: Map() }
-  for at, study in studies {
-    invariant effects.are_of(studies[..at])
-
-    effects.count(study, 1)
-  }
+  for study in studies { effects.count(study, 1) }
 
   effects
 }
@@ -186,8 +182,4 @@ proof fn tally_shows_others(studies: [Request], own: Int, treatment: Name) {
   claim is_applied_by_no_other(studies, own, treatment)
     == (studies.sum(study => study.applies.count_of(treatment))
       == studies[own].applies.count_of(treatment))
-
-  others = studies.without(own)
-  prove (others.sum(study => study.applies.count_of(treatment)) == 0)
-    == every other in others { not other.applies.has(treatment) }
 }
