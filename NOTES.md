@@ -8,28 +8,12 @@
   material. A request can be refused in the same way. If "a suitable leftover is always used before
   a new cut" rules that out, the planner has to search through assignments, which can take very long
   in a large round. The tests "a study isn't moved…" in allocation.tests have examples.
-- **May steering help a worse rank at a better one's expense?** Today it can, since steering only
-  guesses what others need. It overlooks harmless tests, and requests that have a choice themselves.
-  So rank 1 may steer away from what rank 3 depends on, and use up what such a rank 2 would have
-  had. That happened in about 0.2% of the same rounds. The material goes to rank 1, so rule 7 holds.
-  Dropping steering would end this, but granted 0.6% fewer requests there, and made more avoidable
-  cuts. The test "steering for a worse rank…" in allocation.tests has an example.
 - **Are "glue" and "Glue" one treatment?** Names are compared exactly. If a collection declares
   both, or two spellings that look alike, a piece that's had one goes to a study that the other
   spoils. The alternative is to reject a collection that declares both.
 - **Should the records remember past rounds?** They don't, so a round's name is only known to be
   taken while one of its pieces is left. If all were used up, running it again cuts again, under the
   same labels. Catching that needs a new field in the collection.
-- **What makes a test harmless?** Here, that it consumes no mass. It may still apply a treatment, as
-  a CT scan applies X-rays. If that would spoil a destructive study, the two get separate samples,
-  since a harmless test never goes second.
-- **Has a leftover had its specimen's treatments?** The records have no dates, so it's assumed that
-  it has. That can refuse a leftover that was cut before the specimen was treated, but never hands
-  out a spoiled one.
-- **What about a specimen that's already below its reserve?** It's accepted and never cut. Its
-  leftovers can still be used, as they count toward neither its remaining mass nor its reserve.
-- **Will other projects depend on the library?** Today they copy src/sampling/, as it isn't a
-  package that `stet add` takes. Making it one means settling which names are public.
 
 ## Rules that must always hold
 1. No cut takes a specimen below its protected reserve, in whole milligrams with waste included.
@@ -52,12 +36,20 @@
   ahead of it would leave anyway, and a cut that can be joined without growing is never avoided.
 - If a request would avoid every leftover, or every cut, each is judged by the first waiting request
   that it harms, and the one whose victim is furthest down the ranks is taken.
+- Steering only guesses what others need. It overlooks harmless tests, and requests that have a
+  choice themselves. So rank 1 may steer away from what rank 3 depends on, and use up what such a
+  rank 2 would have had. The material goes to rank 1, so rule 7 holds.
 - Studies that share a cut pay its waste once. Passing a piece on wastes nothing, so a study's own
   losses belong in its `consumes_mg`.
 - A piece travels whole. Leftovers are neither split nor pooled.
 - A study isn't spoiled by a treatment that it applies itself.
+- A test is harmless if it consumes nothing. It may still apply a treatment, as a CT scan applies
+  X-rays. If that would spoil a destructive study, the two get separate samples.
 - "Harmless first" holds within a round. What a destructive study returns can go to a harmless test
   in a later one.
+- A leftover has had its specimen's treatments, even if it was cut before they were applied.
+- A specimen that's below its reserve is accepted, and never cut. Its leftovers can still be used,
+  as they count toward neither its remaining mass nor its reserve.
 - Names are compared exactly, and can't be blank, padded or hold control characters. An invisible
   character counts as padding, unless it's part of the last letter, as a joiner is.
 - Ids are unique among specimens, among leftovers and among requests.

@@ -65,7 +65,8 @@ grants the most requests or makes the fewest cuts. NOTES.md has the details.
 
 ## Using the library
 
-The library is the folder src/sampling/, which does no input or output. From a file beside it:
+The library is the folder src/sampling/, which does no input or output. It isn't a package that
+`stet add` takes, so another project copies the folder. From a file beside it:
 
 ```stet
 import ./sampling/collection { Collection }
@@ -120,8 +121,7 @@ The claims are in src/sampling/plan.stet, and the `_rules.stet` files beside it 
   mass or request. That valid records never cause a panic is only tested.
 - The proofs about leftovers, refusals and rank leave equal and better ranks on the pieces that they
   were given. Moving one of those might have saved a cut or a refusal. A worse rank's request can
-  also sway which pieces those are, and so cost a better one its grant. See the first two questions
-  in NOTES.md.
+  also sway which pieces those are, and so cost a better one its grant. See steering in NOTES.md.
 - That studies share a cut when there's material for one each, which piece or specimen is preferred,
   and who wins between equal ranks, are only tested, by examples and against a slow model of a whole
   round. That the reasons for refusals are true is tested against that model too.
