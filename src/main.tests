@@ -122,3 +122,18 @@ test "an empty round has an empty plan" with scenarios {
       == "CUTTING INSTRUCTIONS\nNone.\n\nHANDOVER ORDERS\nNone.\n\nREFUSALS\nNone.\n"
   })
 }
+
+test "a glued bone isn't cut because its glue is spelled with a capital" with scenarios {
+  with_tool(() => {
+    declared = `{"treatments":["glue","x-ray","Glue"]`
+    write_file(
+      "c",
+      holdings.replace(`{"treatments":["glue"]`, declared).replace(`:[]}],`, `:["Glue"]}],`),
+    )
+    expect run_command(each("c r", "c r --print json", "c r --print after")) == CommandResult {
+      exit_code: 1,
+      stderr: "sampling: the treatments glue and Glue differ only in letter case "
+        + "or in how an accent is encoded\n",
+    }
+  })
+}
