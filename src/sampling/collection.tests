@@ -1,3 +1,4 @@
+import random
 import ./fixtures { museum, piece, specimen }
 
 test "a sound collection is indexed by id, even if a specimen is below its reserve" {
@@ -21,6 +22,43 @@ test "a misspelled treatment is a mistake" {
   expect Catalog(
     museum([specimen("bone", 9)], [piece("chip", "bone", 1, ["xray"])])
   ) fails :unknown_treatment("chip", "xray")
+}
+
+fn accepts_treatments(treatments: List<Name>) -> Bool {
+  _ = Catalog(Collection { ..museum([]), treatments }) catch _ { return false }
+  true
+}
+
+// Each row spells one treatment. Some rows only look like others.
+const spellings: List<List<Name>> = [
+  ["glue", "Glue", "GLUE"],
+  ["glu\u{435}"],  // The last letter is Cyrillic.
+  ["r\u{e9}sine", "re\u{301}sine", "R\u{c9}SINE", "RE\u{301}SINE"],
+  ["resine"],
+  ["Wei\u{df}leim", "WEISSLEIM"],
+  ["nh\u{1ead}p", "nha\u{323}\u{302}p", "NHA\u{302}\u{323}P"],
+  ["CO2", "co2"],
+  ["CO\u{2082}"],
+]
+
+test "treatments are accepted just if each is spelled one way" (seed: u64) {
+  var rng = random.new(seed), declared = List<Name>()
+  for _ in 0..8 {
+    row = spellings[rng.below(spellings.size)]
+    declared.push(row[rng.below(row.size)])
+    expect accepts_treatments(declared)
+      == spellings.all(ways => ways.count(way => declared.has(way)) <= 1)
+  }
+}
+
+test "no letter's case or encoding makes a second treatment" {
+  for letter in characters_with("Alphabetic") {
+    if letter == '\u{131}' { continue }  // Turkish's dotless i is another letter than i and I.
+    name: Name = "1{letter}2"
+    for other in [unicode.upper(name), unicode.lower(name), unicode.nfd(name)] {
+      expect other == name or not accepts_treatments([name, other])
+    }
+  }
 }
 
 test "a name can't be blank, padded or able to forge a line of a report" {
