@@ -8,9 +8,6 @@
   material. A request can be refused in the same way. If "a suitable leftover is always used before
   a new cut" rules that out, the planner has to search through assignments, which can take very long
   in a large round. The tests "a study isn't moved…" in allocation.tests have examples.
-- **Are "glue" and "Glue" one treatment?** Names are compared exactly. If a collection declares
-  both, or two spellings that look alike, a piece that's had one goes to a study that the other
-  spoils. The alternative is to reject a collection that declares both.
 - **Should the records remember past rounds?** They don't, so a round's name is only known to be
   taken while one of its pieces is left. If all were used up, running it again cuts again, under the
   same labels. Catching that needs a new field in the collection.
@@ -52,6 +49,8 @@
   as they count toward neither its remaining mass nor its reserve.
 - Names are compared exactly, and can't be blank, padded or hold control characters. An invisible
   character counts as padding, unless it's part of the last letter, as a joiner is.
+- Letter case follows Unicode's default rules, so "ß" and "SS" spell one treatment, and Turkish "ı"
+  and "I" spell two.
 - Ids are unique among specimens, among leftovers and among requests.
 - Any mistake in the records stops the whole round, as skipping one request could give its material
   to a worse rank.

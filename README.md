@@ -59,6 +59,10 @@ The two files in demo/ show every field. All are required, and masses are whole 
 | `applies` | The treatments that the study leaves on the whole piece |
 | `spoiled_by` | The treatments that make a piece useless to the study |
 
+Two declared treatments that differ only in letter case, in how an accent is encoded, or in both, are
+a mistake in the records. The very same spelling twice is accepted. Other look-alikes, such as a
+Cyrillic letter for a Latin one, aren't caught, and names are otherwise compared exactly.
+
 Requests are placed one at a time, by rank. One that has a choice steers away from material that
 later ones depend on, but once placed it stays on its piece. So a plan isn't always the one that
 grants the most requests or makes the fewest cuts. NOTES.md has the details.
@@ -86,7 +90,8 @@ pub fn run_round(collection: Collection, round: Round) -> Collection {
 ## What's proved, and what's tested
 
 It's proved that `Plan.new` and `collection_after` accept records exactly when no list repeats an id,
-every specimen and treatment that's named is declared, and no leftover has the round's label prefix.
+no treatment is declared in two spellings, every specimen and treatment that's named is declared,
+and no leftover has the round's label prefix.
 
 Of the plan that `Plan.new` returns, judged by the curator's own records, it's proved that:
 
@@ -125,8 +130,8 @@ The claims are in src/sampling/plan.stet, and the `_rules.stet` files beside it 
 - That studies share a cut when there's material for one each, which piece or specimen is preferred,
   and who wins between equal ranks, are only tested, by examples and against a slow model of a whole
   round. That the reasons for refusals are true is tested against that model too.
-- Which mistake is reported, what counts as a name, reading JSON, the printed text and JSON, and the
-  exit codes are only tested, mostly by examples.
+- Which mistake is reported, what counts as a name, which names spell one treatment, reading JSON,
+  the printed text and JSON, and the exit codes are only tested, mostly by examples.
 
 ## Size and speed
 

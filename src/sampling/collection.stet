@@ -49,9 +49,17 @@ pub spec fn Collection.declares(self, treatments: [Name]) -> Bool {
   every treatment in treatments { @treatments.has(treatment) }
 }
 
-// No id is repeated, and every name refers to something.
+// No two of them differ only in letter case, or in how an accent is encoded.
+spec fn are_spelled_one_way(treatments: [Name]) -> Bool {
+  every a in treatments {
+    every b in treatments { a == b or unicode.name_key(a) != unicode.name_key(b) }
+  }
+}
+
+// No id is repeated, no treatment has two spellings, and every name refers to something.
 pub spec fn Collection.is_sound(self) -> Bool {
-  @specimens.all_distinct(specimen => specimen.id)
+  are_spelled_one_way(@treatments)
+    and @specimens.all_distinct(specimen => specimen.id)
     and @leftovers.all_distinct(leftover => leftover.id)
     and (every specimen in @specimens { @declares(specimen.treatments) })
     and every leftover in @leftovers {
@@ -62,6 +70,7 @@ pub spec fn Collection.is_sound(self) -> Bool {
 // A mistake in the curator's records. `record` is the id of the one that has it.
 pub type Mistake =
   | repeated_id(record: Name)
+  | two_spellings(first: Name, second: Name)  // Of one declared treatment.
   | unknown_specimen(record: Name, specimen: Name)
   | unknown_treatment(record: Name, treatment: Name)
   | round_name_reused(record: Name)  // A leftover's id begins with the round's name and a slash.
@@ -70,6 +79,9 @@ pub Mistake is Shown {
   fn text(self) -> Text {
     match self {
       :repeated_id(record) => "the id {record} is used twice"
+      :two_spellings(first, second) =>
+        "the treatments {first} and {second} differ only in letter case "
+          + "or in how an accent is encoded"
       :unknown_specimen(record, specimen) => "{record} names an unknown specimen, {specimen}"
       :unknown_treatment(record, treatment) => "{record} names an undeclared treatment, {treatment}"
       :round_name_reused(record) =>
@@ -106,6 +118,7 @@ pub fn Catalog.new(collection: Collection) -> Catalog {
     every specimen in collection.specimens { result.lists(specimen) }
   }
 
+  check_spellings(collection.treatments)
   var catalog = Catalog { specimens: Map(), treatments: Set.of(collection.treatments) }
   for at, specimen in collection.specimens {
     invariant every earlier in collection.specimens[..at] { catalog.lists(earlier) }
@@ -142,6 +155,25 @@ pub fn Catalog.new(collection: Collection) -> Catalog {
   }
 
   catalog
+}
+
+// A piece that's had a treatment under one spelling would go to a study that the other spoils.
+fn check_spellings(treatments: [Name]) {
+  claim succeeds == are_spelled_one_way(treatments)
+
+  var spellings = Map<Text, Name>()
+  for at, treatment in treatments {
+    invariant every earlier in treatments[..at] {
+      spellings.get(unicode.name_key(earlier)) == earlier
+    }
+
+    invariant every key, name in spellings {
+      treatments[..at].has(name) and key == unicode.name_key(name)
+    }
+
+    first = spellings.get_or_insert(unicode.name_key(treatment), treatment)
+    if first != treatment { fail Mistake.two_spellings(first, treatment) }
+  }
 }
 
 pub fn Catalog.specimen(self, id: Name) -> read Specimen {
