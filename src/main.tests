@@ -137,3 +137,15 @@ test "a glued bone isn't cut because its glue is spelled with a capital" with sc
     }
   })
 }
+
+test "a round that used up its cut can't be carried out again" with scenarios {
+  with_tool(() => {
+    write_file("c", holdings.replace("120", "200"))
+    write_file("r", requests.replace(":8,", ":10,"))
+    write_file("c", run_command("c r --print after").stdout)
+    expect run_command(each("c r", "c r --print json", "c r --print after")) == CommandResult {
+      exit_code: 1,
+      stderr: "sampling: a round named spring has already been carried out\n",
+    }
+  })
+}
