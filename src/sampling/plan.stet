@@ -169,6 +169,9 @@ pub fn collection_after(take collection: Collection, round: Round) -> Collection
   claim succeeds == (before.is_sound() and round.is_sound_for(before))
   claim if succeeds { result.is_sound() and result.treatments == before.treatments }
 
+  // This round can't be planned on them.
+  claim if succeeds { not round.is_sound_for(result) }
+
   // They show every milligram that the plan takes, and every treatment that it applies.
   claim if Plan.new(before, round) returns planned {
     succeeds

@@ -87,6 +87,18 @@ test "round after round does no harm, and the records keep up with the shelves" 
   }
 }
 
+test "no round can be planned again, however many have followed it" (first: World, next: World) {
+  var records = first.collection()
+  rounds = [first.round(), Round { ..next.round(), name: "autumn" }]
+  for at, round in rounds {
+    records = collection_after(records, round)
+    for past in rounds[..=at] {
+      expect Plan(records, past) fails _
+      expect collection_after(records, past) fails _
+    }
+  }
+}
+
 // The claims say nothing of a call that panics.
 test "the largest masses overflow nothing, from the plan to the next round's records" {
   most = Int.max_value()
