@@ -8,9 +8,6 @@
   material. A request can be refused in the same way. If "a suitable leftover is always used before
   a new cut" rules that out, the planner has to search through assignments, which can take very long
   in a large round. The tests "a study isn't moved…" in allocation.tests have examples.
-- **Should the records remember past rounds?** They don't, so a round's name is only known to be
-  taken while one of its pieces is left. If all were used up, running it again cuts again, under the
-  same labels. Catching that needs a new field in the collection.
 
 ## Rules that must always hold
 1. No cut takes a specimen below its protected reserve, in whole milligrams with waste included.
@@ -21,6 +18,7 @@
 6. Every request is either granted once or refused, and it isn't refused while there's material
    for it, with the better ranks left on the pieces that they were given.
 7. No request is refused, or misses a leftover, for lack of material that goes to a worse rank.
+8. No round can be planned on the collection that it produced.
 
 ## Other rules
 - Requests of equal rank are served in the order that they're listed in.
@@ -55,4 +53,5 @@
 - Any mistake in the records stops the whole round, as skipping one request could give its material
   to a worse rank.
 - A round is rejected if a leftover's id begins with the round's name and a slash, since a new label
-  could repeat it. That's so even if the rest of the id isn't a number.
+  could repeat it. That's so even if the rest of the id isn't a number. A round that's in
+  `past_rounds` is told that instead.

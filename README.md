@@ -36,14 +36,16 @@ prints
       - specimen auk-skull is spoiled for this study by glue
 
 `--print json` gives the same plan as JSON. `--print after` gives the collection as it will be once
-the plan is carried out, with its new leftovers. Save that under a new name, for the next round. The
-command changes no file. It exits with 1 for a mistake in the records, 2 for a wrong argument or an
-unreadable file, and 3 if output was lost. A closed pipe, as after `| head`, ends it quietly with
-141. A refusal isn't an error.
+the plan is carried out, with its new leftovers, and with the round added to `past_rounds` even if
+nothing was granted. Save that under a new name, for the next round. The command changes no file. It
+exits with 1 for a mistake in the records, 2 for a wrong argument or an unreadable file, and 3 if
+output was lost. A closed pipe, as after `| head`, ends it quietly with 141. A refusal isn't an
+error.
 
 ## The records
 
-The two files in demo/ show every field. All are required, and masses are whole milligrams.
+The two files in demo/ show every field. All but `past_rounds` are required, and masses are whole
+milligrams.
 
 | Field | Meaning |
 |-|-|
@@ -51,7 +53,8 @@ The two files in demo/ show every field. All are required, and masses are whole 
 | a specimen's or leftover's `treatments` | Those that it has already had |
 | `reserve_mg` | No cut may take `remaining_mg` below this |
 | `cut_waste_mg` | What each cut loses, on top of the piece itself |
-| the round's `name` | The start of each new sample's label. Give every round its own |
+| `past_rounds` | The names of the rounds that have been carried out. None, if it's left out |
+| the round's `name` | The start of each new sample's label. One that's in `past_rounds` is rejected |
 | `rank` | 1 is served first |
 | `accepts` | The specimens that will do. The study gets a piece of one |
 | `needs_mg` | The least that the piece may weigh when it arrives |
@@ -91,7 +94,7 @@ pub fn run_round(collection: Collection, round: Round) -> Collection {
 
 It's proved that `Plan.new` and `collection_after` accept records exactly when no list repeats an id,
 no treatment is declared in two spellings, every specimen and treatment that's named is declared,
-and no leftover has the round's label prefix.
+the round isn't a past one, and no leftover has its label prefix.
 
 Of the plan that `Plan.new` returns, judged by the curator's own records, it's proved that:
 
@@ -117,6 +120,7 @@ Of the collection that `collection_after` returns, it's proved that:
 - Its leftovers are just the old and new pieces that aren't used up. Each is lighter by what its
   studies consume, and has just the treatments that it began with and those that they apply.
 - It has no mistakes, so the next round can start from it.
+- Its past rounds are the old ones and then this one, which can't be planned on it again.
 
 The claims are in src/sampling/plan.stet, and the `_rules.stet` files beside it define their terms.
 

@@ -7,5 +7,6 @@
   ],
   "leftovers": [
     {"id": "2019/4", "specimen": "auk-femur", "mass_mg": 30, "treatments": ["x-ray"]}
-  ]
+  ],
+  "past_rounds": ["2019"]
 }

@@ -50,12 +50,26 @@ test "a refusal isn't an error" with scenarios {
 test "the collection after one round is the input of the next" with scenarios {
   with_tool(() => {
     leftover = `"leftovers":[{"id":"spring/1","specimen":"bone","mass_mg":2,"treatments":[]}]`
+    expected = holdings
+      .replace("120", "105")
+      .replace(`"leftovers":[]`, leftover + `,"past_rounds":["spring"]`)
     after = run_command("c r --print after")
-    expect after == prints_json(holdings.replace("120", "105").replace(`"leftovers":[]`, leftover))
+    expect after == prints_json(expected)
 
     write_file("c", after.stdout)
     write_file("r", `{"name":"autumn","requests":[]}`)
-    expect run_command("c r --print after") == after
+    expect run_command("c r --print after")
+      == prints_json(expected.replace(`["spring"]`, `["spring","autumn"]`))
+  })
+}
+
+test "past rounds are compared exactly, and are kept as they were" with scenarios {
+  with_tool(() => {
+    past = `[],"past_rounds":["Spring","2026","Spring"`
+    write_file("c", holdings.replace(`"leftovers":[]`, `"leftovers":` + past + "]"))
+    write_file("r", `{"name":"spring","requests":[]}`)
+    expect run_command("c r --print after")
+      == prints_json(holdings.replace(`"leftovers":[]`, `"leftovers":` + past + `,"spring"]`))
   })
 }
 

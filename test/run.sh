@@ -21,6 +21,13 @@ grep -qF '"origin": "leftover"' plan.json
 code=0
 "$PROGRAM" later.json spring.json 2> error.txt || code=$?
 test "$code" = 1
+grep -qF 'a round named spring has already been carried out' error.txt
+
+# Records that don't list the round still have its leftover.
+sed 's/"spring"/"winter"/' later.json > unlisted.json
+code=0
+"$PROGRAM" unlisted.json spring.json 2> error.txt || code=$?
+test "$code" = 1
 grep -qF 'so rename the round' error.txt
 
 # Output that can't be written has an exit code of its own.

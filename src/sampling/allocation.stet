@@ -159,6 +159,7 @@ fn checked_catalog(collection: Collection, round: Round) -> Catalog {
   }
 
   catalog = Catalog(collection)
+  if collection.past_rounds.has(round.name) { fail Mistake.round_repeated(round.name) }
   round.check(catalog)
 
   // Otherwise a new cut could get the same label as a leftover.

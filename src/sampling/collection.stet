@@ -37,6 +37,7 @@ pub data Collection {
   treatments: List<Name>,
   specimens: List<Specimen>,
   leftovers: List<Piece>,
+  past_rounds: List<Name> = [],  // The names of the rounds that have been carried out.
 }
 
 pub Collection is Json
@@ -73,6 +74,7 @@ pub type Mistake =
   | two_spellings(first: Name, second: Name)  // Of one declared treatment.
   | unknown_specimen(record: Name, specimen: Name)
   | unknown_treatment(record: Name, treatment: Name)
+  | round_repeated(round: Name)
   | round_name_reused(record: Name)  // A leftover's id begins with the round's name and a slash.
 
 pub Mistake is Shown {
@@ -84,6 +86,7 @@ pub Mistake is Shown {
           + "or in how an accent is encoded"
       :unknown_specimen(record, specimen) => "{record} names an unknown specimen, {specimen}"
       :unknown_treatment(record, treatment) => "{record} names an undeclared treatment, {treatment}"
+      :round_repeated(round) => "a round named {round} has already been carried out"
       :round_name_reused(record) =>
         "leftover {record} begins as this round's labels would, so rename the round"
     }

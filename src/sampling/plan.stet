@@ -169,8 +169,9 @@ pub fn collection_after(take collection: Collection, round: Round) -> Collection
   claim succeeds == (before.is_sound() and round.is_sound_for(before))
   claim if succeeds { result.is_sound() and result.treatments == before.treatments }
 
-  // This round can't be planned on them.
+  // This round can't be planned on them, and no earlier one is forgotten.
   claim if succeeds { not round.is_sound_for(result) }
+  claim if succeeds { result.past_rounds == before.past_rounds + [round.name] }
 
   // They show every milligram that the plan takes, and every treatment that it applies.
   claim if Plan.new(before, round) returns planned {
@@ -189,6 +190,7 @@ pub fn collection_after(take collection: Collection, round: Round) -> Collection
   allocation = allocate(collection, round)
   pieces = pieces_after(collection.leftovers, allocation)
   deduct_cuts(edit collection.specimens, allocation.cuts)
+  collection.past_rounds.push(round.name)
   after = Collection { ..collection, leftovers: pieces.filter(piece => piece.mass_mg > 0) }
   proof records_stay_sound(allocation, before, round, pieces, after)
   proof records_follow_the_plan(allocation, before, round, pieces, after)

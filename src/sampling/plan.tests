@@ -35,6 +35,7 @@ fn carry_out(plan: Plan, take holdings: Collection, round: Round) -> Collection 
 
   holdings.leftovers.retain(leftover => leftover.mass_mg > 0)
   holdings.leftovers.sort_by(leftover => leftover.id)  // They're filed by label, and not as cut.
+  holdings.past_rounds.push(round.name)
   holdings
 }
 
@@ -131,7 +132,8 @@ test "every request gets one answer, and every refusal a reason" (world: World) 
 test "what one round leaves is used in the next, unless it was spoiled" {
   first = spring([request("scan", 12, 0, applies: ["x-ray"])])
   later = collection_after(museum([specimen("bone", 20)]), first)
-  expect later == museum([specimen("bone", 3)], [piece("spring/1", "bone", 12, ["x-ray"])])
+  shelves = museum([specimen("bone", 3)], [piece("spring/1", "bone", 12, ["x-ray"])])
+  expect later == Collection { ..shelves, past_rounds: ["spring"] }
 
   requests: List<Request> = [request("dna", 5, 5, spoiled_by: ["x-ray"]), request("date", 5, 5)]
   plan = Plan(later, Round { name: "autumn", requests })

@@ -34,10 +34,11 @@ pub fn Request.spoiler_in(self, treatments: [Name]) -> read Name? {
 
 pub fn Request.tolerates(self, treatments: [Name]) -> Bool { @spoiler_in(treatments) is none }
 
-// No id is repeated, every name is one of the collection's, and no leftover has this round's
-// labels.
+// No id is repeated, every name is one of the collection's, the round hasn't been carried out, and
+// no leftover has its labels.
 pub spec fn Round.is_sound_for(self, collection: Collection) -> Bool {
   @requests.all_distinct(request => request.id)
+    and not collection.past_rounds.has(@name)
     and (every leftover in collection.leftovers { not leftover.id.starts_with(@name + "/") })
     and every request in @requests {
       collection.declares(request.applies)
