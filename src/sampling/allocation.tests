@@ -86,14 +86,16 @@ test "steering for a worse rank can use up what a middle rank would have had" {
   expect allocate(holdings, spring([dna, scan, date])).refused_requests() == [scan]
 }
 
-test "a study isn't moved to another leftover to save a cut" {
+test "a study is moved to another leftover to save a cut" {
   holdings = museum(
     [specimen("bone", 90), specimen("tooth", 90), specimen("skull", 90)],
     [piece("chip", "bone", 10), piece("root", "tooth", 50)],
   )
   dna = request("dna", 10, 10, ["bone", "tooth"])
   date = request("date", 10, 10, ["bone", "skull"], rank: 2)
-  expect allocate(holdings, spring([dna, date])).cut_specimens() == ["bone"]
+  allocation = allocate(holdings, spring([dna, date]))
+  expect allocation.leftovers.map(lent => ids_of(lent.studies)) == ["date", "dna"]
+  expect allocation.cut_specimens() == []
 }
 
 test "a study isn't moved to another specimen to save a refusal" {
