@@ -155,17 +155,29 @@ fn describe(held: Piece, studies: [Request]) -> Text {
   "{held.id}, {held.mass_mg} mg of {held.specimen}: {ids_of(studies.sorted_by(study => study.id))}"
 }
 
+fn expect_as_by_hand(holdings: Collection, round: Round) {
+  allocation = allocate(holdings, round)
+  by_hand = curator.decide(holdings, round)
+  expect allocation.leftovers.map(lent => describe(lent.piece, lent.studies))
+    == by_hand.leftovers.map(lent => describe(lent.piece, lent.studies))
+  expect allocation.cuts.samples.map(cut => describe(cut.piece, cut.studies))
+    == by_hand.cuts.map(cut => describe(cut.piece, cut.studies))
+  expect allocation.refused_requests() == by_hand.refused
+}
+
 // Preferences only matter in a busy round, which generated worlds seldom are.
 test "a round is decided as a curator would decide it by hand" (seed: u64) {
   var rng = random.new(seed)
   for _ in 0..10 {
     world = model.busy_world(edit rng)
-    allocation = allocate(world.collection(), world.round())
-    by_hand = curator.decide(world.collection(), world.round())
-    expect allocation.leftovers.map(lent => describe(lent.piece, lent.studies))
-      == by_hand.leftovers.map(lent => describe(lent.piece, lent.studies))
-    expect allocation.cuts.samples.map(cut => describe(cut.piece, cut.studies))
-      == by_hand.cuts.map(cut => describe(cut.piece, cut.studies))
-    expect allocation.refused_requests() == by_hand.refused
+    expect_as_by_hand(world.collection(), world.round())
+  }
+}
+
+test "studies are moved between leftovers as a curator would move them" (seed: u64) {
+  var rng = random.new(seed)
+  for _ in 0..20 {
+    (holdings, round) = model.scramble_for_leftovers(edit rng)
+    expect_as_by_hand(holdings, round)
   }
 }

@@ -13,14 +13,23 @@ pub data Decision { leftovers: List<Grant>, cuts: List<Grant>, refused: List<Req
 // A way to cut for a request. `at` is past the planned cuts if it's a new one.
 data Choice { at: Int, grant: Grant, drawbacks: (Int, Int, Bool, Int) }
 
-pub fn decide(collection: Collection, round: Round) -> Decision {
+// The leftovers, and the requests that are left without one, once this many have had their turn.
+pub fn lent_after(turns: Int, collection: Collection, round: Round) -> (List<Grant>, List<Request>) {
   var leftovers = collection.leftovers.map(leftover => unlent(leftover, collection))
   var unserved = List<Request>()
   ranked = round.requests.sorted_by(request => request.rank)
-  for at, request in ranked {
-    if not lend(edit leftovers, request, ranked[at + 1..]) { unserved.push(request) }
+  for at, request in ranked[..turns] {
+    waiting = ranked[at + 1..]
+    if lend(edit leftovers, request, waiting) { continue }
+    if lend_by_moving(edit leftovers, request, waiting, unserved, round) { continue }
+    unserved.push(request)
   }
 
+  (leftovers, unserved)
+}
+
+pub fn decide(collection: Collection, round: Round) -> Decision {
+  (leftovers, unserved) = lent_after(round.requests.size, collection, round)
   var cuts = List<Grant>(), refused = List<Request>()
   for at, request in unserved {
     label: Name = "{round.name}/{cuts.size + 1}"
@@ -70,20 +79,55 @@ fn provided_for(requests: [Request], spare_mg: Int) -> List<Request> {
   served
 }
 
-fn lend(edit leftovers: List<Grant>, request: Request, waiting: [Request]) -> Bool {
-  var suitable = List<(Int, Int, Int, Int)>()
-  for at, leftover in leftovers {
-    held = leftover.piece
-    if request.accepts.has(held.specimen)
-        and any_order_works(leftover.studies + [request], held.mass_mg, held.treatments) {
-      hopeful = dependents(held, waiting).filter(other => other.needs_mg <= held.mass_mg)
-      suitable.push((harm_to(hopeful, waiting), -held.treatments.size, held.mass_mg, at))
+fn serves(held: Piece, studies: [Request]) -> Bool {
+  studies.all(study => study.accepts.has(held.specimen))
+    and any_order_works(studies, held.mass_mg, held.treatments)
+}
+
+// The positions of the leftovers, from the one that a request would like best.
+fn by_preference(leftovers: [Grant], waiting: [Request]) -> List<Int> {
+  List.filled_by(leftovers.size, at => at).sorted_by(at => {
+    held = leftovers[at].piece
+    hopeful = dependents(held, waiting).filter(other => other.needs_mg <= held.mass_mg)
+    (harm_to(hopeful, waiting), -held.treatments.size, held.mass_mg, at)
+  })
+}
+
+fn lend(edit leftovers: List<Grant>, request: Request, waiting: [Request], avoided: Int? = none) -> Bool {
+  for at in by_preference(leftovers, waiting) {
+    if avoided != at and serves(leftovers[at].piece, leftovers[at].studies + [request]) {
+      leftovers[at].studies.push(request)
+      return true
     }
   }
 
-  (_, _, _, best) = suitable.min() else return false
-  leftovers[best].studies.push(request)
-  true
+  false
+}
+
+fn lend_by_moving(
+  edit leftovers: List<Grant>,
+  request: Request,
+  waiting: [Request],
+  unserved: [Request],
+  round: Round,
+) -> Bool {
+  worst_first = round.requests.reversed().sorted_by(study => -study.rank)
+  for at in by_preference(leftovers, waiting) {
+    Grant { piece: held, studies } = copy leftovers[at]
+    for mover in worst_first.filter(study => studies.has(study)) {
+      staying = studies.filter(study => study != mover)
+      is_owed = unserved.any(earlier => {
+        serves(held, staying.filter(study => study.rank <= earlier.rank) + [earlier])
+      })
+
+      if is_owed or not serves(held, staying + [request]) { continue }
+      if not lend(edit leftovers, mover, waiting, avoided: at) { continue }
+      leftovers[at].studies = staying + [request]
+      return true
+    }
+  }
+
+  false
 }
 
 fn choices_in(

@@ -92,6 +92,24 @@ pub fn busy_world(edit rng: random.Rng) -> World {
   world
 }
 
+// Requests with overlapping choices and many ties compete for a few leftovers, so that studies often
+// have to move. Nothing can be cut.
+pub fn scramble_for_leftovers(edit rng: random.Rng) -> (Collection, Round) {
+  ids: List<Name> = ["bone", "tooth", "skull", "horn"]
+  leftovers = List.filled_by(2 + rng.below(4), at => {
+    treatments = if rng.below(4) == 0 { draw_treated(edit rng).names } else { [] }
+    piece("old {at}", ids[at % ids.size], 4 + 2 * rng.below(7), treatments)
+  })
+
+  requests = List.filled_by(10, at => Request {
+    ..study_of(draw_study(edit rng), at),
+    rank: 1 + rng.below(4),
+    accepts: List.filled_by(1 + rng.below(4), _ => ids[rng.below(ids.size)]),
+  })
+
+  (museum(ids.map(id => specimen(id, 0)), leftovers), spring(requests))
+}
+
 fn draw_specimen(edit rng: random.Rng) -> DrawnSpecimen {
   DrawnSpecimen {
     size: rng.below(7),
