@@ -1,13 +1,7 @@
 # Notes
 
 ## Open questions
-- **Should a granted study be moved to make room for another?** It isn't. A leftover counts as
-  suitable only if it can serve a request along with the better-ranked studies that it already has.
-  So a specimen can be cut while a leftover lies unused, where a swap would have served both studies
-  from leftovers. That happened in about 1.6% of random rounds of eight requests for scarce
-  material. A request can be refused in the same way. If "a suitable leftover is always used before
-  a new cut" rules that out, the planner has to search through assignments, which can take very long
-  in a large round. The tests "a study isn't moved…" in allocation.tests have examples.
+None.
 
 ## Rules that must always hold
 1. No cut takes a specimen below its protected reserve, in whole milligrams with waste included.
@@ -16,14 +10,25 @@
 4. On any one piece, harmless tests come before destructive ones.
 5. A study gets a specimen that it accepts, and at least the mass that it needs.
 6. Every request is either granted once or refused, and it isn't refused while there's material
-   for it, with the better ranks left on the pieces that they were given.
+   for it, with the better ranks left on the pieces that they end up with.
 7. No request is refused, or misses a leftover, for lack of material that goes to a worse rank.
 8. No round can be planned on the collection that it produced.
+9. Moving a study never costs it its leftover, or sends any study a piece that's spoiled for it or
+   too light.
 
 ## Other rules
 - Requests of equal rank are served in the order that they're listed in.
 - Among suitable leftovers, a request avoids one that would suit a waiting request that accepts no
   other specimen. Then it takes the most treated, then the lightest, then the first listed.
+- Of the leftovers that a move could free, a request chooses by those preferences. The study that
+  moves is the worst-ranked that will do, and in a tie the one listed later. It chooses its new
+  leftover by the same preferences, with the same requests waiting.
+- A move won't do if an earlier request, left without a leftover, could use the freed piece beside
+  just those of its remaining studies that rank as well or better, not counting the newcomer.
+- A study that moves is a newcomer on its new piece. Where the order makes no difference, it's
+  handed the piece after those that were there, whatever its rank.
+- A refusal's reasons are about the request's own turn. The studies that had a leftover then may
+  have moved since.
 - Among cuts, a request avoids one that would leave too little for what's consumed by waiting
   requests that accept no other specimen. Then it takes the one that costs the least material, then
   an enlarged cut over a new one, then the specimen with the most to spare, then its first listed.

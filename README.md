@@ -67,8 +67,11 @@ a mistake in the records. The very same spelling twice is accepted. Other look-a
 Cyrillic letter for a Latin one, aren't caught, and names are otherwise compared exactly.
 
 Requests are placed one at a time, by rank. One that has a choice steers away from material that
-later ones depend on, but once placed it stays on its piece. So a plan isn't always the one that
-grants the most requests or makes the fewest cuts. NOTES.md has the details.
+later ones depend on. If no leftover can serve a request at its turn, it still gets one where moving
+a single study from there to another leftover makes room. The limit is one move for each request,
+though a study may move again for a later one, and nobody is moved to or from a new cut. So a plan
+isn't always the one that grants the most requests or makes the fewest cuts. NOTES.md has the
+details.
 
 ## Using the library
 

@@ -14,7 +14,11 @@ pub data Decision { leftovers: List<Grant>, cuts: List<Grant>, refused: List<Req
 data Choice { at: Int, grant: Grant, drawbacks: (Int, Int, Bool, Int) }
 
 // The leftovers, and the requests that are left without one, once this many have had their turn.
-pub fn lent_after(turns: Int, collection: Collection, round: Round) -> (List<Grant>, List<Request>) {
+pub fn lent_after(
+  turns: Int,
+  collection: Collection,
+  round: Round,
+) -> (List<Grant>, List<Request>) {
   var leftovers = collection.leftovers.map(leftover => unlent(leftover, collection))
   var unserved = List<Request>()
   ranked = round.requests.sorted_by(request => request.rank)
@@ -93,7 +97,12 @@ fn by_preference(leftovers: [Grant], waiting: [Request]) -> List<Int> {
   })
 }
 
-fn lend(edit leftovers: List<Grant>, request: Request, waiting: [Request], avoided: Int? = none) -> Bool {
+fn lend(
+  edit leftovers: List<Grant>,
+  request: Request,
+  waiting: [Request],
+  avoided: Int? = none,
+) -> Bool {
   for at in by_preference(leftovers, waiting) {
     if avoided != at and serves(leftovers[at].piece, leftovers[at].studies + [request]) {
       leftovers[at].studies.push(request)

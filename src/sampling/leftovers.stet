@@ -1,5 +1,7 @@
 // Serves requests from the pieces that are left from earlier sampling.
-import ./collection { Piece }
+part moves
+
+import ./collection { Name, Piece }
 import ./rank_rules { could_make_way, is_ranked, serves_none_worse }
 import ./round { Request }
 import ./sample { Sample, times_served }
@@ -30,6 +32,7 @@ pub fn lend(pieces: [Piece], ranked: [Request]) -> Lending {
   }
 
   var samples = pieces.map(piece => Sample(piece)), unserved = List<Request>()
+  search = Search(ranked)
   for at, request in ranked {
     // Leftovers only get fuller, so one pass is enough: a request that found none never will.
     invariant every study in unserved { none_could_serve(samples, study) }
@@ -40,7 +43,10 @@ pub fn lend(pieces: [Piece], ranked: [Request]) -> Lending {
         and every study in unserved { study.rank <= ranked[at].rank }
     }
 
-    if not place(edit samples, request, ranked[at + 1..]) { unserved.push(request) }
+    waiting = ranked[at + 1..]
+    is_placed = place(edit samples, request, waiting)
+      or place_by_moving(edit samples, request, waiting, unserved, search)
+    if not is_placed { unserved.push(request) }
     prove every study in unserved {
       if serves_none_worse(samples, study.rank) { none_could_make_way(samples, study) }
     } by {
@@ -71,6 +77,19 @@ fn place(edit samples: List<Sample>, request: Request, waiting: [Request]) -> Bo
     }
   }
 
+  (at, chosen) = best_offer(samples, request, waiting) else return false
+  proof rank_rules.worse_borrower_is_ignored(samples[at], chosen, request)
+  samples[at] = chosen
+  true
+}
+
+// The position of the leftover that the request prefers, and what that becomes with it.
+fn best_offer(
+  samples: [Sample],
+  request: Request,
+  waiting: [Request],
+  except: Size? = none,
+) -> (Size, Sample)? {
   var offers = List<(Size, Sample)>()
   for at, leftover in samples {
     invariant every (index, offer) in offers {
@@ -79,13 +98,11 @@ fn place(edit samples: List<Sample>, request: Request, waiting: [Request]) -> Bo
 
     invariant offers.size > 0 or none_could_serve(samples[..at], request)
 
+    if except == at { continue }
     if leftover.shared_with(request) is some(offer) { offers.push((at, offer)) }
   }
 
-  (at, chosen) = offers.min_by(((_, offer)) => worth(offer.piece, waiting)) else return false
-  proof rank_rules.worse_borrower_is_ignored(samples[at], chosen, request)
-  samples[at] = chosen
-  true
+  offers.min_by(((_, offer)) => worth(offer.piece, waiting))
 }
 
 // A piece that a waiting request may depend on goes last, and the better that request's rank, the

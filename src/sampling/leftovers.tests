@@ -49,3 +49,87 @@ test "between equal leftovers, the one that the collection lists first is used" 
   dna = request("dna", 10, 10, ["tooth", "bone"])
   expect lent([piece("chip", "bone", 10), piece("root", "tooth", 10)], [dna]) == ["dna", "", ""]
 }
+
+// Takes a second specimen that has no leftover, so that nobody steers away for it.
+fn wanting_bone(id: Name, mass_mg: Int, rank: Int = 1, spoiled_by: List<Name> = []) -> Request {
+  request(id, mass_mg, mass_mg, ["bone", "skull"], spoiled_by: spoiled_by, rank: rank)
+}
+
+fn flexible(id: Name, mass_mg: Int, rank: Int = 1, spoiled_by: List<Name> = []) -> Request {
+  request(id, mass_mg, mass_mg, ["bone", "tooth", "horn"], spoiled_by: spoiled_by, rank: rank)
+}
+
+test "a harmless test is moved off a piece that it would spoil, and goes first on its new one" {
+  pieces = [piece("chip", "bone", 100), piece("root", "tooth", 120)]
+  ranked = [
+    request("ct", 40, 0, ["bone", "tooth"], applies: ["x-ray"]),
+    request("isotopes", 100, 80, ["tooth", "skull"], rank: 2),
+    wanting_bone("dna", 50, rank: 3, spoiled_by: ["x-ray"]),
+  ]
+  expect lent(pieces, ranked) == ["dna", "ct isotopes", ""]
+}
+
+test "a study isn't moved to a piece that would reach it spoiled" {
+  pieces = [piece("chip", "bone", 50), piece("root", "tooth", 120)]
+  ranked = [
+    flexible("dna", 50, spoiled_by: ["x-ray"]),
+    request("ct", 100, 0, ["tooth"], applies: ["x-ray"], rank: 2),
+    wanting_bone("date", 30, rank: 3),
+  ]
+  expect lent(pieces, ranked) == ["dna", "ct", "date"]
+}
+
+test "the worst-ranked study that will do is moved, to the leftover that it prefers" {
+  pieces = [piece("chip", "bone", 60), piece("root", "tooth", 200), piece("tip", "horn", 150)]
+  date = wanting_bone("date", 30, rank: 3)
+  expect lent(pieces, [flexible("dna", 30), flexible("proteins", 30, rank: 2), date])
+    == ["dna date", "", "proteins", ""]
+  expect lent(pieces, [flexible("dna", 40), flexible("proteins", 10, rank: 2), date])
+    == ["proteins date", "", "dna", ""]
+}
+
+test "in a tie the study that's listed later is moved, even if it's handed the piece first" {
+  pieces = [piece("chip", "bone", 60), piece("root", "tooth", 200)]
+  drill = Request { ..flexible("drill", 30), needs_mg: 60 }
+  expect lent(pieces, [flexible("dna", 30), drill, wanting_bone("date", 30)])
+    == ["dna date", "drill", ""]
+}
+
+test "of the leftovers that could be freed, a request takes the one that it prefers" {
+  pieces = [piece("large", "bone", 12), piece("small", "bone", 10), piece("root", "tooth", 50)]
+  expect lent(pieces, [flexible("dna", 10), flexible("rna", 10), wanting_bone("date", 10)])
+    == ["rna", "date", "dna", ""]
+}
+
+test "a study can be moved again for a later request" {
+  pieces = [piece("chip", "bone", 10), piece("root", "tooth", 15), piece("tip", "horn", 50)]
+  diet = request("diet", 10, 10, ["tooth", "skull"])
+  expect lent(pieces, [flexible("dna", 10), wanting_bone("date", 10), diet])
+    == ["date", "diet", "dna", ""]
+}
+
+test "only one study is moved for a request, and none if that frees what an earlier one missed" {
+  pieces = [piece("chip", "bone", 100), piece("root", "tooth", 200)]
+  ranked = [
+    flexible("dna", 30),
+    flexible("proteins", 30, rank: 2),
+    wanting_bone("date", 100, rank: 3),
+    wanting_bone("isotopes", 60, rank: 4),
+    wanting_bone("lipids", 40, rank: 5),
+  ]
+  expect lent(pieces, ranked) == ["dna isotopes", "proteins", "date lipids"]
+}
+
+test "a study that joins a piece by moving doesn't jump the queue there" {
+  pieces = [piece("chip", "bone", 10), piece("root", "tooth", 50)]
+  diet = request("diet", 10, 10, ["tooth", "skull"], rank: 2)
+  expect lent(pieces, [flexible("dna", 10), diet, wanting_bone("date", 10, rank: 3)])
+    == ["date", "diet dna", ""]
+}
+
+test "a request that's tied with an earlier one may take what that one couldn't use anyway" {
+  pieces = [piece("chip", "bone", 100), piece("root", "tooth", 200)]
+  tied = [wanting_bone("date", 100), wanting_bone("isotopes", 60), wanting_bone("lipids", 40)]
+  expect lent(pieces, [flexible("dna", 30), flexible("proteins", 30)] + tied)
+    == ["isotopes lipids", "proteins dna", "date"]
+}

@@ -92,8 +92,8 @@ pub fn busy_world(edit rng: random.Rng) -> World {
   world
 }
 
-// Requests with overlapping choices and many ties compete for a few leftovers, so that studies often
-// have to move. Nothing can be cut.
+// Requests with overlapping choices and many ties compete for a few leftovers, so that studies
+// often have to move. Nothing can be cut.
 pub fn scramble_for_leftovers(edit rng: random.Rng) -> (Collection, Round) {
   ids: List<Name> = ["bone", "tooth", "skull", "horn"]
   leftovers = List.filled_by(2 + rng.below(4), at => {

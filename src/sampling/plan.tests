@@ -76,6 +76,14 @@ test "carrying out a plan does no harm, and leaves what was predicted" (world: W
     == collection_after(world.collection(), world.round())
 }
 
+test "a plan that moves studies does no harm either" (seed: u64) {
+  var rng = random.new(seed)
+  for _ in 0..10 {
+    (holdings, round) = model.scramble_for_leftovers(edit rng)
+    expect carry_out(Plan(holdings, round), holdings, round) == collection_after(holdings, round)
+  }
+}
+
 test "round after round does no harm, and the records keep up with the shelves" (seed: u64) {
   var rng = random.new(seed)
   var records = model.busy_world(edit rng).collection()

@@ -1,9 +1,10 @@
 import random
 import ./allocation { Allocation, allocate }
 import ./collection { Collection }
-import ./curator { lightest_piece }
+import ./curator { Grant, lightest_piece }
 import ./fixtures { museum, piece, request, specimen, spring }
 import ./model { any_order_works }
+import ./round { Round }
 
 // Why the first refused request was refused.
 fn reasons_for(holdings: Collection, requests: List<Request>) -> List<Text> {
@@ -87,9 +88,20 @@ test "a request that loses a tie isn't told that it was outranked" {
 }
 
 // What a refused request found at its turn: only the studies `ahead` of it had been given anything.
-data Turn { refused: Request, ahead: List<Request>, holdings: Collection, decided: Allocation }
+// A study may have moved since, so `lent` has the leftovers as they were then.
+data Turn {
+  refused: Request,
+  ahead: List<Request>,
+  lent: List<Grant>,
+  holdings: Collection,
+  decided: Allocation,
+}
 
 fn Turn.studies_on(self, source: Sample) -> List<Request> {
+  if @lent.first_where(held => held.piece.id == source.piece.id) is some(held) {
+    return held.studies
+  }
+
   source.studies.filter(study => @ahead.has(study))
 }
 
@@ -142,22 +154,23 @@ fn Turn.blamed(self, reason: Reason, source: Sample) -> List<Request> {
   @studies_on(source).filter(study => study.rank < @refused.rank or not "{reason}".contains("rank"))
 }
 
+fn expect_true_reasons(holdings: Collection, round: Round) {
+  decided = allocate(holdings, round)
+  ranked = round.requests.sorted_by(asked => asked.rank)
+  for refusal in decided.refused {
+    at = ranked.find(refusal.request) else panic("no such request")
+    (lent, _) = curator.lent_after(at, holdings, round)
+    turn = Turn { refused: refusal.request, ahead: copy ranked[..at], lent, holdings, decided }
+    expect refusal.reasons.filter(reason => not turn.bears_out(reason)) == []
+  }
+}
+
 test "every reason for a refusal is true" (seed: u64) {
   var rng = random.new(seed)
   for _ in 0..5 {
     world = model.busy_world(edit rng)
-    decided = allocate(world.collection(), world.round())
-    ranked = world.round().requests.sorted_by(asked => asked.rank)
-    for refusal in decided.refused {
-      at = ranked.find(refusal.request) else panic("no such request")
-      turn = Turn {
-        refused: refusal.request,
-        ahead: copy ranked[..at],
-        holdings: world.collection(),
-        decided,
-      }
-
-      expect refusal.reasons.filter(reason => not turn.bears_out(reason)) == []
-    }
+    expect_true_reasons(world.collection(), world.round())
+    (holdings, round) = model.scramble_for_leftovers(edit rng)
+    expect_true_reasons(holdings, round)
   }
 }

@@ -1,6 +1,6 @@
 // What the researchers ask for: one round of ranked requests.
 import json { Json }
-import ./collection { Catalog, Collection, Milligrams, Mistake, Name }
+import ./collection { Catalog, Collection, Milligrams, Mistake, Name, Piece }
 
 pub type Rank = Int where it >= 1
 
@@ -33,6 +33,11 @@ pub fn Request.spoiler_in(self, treatments: [Name]) -> read Name? {
 }
 
 pub fn Request.tolerates(self, treatments: [Name]) -> Bool { @spoiler_in(treatments) is none }
+
+// This says nothing of the piece's mass.
+pub fn Request.can_use(self, piece: Piece) -> Bool {
+  @accepts.has(piece.specimen) and @tolerates(piece.treatments)
+}
 
 // No id is repeated, every name is one of the collection's, the round hasn't been carried out, and
 // no leftover has its labels.

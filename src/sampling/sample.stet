@@ -83,8 +83,18 @@ pub fn Sample.enlarged_for(self, study: Request, extra_mg: Milligrams) -> Sample
   Sample { piece: Piece { ..@piece, mass_mg }, studies }
 }
 
+// The piece could serve this study, if it kept only those that `stays` picks.
+pub fn Sample.has_room_for(self, study: Request, stays: fn(Request) -> Bool) -> Bool {
+  study.can_use(@piece)
+    and chain.arrange(@studies.filter(stays) + [study], @piece.mass_mg) is not none
+}
+
+// The other studies keep their order.
+pub fn Sample.without(self, at: Size) -> Sample {
+  Sample { piece: @piece, studies: @studies[..at] + @studies[at + 1..] }
+}
+
 fn Sample.order_with(self, study: Request, mass_mg: Milligrams) -> List<Request>? {
-  if not study.accepts.has(@piece.specimen) { return none }
-  if not study.tolerates(@piece.treatments) { return none }
+  if not study.can_use(@piece) { return none }
   chain.arrange(@studies + [study], mass_mg)
 }

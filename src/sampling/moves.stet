@@ -1,0 +1,78 @@
+// Makes room on a leftover for a request that none can serve, by moving one study to another.
+part of leftovers
+
+// What two leftovers become when a study moves from one to the other, and a request takes its
+// place.
+data Move { from: Size, freed: Sample, to: Size, host: Sample }
+
+// What the search for moves keeps from one request to the next. Studies are known by their ids.
+type Search { turns: Map<Name, Size> }
+
+fn Search.new(ranked: [Request]) -> Search {
+  var turns = Map<Name, Size>()
+  for at, request in ranked { turns[request.id] = at }
+  Search { turns }
+}
+
+// Returns false, and changes no leftover, if no single move will do.
+fn place_by_moving(
+  edit samples: List<Sample>,
+  request: Request,
+  waiting: [Request],
+  unserved: [Request],
+  search: Search,
+) -> Bool {
+  for from in worth_freeing(samples, request, waiting) {
+    for mover in search.worst_first(samples[from].studies) {
+      move = try_move(samples, from, mover, request, waiting, unserved) else continue
+      samples[move.from] = move.freed
+      samples[move.to] = move.host
+      return true
+    }
+  }
+
+  false
+}
+
+// The positions of the leftovers that only their studies keep from the request, best first.
+fn worth_freeing(samples: [Sample], request: Request, waiting: [Request]) -> List<Size> {
+  var found = List<((Int, Int, Int), Size)>()
+  for at, leftover in samples {
+    if not leftover.studies.is_empty()
+        and request.needs_mg <= leftover.piece.mass_mg
+        and request.can_use(leftover.piece) {
+      found.push((worth(leftover.piece, waiting), at))
+    }
+  }
+
+  found.sorted().map(((_, at)) => at)
+}
+
+// The studies' positions, from the worst-ranked one, and in a tie from the one that's listed later.
+fn Search.worst_first(self, studies: [Request]) -> List<Size> {
+  List.filled_by(studies.size, at => Size(at)).sorted_by(at => {
+    -(@turns.get(studies[at].id) else panic("every study had a turn"))
+  })
+}
+
+// `mover` is the study's position on the leftover at `from`. Returns none if the move won't do.
+fn try_move(
+  samples: [Sample],
+  from: Size,
+  mover: Size,
+  request: Request,
+  waiting: [Request],
+  unserved: [Request],
+) -> Move? {
+  rest = samples[from].without(mover)
+  freed = try rest.shared_with(request)
+  if is_owed(rest, unserved) { return none }
+  (to, host) = try best_offer(samples, samples[from].studies[mover], waiting, except: from)
+  Move { from, freed, to, host }
+}
+
+// A request that went without could use the leftover, beside the studies that rank as well or
+// better.
+fn is_owed(leftover: Sample, unserved: [Request]) -> Bool {
+  unserved.any(earlier => leftover.has_room_for(earlier, study => study.rank <= earlier.rank))
+}
