@@ -32,7 +32,7 @@ pub fn lend(pieces: [Piece], ranked: [Request]) -> Lending {
   }
 
   var samples = pieces.map(piece => Sample(piece)), unserved = List<Request>()
-  search = Search(ranked)
+  var search = Search(pieces.size, ranked)
   for at, request in ranked {
     // Leftovers only get fuller, so one pass is enough: a request that found none never will.
     invariant every study in unserved { none_could_serve(samples, study) }
@@ -45,7 +45,7 @@ pub fn lend(pieces: [Piece], ranked: [Request]) -> Lending {
 
     waiting = ranked[at + 1..]
     is_placed = place(edit samples, request, waiting)
-      or place_by_moving(edit samples, request, waiting, unserved, search)
+      or place_by_moving(edit samples, request, waiting, unserved, edit search)
     if not is_placed { unserved.push(request) }
     prove every study in unserved {
       if serves_none_worse(samples, study.rank) { none_could_make_way(samples, study) }

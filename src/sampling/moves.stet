@@ -6,12 +6,27 @@ part of leftovers
 data Move { from: Size, freed: Sample, to: Size, host: Sample }
 
 // What the search for moves keeps from one request to the next. Studies are known by their ids.
-type Search { turns: Map<Name, Size> }
+type Search {
+  turns: Map<Name, Size>,
+  openings: List<Size>,  // The position of each leftover, and again each time that it's freed.
+  ruled_out: Map<Name, Size>,  // How many of the openings, from the first, can't take a study.
+}
 
-fn Search.new(ranked: [Request]) -> Search {
+fn Search.new(leftover_count: Size, ranked: [Request]) -> Search {
   var turns = Map<Name, Size>()
   for at, request in ranked { turns[request.id] = at }
-  Search { turns }
+  Search { turns, openings: List.filled_by(leftover_count, at => Size(at)), ruled_out: Map() }
+}
+
+// A leftover only gets fuller until it's freed, so no opening has to turn a study down twice.
+fn Search.has_somewhere_to_go(edit self, samples: [Sample], from: Size, study: Request) -> Bool {
+  edit ruled_out = @ruled_out.get_or_insert(study.id, 0)
+  for to in @openings[ruled_out..] {
+    if to != from and samples[to].shared_with(study) is not none { return true }
+    ruled_out += 1
+  }
+
+  false
 }
 
 // Returns false, and changes no leftover, if no single move will do.
@@ -20,13 +35,15 @@ fn place_by_moving(
   request: Request,
   waiting: [Request],
   unserved: [Request],
-  search: Search,
+  edit search: Search,
 ) -> Bool {
   for from in worth_freeing(samples, request, waiting) {
     for mover in search.worst_first(samples[from].studies) {
+      if not search.has_somewhere_to_go(samples, from, samples[from].studies[mover]) { continue }
       move = try_move(samples, from, mover, request, waiting, unserved) else continue
       samples[move.from] = move.freed
       samples[move.to] = move.host
+      search.openings.push(from)
       return true
     }
   }
