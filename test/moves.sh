@@ -67,3 +67,12 @@ expect_grants 500 "none of them can move"
 
 requests "500 tooth 10 10" "500 skull 10 10"
 expect_grants 1000 "all of them move"
+
+requests "500 tooth 10 0 applies" "500 skull 10 10 spoiled_by"
+expect_grants 500 "each could move, but the rest would still spoil the bone"
+
+requests "1 skull 5000 1" "500 tooth 1 1" "499 skull 5000 1"
+expect_grants 501 "all could move but the one that's in the way"
+
+requests "500 tooth 10 10" "500 skull 20 20"
+expect_grants 500 "each could move, but would free too little"

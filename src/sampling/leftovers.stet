@@ -1,6 +1,7 @@
 // Serves requests from the pieces that are left from earlier sampling.
 part moves
 
+import ./chain
 import ./collection { Name, Piece }
 import ./rank_rules { could_make_way, is_ranked, serves_none_worse }
 import ./round { Request }

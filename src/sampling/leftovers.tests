@@ -133,3 +133,13 @@ test "a request that's tied with an earlier one may take what that one couldn't 
   expect lent(pieces, [flexible("dna", 30), flexible("proteins", 30)] + tied)
     == ["isotopes lipids", "proteins dna", "date"]
 }
+
+test "the largest masses overflow nothing in a move" {
+  most = Int.max_value()
+  pieces = [piece("chip", "bone", most), piece("root", "tooth", most)]
+  halves = [flexible("dna", most / 2), flexible("rna", most / 2 + 1)]
+  expect lent(pieces, halves + [wanting_bone("date", most / 2)]) == ["dna date", "rna", ""]
+  expect lent(pieces, halves + [wanting_bone("date", most)]) == ["dna rna", "", "date"]
+  expect lent(pieces, [flexible("dna", most), request("drill", most, 1, ["bone", "skull"])])
+    == ["drill", "dna", ""]
+}

@@ -38,7 +38,7 @@ fn place_by_moving(
   edit search: Search,
 ) -> Bool {
   for from in worth_freeing(samples, request, waiting) {
-    for mover in search.worst_first(samples[from].studies) {
+    for mover in search.worst_first(samples[from], might_make_room(samples[from], request)) {
       if not search.has_somewhere_to_go(samples, from, samples[from].studies[mover]) { continue }
       move = try_move(samples, from, mover, request, waiting, unserved) else continue
       samples[move.from] = move.freed
@@ -65,11 +65,32 @@ fn worth_freeing(samples: [Sample], request: Request, waiting: [Request]) -> Lis
   found.sorted().map(((_, at)) => at)
 }
 
-// The studies' positions, from the worst-ranked one, and in a tie from the one that's listed later.
-fn Search.worst_first(self, studies: [Request]) -> List<Size> {
-  List.filled_by(studies.size, at => Size(at)).sorted_by(at => {
-    -(@turns.get(studies[at].id) else panic("every study had a turn"))
-  })
+// The positions of the studies whose leaving might be enough. Quick tests rule the others out, as
+// ordering a crowded piece again for each of its studies would take too long.
+fn might_make_room(leftover: Sample, request: Request) -> List<Size> {
+  Sample { piece, studies } = leftover
+
+  // When all are done, there has to be enough for the last one to hand back.
+  left_mg = piece.mass_mg - studies.sum(study => study.consumes_mg) - request.consumes_mg
+  var least_mg = request.needs_mg - request.consumes_mg
+  for study in studies { least_mg = min(least_mg, study.needs_mg - study.consumes_mg) }
+  positions = List.filled_by(studies.size, at => Size(at))
+  enough = positions.filter(at => left_mg + studies[at].consumes_mg >= least_mg)
+  if enough.size < 2 { return enough }
+
+  // A study that the request couldn't share with, even as a pair, has to be the one that leaves.
+  clashing = positions.filter(at => not can_pair(studies[at], request, piece))
+  enough.filter(at => clashing.all(other => other == at))
+}
+
+fn can_pair(a: Request, b: Request, piece: Piece) -> Bool {
+  chain.arrange([a, b], piece.mass_mg) is not none
+}
+
+// From the worst-ranked of the studies at these positions, and in a tie the one that's listed
+// later.
+fn Search.worst_first(self, leftover: Sample, positions: [Size]) -> List<Size> {
+  positions.sorted_by(at => -(@turns.get(leftover.studies[at].id) else panic("it had a turn")))
 }
 
 // `mover` is the study's position on the leftover at `from`. Returns none if the move won't do.
