@@ -76,3 +76,6 @@ expect_grants 501 "all could move but the one that's in the way"
 
 requests "500 tooth 10 10" "500 skull 20 20"
 expect_grants 500 "each could move, but would free too little"
+
+requests "500 tooth 10 10" "1 skull 20 20" "499 skull 10 10"
+expect_grants 501 "one moves, and then an earlier request blocks the rest"

@@ -143,3 +143,28 @@ test "the largest masses overflow nothing in a move" {
   expect lent(pieces, [flexible("dna", most), request("drill", most, 1, ["bone", "skull"])])
     == ["drill", "dna", ""]
 }
+
+test "a study that had nowhere to go can move to a leftover that's been freed since" {
+  pieces = [
+    piece("small", "bone", 10),
+    piece("large", "bone", 12),
+    piece("root", "tooth", 50),
+    piece("tip", "horn", 100),
+  ]
+  ranked = [
+    request("dna", 10, 10, ["bone", "tooth"]),
+    flexible("rna", 10),
+    flexible("proteins", 50),
+    wanting_bone("date", 10),
+    request("diet", 10, 10, ["tooth", "skull"]),
+    wanting_bone("lipids", 10),
+  ]
+  expect lent(pieces, ranked) == ["lipids", "date", "diet dna", "rna proteins", ""]
+}
+
+test "a move that was blocked will do once a tied request has taken the room" {
+  pieces = [piece("chip", "bone", 100), piece("root", "tooth", 200)]
+  ranked = [flexible("dna", 30), flexible("rna", 60), wanting_bone("a", 75), wanting_bone("b", 15)]
+  later = [wanting_bone("blocked", 60), wanting_bone("c", 45), wanting_bone("d", 20)]
+  expect lent(pieces, ranked[..] + later) == ["b c d", "rna dna", "a blocked"]
+}

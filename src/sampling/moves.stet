@@ -10,12 +10,22 @@ type Search {
   turns: Map<Name, Size>,
   openings: List<Size>,  // The position of each leftover, and again each time that it's freed.
   ruled_out: Map<Name, Size>,  // How many of the openings, from the first, can't take a study.
+  blocked: Map<Name, Stamp>,  // When an earlier request last kept a study from moving.
 }
+
+// How many openings there are, and how many studies a leftover has. It can't change unless one
+// does.
+data Stamp { openings: Size, studies: Size }
 
 fn Search.new(leftover_count: Size, ranked: [Request]) -> Search {
   var turns = Map<Name, Size>()
   for at, request in ranked { turns[request.id] = at }
-  Search { turns, openings: List.filled_by(leftover_count, at => Size(at)), ruled_out: Map() }
+  Search {
+    turns,
+    openings: List.filled_by(leftover_count, at => Size(at)),
+    ruled_out: Map(),
+    blocked: Map(),
+  }
 }
 
 // A leftover only gets fuller until it's freed, so no opening has to turn a study down twice.
@@ -39,8 +49,7 @@ fn place_by_moving(
 ) -> Bool {
   for from in worth_freeing(samples, request, waiting) {
     for mover in search.worst_first(samples[from], might_make_room(samples[from], request)) {
-      if not search.has_somewhere_to_go(samples, from, samples[from].studies[mover]) { continue }
-      move = try_move(samples, from, mover, request, waiting, unserved) else continue
+      move = search.try_move(samples, from, mover, request, waiting, unserved) else continue
       samples[move.from] = move.freed
       samples[move.to] = move.host
       search.openings.push(from)
@@ -94,7 +103,8 @@ fn Search.worst_first(self, leftover: Sample, positions: [Size]) -> List<Size> {
 }
 
 // `mover` is the study's position on the leftover at `from`. Returns none if the move won't do.
-fn try_move(
+fn Search.try_move(
+  edit self,
   samples: [Sample],
   from: Size,
   mover: Size,
@@ -102,15 +112,28 @@ fn try_move(
   waiting: [Request],
   unserved: [Request],
 ) -> Move? {
+  study = samples[from].studies[mover]
+  now = Stamp { openings: @openings.size, studies: samples[from].studies.size }
+  if @blocked.get(study.id) == now or not @has_somewhere_to_go(samples, from, study) { return none }
+
   rest = samples[from].without(mover)
   freed = try rest.shared_with(request)
-  if is_owed(rest, unserved) { return none }
-  (to, host) = try best_offer(samples, samples[from].studies[mover], waiting, except: from)
+  if is_owed(rest, unserved) {
+    @blocked[study.id] = now
+    return none
+  }
+
+  (to, host) = try best_offer(samples, study, waiting, except: from)
   Move { from, freed, to, host }
 }
 
 // A request that went without could use the leftover, beside the studies that rank as well or
 // better.
 fn is_owed(leftover: Sample, unserved: [Request]) -> Bool {
-  unserved.any(earlier => leftover.has_room_for(earlier, study => study.rank <= earlier.rank))
+  // The latest go first, since one that was denied a move is itself owed the piece.
+  for earlier in reverse unserved {
+    if leftover.has_room_for(earlier, study => study.rank <= earlier.rank) { return true }
+  }
+
+  false
 }
