@@ -76,7 +76,7 @@ pub proof fn listing_is_ignored(a: [Request], b: [Request], mass_mg: Int) {
   claim if can_share(a, mass_mg) { can_share(b, mass_mg) }
 }
 
-proof fn drop_from_chain(order: [Request], place: Int, mass_mg: Int) {
+pub proof fn drop_from_chain(order: [Request], place: Int, mass_mg: Int) {
   require 0 <= place < order.size, is_chain(order, mass_mg)
   claim is_chain(order.without(place), mass_mg)
 }

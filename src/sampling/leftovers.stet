@@ -35,7 +35,7 @@ pub fn lend(pieces: [Piece], ranked: [Request]) -> Lending {
   var samples = pieces.map(piece => Sample(piece)), unserved = List<Request>()
   var search = Search(pieces.size, ranked)
   for at, request in ranked {
-    // Leftovers only get fuller, so one pass is enough: a request that found none never will.
+    // One pass is enough, since no move makes room for a request that found none.
     invariant every study in unserved { none_could_serve(samples, study) }
 
     // At a request's turn, no worse rank has been given anything.
@@ -73,13 +73,11 @@ fn place(edit samples: List<Sample>, request: Request, waiting: [Request]) -> Bo
 
   claim if serves_none_worse(old samples, request.rank) { serves_none_worse(samples, request.rank) }
   claim every study: Request {
-    if study.rank < request.rank and none_could_make_way(old samples, study) {
-      none_could_make_way(samples, study)
-    }
+    if none_could_make_way(old samples, study) { none_could_make_way(samples, study) }
   }
 
   (at, chosen) = best_offer(samples, request, waiting) else return false
-  proof rank_rules.worse_borrower_is_ignored(samples[at], chosen, request)
+  proof rank_rules.borrower_makes_no_way(samples[at], chosen, request)
   samples[at] = chosen
   true
 }
@@ -91,13 +89,19 @@ fn best_offer(
   waiting: [Request],
   except: Size? = none,
 ) -> (Size, Sample)? {
+  claim if result is some((at, offer)) {
+    at < samples.size and except != at and offer.extends(samples[at], request)
+  } else {
+    except is not none or none_could_serve(samples, request)
+  }
+
   var offers = List<(Size, Sample)>()
   for at, leftover in samples {
     invariant every (index, offer) in offers {
-      index < samples.size and offer.extends(samples[index], request)
+      index < samples.size and except != index and offer.extends(samples[index], request)
     }
 
-    invariant offers.size > 0 or none_could_serve(samples[..at], request)
+    invariant offers.size > 0 or except is not none or none_could_serve(samples[..at], request)
 
     if except == at { continue }
     if leftover.shared_with(request) is some(offer) { offers.push((at, offer)) }

@@ -5,6 +5,17 @@ part of leftovers
 // place.
 data Move { from: Size, freed: Sample, to: Size, host: Sample }
 
+// The mover stays on a leftover, and the request joins one.
+spec fn Move.is_sound(self, samples: [Sample], mover: Size, request: Request) -> Bool {
+  @from < samples.size
+    and @to < samples.size
+    and @from != @to
+    and mover < samples[@from].studies.size
+    and @host.extends(samples[@to], samples[@from].studies[mover])
+    and @freed.piece == samples[@from].piece
+    and is_permutation(@freed.studies, samples[@from].studies.without(mover) + [request])
+}
+
 // What the search for moves keeps from one request to the next. Studies are known by their ids.
 type Search {
   turns: Map<Name, Size>,
@@ -47,9 +58,33 @@ fn place_by_moving(
   unserved: [Request],
   edit search: Search,
 ) -> Bool {
+  claim result or identical(samples, old samples)
+  claim samples.map(leftover => leftover.piece) == (old samples).map(leftover => leftover.piece)
+
+  // No study loses its leftover.
+  claim every study: Request {
+    times_served(samples, study)
+      == times_served(old samples, study) + (if result and study == request { 1 } else { 0 })
+  }
+
+  claim if serves_none_worse(old samples, request.rank) { serves_none_worse(samples, request.rank) }
+
+  // Nothing is freed that an earlier request should have had.
+  claim every study in unserved {
+    if none_could_serve(old samples, study) { none_could_serve(samples, study) }
+  }
+
+  claim every study in unserved {
+    if none_could_make_way(old samples, study) { none_could_make_way(samples, study) }
+  }
+
   for from in worth_freeing(samples, request, waiting) {
     for mover in search.worst_first(samples[from], might_make_room(samples[from], request)) {
       move = search.try_move(samples, from, mover, request, waiting, unserved) else continue
+      spec moved = samples[from].studies[mover]
+      proof everyone_keeps_a_leftover(samples, move, mover, request)
+      proof rank_rules.borrower_makes_no_way(samples[move.to], move.host, moved)
+      proof rank_rules.serving_is_making_way(move.freed)
       samples[move.from] = move.freed
       samples[move.to] = move.host
       search.openings.push(from)
@@ -112,6 +147,12 @@ fn Search.try_move(
   waiting: [Request],
   unserved: [Request],
 ) -> Move? {
+  claim if result is some(move) {
+    move.from == from
+      and move.is_sound(samples, mover, request)
+      and every earlier in unserved { not could_make_way(move.freed, earlier) }
+  }
+
   study = samples[from].studies[mover]
   now = Stamp { openings: @openings.size, studies: samples[from].studies.size }
   if @blocked.get(study.id) == now or not @has_somewhere_to_go(samples, from, study) { return none }
@@ -124,16 +165,29 @@ fn Search.try_move(
   }
 
   (to, host) = try best_offer(samples, study, waiting, except: from)
+  proof rank_rules.borrower_makes_no_way(rest, freed, request)
   Move { from, freed, to, host }
 }
 
 // A request that went without could use the leftover, beside the studies that rank as well or
 // better.
 fn is_owed(leftover: Sample, unserved: [Request]) -> Bool {
+  claim result == any earlier in unserved { could_make_way(leftover, earlier) }
+
   // The latest go first, since one that was denied a move is itself owed the piece.
   for earlier in reverse unserved {
     if leftover.has_room_for(earlier, study => study.rank <= earlier.rank) { return true }
   }
 
   false
+}
+
+proof fn everyone_keeps_a_leftover(samples: [Sample], move: Move, mover: Size, request: Request) {
+  require move.is_sound(samples, mover, request)
+
+  spec after = samples.with_item_at(move.from, move.freed).with_item_at(move.to, move.host)
+  claim every study: Request {
+    times_served(after, study)
+      == times_served(samples, study) + (if study == request { 1 } else { 0 })
+  }
 }

@@ -107,18 +107,28 @@ pub proof fn nobody_to_make_way(leftovers: [Sample], study: Request) {
   }
 }
 
-pub proof fn worse_borrower_is_ignored(leftover: Sample, fuller: Sample, newcomer: Request) {
+pub proof fn borrower_makes_no_way(leftover: Sample, fuller: Sample, newcomer: Request) {
   require fuller.extends(leftover, newcomer)
   claim every study: Request {
-    if study.rank < newcomer.rank and could_make_way(fuller, study) {
-      could_make_way(leftover, study)
-    }
+    if could_make_way(fuller, study) { could_make_way(leftover, study) }
   } by {
-    chain_rules.listing_is_ignored(
-      down_to(study.rank, fuller.studies) + [study],
-      down_to(study.rank, leftover.studies) + [study],
-      leftover.piece.mass_mg,
-    )
+    before = down_to(study.rank, leftover.studies)
+    after = down_to(study.rank, fuller.studies)
+    if study.rank < newcomer.rank {
+      chain_rules.listing_is_ignored(after + [study], before + [study], leftover.piece.mass_mg)
+    } else {
+      chain_rules.joining_makes_no_room(before, newcomer, after, study, leftover.piece.mass_mg)
+    }
+  }
+}
+
+pub proof fn serving_is_making_way(leftover: Sample) {
+  claim every study: Request {
+    if leftover.could_serve(study) { could_make_way(leftover, study) }
+  } by {
+    if leftover.could_serve(study) {
+      striking_out_never_hurts(leftover.studies + [study], study.rank, leftover.piece.mass_mg)
+    }
   }
 }
 

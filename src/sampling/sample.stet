@@ -91,6 +91,10 @@ pub fn Sample.has_room_for(self, study: Request, stays: fn(Request) -> Bool) -> 
 
 // The other studies keep their order.
 pub fn Sample.without(self, at: Size) -> Sample {
+  require at < @studies.size
+  claim result.piece == @piece and result.studies == @studies.without(at)
+
+  proof chain_rules.drop_from_chain(@studies, at, @piece.mass_mg)
   Sample { piece: @piece, studies: @studies[..at] + @studies[at + 1..] }
 }
 
