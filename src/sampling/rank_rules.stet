@@ -212,7 +212,6 @@ proof fn shaving_ends_alike(a: [Request], b: [Request], lighter_mg: Int, heavier
   claim shaved_mg(a, lighter_mg) == shaved_mg(b, heavier_mg)
   decreases heavier_mg
 
-  chain_rules.listing_is_ignored(a, b, heavier_mg - 1)
   if heavier_mg > 0 and can_share(b, heavier_mg - 1) {
     shaving_ends_alike(a, b, min(lighter_mg, heavier_mg - 1), heavier_mg - 1)
   }

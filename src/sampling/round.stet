@@ -66,7 +66,6 @@ pub fn Round.check(self, catalog: Catalog) {
 
   var ids = Set<Name>()
   for at, request in @requests {
-    invariant @requests[..at].all_distinct(earlier => earlier.id)
     invariant every earlier in @requests[..at] {
       ids.has(earlier.id) and earlier.is_known_to(catalog)
     }

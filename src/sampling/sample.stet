@@ -76,7 +76,6 @@ pub fn Sample.enlarged_for(self, study: Request, extra_mg: Milligrams) -> Sample
   prove if can_share(studies, mass_mg - 1) {
     mass_mg == @piece.mass_mg and mass_mg > 0 and not @is_lightest()
   } by {
-    chain_rules.listing_is_ignored(studies, @studies + [study], mass_mg - 1)
     chain_rules.fewer_can_share(@studies + [study], @studies.size, mass_mg - 1)
   }
 
