@@ -126,14 +126,18 @@ Of the collection that `collection_after` returns, it's proved that:
 - Its past rounds are the old ones and then this one, which can't be planned on it again.
 
 The claims are in src/sampling/plan.stet, and the `_rules.stet` files beside it define their terms.
+All of them hold however studies were moved. A claim in moves.stet adds that a move costs no study
+its leftover.
 
 ### Where the proofs stop
 
 - They cover calls that return. Overflow is checked at run time, as are the limits on a single name,
   mass or request. That valid records never cause a panic is only tested.
 - The proofs about leftovers, refusals and rank leave equal and better ranks on the pieces that they
-  were given. Moving one of those might have saved a cut or a refusal. A worse rank's request can
-  also sway which pieces those are, and so cost a better one its grant. See steering in NOTES.md.
+  end up with. Further moves might have saved a cut or a refusal. A worse rank's request can also
+  sway which pieces those are, and so cost a better one its grant. See steering in NOTES.md.
+- That a move is found whenever one will do, and which study moves where, are only tested, by
+  examples and against a slow model.
 - That studies share a cut when there's material for one each, which piece or specimen is preferred,
   and who wins between equal ranks, are only tested, by examples and against a slow model of a whole
   round. That the reasons for refusals are true is tested against that model too.
@@ -150,4 +154,6 @@ There are no size limits, but the time grows faster than the round does.
 | The same, each accepting 20 | 30 s | that, times the specimens that each accepts |
 | The first again, with 100,000 leftovers | 20 s | the requests times the leftovers |
 | 1,000 requests that could each use any of 1,000 leftovers | 3 s | the cube of that number |
+| 1,000 requests competing for 500 leftovers, with moves | 1 s | the cube of the requests |
+| The same, each accepting hundreds of specimens | 5 to 15 s | that, times the specimens that each accepts |
 | 1,000 studies on a single piece | 1 to 3 s | the cube of that number |

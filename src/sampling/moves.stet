@@ -5,7 +5,7 @@ part of leftovers
 // place.
 data Move { from: Size, freed: Sample, to: Size, host: Sample }
 
-// The mover stays on a leftover, and the request joins one.
+// The study at `mover` goes to another leftover, the request takes its place, and the rest stay.
 spec fn Move.is_sound(self, samples: [Sample], mover: Size, request: Request) -> Bool {
   @from < samples.size
     and @to < samples.size
@@ -24,8 +24,8 @@ type Search {
   blocked: Map<Name, Stamp>,  // When an earlier request last kept a study from moving.
 }
 
-// How many openings there are, and how many studies a leftover has. It can't change unless one
-// does.
+// How many openings there are, and how many studies are on one leftover. While both stay the same,
+// so does that leftover.
 data Stamp { openings: Size, studies: Size }
 
 fn Search.new(leftover_count: Size, ranked: [Request]) -> Search {
@@ -120,7 +120,7 @@ fn might_make_room(leftover: Sample, request: Request) -> List<Size> {
   for study in studies { least_mg = min(least_mg, study.needs_mg - study.consumes_mg) }
   positions = List.filled_by(studies.size, at => Size(at))
   enough = positions.filter(at => left_mg + studies[at].consumes_mg >= least_mg)
-  if enough.size < 2 { return enough }
+  if enough.size < 2 { return enough }  // Trying one is no slower than the next test.
 
   // A study that the request couldn't share with, even as a pair, has to be the one that leaves.
   clashing = positions.filter(at => not can_pair(studies[at], request, piece))
