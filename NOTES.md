@@ -6,31 +6,50 @@ None.
 ## Rules that must always hold
 1. No cut takes a specimen below its protected reserve, in whole milligrams with waste included.
 2. A sample never goes to a study after a treatment that spoils it for that study.
-3. Nothing is cut for a study that a suitable leftover could serve.
+3. Nothing is cut for a study that a suitable leftover could serve. For a series, that's a leftover
+   of any specimen that it has no leftover of.
 4. On any one piece, harmless tests come before destructive ones.
 5. A study gets a specimen that it accepts, and at least the mass that it needs.
-6. Every request is either granted once or refused, and it isn't refused while there's material
-   for it, with the better ranks left on the pieces that they end up with.
-7. No request is refused, or misses a leftover, for lack of material that goes to a worse rank.
+6. Every request is either granted or refused. It isn't refused, or left short of its `count`, while
+   there's material for it, with the better ranks left on the pieces that they end up with.
+7. No request is refused, is left short or misses a leftover for lack of material that goes to a
+   worse rank. This rule and rule 6 judge a withdrawn series by the plan that it was withdrawn from.
 8. No round can be planned on the collection that it produced.
 9. Moving a study never costs it its leftover, or sends any study a piece that's spoiled for it or
    too light.
+10. A request gets nothing, or from `at_least` to `count` pieces, and never two of one specimen.
+11. Nothing is cut, lent or treated for a refused request.
 
 ## Other rules
 - Requests of equal rank are served in the order that they're listed in.
-- Among suitable leftovers, a request avoids one that would suit a waiting request that accepts no
-  other specimen. Then it takes the most treated, then the lightest, then the first listed.
+- A series takes leftovers one at a time at its turn among the leftovers, and the rest at its turn
+  among the cuts. Each piece is chosen by the rules below, from the specimens that it has no piece
+  of yet, with the same later requests waiting.
+- A waiting request depends on a specimen if its `count` is all the different specimens that it
+  accepts, that's one of them, and it has no piece of it. A lower `at_least` makes no difference.
+- Among suitable leftovers, a request avoids one that would suit a waiting request that depends on
+  its specimen. Then it takes the most treated, then the lightest, then the first listed.
 - Of the leftovers that a move could free, a request chooses by those preferences. The study that
   moves is the worst-ranked that will do, and in a tie the one listed later. It chooses its new
   leftover by the same preferences, with the same requests waiting.
-- A move won't do if an earlier request, left without a leftover, could use the freed piece beside
-  just those of its remaining studies that rank as well or better, not counting the newcomer.
+- A series' piece may move, even to another leftover of the same specimen, but never to a specimen
+  of which it has another piece.
+- A move won't do if an earlier request, left short of leftovers and with none of that specimen,
+  could use the freed piece beside just those of its remaining studies that rank as well or better,
+  not counting the newcomer.
 - A study that moves is a newcomer on its new piece. Where the order makes no difference, it's
   handed the piece after those that were there, whatever its rank.
-- A refusal's reasons are about the request's own turn. The studies that had a leftover then may
-  have moved since.
+- Of the series that end with some pieces but too few, only the first by rank and listing is
+  withdrawn before the round is planned afresh. One that gets no piece stays in the round, so others
+  still steer for it, and it may be granted or withdrawn in the next plan.
+- The reasons for a refusal or a short series are about the request's own turn. The studies that had
+  a leftover then may have moved since. A withdrawn series' reasons are about the plan that it was
+  withdrawn from, so a new sample's label there may mean another piece, or none, in the final plan.
+- A series' specimens and reasons are in the order of `accepts`. Granted series, like refusals, are
+  listed by rank and listing.
+- `count` and `at_least` may be left out, but can't be null.
 - Among cuts, a request avoids one that would leave too little for what's consumed by waiting
-  requests that accept no other specimen. Then it takes the one that costs the least material, then
+  requests that depend on the specimen. Then it takes the one that costs the least material, then
   an enlarged cut over a new one, then the specimen with the most to spare, then its first listed.
   No room is left for a request that the specimen is spoiled for, or that consumes more than those
   ahead of it would leave anyway, and a cut that can be joined without growing is never avoided.
