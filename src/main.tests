@@ -163,3 +163,33 @@ test "a round that used up its cut can't be carried out again" with scenarios {
     }
   })
 }
+
+test "count is from 1 to the number of different specimens that are accepted" with scenarios {
+  with_tool(() => {
+    field = `r: "requests[0].count"`
+    range = `r: "requests[0]": count must be from 1 to the number of different specimens in accepts`
+    expect complaint(`["bone"]`, `["bone"],"count":` + each("0", "-1", "2")) == range
+    expect complaint(`["bone"]`, `["bone","leaf","bone"],"count":3`) == range
+    expect complaint(`["bone"]`, `["bone"],"count":1.5`) == "{field}: must be a whole number"
+    expect complaint(`["bone"]`, `["bone"],"count":` + each("null", `"1"`)).starts_with(field)
+  })
+}
+
+test "at_least is from 1 to count" with scenarios {
+  with_tool(() => {
+    field = `r: "requests[0].at_least"`
+    range = `r: "requests[0]": at_least must be from 1 to count`
+    both = `["bone","leaf"],"at_least":`
+    expect complaint(`["bone"]`, both + each("0", "-1", "2", `3,"count":2`)) == range
+    expect complaint(`["bone"]`, both + "1.5") == "{field}: must be a whole number"
+    expect complaint(`["bone"]`, both + each("null", `"1"`)).starts_with(field)
+  })
+}
+
+test "a count of 1 is the same as none" with scenarios {
+  with_tool(() => {
+    plain = run_command("c r")
+    write_file("r", requests.replace(`["bone"]`, `["bone"],"count":1,"at_least":1`))
+    expect run_command("c r") == plain
+  })
+}

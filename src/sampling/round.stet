@@ -9,15 +9,22 @@ pub data Request {
   id: Name,
   researcher: Name,
   rank: Rank,               // Rank 1 is served first.
-  accepts: List<Name>,      // Any one of these specimens will do.
+  accepts: List<Name>,      // Any of these specimens will do.
   needs_mg: Milligrams,     // The least that the sample may weigh when it arrives.
   consumes_mg: Milligrams,  // How much of it doesn't come back.
   applies: List<Name>,      // The treatments that the study leaves on the whole sample.
   spoiled_by: List<Name>,
+  count: Int = 1,         // How many different specimens it wants, one piece of each.
+  at_least: Int? = none,  // The fewest that are worth having, if that isn't `count`.
 }
   where not accepts.is_empty(), "accepts must name a specimen",
     needs_mg >= 1, "needs_mg must be at least 1",
-    consumes_mg <= needs_mg, "consumes_mg can't be more than needs_mg"
+    consumes_mg <= needs_mg, "consumes_mg can't be more than needs_mg",
+    count == 1 or 1 < count <= Set.of(accepts).size,
+    "count must be from 1 to the number of different specimens in accepts",
+    1 <= (at_least else count) <= count, "at_least must be from 1 to count"
+
+pub Request is Json { null_is_none = false }
 
 pub data Round { name: Name, requests: List<Request> }
 
