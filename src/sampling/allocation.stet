@@ -3,6 +3,7 @@ import ./collection { Catalog, Collection, Mistake, Name, Piece, Specimen }
 import ./cut_rules { could_cut_for, keeps_reserve }
 import ./cuts { Cuts }
 import ./leftovers { none_could_make_way, none_could_serve }
+import ./need { Need }
 import ./rank_rules { is_out_of_reach, portions, serves_none_worse }
 import ./reasons { Reason }
 import ./round { Rank, Request, Round }
@@ -61,7 +62,7 @@ pub spec fn Allocation.answers(self, round: Round) -> Bool {
 pub spec fn Allocation.lends_by_rank(self) -> Bool {
   every study: Request {
     if times_served(@cuts.samples, study) + times_refused(@refused, study) > 0 {
-      none_could_make_way(@leftovers, study)
+      none_could_make_way(@leftovers, Need { request: study })
     }
   }
 }
@@ -84,7 +85,9 @@ pub fn allocate(collection: Collection, round: Round) -> Allocation {
   // Nothing is cut for a study that a leftover could have served.
   claim if succeeds {
     every study: Request {
-      if times_served(result.cuts.samples, study) > 0 { none_could_serve(result.leftovers, study) }
+      if times_served(result.cuts.samples, study) > 0 {
+        none_could_serve(result.leftovers, Need { request: study })
+      }
     }
   }
 
@@ -94,7 +97,7 @@ pub fn allocate(collection: Collection, round: Round) -> Allocation {
   // Nobody is refused who could have had a leftover, a cut of their own or a share of a larger one.
   claim if succeeds {
     every refusal in result.refused {
-      none_could_serve(result.leftovers, refusal.request)
+      none_could_serve(result.leftovers, Need { request: refusal.request })
         and every specimen in collection.specimens {
           not could_cut_for(result.cuts.samples, specimen, refusal.request)
         }
@@ -116,24 +119,24 @@ pub fn allocate(collection: Collection, round: Round) -> Allocation {
   catalog = checked_catalog(collection, round)
   pieces = collection.leftovers.map(leftover => catalog.with_all_treatments(leftover))
   lending = leftovers.lend(pieces, round.ranked())
+  unserved = lending.unserved.map(need => need.request)
 
   var cuts = Cuts(catalog, round.label_prefix()), refused = List<Refused>()
-  for at, request in lending.unserved {
+  for at, request in unserved {
     invariant every specimen in collection.specimens { cuts.catalog.lists(specimen) }
     invariant cuts.catalog.is_for(collection) and cuts.label_prefix == round.name + "/"
     invariant every study: Request {
       times_served(cuts.samples, study) + times_refused(refused, study)
-        == lending.unserved[..at].count_of(study)
+        == unserved[..at].count_of(study)
     }
 
     invariant every refusal in refused {
-      none_could_serve(lending.samples, refusal.request) and cuts.cannot_cut_for(refusal.request)
+      none_could_serve(lending.samples, Need { request: refusal.request })
+        and cuts.cannot_cut_for(refusal.request)
     }
 
     // At a request's turn, nothing has been cut for a worse rank.
-    invariant if at < lending.unserved.size {
-      serves_none_worse(cuts.samples, lending.unserved[at].rank)
-    }
+    invariant if at < unserved.size { serves_none_worse(cuts.samples, unserved[at].rank) }
 
     invariant every refusal in refused {
       every rank: Rank {
@@ -141,7 +144,7 @@ pub fn allocate(collection: Collection, round: Round) -> Allocation {
       }
     }
 
-    if not cuts.serve(request, lending.unserved[at + 1..]) {
+    if not cuts.serve(request, unserved[at + 1..]) {
       refused.push(Refused { request, reasons: reasons.explain(request, pieces, cuts) })
     }
 

@@ -13,7 +13,7 @@ pub data Decision { leftovers: List<Grant>, cuts: List<Grant>, refused: List<Req
 // A way to cut for a request. `at` is past the planned cuts if it's a new one.
 data Choice { at: Int, grant: Grant, drawbacks: (Int, Int, Bool, Int) }
 
-// The leftovers, and the requests that are left without one, once this many have had their turn.
+// The leftovers, and the requests that are short of them, once this many have had their turn.
 pub fn lent_after(
   turns: Int,
   collection: Collection,
@@ -24,9 +24,12 @@ pub fn lent_after(
   ranked = round.requests.sorted_by(request => request.rank)
   for at, request in ranked[..turns] {
     waiting = ranked[at + 1..]
-    if lend(edit leftovers, request, waiting) { continue }
-    if lend_by_moving(edit leftovers, request, waiting, unserved, round) { continue }
-    unserved.push(request)
+    for _ in 0..request.count {
+      if lend(edit leftovers, request, waiting) { continue }
+      if lend_by_moving(edit leftovers, request, waiting, unserved, round) { continue }
+      unserved.push(request)
+      break
+    }
   }
 
   (leftovers, unserved)
@@ -60,10 +63,18 @@ fn unlent(leftover: Piece, collection: Collection) -> Grant {
   Grant { piece: Piece { ..leftover, treatments: Set.of(undergone).keys() }, studies: [] }
 }
 
-// The waiting requests that accept only this piece's specimen, and that the piece wouldn't spoil.
+// The specimens that the study has a piece of, in the order that it accepts them.
+pub fn specimens_of(study: Request, grants: [Grant]) -> List<Name> {
+  Set.of(study.accepts).keys().filter(id => {
+    grants.any(grant => grant.piece.specimen == id and grant.studies.has(study))
+  })
+}
+
+// The waiting requests that can't do without this piece's specimen, and that it wouldn't spoil.
 fn dependents(material: Piece, waiting: [Request]) -> List<Request> {
   waiting.filter(other => {
-    other.accepts.all(id => id == material.specimen)
+    other.count == Set.of(other.accepts).size
+      and other.accepts.has(material.specimen)
       and not other.spoiled_by.any(treatment => material.treatments.has(treatment))
   })
 }
@@ -103,7 +114,9 @@ fn lend(
   waiting: [Request],
   avoided: Int? = none,
 ) -> Bool {
+  others = if avoided is some(at) { leftovers[..at] + leftovers[at + 1..] } else { leftovers }
   for at in by_preference(leftovers, waiting) {
+    if specimens_of(request, others).has(leftovers[at].piece.specimen) { continue }
     if avoided != at and serves(leftovers[at].piece, leftovers[at].studies + [request]) {
       leftovers[at].studies.push(request)
       return true
@@ -123,10 +136,12 @@ fn lend_by_moving(
   worst_first = round.requests.reversed().sorted_by(study => -study.rank)
   for at in by_preference(leftovers, waiting) {
     Grant { piece: held, studies } = copy leftovers[at]
+    if specimens_of(request, leftovers).has(held.specimen) { continue }
     for mover in worst_first.filter(study => studies.has(study)) {
       staying = studies.filter(study => study != mover)
       is_owed = unserved.any(earlier => {
-        serves(held, staying.filter(study => study.rank <= earlier.rank) + [earlier])
+        not specimens_of(earlier, leftovers).has(held.specimen)
+          and serves(held, staying.filter(study => study.rank <= earlier.rank) + [earlier])
       })
 
       if is_owed or not serves(held, staying + [request]) { continue }

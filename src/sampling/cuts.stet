@@ -146,7 +146,7 @@ fn first_crowded_out(offer: Offer, waiting: [Request]) -> Size? {
   piece = offer.sample.piece
   var left_mg = offer.spare_mg
   for at, other in waiting {
-    if other.accepts_only(piece.specimen)
+    if other.depends_on(piece.specimen)
         and other.tolerates(piece.treatments)
         and other.consumes_mg <= left_mg {
       left_mg -= other.consumes_mg

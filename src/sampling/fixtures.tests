@@ -27,6 +27,17 @@ pub fn request(
   Request { id, researcher: "Ada", rank, accepts, needs_mg, consumes_mg, applies, spoiled_by }
 }
 
+// Uses up 10 mg of each specimen that it gets.
+pub fn series(
+  id: Name,
+  count: Int,
+  accepts: List<Name>,
+  at_least: Int? = none,
+  rank: Rank = 1,
+) -> Request {
+  Request { ..request(id, 10, 10, accepts, rank: rank), count, at_least }
+}
+
 pub fn spring(requests: List<Request>) -> Round { Round { name: "spring", requests } }
 
 pub fn ids_of(requests: [Request]) -> Text { requests.map(each => "{each.id}").join(" ") }

@@ -1,9 +1,13 @@
-import ./fixtures { ids_of, piece, request }
+import random
+import ./curator
+import ./fixtures { ids_of, piece, request, series }
+import ./model
 
-// The studies on each leftover, and last, the requests that got none.
+// The studies on each leftover, and last, the requests that are short.
 fn lent(pieces: [Piece], ranked: [Request]) -> List<Text> {
   lending = lend(pieces, ranked)
-  lending.samples.map(leftover => ids_of(leftover.studies)) + [ids_of(lending.unserved)]
+  short = lending.unserved.map(need => need.request)
+  lending.samples.map(leftover => ids_of(leftover.studies)) + [ids_of(short)]
 }
 
 test "a leftover has to be heavy enough, unspoiled and of an acceptable specimen" {
@@ -167,4 +171,75 @@ test "a move that was blocked will do once a tied request has taken the room" {
   ranked = [flexible("dna", 30), flexible("rna", 60), wanting_bone("a", 75), wanting_bone("b", 15)]
   later = [wanting_bone("blocked", 60), wanting_bone("c", 45), wanting_bone("d", 20)]
   expect lent(pieces, ranked[..] + later) == ["b c d", "rna dna", "a blocked"]
+}
+
+test "a series takes the leftovers that it prefers, but only one of each specimen" {
+  pieces = [piece("chip", "bone", 30), piece("flake", "bone", 20), piece("root", "tooth", 50)]
+  expect lent(pieces, [series("diet", 2, ["bone", "tooth"])]) == ["", "diet", "diet", ""]
+  expect lent(pieces, [series("diet", 3, ["bone", "tooth", "horn"])])
+    == ["", "diet", "diet", "diet"]
+}
+
+test "leftovers are left for a series only if it wants all of its specimens" {
+  pieces = [piece("chip", "bone", 10), piece("root", "tooth", 50)]
+  dna = request("dna", 1, 0, ["bone", "tooth"])
+  every_one = series("diet", 2, each(["bone", "skull"], ["skull", "bone"]))
+  expect lent(pieces, [dna, every_one]) == ["diet", "dna", "diet"]
+  expect lent(pieces, [dna, series("diet", 2, ["bone", "skull", "bone"], 1)])
+    == ["diet", "dna", "diet"]
+  expect lent(pieces, [dna, series("diet", 2, ["bone", "skull", "horn"])])
+    == ["dna diet", "", "diet"]
+}
+
+test "a study may be moved for each piece of a series" {
+  pieces = [piece("chip", "bone", 10), piece("root", "tooth", 10), piece("tip", "horn", 50)]
+  ranked = [flexible("dna", 10), flexible("rna", 10), series("diet", 2, ["bone", "tooth", "skull"])]
+  expect lent(pieces, ranked) == ["diet", "diet", "dna rna", ""]
+}
+
+test "a series' piece may move, but not to a specimen of which it has another" {
+  pieces = [piece("chip", "bone", 10), piece("root", "tooth", 12), piece("crown", "tooth", 14)]
+  ranked = [series("diet", 2, ["bone", "tooth", "horn"]), wanting_bone("date", 10)]
+  expect lent(pieces, ranked) == ["diet", "diet", "", "date"]
+  expect lent(pieces[..] + [piece("tip", "horn", 50)], ranked) == ["date", "diet", "", "diet", ""]
+}
+
+test "a series that's short blocks a move only on a specimen that it has no piece of" {
+  pieces = [piece("chip", "bone", 100), piece("root", "tooth", 200)]
+  diet = Request { ..request("diet", 100, 100, ["bone", "skull", "claw"], rank: 3), count: 2 }
+  ranked = [flexible("dna", 30), flexible("rna", 30), diet, wanting_bone("date", 60, rank: 4)]
+  later = ranked[..] + [wanting_bone("lipids", 40, rank: 5)]
+  expect lent(pieces, later) == ["dna date", "rna", "diet lipids"]
+  expect lent(pieces[..] + [piece("slab", "bone", 100)], later)
+    == ["date lipids", "rna dna", "diet", "diet"]
+}
+
+test "a series' piece can move to a specimen that its other piece has since left" {
+  pieces = [
+    piece("chip", "bone", 10, ["glue"]),
+    piece("root", "tooth", 11, ["glue"]),
+    piece("crown", "tooth", 30, ["stain"]),
+    piece("tip", "horn", 20, ["glue"]),
+    piece("talon", "claw", 100),
+  ]
+  ranked = [
+    request("dna", 20, 20, ["horn", "claw"]),
+    series("diet", 2, ["bone", "tooth", "horn"]),
+    request("rna", 10, 10, ["bone", "horn"]),
+    request("date", 10, 10, ["tooth", "skull"], spoiled_by: ["stain"]),
+    wanting_bone("lipids", 10),
+  ]
+  expect lent(pieces, ranked) == ["lipids", "date", "diet", "rna diet", "dna", ""]
+}
+
+test "series are lent leftovers as a curator would lend them" (seed: u64) {
+  var rng = random.new(seed)
+  for _ in 0..20 {
+    (holdings, round) = model.round_with_series(edit rng)
+    (by_hand, short) = curator.lent_after(round.requests.size, holdings, round)
+    lending = lend(by_hand.map(grant => grant.piece), round.ranked())
+    expect lending.samples.map(leftover => ids_of(leftover.studies.sorted_by(study => study.id)))
+      == by_hand.map(grant => ids_of(grant.studies.sorted_by(study => study.id)))
+    expect lending.unserved.map(need => need.request) == short
+  }
 }

@@ -97,7 +97,7 @@ pub fn busy_world(edit rng: random.Rng) -> World {
 pub fn scramble_for_leftovers(edit rng: random.Rng) -> (Collection, Round) {
   ids: List<Name> = ["bone", "tooth", "skull", "horn"]
   leftovers = List.filled_by(2 + rng.below(4), at => {
-    treatments = if rng.below(4) == 0 { draw_treated(edit rng).names } else { [] }
+    treatments = draw_seldom_treated(edit rng)
     piece("old {at}", ids[at % ids.size], 4 + 2 * rng.below(7), treatments)
   })
 
@@ -108,6 +108,38 @@ pub fn scramble_for_leftovers(edit rng: random.Rng) -> (Collection, Round) {
   })
 
   (museum(ids.map(id => specimen(id, 0)), leftovers), spring(requests))
+}
+
+// About half of the requests are series. They compete for leftovers, of which a specimen may have
+// several, and for the little that can be cut.
+pub fn round_with_series(edit rng: random.Rng) -> (Collection, Round) {
+  ids: List<Name> = ["bone", "tooth", "skull", "horn", "claw"]
+  specimens = ids.map(id => Specimen {
+    ..specimen(id, rng.below(22) - 2, draw_seldom_treated(edit rng)),
+    cut_waste_mg: rng.below(4),
+  })
+
+  leftovers = List.filled_by(rng.below(10), at => {
+    piece("old {at}", ids[rng.below(ids.size)], 4 + rng.below(9), draw_seldom_treated(edit rng))
+  })
+
+  requests = List.filled_by(8, at => {
+    accepts = List.filled_by(1 + rng.below(6), _ => ids[rng.below(ids.size)])
+    count = 1 + rng.below(Set.of(accepts).size)
+    Request {
+      ..study_of(draw_study(edit rng), at),
+      rank: 1 + rng.below(4),
+      accepts,
+      count,
+      at_least: if rng.below(2) == 0 { none } else { 1 + rng.below(count) },
+    }
+  })
+
+  (museum(specimens, leftovers), spring(requests))
+}
+
+fn draw_seldom_treated(edit rng: random.Rng) -> List<Name> {
+  if rng.below(4) == 0 { draw_treated(edit rng).names } else { [] }
 }
 
 fn draw_specimen(edit rng: random.Rng) -> DrawnSpecimen {

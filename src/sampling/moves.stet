@@ -20,8 +20,13 @@ spec fn Move.is_sound(self, samples: [Sample], mover: Size, request: Request) ->
 type Search {
   turns: Map<Name, Size>,
   openings: List<Size>,  // The position of each leftover, and again each time that it's freed.
-  ruled_out: Map<Name, Size>,  // How many of the openings, from the first, can't take a study.
-  blocked: Map<Name, Stamp>,  // When an earlier request last kept a study from moving.
+  findings: Map<Name, Map<Size, Finding>>,  // For each study, by the leftover that it's on.
+}
+
+// What's been found out about moving one study off one leftover.
+data Finding {
+  ruled_out: Size = 0,     // How many of the openings, from the first, can't take the study.
+  blocked: Stamp? = none,  // When an earlier request last kept it from moving.
 }
 
 // How many openings there are, and how many studies are on one leftover. While both stay the same,
@@ -31,77 +36,102 @@ data Stamp { openings: Size, studies: Size }
 fn Search.new(leftover_count: Size, ranked: [Request]) -> Search {
   var turns = Map<Name, Size>()
   for at, request in ranked { turns[request.id] = at }
-  Search {
-    turns,
-    openings: List.filled_by(leftover_count, at => Size(at)),
-    ruled_out: Map(),
-    blocked: Map(),
-  }
+  Search { turns, openings: List.filled_by(leftover_count, at => Size(at)), findings: Map() }
 }
 
 // A leftover only gets fuller until it's freed, so no opening has to turn a study down twice.
-fn Search.has_somewhere_to_go(edit self, samples: [Sample], from: Size, study: Request) -> Bool {
-  edit ruled_out = @ruled_out.get_or_insert(study.id, 0)
-  for to in @openings[ruled_out..] {
-    if to != from and samples[to].shared_with(study) is not none { return true }
-    ruled_out += 1
+fn Finding.has_somewhere_to_go(
+  edit self,
+  openings: [Size],
+  samples: [Sample],
+  from: Size,
+  study: Request,
+) -> Bool {
+  if @ruled_out == openings.size { return false }
+  need = need_after_leaving(samples, from, study)
+  for to in openings[@ruled_out..] {
+    if to != from and offer_to(need, samples[to]) is not none { return true }
+    @ruled_out += 1
   }
 
   false
 }
 
-// Returns false, and changes no leftover, if no single move will do.
+// What the study would still have if it left the leftover at `from`.
+fn need_after_leaving(samples: [Sample], from: Size, study: Request) -> Need {
+  var need = Need { request: study }
+  if not study.is_series() { return need }
+  for at, leftover in samples {
+    if at != from and leftover.studies.has(study) { need.held.push(leftover.piece.specimen) }
+  }
+
+  need
+}
+
+// Lends one more piece, and returns its specimen. Returns none, and changes no leftover, if no
+// single move will do.
 fn place_by_moving(
   edit samples: List<Sample>,
-  request: Request,
+  need: Need,
   waiting: [Request],
-  unserved: [Request],
+  unserved: [Need],
   edit search: Search,
-) -> Bool {
-  claim result or identical(samples, old samples)
+) -> Name? {
+  claim result is not none or identical(samples, old samples)
   claim samples.map(leftover => leftover.piece) == (old samples).map(leftover => leftover.piece)
 
   // No study loses its leftover.
   claim every study: Request {
     times_served(samples, study)
-      == times_served(old samples, study) + (if result and study == request { 1 } else { 0 })
+      == times_served(old samples, study)
+        + (if result is not none and study == need.request { 1 } else { 0 })
   }
 
-  claim if serves_none_worse(old samples, request.rank) { serves_none_worse(samples, request.rank) }
+  claim if serves_none_worse(old samples, need.request.rank) {
+    serves_none_worse(samples, need.request.rank)
+  }
 
   // Nothing is freed that an earlier request should have had.
-  claim every study in unserved {
-    if none_could_serve(old samples, study) { none_could_serve(samples, study) }
+  claim every earlier in unserved {
+    if none_could_serve(old samples, earlier) { none_could_serve(samples, earlier) }
   }
 
-  claim every study in unserved {
-    if none_could_make_way(old samples, study) { none_could_make_way(samples, study) }
+  claim every earlier in unserved {
+    if none_could_make_way(old samples, earlier) { none_could_make_way(samples, earlier) }
   }
 
-  for from in worth_freeing(samples, request, waiting) {
+  request = need.request
+  for from in worth_freeing(samples, need, waiting) {
     for mover in search.worst_first(samples[from], might_make_room(samples[from], request)) {
       move = search.try_move(samples, from, mover, request, waiting, unserved) else continue
       spec moved = samples[from].studies[mover]
       proof everyone_keeps_a_leftover(samples, move, mover, request)
       proof rank_rules.borrower_makes_no_way(samples[move.to], move.host, moved)
       proof rank_rules.serving_is_making_way(move.freed)
+      search.note_move(from, samples[from].studies[mover])
       samples[move.from] = move.freed
       samples[move.to] = move.host
-      search.openings.push(from)
-      return true
+      return samples[from].piece.specimen
     }
   }
 
-  false
+  none
+}
+
+// A series may have left a specimen that its other pieces were kept from, so those start afresh.
+fn Search.note_move(edit self, from: Size, moved: Request) {
+  @openings.push(from)
+  _ = @findings.swap_remove(moved.id)
 }
 
 // The positions of the leftovers that only their studies keep from the request, best first.
-fn worth_freeing(samples: [Sample], request: Request, waiting: [Request]) -> List<Size> {
+fn worth_freeing(samples: [Sample], need: Need, waiting: [Request]) -> List<Size> {
   var found = List<((Int, Int, Int), Size)>()
   for at, leftover in samples {
     if not leftover.studies.is_empty()
-        and request.needs_mg <= leftover.piece.mass_mg
-        and request.can_use(leftover.piece) {
+        and need.request.needs_mg <= leftover.piece.mass_mg
+        and need.request.can_use(leftover.piece)
+        and need.lacks(leftover.piece.specimen) {
       found.push((worth(leftover.piece, waiting), at))
     }
   }
@@ -145,38 +175,49 @@ fn Search.try_move(
   mover: Size,
   request: Request,
   waiting: [Request],
-  unserved: [Request],
+  unserved: [Need],
 ) -> Move? {
   claim if result is some(move) {
     move.from == from
       and move.is_sound(samples, mover, request)
-      and every earlier in unserved { not could_make_way(move.freed, earlier) }
+      and every earlier in unserved { not is_owed_to(earlier, move.freed) }
   }
 
   study = samples[from].studies[mover]
   now = Stamp { openings: @openings.size, studies: samples[from].studies.size }
-  if @blocked.get(study.id) == now or not @has_somewhere_to_go(samples, from, study) { return none }
+  edit finding = @findings.get_or_insert(study.id, Map()).get_or_insert(from, Finding {})
+  if finding.blocked == now or not finding.has_somewhere_to_go(@openings, samples, from, study) {
+    return none
+  }
 
   rest = samples[from].without(mover)
   freed = try rest.shared_with(request)
   if is_owed(rest, unserved) {
-    @blocked[study.id] = now
+    finding.blocked = now
     return none
   }
 
-  (to, host) = try best_offer(samples, study, waiting, except: from)
+  (to, host) =
+    try best_offer(samples, need_after_leaving(samples, from, study), waiting, except: from)
   proof rank_rules.borrower_makes_no_way(rest, freed, request)
   Move { from, freed, to, host }
 }
 
-// A request that went without could use the leftover, beside the studies that rank as well or
-// better.
-fn is_owed(leftover: Sample, unserved: [Request]) -> Bool {
-  claim result == any earlier in unserved { could_make_way(leftover, earlier) }
+spec fn is_owed_to(need: Need, leftover: Sample) -> Bool {
+  not need.held.has(leftover.piece.specimen) and could_make_way(leftover, need.request)
+}
+
+// A request that's short, and has nothing of this specimen, could use the leftover beside the
+// studies that rank as well or better.
+fn is_owed(leftover: Sample, unserved: [Need]) -> Bool {
+  claim result == any earlier in unserved { is_owed_to(earlier, leftover) }
 
   // The latest go first, since one that was denied a move is itself owed the piece.
   for earlier in reverse unserved {
-    if leftover.has_room_for(earlier, study => study.rank <= earlier.rank) { return true }
+    if earlier.lacks(leftover.piece.specimen)
+        and leftover.has_room_for(earlier.request, study => study.rank <= earlier.request.rank) {
+      return true
+    }
   }
 
   false

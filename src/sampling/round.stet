@@ -14,6 +14,7 @@ pub data Request {
   consumes_mg: Milligrams,  // How much of it doesn't come back.
   applies: List<Name>,      // The treatments that the study leaves on the whole sample.
   spoiled_by: List<Name>,
+
   count: Int = 1,         // How many different specimens it wants, one piece of each.
   at_least: Int? = none,  // The fewest that are worth having, if that isn't `count`.
 }
@@ -32,7 +33,13 @@ pub Round is Json
 
 pub fn Request.is_harmless(self) -> Bool { @consumes_mg == 0 }
 
-pub fn Request.accepts_only(self, specimen: Name) -> Bool { @accepts.all(id => id == specimen) }
+pub fn Request.is_series(self) -> Bool { @count > 1 }
+
+// It accepts this specimen, and has no choice, as it wants all those that it accepts.
+pub fn Request.depends_on(self, specimen: Name) -> Bool {
+  if not @is_series() { return @accepts.all(id => id == specimen) }
+  @accepts.has(specimen) and (@count == @accepts.size or @count == Set.of(@accepts).size)
+}
 
 // Returns the first of these treatments that would spoil a sample for this study.
 pub fn Request.spoiler_in(self, treatments: [Name]) -> read Name? {
