@@ -2,11 +2,12 @@
 import ./collection { Catalog, Collection, Mistake, Name, Piece, Specimen }
 import ./cut_rules { could_cut_for, keeps_reserve }
 import ./cuts { Cuts }
+import ./draft { Draft }
 import ./leftovers { none_could_make_way, none_could_serve }
 import ./need { Need }
-import ./rank_rules { is_out_of_reach, portions, serves_none_worse }
+import ./rank_rules { is_out_of_reach, portions }
 import ./reasons { Reason }
-import ./round { Rank, Request, Round }
+import ./round { Request, Round }
 import ./sample { Sample, times_served }
 
 pub data Refused { request: Request, reasons: List<Reason> }
@@ -73,7 +74,6 @@ pub spec fn Allocation.cuts_by_rank(self, collection: Collection) -> Bool {
   }
 }
 
-// Every request is offered the leftovers before anything is cut. Both passes go by rank.
 pub fn allocate(collection: Collection, round: Round) -> Allocation {
   claim succeeds == (collection.is_sound() and round.is_sound_for(collection))
 
@@ -118,41 +118,13 @@ pub fn allocate(collection: Collection, round: Round) -> Allocation {
 
   catalog = checked_catalog(collection, round)
   pieces = collection.leftovers.map(leftover => catalog.with_all_treatments(leftover))
-  lending = leftovers.lend(pieces, round.ranked())
-  unserved = lending.unserved.map(need => need.request)
+  draft = Draft(catalog, round.label_prefix(), pieces, round.ranked())
+  refused = draft.shortfalls
+    .filter(short => short.need.held.is_empty())
+    .map(short => Refused { request: short.need.request, reasons: short.reasons })
 
-  var cuts = Cuts(catalog, round.label_prefix()), refused = List<Refused>()
-  for at, request in unserved {
-    invariant every specimen in collection.specimens { cuts.catalog.lists(specimen) }
-    invariant cuts.catalog.is_for(collection) and cuts.label_prefix == round.name + "/"
-    invariant every study: Request {
-      times_served(cuts.samples, study) + times_refused(refused, study)
-        == unserved[..at].count_of(study)
-    }
-
-    invariant every refusal in refused {
-      none_could_serve(lending.samples, Need { request: refusal.request })
-        and cuts.cannot_cut_for(refusal.request)
-    }
-
-    // At a request's turn, nothing has been cut for a worse rank.
-    invariant if at < unserved.size { serves_none_worse(cuts.samples, unserved[at].rank) }
-
-    invariant every refusal in refused {
-      every rank: Rank {
-        if rank >= refusal.request.rank { cuts.is_full_at(rank, refusal.request) }
-      }
-    }
-
-    if not cuts.serve(request, unserved[at + 1..]) {
-      refused.push(Refused { request, reasons: reasons.explain(request, pieces, cuts) })
-    }
-
-    proof cuts.is_full_for_later_ranks()
-  }
-
-  proof cuts.labels_differ()
-  Allocation { leftovers: lending.samples, cuts, refused }
+  proof draft.cuts.labels_differ()
+  Allocation { leftovers: draft.leftovers, cuts: draft.cuts, refused }
 }
 
 fn checked_catalog(collection: Collection, round: Round) -> Catalog {

@@ -1,6 +1,6 @@
 import random
 import ./curator
-import ./fixtures { ids_of, museum, piece, request, specimen, spring }
+import ./fixtures { ids_of, museum, piece, request, series, specimen, spring }
 import ./model { World }
 
 fn Allocation.refused_requests(self) -> List<Request> { @refused.map(refused => refused.request) }
@@ -178,6 +178,36 @@ test "studies are moved between leftovers as a curator would move them" (seed: u
   var rng = random.new(seed)
   for _ in 0..20 {
     (holdings, round) = model.scramble_for_leftovers(edit rng)
+    expect_as_by_hand(holdings, round)
+  }
+}
+
+test "a series is cut for only on specimens that it has no piece of" {
+  holdings = museum(
+    [specimen("bone", 900), specimen("tooth", 800), specimen("horn", 15), specimen("claw", 16)],
+    [piece("chip", "bone", 10)],
+  )
+  diet = series("diet", 3, ["bone", "tooth", "tooth", "horn", "claw"])
+  expect allocate(holdings, spring([diet])).cut_specimens() == ["tooth", "claw"]
+}
+
+test "cuts steer away from each specimen that a series can't do without, until it has a piece" {
+  specimens: List<Specimen> = [specimen("bone", 20), specimen("tooth", 15), specimen("horn", 15)]
+  dna = request("dna", 10, 10, ["bone", "tooth"], spoiled_by: ["glue"])
+  both = spring([dna, series("diet", 2, ["bone", "horn"])])
+  expect allocate(museum(specimens), both).cut_specimens() == ["tooth", "bone", "horn"]
+
+  lent = museum(specimens, [piece("chip", "bone", 10, ["glue"])])
+  expect allocate(lent, both).cut_specimens() == ["bone", "horn"]
+
+  any_two = spring([dna, series("diet", 2, ["bone", "tooth", "horn"])])
+  expect allocate(museum(specimens), any_two).cut_specimens() == ["bone", "tooth", "horn"]
+}
+
+test "a round with series is decided as a curator would decide it" (seed: u64) {
+  var rng = random.new(seed)
+  for _ in 0..10 {
+    (holdings, round) = model.round_with_series(edit rng)
     expect_as_by_hand(holdings, round)
   }
 }

@@ -39,16 +39,22 @@ pub fn decide(collection: Collection, round: Round) -> Decision {
   (leftovers, unserved) = lent_after(round.requests.size, collection, round)
   var cuts = List<Grant>(), refused = List<Request>()
   for at, request in unserved {
-    label: Name = "{round.name}/{cuts.size + 1}"
-    choices = request.accepts.flat_map(id => {
-      choices_in(specimen_in(collection, id), cuts, label, request, unserved[at + 1..])
-    })
+    for _ in specimens_of(request, leftovers).size..request.count {
+      label: Name = "{round.name}/{cuts.size + 1}"
+      had = specimens_of(request, leftovers + cuts)
+      choices = request.accepts.filter(id => not had.has(id)).flat_map(id => {
+        waiting = unserved[at + 1..]
+        choices_in(specimen_in(collection, id), leftovers, cuts, label, request, waiting)
+      })
 
-    match choices.min_by(choice => choice.drawbacks) {
-      none => refused.push(request)
-      some(best) if best.at == cuts.size => cuts.push(best.grant)
-      some(best) => cuts[best.at] = best.grant
+      match choices.min_by(choice => choice.drawbacks) {
+        none => break
+        some(best) if best.at == cuts.size => cuts.push(best.grant)
+        some(best) => cuts[best.at] = best.grant
+      }
     }
+
+    if specimens_of(request, leftovers + cuts).is_empty() { refused.push(request) }
   }
 
   Decision { leftovers, cuts, refused }
@@ -156,6 +162,7 @@ fn lend_by_moving(
 
 fn choices_in(
   source: Specimen,
+  leftovers: [Grant],
   cuts: [Grant],
   label: Name,
   request: Request,
@@ -165,7 +172,8 @@ fn choices_in(
   taken_mg = own.sum(cut => cut.piece.mass_mg + source.cut_waste_mg)
   spare_mg = source.remaining_mg - taken_mg - source.reserve_mg
   uncut = Grant { piece: piece(label, source.id, 0, source.treatments), studies: [] }
-  hopeful = provided_for(dependents(uncut.piece, waiting), spare_mg)
+  lacking = waiting.filter(other => not specimens_of(other, leftovers).has(source.id))
+  hopeful = provided_for(dependents(uncut.piece, lacking), spare_mg)
 
   var choices = List<Choice>()
   for at, cut in cuts + [uncut] {

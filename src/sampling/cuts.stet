@@ -2,6 +2,7 @@
 import ./chain_rules
 import ./collection { Catalog, Milligrams, Name, Piece, Specimen }
 import ./cut_rules { could_cut_for, could_join, keeps_reserve, taken_from }
+import ./need { Need }
 import ./rank_rules { has_room, makes_no_room_above, portions, serves_none_worse }
 import ./round { Rank, Request }
 import ./sample { Sample, suits, times_served }
@@ -18,27 +19,29 @@ pub type Cuts {
     @catalog.specimens.get(cut.piece.specimen)?.treatments == cut.piece.treatments
   }
 
-pub spec fn Cuts.cannot_cut_for(self, study: Request) -> Bool {
-  every _, specimen in @catalog.specimens { not could_cut_for(@samples, specimen, study) }
+pub spec fn Cuts.cannot_cut_for(self, need: Need) -> Bool {
+  every id, specimen in @catalog.specimens {
+    need.held.has(id) or not could_cut_for(@samples, specimen, need.request)
+  }
 }
 
 // The same, even if the cuts only served the studies down to this rank.
-pub spec fn Cuts.is_full_at(self, rank: Rank, study: Request) -> Bool {
-  every _, specimen in @catalog.specimens {
-    not has_room(portions(@samples), rank, specimen, study)
+pub spec fn Cuts.is_full_at(self, rank: Rank, need: Need) -> Bool {
+  every id, specimen in @catalog.specimens {
+    need.held.has(id) or not has_room(portions(@samples), rank, specimen, need.request)
   }
 }
 
 pub proof fn Cuts.is_full_for_later_ranks(self) {
-  claim every study: Request {
+  claim every need: Need {
     every rank: Rank {
-      if serves_none_worse(@samples, rank) and @cannot_cut_for(study) { @is_full_at(rank, study) }
+      if serves_none_worse(@samples, rank) and @cannot_cut_for(need) { @is_full_at(rank, need) }
     }
   } by {
-    prove every _, specimen in @catalog.specimens {
-      not has_room(portions(@samples), rank, specimen, study)
+    prove every id, specimen in @catalog.specimens {
+      need.held.has(id) or not has_room(portions(@samples), rank, specimen, need.request)
     } by {
-      rank_rules.nobody_to_strike_out(@samples, rank, specimen, study)
+      rank_rules.nobody_to_strike_out(@samples, rank, specimen, need.request)
     }
   }
 }
@@ -98,27 +101,30 @@ pub fn Cuts.spare_mg(self, id: Name) -> Milligrams {
   max(0, @remaining_mg(id) - @catalog.specimen(id).reserve_mg)
 }
 
-// Returns false, and changes nothing, if no specimen can provide for the request.
-pub fn Cuts.serve(edit self, request: Request, waiting: [Request]) -> Bool {
+// Provides one more piece, and returns its specimen. Returns none, and changes nothing, if no
+// specimen that the request lacks can provide for it.
+pub fn Cuts.serve(edit self, need: Need, waiting: [Need]) -> Name? {
   claim identical(@catalog, old @catalog) and @label_prefix == old @label_prefix
-  claim result or @cannot_cut_for(request)
-  claim every study: Request {
-    if (old self).cannot_cut_for(study) { @cannot_cut_for(study) }
+  claim result is not none or @cannot_cut_for(need)
+  claim every other: Need {
+    if (old self).cannot_cut_for(other) { @cannot_cut_for(other) }
   }
 
   claim every study: Request {
     times_served(@samples, study)
-      == times_served(old @samples, study) + (if result and study == request { 1 } else { 0 })
+      == times_served(old @samples, study)
+        + (if result is not none and study == need.request { 1 } else { 0 })
   }
 
-  claim if serves_none_worse(old @samples, request.rank) {
-    serves_none_worse(@samples, request.rank)
+  claim if serves_none_worse(old @samples, need.request.rank) {
+    serves_none_worse(@samples, need.request.rank)
   }
 
-  claim makes_no_room_above(request.rank, old @samples, @samples)
+  claim makes_no_room_above(need.request.rank, old @samples, @samples)
 
-  offers = @offers(request)
-  chosen = offers.min_by(offer => drawbacks(offer, waiting)) else return false
+  spec request = need.request
+  offers = @offers(need)
+  chosen = try offers.min_by(offer => drawbacks(offer, waiting))
   if chosen.replaces is some(at) {
     proof cut_rules.enlarging_makes_no_room(@samples, at, chosen.sample, request)
     proof rank_rules.worse_sharer_is_ignored(@samples, at, chosen.sample, request)
@@ -129,27 +135,27 @@ pub fn Cuts.serve(edit self, request: Request, waiting: [Request]) -> Bool {
     @samples.push(chosen.sample)
   }
 
-  true
+  chosen.sample.piece.specimen
 }
 
 // The offer that crowds out nobody wins, or else the one that reaches furthest down the ranks
 // before it does. Then it's the least material, the fewest cuts, and last, the specimen with the
 // most to spare.
-fn drawbacks(offer: Offer, waiting: [Request]) -> (Int, Int, Bool, Int) {
+fn drawbacks(offer: Offer, waiting: [Need]) -> (Int, Int, Bool, Int) {
   unharmed = first_crowded_out(offer, waiting) else waiting.size
   (-unharmed, offer.cost_mg, offer.replaces is none, -offer.spare_mg)
 }
 
 // The waiting requests that have no other choice take what they consume, in turn. Returns the
 // position of the first that would get enough without this offer, but not with it.
-fn first_crowded_out(offer: Offer, waiting: [Request]) -> Size? {
+fn first_crowded_out(offer: Offer, waiting: [Need]) -> Size? {
   piece = offer.sample.piece
   var left_mg = offer.spare_mg
   for at, other in waiting {
     if other.depends_on(piece.specimen)
-        and other.tolerates(piece.treatments)
-        and other.consumes_mg <= left_mg {
-      left_mg -= other.consumes_mg
+        and other.request.tolerates(piece.treatments)
+        and other.request.consumes_mg <= left_mg {
+      left_mg -= other.request.consumes_mg
       if left_mg < offer.cost_mg { return at }
     }
   }
@@ -157,18 +163,20 @@ fn first_crowded_out(offer: Offer, waiting: [Request]) -> Size? {
   none
 }
 
-fn Cuts.offers(self, request: Request) -> List<Offer> {
-  claim every offer in result { @is_sound(offer, request) }
-  claim result.size > 0 or @cannot_cut_for(request)
+fn Cuts.offers(self, need: Need) -> List<Offer> {
+  claim every offer in result { @is_sound(offer, need.request) }
+  claim result.size > 0 or @cannot_cut_for(need)
 
+  request = need.request
   var offers = List<Offer>()
   for at, id in request.accepts {
     invariant offers.size > 0 or every tried in request.accepts[..at] {
-      @catalog.specimens.get(tried) is some(specimen)
-        and not could_cut_for(@samples, specimen, request)
+      need.held.has(tried)
+        or (@catalog.specimens.get(tried) is some(specimen)
+          and not could_cut_for(@samples, specimen, request))
     }
 
-    offers.append(@offers_from(id, request))
+    if need.lacks(id) { offers.append(@offers_from(id, request)) }
   }
 
   offers

@@ -3,7 +3,8 @@ import ./fixtures { ids_of, museum, request, specimen }
 // Describes each cut that's planned for these requests.
 fn cuts_for(specimens: List<Specimen>, ranked: [Request]) -> List<Text> {
   var cuts = Cuts(Catalog(museum(specimens)), "spring/")
-  for at, next in ranked { _ = cuts.serve(next, ranked[at + 1..]) }
+  needs = ranked.map(next => Need { request: next })
+  for at, next in needs { _ = cuts.serve(next, needs[at + 1..]) }
   cuts.samples.map(cut => "{cut.piece.mass_mg} {cut.piece.specimen}: {ids_of(cut.studies)}")
 }
 

@@ -9,6 +9,10 @@ pub fn Need.is_met(self) -> Bool { @held.size >= @request.count }
 
 pub fn Need.lacks(self, specimen: Name) -> Bool { not @held.has(specimen) }
 
+pub fn Need.depends_on(self, specimen: Name) -> Bool {
+  @request.depends_on(specimen) and @lacks(specimen)
+}
+
 // How many pieces the study still lacks.
 pub spec fn times_missed(needs: [Need], study: Request) -> Int {
   needs.sum(need => if need.request == study { study.count - need.held.size } else { 0 })

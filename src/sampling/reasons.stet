@@ -3,6 +3,7 @@ import json { Json }
 import ./chain
 import ./collection { Milligrams, Name, Piece }
 import ./cuts { Cuts }
+import ./need { Need }
 import ./round { Request }
 import ./sample { Sample }
 
@@ -50,11 +51,13 @@ pub Reason is Shown {
   }
 }
 
-// `cuts` are those that were planned when the request was refused, so a reason never blames a cut
-// for a worse rank.
-pub fn explain(refused: Request, leftovers: [Piece], cuts: Cuts) -> List<Reason> {
+// Says why the request didn't get the specimens that it lacks. `cuts` are those that were planned
+// by the end of its turn, so a reason never blames a cut for a worse rank.
+pub fn explain(need: Need, leftovers: [Piece], cuts: Cuts) -> List<Reason> {
+  refused = need.request
   var reasons = List<Reason>()
   for id in Set.of(refused.accepts) {
+    if not need.lacks(id) { continue }
     for leftover in leftovers {
       if leftover.specimen == id { reasons.push(against_leftover(refused, leftover)) }
     }

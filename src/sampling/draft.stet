@@ -1,0 +1,36 @@
+// One attempt at a round, in which every request takes what it can, even if that's too little.
+import ./collection { Catalog, Piece }
+import ./cuts { Cuts }
+import ./leftovers
+import ./need { Need }
+import ./reasons { Reason }
+import ./round { Request }
+import ./sample { Sample }
+
+// A request that got fewer pieces than its count, or none, and why it got no more.
+pub data Shortfall { need: Need, reasons: List<Reason> }
+
+pub data Draft {
+  leftovers: List<Sample>,  // One for each of the pieces, in their order.
+  cuts: Cuts,
+  shortfalls: List<Shortfall>,  // In order of rank.
+}
+
+// Every request is offered the leftovers before anything is cut. Both passes go by rank.
+pub fn Draft.new(catalog: Catalog, label_prefix: Str, pieces: [Piece], ranked: [Request]) -> Draft {
+  lending = leftovers.lend(pieces, ranked)
+  var cuts = Cuts(catalog, label_prefix), shortfalls = List<Shortfall>()
+  for at, unserved in lending.unserved {
+    var need = unserved
+    while not need.is_met() {
+      specimen = cuts.serve(need, lending.unserved[at + 1..]) else break
+      need.held.push(specimen)
+    }
+
+    if not need.is_met() {
+      shortfalls.push(Shortfall { need, reasons: reasons.explain(need, pieces, cuts) })
+    }
+  }
+
+  Draft { leftovers: lending.samples, cuts, shortfalls }
+}
