@@ -31,7 +31,7 @@ test "the plan is printed as JSON" with scenarios {
         + `"cuts":[{"sample":"spring/1","mass_mg":10,"waste_mg":5}]}],`
         + `"handovers":[{"sample":"spring/1","specimen":"bone","origin":"new_cut","steps":[`
         + `{"request":"dna","researcher":"Ada","receives_mg":10,"passes_on_mg":2,"applies":[]}]}],`
-        + `"refusals":[]}`
+        + `"series":[],"refusals":[]}`
     )
   })
 }
@@ -40,7 +40,8 @@ test "a refusal isn't an error" with scenarios {
   with_tool(() => {
     write_file("c", holdings.replace("120", "114"))
     expect run_command("c r --print json") == prints_json(
-      `{"cutting":[],"handovers":[],"refusals":[{"request":"dna","researcher":"Ada","reasons":[`
+      `{"cutting":[],"handovers":[],"series":[],`
+        + `"refusals":[{"request":"dna","researcher":"Ada","reasons":[`
         + `{"kind":"cut_breaks_reserve","source":"bone","needs_mg":10,"waste_mg":5,`
         + `"available_mg":14}]}]}`
     )

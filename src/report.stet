@@ -1,12 +1,18 @@
 // Words a plan for the curator to read.
-import ./sampling/plan { CuttingInstruction, HandoverOrder, Plan, Refusal, Step }
+import ./sampling/plan { CuttingInstruction, GrantedSeries, HandoverOrder, Plan, Refusal, Step }
+import ./sampling/reasons { Reason }
 
 pub fn describe(plan: Plan) -> Text {
-  [
+  var sections: List<Text> = [
     section("CUTTING INSTRUCTIONS", plan.cutting.flat_map(cutting_lines)),
     section("HANDOVER ORDERS", plan.handovers.flat_map(handover_lines)),
-    section("REFUSALS", plan.refusals.flat_map(refusal_lines)),
-  ].join("\n\n")
+  ]
+  if not plan.series.is_empty() {
+    sections.push(section("SERIES", plan.series.flat_map(series_lines)))
+  }
+
+  sections.push(section("REFUSALS", plan.refusals.flat_map(refusal_lines)))
+  sections.join("\n\n")
 }
 
 fn section(title: Str, lines: [Text]) -> Text {
@@ -46,8 +52,18 @@ fn describe_step(step: Step, is_last: Bool) -> Text {
   "{text} and {if is_last { "returns" } else { "passes on" }} {step.passes_on_mg} mg"
 }
 
+fn series_lines(series: GrantedSeries) -> List<Text> {
+  GrantedSeries { request, researcher, count, specimens, reasons } = series
+  share = "{specimens.size} of {count} specimens"
+  with_reasons("{request} ({researcher}) gets {share}: {specimens.join(", ")}", reasons)
+}
+
 fn refusal_lines(refusal: Refusal) -> List<Text> {
-  var lines: List<Text> = ["{refusal.request} ({refusal.researcher})"]
-  for reason in refusal.reasons { lines.push("  - {reason}") }
+  with_reasons("{refusal.request} ({refusal.researcher})", refusal.reasons)
+}
+
+fn with_reasons(heading: Str, reasons: [Reason]) -> List<Text> {
+  var lines: List<Text> = [heading]
+  for reason in reasons { lines.push("  - {reason}") }
   lines
 }

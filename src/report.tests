@@ -1,4 +1,6 @@
-import ./sampling/fixtures { museum, request, specimen, spring }
+import ./sampling/collection { Collection, Name, Specimen }
+import ./sampling/fixtures { museum, piece, request, series, specimen, spring }
+import ./sampling/round { Request, Round }
 
 test "every cut of a specimen is printed, and every treatment of a study" {
   requests = spring([
@@ -16,6 +18,150 @@ test "every cut of a specimen is printed, and every treatment of a study" {
       1. mount (Ada) receives 10 mg, applies stain and glue, and returns 10 mg
     Sample spring/2, newly cut from bone
       1. dna (Ada) receives 8 mg and uses it up
+
+    REFUSALS
+    None.
+    """
+}
+
+fn Request.by(self, researcher: Name) -> Request { Request { ..self, researcher } }
+
+fn plan_for(holdings: Collection, requests: List<Request>) -> Text {
+  describe(Plan(holdings, Round { name: "y", requests }))
+}
+
+fn diet(count: Int, accepts: List<Name>) -> Request {
+  Request { ..request("diet", 30, 30, accepts).by("Moreau"), count }
+}
+
+fn auk(id: Name, remaining_mg: Int, cut_waste_mg: Int) -> Specimen {
+  Specimen { id, remaining_mg, reserve_mg: 1000, cut_waste_mg, treatments: [] }
+}
+
+test "a series gets one leftover of a specimen, and cuts of others that it may share" {
+  holdings = museum(
+    [auk("auk-1", 1100, 5), auk("auk-2", 1200, 10), auk("auk-3", 1080, 5), auk("auk-4", 1500, 20)],
+    [piece("old/1", "auk-4", 40), piece("old/2", "auk-4", 35)],
+  )
+  microscopy = request("microscopy", 20, 0, ["auk-2", "auk-3"], rank: 2).by("Tanaka")
+  requests: List<Request> = [diet(3, ["auk-1", "auk-2", "auk-3", "auk-4"]), microscopy]
+  expect plan_for(holdings, requests) == """
+    CUTTING INSTRUCTIONS
+    auk-1: 1100 mg before, 1065 mg after, 1000 mg reserved
+      - cut 30 mg as sample y/1, with 5 mg of waste
+    auk-3: 1080 mg before, 1045 mg after, 1000 mg reserved
+      - cut 30 mg as sample y/2, with 5 mg of waste
+
+    HANDOVER ORDERS
+    Sample old/2, left over from auk-4
+      1. diet (Moreau) receives 35 mg and returns 5 mg
+    Sample y/1, newly cut from auk-1
+      1. diet (Moreau) receives 30 mg and uses it up
+    Sample y/2, newly cut from auk-3
+      1. microscopy (Tanaka) receives 30 mg and passes on 30 mg
+      2. diet (Moreau) receives 30 mg and uses it up
+
+    SERIES
+    diet (Moreau) gets 3 of 3 specimens: auk-1, auk-3, auk-4
+
+    REFUSALS
+    None.
+    """
+}
+
+// The best-ranked request wants three specimens, but can only have two.
+fn plan_for_scarce_diet(at_least: Int?) -> Text {
+  holdings = museum(
+    [specimen("a", 0), specimen("b", 40), specimen("c", 100, ["glue"]), specimen("d", 20)],
+    [piece("old/1", "a", 30)],
+  )
+  plan_for(holdings, [
+    Request { ..diet(3, ["d", "c", "b", "a"]), spoiled_by: ["glue"], at_least },
+    request("genome", 25, 25, ["a"], rank: 2).by("Okafor"),
+    request("dating", 20, 20, ["b"], rank: 3).by("Lindqvist"),
+  ])
+}
+
+test "a series that's short is told why it missed each specimen" {
+  expect plan_for_scarce_diet(at_least: 2) == """
+    CUTTING INSTRUCTIONS
+    b: 140 mg before, 105 mg after, 100 mg reserved
+      - cut 30 mg as sample y/1, with 5 mg of waste
+
+    HANDOVER ORDERS
+    Sample old/1, left over from a
+      1. diet (Moreau) receives 30 mg and uses it up
+    Sample y/1, newly cut from b
+      1. diet (Moreau) receives 30 mg and uses it up
+
+    SERIES
+    diet (Moreau) gets 2 of 3 specimens: b, a
+      - a new cut would take 30 mg and 5 mg of waste, but specimen d can spare 20 mg
+      - specimen c is spoiled for this study by glue
+
+    REFUSALS
+    genome (Okafor)
+      - leftover old/1 can't be shared with the studies that were granted it first
+      - a new cut would take 25 mg and 5 mg of waste, but specimen a can spare 0 mg
+    dating (Lindqvist)
+      - sharing sample y/1 would take 20 mg more, but its specimen can spare 5 mg
+      - a new cut would take 20 mg and 5 mg of waste, but specimen b can spare 5 mg
+    """
+}
+
+test "a better rank steers away from a series that wants all of its specimens" {
+  holdings = museum([specimen("a", 50), specimen("b", 60), specimen("c", 40)])
+  dating = request("dating", 30, 30, ["a", "c"]).by("Lindqvist")
+  expect plan_for(holdings, [dating, Request { ..diet(2, ["a", "b"]), rank: 2 }]) == """
+    CUTTING INSTRUCTIONS
+    c: 140 mg before, 105 mg after, 100 mg reserved
+      - cut 30 mg as sample y/1, with 5 mg of waste
+    b: 160 mg before, 125 mg after, 100 mg reserved
+      - cut 30 mg as sample y/2, with 5 mg of waste
+    a: 150 mg before, 115 mg after, 100 mg reserved
+      - cut 30 mg as sample y/3, with 5 mg of waste
+
+    HANDOVER ORDERS
+    Sample y/1, newly cut from c
+      1. dating (Lindqvist) receives 30 mg and uses it up
+    Sample y/2, newly cut from b
+      1. diet (Moreau) receives 30 mg and uses it up
+    Sample y/3, newly cut from a
+      1. diet (Moreau) receives 30 mg and uses it up
+
+    SERIES
+    diet (Moreau) gets 2 of 2 specimens: a, b
+
+    REFUSALS
+    None.
+    """
+}
+
+test "a series is listed with the specimens that it has after a move" {
+  holdings = museum(
+    [specimen("a", 100), specimen("b", 100), specimen("c", 100), specimen("d", 100)],
+    [
+      piece("old/1", "a", 10),
+      piece("old/2", "b", 12),
+      piece("old/3", "b", 14),
+      piece("old/4", "c", 50),
+    ],
+  )
+  genome = request("genome", 10, 10, ["a", "d"], rank: 2).by("Okafor")
+  expect plan_for(holdings, [series("diet", 2, ["a", "b", "c"]).by("Moreau"), genome]) == """
+    CUTTING INSTRUCTIONS
+    None.
+
+    HANDOVER ORDERS
+    Sample old/1, left over from a
+      1. genome (Okafor) receives 10 mg and uses it up
+    Sample old/2, left over from b
+      1. diet (Moreau) receives 12 mg and returns 2 mg
+    Sample old/4, left over from c
+      1. diet (Moreau) receives 50 mg and returns 40 mg
+
+    SERIES
+    diet (Moreau) gets 2 of 2 specimens: b, c
 
     REFUSALS
     None.

@@ -8,13 +8,17 @@ import ./need { Need }
 import ./rank_rules { is_out_of_reach, portions }
 import ./reasons { Reason }
 import ./round { Request, Round }
-import ./sample { Sample, times_served }
+import ./sample { Sample, specimens_given, times_served }
 
 pub data Refused { request: Request, reasons: List<Reason> }
+
+// `reasons` are for the specimens that it didn't get, if it's short of its count.
+pub data Granted { request: Request, specimens: List<Name>, reasons: List<Reason> }
 
 pub type Allocation {
   pub readonly leftovers: List<Sample>,  // One for each of the collection's, in its order.
   pub readonly cuts: Cuts,
+  pub readonly series: List<Granted>,
   pub readonly refused: List<Refused>,
 }
 
@@ -118,13 +122,25 @@ pub fn allocate(collection: Collection, round: Round) -> Allocation {
 
   catalog = checked_catalog(collection, round)
   pieces = collection.leftovers.map(leftover => catalog.with_all_treatments(leftover))
-  draft = Draft(catalog, round.label_prefix(), pieces, round.ranked())
+  ranked = round.ranked()
+  draft = Draft(catalog, round.label_prefix(), pieces, ranked)
+  series = ranked.filter_map(request => granted_series(request, draft))
   refused = draft.shortfalls
     .filter(short => short.need.held.is_empty())
     .map(short => Refused { request: short.need.request, reasons: short.reasons })
 
   proof draft.cuts.labels_differ()
-  Allocation { leftovers: draft.leftovers, cuts: draft.cuts, refused }
+  Allocation { leftovers: draft.leftovers, cuts: draft.cuts, series, refused }
+}
+
+// Returns none if the request isn't a series, or got nothing.
+fn granted_series(request: Request, draft: Draft) -> Granted? {
+  if not request.is_series() { return none }
+  held = specimens_given(draft.leftovers, request) + specimens_given(draft.cuts.samples, request)
+  if held.is_empty() { return none }
+
+  shortfall = draft.shortfalls.first_where(short => short.need.request == request)
+  Granted { request, specimens: request.in_own_order(held), reasons: shortfall?.reasons else [] }
 }
 
 fn checked_catalog(collection: Collection, round: Round) -> Catalog {

@@ -6,7 +6,7 @@ import ./collection { Name, Piece }
 import ./need { Need, times_missed }
 import ./rank_rules { could_make_way, is_ranked, serves_none_worse }
 import ./round { Request }
-import ./sample { Sample, times_served }
+import ./sample { Sample, specimens_given, times_served }
 
 pub data Lending {
   samples: List<Sample>,  // One for each leftover, even if no study gets it.

@@ -59,13 +59,9 @@ fn Finding.has_somewhere_to_go(
 
 // What the study would still have if it left the leftover at `from`.
 fn need_after_leaving(samples: [Sample], from: Size, study: Request) -> Need {
-  var need = Need { request: study }
-  if not study.is_series() { return need }
-  for at, leftover in samples {
-    if at != from and leftover.studies.has(study) { need.held.push(leftover.piece.specimen) }
-  }
-
-  need
+  if not study.is_series() { return Need { request: study } }
+  held = specimens_given(samples, study).filter(id => id != samples[from].piece.specimen)
+  Need { request: study, held }
 }
 
 // Lends one more piece, and returns its specimen. Returns none, and changes no leftover, if no

@@ -15,7 +15,8 @@ import ./sample { Sample, suits, times_served }
 pub data Plan {
   cutting: List<CuttingInstruction>,
   handovers: List<HandoverOrder>,
-  refusals: List<Refusal>,  // In order of rank.
+  series: List<GrantedSeries>,  // In order of rank, as are the refusals.
+  refusals: List<Refusal>,
 }
 
 // All the cuts to make in one specimen.
@@ -40,6 +41,16 @@ pub data Step {
   receives_mg: Milligrams,
   passes_on_mg: Milligrams,
   applies: List<Name>,
+}
+
+// A request for several specimens that got enough of them. If it's short of `count`, there are
+// reasons for the others.
+pub data GrantedSeries {
+  request: Name,
+  researcher: Name,
+  count: Int,
+  specimens: List<Name>,
+  reasons: List<Reason>,
 }
 
 pub data Refusal { request: Name, researcher: Name, reasons: List<Reason> }
@@ -102,6 +113,13 @@ fn write_out(allocation: Allocation) -> Plan {
     cutting: instructions_for(cuts),
     handovers: lent.map(leftover => order_for(leftover, :leftover))
       + cuts.samples.map(cut => order_for(cut, :new_cut)),
+    series: allocation.series.map(granted => GrantedSeries {
+      request: granted.request.id,
+      researcher: granted.request.researcher,
+      count: granted.request.count,
+      specimens: granted.specimens,
+      reasons: granted.reasons,
+    }),
     refusals: allocation.refused.map(refused => Refusal {
       request: refused.request.id,
       researcher: refused.request.researcher,

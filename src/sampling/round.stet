@@ -41,6 +41,11 @@ pub fn Request.depends_on(self, specimen: Name) -> Bool {
   @accepts.has(specimen) and (@count == @accepts.size or @count == Set.of(@accepts).size)
 }
 
+// These specimens, in the order that the request lists them.
+pub fn Request.in_own_order(self, specimens: [Name]) -> List<Name> {
+  Set.of(@accepts).keys().filter(id => specimens.has(id))
+}
+
 // Returns the first of these treatments that would spoil a sample for this study.
 pub fn Request.spoiler_in(self, treatments: [Name]) -> read Name? {
   treatments.first_where(treatment => @spoiled_by.has(treatment))

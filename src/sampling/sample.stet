@@ -1,7 +1,7 @@
 // A piece, and the studies that it goes to.
 import ./chain
 import ./chain_rules { can_share, is_chain, spoils }
-import ./collection { Milligrams, Piece }
+import ./collection { Milligrams, Name, Piece }
 import ./round { Request }
 
 // The studies are in handover order.
@@ -39,6 +39,11 @@ pub spec fn Sample.is_lightest(self) -> Bool { not can_share(@studies, @piece.ma
 
 pub spec fn times_served(samples: [Sample], study: Request) -> Int {
   samples.sum(sample => sample.studies.count_of(study))
+}
+
+// The specimen of each of these pieces that goes to the study.
+pub fn specimens_given(samples: [Sample], study: Request) -> List<Name> {
+  samples.filter_map(given => if given.studies.has(study) { given.piece.specimen } else { none })
 }
 
 pub fn Sample.new(piece: Piece) -> Sample { Sample { piece, studies: [] } }
