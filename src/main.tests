@@ -194,3 +194,55 @@ test "a count of 1 is the same as none" with scenarios {
     expect run_command("c r") == plain
   })
 }
+
+// Each specimen has a reserve of 100 mg, and loses 5 mg at each cut.
+fn specimens_of(masses: [(Str, Int)]) -> Text {
+  masses
+    .map(
+      ((id, mass_mg)) => `{"id":"`
+        + id
+        + `","remaining_mg":`
+        + "{mass_mg},"
+        + `"reserve_mg":100,"cut_waste_mg":5,"treatments":[]}`
+    )
+    .join(",")
+}
+
+test "the JSON plan has the series that are granted, and the reason for a withdrawal"
+    with scenarios {
+  with_tool(() => {
+    specimens = specimens_of([("a", 135), ("b", 135), ("c", 135), ("d", 100)])
+    write_file("c", `{"treatments":[],"specimens":[` + specimens + `],"leftovers":[]}`)
+    masses = `"needs_mg":30,"consumes_mg":30,"applies":[],"spoiled_by":[]`
+    write_file(
+      "r",
+      `{"name":"y","requests":[`
+        + `{"id":"kinship","researcher":"Okafor","rank":2,"accepts":["b","c","d"],"count":2,`
+        + masses
+        + `},{"id":"diet","researcher":"Moreau","rank":1,"accepts":["a","b","d"],"count":3,`
+        + masses
+        + "}]}",
+    )
+    figures = `"before_mg":135,"after_mg":100,"reserve_mg":100,"cuts":[{"sample":`
+    steps = `"origin":"new_cut","steps":[{"request":"kinship","researcher":"Okafor",`
+      + `"receives_mg":30,"passes_on_mg":0,"applies":[]}]}`
+    expect run_command("c r --print json") == prints_json(
+      `{"cutting":[{"specimen":"b",`
+        + figures
+        + `"y/1","mass_mg":30,"waste_mg":5}]},`
+        + `{"specimen":"c",`
+        + figures
+        + `"y/2","mass_mg":30,"waste_mg":5}]}],`
+        + `"handovers":[{"sample":"y/1","specimen":"b",`
+        + steps
+        + `,{"sample":"y/2","specimen":"c",`
+        + steps
+        + `],"series":[{"request":"kinship","researcher":"Okafor","count":2,`
+        + `"specimens":["b","c"],"reasons":[]}],`
+        + `"refusals":[{"request":"diet","researcher":"Moreau","reasons":[`
+        + `{"kind":"too_few_specimens","at_least":3,"specimens":["a","b"]},`
+        + `{"kind":"cut_breaks_reserve","source":"d","needs_mg":30,"waste_mg":5,`
+        + `"available_mg":0}]}]}`
+    )
+  })
+}

@@ -82,6 +82,26 @@ fn plan_for_scarce_diet(at_least: Int?) -> Text {
   ])
 }
 
+test "a series with too few is withdrawn, and the others get what it would have had" {
+  expect plan_for_scarce_diet(at_least: none) == """
+    CUTTING INSTRUCTIONS
+    b: 140 mg before, 115 mg after, 100 mg reserved
+      - cut 20 mg as sample y/1, with 5 mg of waste
+
+    HANDOVER ORDERS
+    Sample old/1, left over from a
+      1. genome (Okafor) receives 30 mg and returns 5 mg
+    Sample y/1, newly cut from b
+      1. dating (Lindqvist) receives 20 mg and uses it up
+
+    REFUSALS
+    diet (Moreau)
+      - at least 3 specimens are needed, but only these could be had: b, a
+      - a new cut would take 30 mg and 5 mg of waste, but specimen d can spare 20 mg
+      - specimen c is spoiled for this study by glue
+    """
+}
+
 test "a series that's short is told why it missed each specimen" {
   expect plan_for_scarce_diet(at_least: 2) == """
     CUTTING INSTRUCTIONS

@@ -2,12 +2,12 @@
 import ./collection { Catalog, Collection, Mistake, Name, Piece, Specimen }
 import ./cut_rules { could_cut_for, keeps_reserve }
 import ./cuts { Cuts }
-import ./draft { Draft }
+import ./draft { Draft, Shortfall }
 import ./leftovers { none_could_make_way, none_could_serve }
 import ./need { Need }
 import ./rank_rules { is_out_of_reach, portions }
-import ./reasons { Reason }
-import ./round { Request, Round }
+import ./reasons { Reason, TooFew }
+import ./round { Request, Round, turns_of }
 import ./sample { Sample, specimens_given, times_served }
 
 pub data Refused { request: Request, reasons: List<Reason> }
@@ -78,6 +78,7 @@ pub spec fn Allocation.cuts_by_rank(self, collection: Collection) -> Bool {
   }
 }
 
+// A series that ends with too few pieces is withdrawn, and the round is drafted afresh without it.
 pub fn allocate(collection: Collection, round: Round) -> Allocation {
   claim succeeds == (collection.is_sound() and round.is_sound_for(collection))
 
@@ -122,15 +123,33 @@ pub fn allocate(collection: Collection, round: Round) -> Allocation {
 
   catalog = checked_catalog(collection, round)
   pieces = collection.leftovers.map(leftover => catalog.with_all_treatments(leftover))
-  ranked = round.ranked()
-  draft = Draft(catalog, round.label_prefix(), pieces, ranked)
+  var ranked = round.ranked(), withdrawn = List<Refused>()
+  turns = turns_of(ranked)
+  var draft = Draft(catalog, round.label_prefix(), pieces, ranked)
+  while draft.shortfalls.first_where(short => short.need.has_too_few()) is some(short) {
+    withdrawn.push(withdrawal(short))
+    ranked.retain(request => request != short.need.request)
+    draft = Draft(catalog, round.label_prefix(), pieces, ranked)
+  }
+
   series = ranked.filter_map(request => granted_series(request, draft))
-  refused = draft.shortfalls
-    .filter(short => short.need.held.is_empty())
-    .map(short => Refused { request: short.need.request, reasons: short.reasons })
+  var refused = withdrawn + draft.shortfalls.filter_map(short => refusal(short))
+  refused.sort_by(each => turns.get(each.request.id) else panic("it had a turn"))
 
   proof draft.cuts.labels_differ()
   Allocation { leftovers: draft.leftovers, cuts: draft.cuts, series, refused }
+}
+
+fn withdrawal(short: Shortfall) -> Refused {
+  Need { request, held } = short.need
+  too_few = TooFew { at_least: request.fewest(), specimens: request.in_own_order(held) }
+  Refused { request, reasons: [Reason.too_few_specimens(too_few)] + short.reasons }
+}
+
+// Returns none if the request got something.
+fn refusal(short: Shortfall) -> Refused? {
+  if not short.need.held.is_empty() { return none }
+  Refused { request: short.need.request, reasons: short.reasons }
 }
 
 // Returns none if the request isn't a series, or got nothing.

@@ -163,6 +163,16 @@ fn expect_as_by_hand(holdings: Collection, round: Round) {
   expect allocation.cuts.samples.map(cut => describe(cut.piece, cut.studies))
     == by_hand.cuts.map(cut => describe(cut.piece, cut.studies))
   expect allocation.refused_requests() == by_hand.refused
+  expect allocation.series.map(granted => (granted.request, granted.specimens))
+    == round.ranked()
+      .filter(asked => asked.count > 1 and not by_hand.refused.has(asked))
+      .map(asked => (asked, curator.specimens_of(asked, by_hand.leftovers + by_hand.cuts)))
+  for refused in allocation.refused {
+    had = by_hand.withdrawn.first_where(((asked, _)) => asked == refused.request)
+    at_least = refused.request.at_least else refused.request.count
+    expect (if refused.reasons[0] is :too_few_specimens(why) { why } else { none })
+      == had.map(((_, specimens)) => TooFew { at_least, specimens })
+  }
 }
 
 // Preferences only matter in a busy round, which generated worlds seldom are.
@@ -210,4 +220,35 @@ test "a round with series is decided as a curator would decide it" (seed: u64) {
     (holdings, round) = model.round_with_series(edit rng)
     expect_as_by_hand(holdings, round)
   }
+}
+
+test "of two series that leave each other short, only the one that's listed first is withdrawn" {
+  holdings =
+    museum([specimen("bone", 15), specimen("tooth", 15), specimen("horn", 15), specimen("claw", 0)])
+  first = series("first", 3, ["bone", "tooth", "claw"])
+  second = series("second", 2, ["tooth", "horn"])
+  allocation = allocate(holdings, spring([first, second]))
+  expect allocation.refused_requests() == [first]
+  expect allocation.cut_specimens() == ["tooth", "horn"]
+}
+
+test "nobody steers away for a series once it's withdrawn, but they do for one that gets nothing" {
+  holdings = museum([specimen("bone", 20), specimen("tooth", 15), specimen("claw", 0)])
+  dna = request("dna", 10, 10, ["bone", "tooth"])
+  diet = series("diet", 2, ["bone", "claw"], rank: 2)
+  expect allocate(holdings, spring([dna, diet])).cut_specimens() == ["bone"]
+  expect allocate(holdings, spring([dna, Request { ..diet, needs_mg: 99 }])).cut_specimens()
+    == ["tooth"]
+}
+
+// README.md gives this as a limit.
+test "a withdrawn series isn't tried again, even if there's room for it in the end" {
+  holdings =
+    museum([specimen("bone", 20), specimen("tooth", 15), specimen("horn", 15), specimen("claw", 0)])
+  dna = request("dna", 10, 10, ["bone", "tooth"])
+  diet = series("diet", 2, ["tooth", "horn", "claw"], rank: 2)
+  kinship = series("kinship", 2, ["bone", "claw"], rank: 3)
+  allocation = allocate(holdings, spring([dna, diet, kinship]))
+  expect allocation.refused_requests() == [diet, kinship]
+  expect allocation.cut_specimens() == ["bone"]
 }

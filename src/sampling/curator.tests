@@ -8,7 +8,12 @@ import ./round { Request, Round }
 // A piece and its studies, in no particular order.
 pub data Grant { piece: Piece, studies: List<Request> }
 
-pub data Decision { leftovers: List<Grant>, cuts: List<Grant>, refused: List<Request> }
+pub data Decision {
+  leftovers: List<Grant>,
+  cuts: List<Grant>,
+  refused: List<Request>,
+  withdrawn: List<(Request, List<Name>)> = [],  // In the order of withdrawal, with what each had.
+}
 
 // A way to cut for a request. `at` is past the planned cuts if it's a new one.
 data Choice { at: Int, grant: Grant, drawbacks: (Int, Int, Bool, Int) }
@@ -36,6 +41,25 @@ pub fn lent_after(
 }
 
 pub fn decide(collection: Collection, round: Round) -> Decision {
+  tried = attempt(collection, round)
+  ranked = round.requests.sorted_by(request => request.rank)
+  withdrawn = ranked.first_where(request => {
+    got = specimens_of(request, tried.leftovers + tried.cuts).size
+    got > 0 and got < (request.at_least else request.count)
+  }) else return tried
+
+  others = round.requests.filter(request => request != withdrawn)
+  afresh = decide(collection, Round { ..round, requests: others })
+  Decision {
+    ..afresh,
+    refused: ranked.filter(request => request == withdrawn or afresh.refused.has(request)),
+    withdrawn: [(withdrawn, specimens_of(withdrawn, tried.leftovers + tried.cuts))]
+      + afresh.withdrawn,
+  }
+}
+
+// Every request keeps what it can get, even if that's too little.
+fn attempt(collection: Collection, round: Round) -> Decision {
   (leftovers, unserved) = lent_after(round.requests.size, collection, round)
   var cuts = List<Grant>(), refused = List<Request>()
   for at, request in unserved {

@@ -5,7 +5,7 @@ import ./chain
 import ./collection { Name, Piece }
 import ./need { Need, times_missed }
 import ./rank_rules { could_make_way, is_ranked, serves_none_worse }
-import ./round { Request }
+import ./round { Request, turns_of }
 import ./sample { Sample, specimens_given, times_served }
 
 pub data Lending {

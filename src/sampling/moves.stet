@@ -34,9 +34,8 @@ data Finding {
 data Stamp { openings: Size, studies: Size }
 
 fn Search.new(leftover_count: Size, ranked: [Request]) -> Search {
-  var turns = Map<Name, Size>()
-  for at, request in ranked { turns[request.id] = at }
-  Search { turns, openings: List.filled_by(leftover_count, at => Size(at)), findings: Map() }
+  openings = List.filled_by(leftover_count, at => Size(at))
+  Search { turns: turns_of(ranked), openings, findings: Map() }
 }
 
 // A leftover only gets fuller until it's freed, so no opening has to turn a study down twice.

@@ -7,6 +7,8 @@ pub data Need { request: Request, held: List<Name> = [] }
 
 pub fn Need.is_met(self) -> Bool { @held.size >= @request.count }
 
+pub fn Need.has_too_few(self) -> Bool { 0 < @held.size < @request.fewest() }
+
 pub fn Need.lacks(self, specimen: Name) -> Bool { not @held.has(specimen) }
 
 pub fn Need.depends_on(self, specimen: Name) -> Bool {

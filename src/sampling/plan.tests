@@ -160,3 +160,16 @@ test "cuts are grouped by specimen, but their leftovers are listed by label" {
   expect collection_after(holdings, requests).leftovers.map(leftover => leftover.id)
     == ["spring/1", "spring/2", "spring/3"]
 }
+
+test "a withdrawn series leaves no treatment on a leftover" {
+  holdings =
+    museum([specimen("a", 0), specimen("b", 10), specimen("c", 30)], [piece("old/1", "a", 60)])
+  scan = Request { ..request("scan", 50, 0, ["a", "b"], applies: ["x-ray"]), count: 2 }
+  kinship = request("kinship", 20, 15, ["a", "c"], spoiled_by: ["x-ray"], rank: 2)
+  round = Round { name: "y", requests: [scan, Request { ..kinship, count: 2 }] }
+  shelves = museum(
+    [specimen("a", 0), specimen("b", 10), specimen("c", 5)],
+    [piece("old/1", "a", 45), piece("y/1", "c", 5)],
+  )
+  expect collection_after(holdings, round) == Collection { ..shelves, past_rounds: ["y"] }
+}

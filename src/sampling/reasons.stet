@@ -15,6 +15,9 @@ pub type Reason =
   | leftover_spoiled(Spoilage)
   | leftover_too_light(Shortage)
   | leftover_promised(Source)
+  | too_few_specimens(TooFew)  // The first reason of a series that was withdrawn.
+
+pub data TooFew { at_least: Int, specimens: List<Name> }
 
 // In each of these, `source` is the id of the specimen or the piece.
 pub data Source { source: Name }
@@ -47,6 +50,8 @@ pub Reason is Shown {
         "leftover {why.source} weighs {why.available_mg} mg, but {why.needs_mg} mg is needed"
       :leftover_promised(why) =>
         "leftover {why.source} can't be shared with the studies that were granted it first"
+      :too_few_specimens(why) => "at least {why.at_least} specimens are needed, "
+        + "but only these could be had: {why.specimens.join(", ")}"
     }
   }
 }

@@ -122,6 +122,7 @@ fn lightest_mg(studies: [Request]) -> Int { lightest_piece(studies, []) else pan
 
 fn Turn.bears_out(self, reason: Reason) -> Bool {
   match reason {
+    :too_few_specimens(_) => false  // It's no reason against any one specimen.
     :specimen_spoiled(why) => @refused.spoiled_by.has(why.treatment)
       and curator.specimen_in(@holdings, why.source).treatments.has(why.treatment)
     :leftover_spoiled(why) => @refused.spoiled_by.has(why.treatment)

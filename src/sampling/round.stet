@@ -35,6 +35,9 @@ pub fn Request.is_harmless(self) -> Bool { @consumes_mg == 0 }
 
 pub fn Request.is_series(self) -> Bool { @count > 1 }
 
+// The fewest pieces that it may be granted.
+pub fn Request.fewest(self) -> Int { @at_least else @count }
+
 // It accepts this specimen, and has no choice, as it wants all those that it accepts.
 pub fn Request.depends_on(self, specimen: Name) -> Bool {
   if not @is_series() { return @accepts.all(id => id == specimen) }
@@ -111,3 +114,10 @@ pub fn Round.label_prefix(self) -> Text { "{@name}/" }
 
 // Requests of equal rank stay in the order that they were listed in.
 pub fn Round.ranked(self) -> List<Request> { @requests.sorted_by(request => request.rank) }
+
+// The position of each request, by its id.
+pub fn turns_of(ranked: [Request]) -> Map<Name, Size> {
+  var turns = Map<Name, Size>()
+  for at, request in ranked { turns[request.id] = at }
+  turns
+}
