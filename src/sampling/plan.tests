@@ -84,6 +84,43 @@ test "a plan that moves studies does no harm either" (seed: u64) {
   }
 }
 
+test "a plan with series does no harm, and gives each request enough or nothing" (seed: u64) {
+  var rng = random.new(seed)
+  for _ in 0..10 {
+    (holdings, round) = model.round_with_series(edit rng)
+    plan = Plan(holdings, round)
+    expect carry_out(plan, holdings, round) == collection_after(holdings, round)
+    for asked in round.requests {
+      got = plan.handovers.flat_map(order => {
+        order.steps.filter(step => step.request == asked.id).map(_ => order.specimen)
+      })
+
+      expect Set.of(got).size == got.size
+      if plan.refusals.any(refusal => refusal.request == asked.id) {
+        expect got == []
+      } else {
+        expect (asked.at_least else asked.count) <= got.size <= asked.count
+      }
+    }
+  }
+}
+
+fn is_withdrawal(refusal: Refusal) -> Bool { refusal.reasons[0] is :too_few_specimens(_) }
+
+test "a withdrawn series changes nothing but the refusals" (seed: u64) {
+  var rng = random.new(seed)
+  for _ in 0..10 {
+    (holdings, round) = model.round_with_series(edit rng)
+    plan = Plan(holdings, round)
+    others = round.requests.filter(asked => {
+      not plan.refusals.any(refusal => refusal.request == asked.id and is_withdrawal(refusal))
+    })
+
+    expect Plan(holdings, spring(others))
+      == Plan { ..plan, refusals: plan.refusals.filter(refusal => not is_withdrawal(refusal)) }
+  }
+}
+
 test "round after round does no harm, and the records keep up with the shelves" (seed: u64) {
   var rng = random.new(seed)
   var records = model.busy_world(edit rng).collection()

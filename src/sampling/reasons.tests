@@ -155,14 +155,63 @@ fn Turn.blamed(self, reason: Reason, source: Sample) -> List<Request> {
   @studies_on(source).filter(study => study.rank < @refused.rank or not "{reason}".contains("rank"))
 }
 
+// The specimen that a reason is about.
+fn Turn.subject_of(self, reason: Reason) -> Name {
+  match reason {
+    :specimen_spoiled(why) => why.source
+    :cut_breaks_reserve(why) => why.source
+    :leftover_spoiled(why) => @sample(why.source).piece.specimen
+    :leftover_too_light(why) | :sharing_breaks_reserve(why) => @sample(why.source).piece.specimen
+    :incompatible_studies(why) | :leftover_promised(why) => @sample(why.source).piece.specimen
+    :too_few_specimens(_) => panic("it's about no one specimen")
+  }
+}
+
+// There are true reasons for just the specimens that the request didn't get, in its own order. The
+// round is one from which nobody is withdrawn.
+fn expect_true_of(
+  asked: Request,
+  got: [Name],
+  given: [Reason],
+  holdings: Collection,
+  round: Round,
+) {
+  ranked = round.requests.sorted_by(other => other.rank)
+  at = ranked.find(asked) else panic("no such request")
+  (lent, _) = curator.lent_after(at, holdings, round)
+  decided = allocate(holdings, round)
+  turn = Turn { refused: asked, ahead: copy ranked[..at], lent, holdings, decided }
+  expect given.filter(reason => not turn.bears_out(reason)) == []
+
+  var subjects = given.map(reason => turn.subject_of(reason))
+  subjects.dedup()
+  missed = Set.of(asked.accepts).keys().filter(id => not got.has(id))
+  expect subjects == if got.size < asked.count { missed } else { [] }
+}
+
 fn expect_true_reasons(holdings: Collection, round: Round) {
   decided = allocate(holdings, round)
-  ranked = round.requests.sorted_by(asked => asked.rank)
-  for refusal in decided.refused {
-    at = ranked.find(refusal.request) else panic("no such request")
-    (lent, _) = curator.lent_after(at, holdings, round)
-    turn = Turn { refused: refusal.request, ahead: copy ranked[..at], lent, holdings, decided }
-    expect refusal.reasons.filter(reason => not turn.bears_out(reason)) == []
+  var requests = round.requests
+  for (withdrawn, got) in curator.decide(holdings, round).withdrawn {
+    // `at_least` sways nothing else, so this is the plan that it was withdrawn from.
+    lenient = spring(requests.map(asked => Request { ..asked, at_least: 1 }))
+    refusal = decided.refused.first_where(other => other.request == withdrawn) else panic("granted")
+    expect_true_of(
+      Request { ..withdrawn, at_least: 1 },
+      got,
+      refusal.reasons[1..],
+      holdings,
+      lenient,
+    )
+    requests.retain(asked => asked != withdrawn)
+  }
+
+  for refusal in decided.refused.filter(other => requests.has(other.request)) {
+    expect_true_of(refusal.request, [], refusal.reasons, holdings, spring(requests))
+  }
+
+  for granted in decided.series {
+    expect_true_of(granted.request, granted.specimens, granted.reasons, holdings, spring(requests))
   }
 }
 
@@ -172,6 +221,14 @@ test "every reason for a refusal is true" (seed: u64) {
     world = model.busy_world(edit rng)
     expect_true_reasons(world.collection(), world.round())
     (holdings, round) = model.scramble_for_leftovers(edit rng)
+    expect_true_reasons(holdings, round)
+  }
+}
+
+test "every reason that a series is given is true, even once it's withdrawn" (seed: u64) {
+  var rng = random.new(seed)
+  for _ in 0..5 {
+    (holdings, round) = model.round_with_series(edit rng)
     expect_true_reasons(holdings, round)
   }
 }
