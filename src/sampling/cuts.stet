@@ -72,7 +72,6 @@ spec fn Cuts.is_sound(self, offer: Offer, request: Request) -> Bool {
         and piece.mass_mg - @samples[at].piece.mass_mg <= spare_mg
     } else {
       piece.mass_mg + specimen.cut_waste_mg <= spare_mg
-        and piece.id == @label_prefix + signed_decimal(@samples.size + 1)
         and is_permutation(offer.sample.studies, [request])
     }
 }
@@ -101,19 +100,17 @@ pub fn Cuts.spare_mg(self, id: Name) -> Milligrams {
   max(0, @remaining_mg(id) - @catalog.specimen(id).reserve_mg)
 }
 
-// Provides one more piece, and returns its specimen. Returns none, and changes nothing, if no
-// specimen that the request lacks can provide for it.
-pub fn Cuts.serve(edit self, need: Need, waiting: [Need]) -> Name? {
+// Provides pieces until the need is met, or no specimen that it lacks can provide for it.
+pub fn Cuts.serve(edit self, edit need: Need, waiting: [Need]) {
   claim identical(@catalog, old @catalog) and @label_prefix == old @label_prefix
-  claim result is not none or @cannot_cut_for(need)
+  claim need.is_met() or @cannot_cut_for(need)
   claim every other: Need {
     if (old self).cannot_cut_for(other) { @cannot_cut_for(other) }
   }
 
   claim every study: Request {
-    times_served(@samples, study)
-      == times_served(old @samples, study)
-        + (if result is not none and study == need.request { 1 } else { 0 })
+    times_served(@samples, study) - times_served(old @samples, study)
+      == if study == need.request { need.held.size - (old need).held.size } else { 0 }
   }
 
   claim if serves_none_worse(old @samples, need.request.rank) {
@@ -122,20 +119,30 @@ pub fn Cuts.serve(edit self, need: Need, waiting: [Need]) -> Name? {
 
   claim makes_no_room_above(need.request.rank, old @samples, @samples)
 
-  spec request = need.request
-  offers = @offers(need)
-  chosen = try offers.min_by(offer => drawbacks(offer, waiting))
-  if chosen.replaces is some(at) {
-    proof cut_rules.enlarging_makes_no_room(@samples, at, chosen.sample, request)
-    proof rank_rules.worse_sharer_is_ignored(@samples, at, chosen.sample, request)
-    @samples[at] = chosen.sample
-  } else {
-    proof cut_rules.cutting_makes_no_room(@samples, chosen.sample)
-    proof rank_rules.worse_cut_is_ignored(@samples, chosen.sample, request)
-    @samples.push(chosen.sample)
+  // A cut changes nothing on other specimens, so the offers are gathered and compared just once.
+  for offer in take best_first(@offers(need), waiting) {
+    if need.is_met() { break }
+    if not need.lacks(offer.sample.piece.specimen) { continue }
+    need.held.push(offer.sample.piece.specimen)
+    @accept(offer)
   }
+}
 
-  chosen.sample.piece.specimen
+fn Cuts.accept(edit self, take offer: Offer) {
+  if offer.replaces is some(at) {
+    @samples[at] = take offer.sample
+  } else {
+    @samples.push((take offer.sample).labeled("{@label_prefix}{@samples.size + 1}"))
+  }
+}
+
+fn best_first(take offers: List<Offer>, waiting: [Need]) -> List<Offer> {
+  var judged = List<((Int, Int, Bool, Int), Offer)>()
+  for offer in take offers { judged.push((drawbacks(offer, waiting), offer)) }
+  judged.sort_by(((key, _)) => key)
+  var sorted = List<Offer>()
+  for (_, offer) in take judged { sorted.push(offer) }
+  sorted
 }
 
 // The offer that crowds out nobody wins, or else the one that reaches furthest down the ranks
@@ -201,13 +208,13 @@ fn Cuts.offers_from(self, id: Name, request: Request) -> List<Offer> {
     offers.push(Offer { sample: enlarged, replaces: at, cost_mg, spare_mg })
   }
 
-  if @new_cut(request, @catalog.specimen(id), spare_mg) is some(offer) { offers.push(offer) }
+  if new_cut(request, @catalog.specimen(id), spare_mg) is some(offer) { offers.push(offer) }
   offers
 }
 
-fn Cuts.new_cut(self, request: Request, specimen: Specimen, spare_mg: Milligrams) -> Offer? {
+fn new_cut(request: Request, specimen: Specimen, spare_mg: Milligrams) -> Offer? {
   empty = Piece {
-    id: "{@label_prefix}{@samples.size + 1}",
+    id: "unlabeled",  // Its number depends on which offers are accepted before it.
     specimen: specimen.id,
     mass_mg: 0,
     treatments: specimen.treatments,

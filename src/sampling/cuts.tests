@@ -4,7 +4,11 @@ import ./fixtures { ids_of, museum, request, specimen }
 fn cuts_for(specimens: List<Specimen>, ranked: [Request]) -> List<Text> {
   var cuts = Cuts(Catalog(museum(specimens)), "spring/")
   needs = ranked.map(next => Need { request: next })
-  for at, next in needs { _ = cuts.serve(next, needs[at + 1..]) }
+  for at, next in needs {
+    var need = copy next
+    cuts.serve(edit need, needs[at + 1..])
+  }
+
   cuts.samples.map(cut => "{cut.piece.mass_mg} {cut.piece.specimen}: {ids_of(cut.studies)}")
 }
 

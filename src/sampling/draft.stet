@@ -22,11 +22,7 @@ pub fn Draft.new(catalog: Catalog, label_prefix: Str, pieces: [Piece], ranked: [
   var cuts = Cuts(catalog, label_prefix), shortfalls = List<Shortfall>()
   for at, unserved in lending.unserved {
     var need = unserved
-    while not need.is_met() {
-      specimen = cuts.serve(need, lending.unserved[at + 1..]) else break
-      need.held.push(specimen)
-    }
-
+    cuts.serve(edit need, lending.unserved[at + 1..])
     if not need.is_met() {
       shortfalls.push(Shortfall { need, reasons: reasons.explain(need, pieces, cuts) })
     }

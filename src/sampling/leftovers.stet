@@ -52,11 +52,14 @@ pub fn lend(pieces: [Piece], ranked: [Request]) -> Lending {
 
     waiting = ranked[at + 1..]
     var need = Need { request }
+    choices = by_preference(samples, request, waiting)
+    place(edit samples, edit need, choices)
+
+    // A move frees only a specimen that the request then has, so `place` would find nothing more.
     while not need.is_met() {
-      specimen = place(edit samples, need, waiting)
-        else place_by_moving(edit samples, need, waiting, unserved, edit search)
-        else break
-      need.held.push(specimen)
+      freed =
+        place_by_moving(edit samples, need, choices, waiting, unserved, edit search) else break
+      need.held.push(freed)
     }
 
     if not need.is_met() { unserved.push(need) }
@@ -70,18 +73,17 @@ pub fn lend(pieces: [Piece], ranked: [Request]) -> Lending {
   Lending { samples, unserved }
 }
 
-// Lends one more piece, and returns its specimen, or none if no leftover suits the request.
-fn place(edit samples: List<Sample>, need: Need, waiting: [Request]) -> Name? {
+// Lends pieces until the need is met, or none of the leftovers at these positions suits it.
+fn place(edit samples: List<Sample>, edit need: Need, choices: [Size]) {
   claim samples.map(leftover => leftover.piece) == (old samples).map(leftover => leftover.piece)
-  claim result is not none or none_could_serve(samples, need)
+  claim need.is_met() or none_could_serve(samples, need)
   claim every other: Need {
     if none_could_serve(old samples, other) { none_could_serve(samples, other) }
   }
 
   claim every study: Request {
-    times_served(samples, study)
-      == times_served(old samples, study)
-        + (if result is not none and study == need.request { 1 } else { 0 })
+    times_served(samples, study) - times_served(old samples, study)
+      == if study == need.request { need.held.size - (old need).held.size } else { 0 }
   }
 
   claim if serves_none_worse(old samples, need.request.rank) {
@@ -92,38 +94,25 @@ fn place(edit samples: List<Sample>, need: Need, waiting: [Request]) -> Name? {
     if none_could_make_way(old samples, other) { none_could_make_way(samples, other) }
   }
 
-  (at, chosen) = try best_offer(samples, need, waiting)
-  proof rank_rules.borrower_makes_no_way(samples[at], chosen, need.request)
-  samples[at] = chosen
-  samples[at].piece.specimen
+  for at in choices {
+    if need.is_met() { break }
+    fuller = offer_to(need, samples[at]) else continue
+    proof rank_rules.borrower_makes_no_way(samples[at], fuller, need.request)
+    samples[at] = fuller
+    need.held.push(samples[at].piece.specimen)
+  }
 }
 
-// The position of the leftover that the request prefers, and what that becomes with it.
-fn best_offer(
-  samples: [Sample],
-  need: Need,
-  waiting: [Request],
-  except: Size? = none,
-) -> (Size, Sample)? {
-  claim if result is some((at, offer)) {
-    at < samples.size and except != at and offer.extends(samples[at], need.request)
-  } else {
-    except is not none or none_could_serve(samples, need)
-  }
-
-  var offers = List<(Size, Sample)>()
+// The positions of the leftovers that only their studies could keep from the request, best first.
+fn by_preference(samples: [Sample], request: Request, waiting: [Request]) -> List<Size> {
+  var found = List<((Int, Int, Int), Size)>()
   for at, leftover in samples {
-    invariant every (index, offer) in offers {
-      index < samples.size and except != index and offer.extends(samples[index], need.request)
+    if request.needs_mg <= leftover.piece.mass_mg and request.can_use(leftover.piece) {
+      found.push((worth(leftover.piece, waiting), at))
     }
-
-    invariant offers.size > 0 or except is not none or none_could_serve(samples[..at], need)
-
-    if except == at { continue }
-    if offer_to(need, leftover) is some(offer) { offers.push((at, offer)) }
   }
 
-  offers.min_by(((_, offer)) => worth(offer.piece, waiting))
+  found.sorted().map(((_, at)) => at)
 }
 
 // What the leftover would become with the request. Nobody gets two pieces of one specimen.

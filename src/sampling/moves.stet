@@ -68,6 +68,7 @@ fn need_after_leaving(samples: [Sample], from: Size, study: Request) -> Need {
 fn place_by_moving(
   edit samples: List<Sample>,
   need: Need,
+  choices: [Size],
   waiting: [Request],
   unserved: [Need],
   edit search: Search,
@@ -96,7 +97,8 @@ fn place_by_moving(
   }
 
   request = need.request
-  for from in worth_freeing(samples, need, waiting) {
+  for from in choices {
+    if not need.lacks(samples[from].piece.specimen) { continue }
     for mover in search.worst_first(samples[from], might_make_room(samples[from], request)) {
       move = search.try_move(samples, from, mover, request, waiting, unserved) else continue
       spec moved = samples[from].studies[mover]
@@ -117,21 +119,6 @@ fn place_by_moving(
 fn Search.note_move(edit self, from: Size, moved: Request) {
   @openings.push(from)
   _ = @findings.swap_remove(moved.id)
-}
-
-// The positions of the leftovers that only their studies keep from the request, best first.
-fn worth_freeing(samples: [Sample], need: Need, waiting: [Request]) -> List<Size> {
-  var found = List<((Int, Int, Int), Size)>()
-  for at, leftover in samples {
-    if not leftover.studies.is_empty()
-        and need.request.needs_mg <= leftover.piece.mass_mg
-        and need.request.can_use(leftover.piece)
-        and need.lacks(leftover.piece.specimen) {
-      found.push((worth(leftover.piece, waiting), at))
-    }
-  }
-
-  found.sorted().map(((_, at)) => at)
 }
 
 // The positions of the studies whose leaving might be enough. Quick tests rule the others out, as
@@ -192,10 +179,19 @@ fn Search.try_move(
     return none
   }
 
-  (to, host) =
-    try best_offer(samples, need_after_leaving(samples, from, study), waiting, except: from)
+  (to, host) = try new_home(samples, from, study, waiting)
   proof rank_rules.borrower_makes_no_way(rest, freed, request)
   Move { from, freed, to, host }
+}
+
+// The position of the other leftover that the study prefers, and what that becomes with it.
+fn new_home(samples: [Sample], from: Size, study: Request, waiting: [Request]) -> (Size, Sample)? {
+  need = need_after_leaving(samples, from, study)
+  for to in by_preference(samples, study, waiting) {
+    if to != from and offer_to(need, samples[to]) is some(host) { return (to, host) }
+  }
+
+  none
 }
 
 spec fn is_owed_to(need: Need, leftover: Sample) -> Bool {

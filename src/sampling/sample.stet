@@ -93,6 +93,10 @@ pub fn Sample.has_room_for(self, study: Request, stays: fn(Request) -> Bool) -> 
     and chain.arrange(@studies.filter(stays) + [study], @piece.mass_mg) is not none
 }
 
+pub fn Sample.labeled(take self, id: Name) -> Sample {
+  Sample { piece: Piece { ..@piece, id }, studies: take @studies }
+}
+
 // The other studies keep their order.
 pub fn Sample.without(self, at: Size) -> Sample {
   require at < @studies.size
