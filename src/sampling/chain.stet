@@ -8,7 +8,9 @@ import ./round { Request }
 //
 // This is Lawler's scheduling rule. The order is built from the end, and the last place goes to the
 // study that hands back the least, among those that all the others may precede.
-pub fn arrange(studies: [Request], mass_mg: Milligrams) -> List<Request>? {
+pub fn arrange(take waiting: List<Request>, mass_mg: Milligrams) -> List<Request>? {
+  spec studies = old waiting
+
   claim if result is some(found) { is_permutation(found, studies) and is_chain(found, mass_mg) }
   claim if result is none { not can_share(studies, mass_mg) }
   claim if result is some(found) {
@@ -21,8 +23,8 @@ pub fn arrange(studies: [Request], mass_mg: Milligrams) -> List<Request>? {
     chain_rules.someone_can_go_last(studies, mass_mg)
   }
 
-  var left_mg = try mass_left(studies, mass_mg)
-  var waiting = copy studies, order = List<Request>(), effects = Effects(studies)
+  var left_mg = try mass_left(waiting, mass_mg)
+  var order = List<Request>(), effects = Effects(waiting)
   while not waiting.is_empty() {
     invariant is_permutation(waiting + order, studies) and effects.are_of(waiting)
     invariant left_mg == mass_mg - consumed(waiting) and is_chain(order, left_mg)

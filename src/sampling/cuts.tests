@@ -3,7 +3,7 @@ import ./fixtures { ids_of, museum, request, specimen }
 // Describes each cut that's planned for these requests.
 fn cuts_for(specimens: List<Specimen>, ranked: [Request]) -> List<Text> {
   var cuts = Cuts(Catalog(museum(specimens)), "spring/")
-  needs = ranked.map(next => Need { request: next })
+  needs = ranked.map(next => Need(next))
   for at, next in needs {
     var need = copy next
     cuts.serve(edit need, needs[at + 1..])

@@ -17,15 +17,18 @@ pub data Draft {
 }
 
 // Every request is offered the leftovers before anything is cut. Both passes go by rank.
+//
+// The draft stops at the first series that ends with too few pieces. Later turns couldn't change
+// what that has, and would be thrown away with it.
 pub fn Draft.new(catalog: Catalog, label_prefix: Str, pieces: [Piece], ranked: [Request]) -> Draft {
   lending = leftovers.lend(pieces, ranked)
   var cuts = Cuts(catalog, label_prefix), shortfalls = List<Shortfall>()
   for at, unserved in lending.unserved {
     var need = unserved
     cuts.serve(edit need, lending.unserved[at + 1..])
-    if not need.is_met() {
-      shortfalls.push(Shortfall { need, reasons: reasons.explain(need, pieces, cuts) })
-    }
+    if need.is_met() { continue }
+    shortfalls.push(Shortfall { need, reasons: reasons.explain(need, pieces, cuts) })
+    if need.has_too_few() { break }
   }
 
   Draft { leftovers: lending.samples, cuts, shortfalls }

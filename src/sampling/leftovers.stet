@@ -40,6 +40,7 @@ pub fn lend(pieces: [Piece], ranked: [Request]) -> Lending {
 
   var samples = pieces.map(piece => Sample(piece)), unserved = List<Need>()
   var search = Search(pieces.size, ranked)
+  needs = ranked.map(request => Need(request))
   for at, request in ranked {
     // One pass is enough, since no move makes room for a request that found none.
     invariant every earlier in unserved { none_could_serve(samples, earlier) }
@@ -50,8 +51,8 @@ pub fn lend(pieces: [Piece], ranked: [Request]) -> Lending {
         and every earlier in unserved { earlier.request.rank <= ranked[at].rank }
     }
 
-    waiting = ranked[at + 1..]
-    var need = Need { request }
+    waiting = needs[at + 1..]
+    var need = needs[at]
     choices = by_preference(samples, request, waiting)
     place(edit samples, edit need, choices)
 
@@ -104,7 +105,7 @@ fn place(edit samples: List<Sample>, edit need: Need, choices: [Size]) {
 }
 
 // The positions of the leftovers that only their studies could keep from the request, best first.
-fn by_preference(samples: [Sample], request: Request, waiting: [Request]) -> List<Size> {
+fn by_preference(samples: [Sample], request: Request, waiting: [Need]) -> List<Size> {
   var found = List<((Int, Int, Int), Size)>()
   for at, leftover in samples {
     if request.needs_mg <= leftover.piece.mass_mg and request.can_use(leftover.piece) {
@@ -123,11 +124,11 @@ fn offer_to(need: Need, leftover: Sample) -> Sample? {
 // A piece that a waiting request may depend on goes last, and the better that request's rank, the
 // later. Otherwise the most treated one goes first, and then the lightest, to keep clean and large
 // ones for the future.
-fn worth(piece: Piece, waiting: [Request]) -> (Int, Int, Int) {
+fn worth(piece: Piece, waiting: [Need]) -> (Int, Int, Int) {
   first_dependent = waiting.find_where(other => {
     other.depends_on(piece.specimen)
-      and other.tolerates(piece.treatments)
-      and other.needs_mg <= piece.mass_mg
+      and other.request.tolerates(piece.treatments)
+      and other.request.needs_mg <= piece.mass_mg
   })
 
   (-(first_dependent else waiting.size), -piece.treatments.size, piece.mass_mg)

@@ -2,8 +2,15 @@
 import ./collection { Name }
 import ./round { Request }
 
-// `held` has the specimens that the request has a piece of.
-pub data Need { request: Request, held: List<Name> = [] }
+pub data Need {
+  request: Request,
+  held: List<Name>,  // The specimens that it has a piece of.
+  has_choice: Bool,  // Steering asks this too often to work it out each time.
+}
+
+pub fn Need.new(request: Request, take held: List<Name> = []) -> Need {
+  Need { request, held, has_choice: request.has_choice() }
+}
 
 pub fn Need.is_met(self) -> Bool { @held.size >= @request.count }
 
@@ -12,7 +19,7 @@ pub fn Need.has_too_few(self) -> Bool { 0 < @held.size < @request.fewest() }
 pub fn Need.lacks(self, specimen: Name) -> Bool { not @held.has(specimen) }
 
 pub fn Need.depends_on(self, specimen: Name) -> Bool {
-  @request.depends_on(specimen) and @lacks(specimen)
+  not @has_choice and @request.accepts.has(specimen) and @lacks(specimen)
 }
 
 // How many pieces the study still lacks.

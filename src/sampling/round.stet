@@ -38,11 +38,8 @@ pub fn Request.is_series(self) -> Bool { @count > 1 }
 // The fewest pieces that it may be granted.
 pub fn Request.fewest(self) -> Int { @at_least else @count }
 
-// It accepts this specimen, and has no choice, as it wants all those that it accepts.
-pub fn Request.depends_on(self, specimen: Name) -> Bool {
-  if not @is_series() { return @accepts.all(id => id == specimen) }
-  @accepts.has(specimen) and (@count == @accepts.size or @count == Set.of(@accepts).size)
-}
+// It accepts more specimens than it wants.
+pub fn Request.has_choice(self) -> Bool { @count < Set.of(@accepts).size }
 
 // These specimens, in the order that the request lists them.
 pub fn Request.in_own_order(self, specimens: [Name]) -> List<Name> {
