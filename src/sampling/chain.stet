@@ -24,8 +24,10 @@ pub fn arrange(take waiting: List<Request>, mass_mg: Milligrams) -> List<Request
   }
 
   var left_mg = try mass_left(waiting, mass_mg)
-  var order = List<Request>(), effects = Effects(waiting)
+  var backward = List<Request>(), effects = Effects(waiting)
+  spec var order: [Request] = []
   while not waiting.is_empty() {
+    invariant order == backward.reversed()
     invariant is_permutation(waiting + order, studies) and effects.are_of(waiting)
     invariant left_mg == mass_mg - consumed(waiting) and is_chain(order, left_mg)
     invariant every earlier in waiting {
@@ -53,14 +55,16 @@ pub fn arrange(take waiting: List<Request>, mass_mg: Milligrams) -> List<Request
     study = waiting.remove(last)
     effects.count(study, -1)
     left_mg += study.consumes_mg
-    order.insert(0, study)
+    spec order = [study] + order
+    backward.push(study)
   }
 
-  order
+  backward.reverse()
+  backward
 }
 
 // Returns none if the studies consume more than there is.
-fn mass_left(studies: [Request], mass_mg: Milligrams) -> Milligrams? {
+pub fn mass_left(studies: [Request], mass_mg: Milligrams) -> Milligrams? {
   claim if result is some(left) {
     left == mass_mg - consumed(studies)
   } else {

@@ -108,5 +108,8 @@ pub fn Sample.without(self, at: Size) -> Sample {
 
 fn Sample.order_with(self, study: Request, mass_mg: Milligrams) -> List<Request>? {
   if not study.can_use(@piece) { return none }
+
+  // Most pieces that turn a study down are used up, and that shows without copying their studies.
+  if study.consumes_mg > try chain.mass_left(@studies, mass_mg) { return none }
   chain.arrange(@studies + [study], mass_mg)
 }
