@@ -67,7 +67,7 @@ pub spec fn Allocation.answers(self, round: Round) -> Bool {
 pub spec fn Allocation.lends_by_rank(self) -> Bool {
   every study: Request {
     if times_served(@cuts.samples, study) + times_refused(@refused, study) > 0 {
-      none_could_make_way(@leftovers, Need(study))
+      none_could_make_way(@leftovers, Need { request: study })
     }
   }
 }
@@ -91,7 +91,7 @@ pub fn allocate(collection: Collection, round: Round) -> Allocation {
   claim if succeeds {
     every study: Request {
       if times_served(result.cuts.samples, study) > 0 {
-        none_could_serve(result.leftovers, Need(study))
+        none_could_serve(result.leftovers, Need { request: study })
       }
     }
   }
@@ -102,7 +102,7 @@ pub fn allocate(collection: Collection, round: Round) -> Allocation {
   // Nobody is refused who could have had a leftover, a cut of their own or a share of a larger one.
   claim if succeeds {
     every refusal in result.refused {
-      none_could_serve(result.leftovers, Need(refusal.request))
+      none_could_serve(result.leftovers, Need { request: refusal.request })
         and every specimen in collection.specimens {
           not could_cut_for(result.cuts.samples, specimen, refusal.request)
         }
@@ -141,7 +141,7 @@ pub fn allocate(collection: Collection, round: Round) -> Allocation {
 }
 
 fn withdrawal(short: Shortfall) -> Refused {
-  Need { request, held, .. } = short.need
+  Need { request, held } = short.need
   too_few = TooFew { at_least: request.fewest(), specimens: request.in_own_order(held) }
   Refused { request, reasons: [Reason.too_few_specimens(too_few)] + short.reasons }
 }

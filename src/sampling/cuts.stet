@@ -6,6 +6,7 @@ import ./need { Need }
 import ./rank_rules { has_room, makes_no_room_above, portions, serves_none_worse }
 import ./round { Rank, Request }
 import ./sample { Sample, suits, times_served }
+import ./waiting { Waiting, harm_to }
 
 pub type Cuts {
   pub readonly catalog: Catalog,
@@ -101,7 +102,7 @@ pub fn Cuts.spare_mg(self, id: Name) -> Milligrams {
 }
 
 // Provides pieces until the need is met, or no specimen that it lacks can provide for it.
-pub fn Cuts.serve(edit self, edit need: Need, waiting: [Need]) {
+pub fn Cuts.serve(edit self, edit need: Need, waiting: Waiting) {
   claim identical(@catalog, old @catalog) and @label_prefix == old @label_prefix
   claim need.is_met() or @cannot_cut_for(need)
   claim every other: Need {
@@ -136,7 +137,7 @@ fn Cuts.accept(edit self, take offer: Offer) {
   }
 }
 
-fn best_first(take offers: List<Offer>, waiting: [Need]) -> List<Offer> {
+fn best_first(take offers: List<Offer>, waiting: Waiting) -> List<Offer> {
   var judged = List<((Int, Int, Bool, Int), Offer)>()
   for offer in take offers { judged.push((drawbacks(offer, waiting), offer)) }
   judged.sort_by(((key, _)) => key)
@@ -148,22 +149,20 @@ fn best_first(take offers: List<Offer>, waiting: [Need]) -> List<Offer> {
 // The offer that crowds out nobody wins, or else the one that reaches furthest down the ranks
 // before it does. Then it's the least material, the fewest cuts, and last, the specimen with the
 // most to spare.
-fn drawbacks(offer: Offer, waiting: [Need]) -> (Int, Int, Bool, Int) {
-  unharmed = first_crowded_out(offer, waiting) else waiting.size
-  (-unharmed, offer.cost_mg, offer.replaces is none, -offer.spare_mg)
+fn drawbacks(offer: Offer, waiting: Waiting) -> (Int, Int, Bool, Int) {
+  harm = harm_to(first_crowded_out(offer, waiting))
+  (harm, offer.cost_mg, offer.replaces is none, -offer.spare_mg)
 }
 
 // The waiting requests that have no other choice take what they consume, in turn. Returns the
-// position of the first that would get enough without this offer, but not with it.
-fn first_crowded_out(offer: Offer, waiting: [Need]) -> Size? {
+// turn of the first that would get enough without this offer, but not with it.
+fn first_crowded_out(offer: Offer, waiting: Waiting) -> Size? {
   piece = offer.sample.piece
   var left_mg = offer.spare_mg
-  for at, other in waiting {
-    if other.depends_on(piece.specimen)
-        and other.request.tolerates(piece.treatments)
-        and other.request.consumes_mg <= left_mg {
+  for other in waiting.dependents_of(piece.specimen) {
+    if other.request.tolerates(piece.treatments) and other.request.consumes_mg <= left_mg {
       left_mg -= other.request.consumes_mg
-      if left_mg < offer.cost_mg { return at }
+      if left_mg < offer.cost_mg { return other.turn }
     }
   }
 

@@ -3,10 +3,12 @@ import ./fixtures { ids_of, museum, request, specimen }
 // Describes each cut that's planned for these requests.
 fn cuts_for(specimens: List<Specimen>, ranked: [Request]) -> List<Text> {
   var cuts = Cuts(Catalog(museum(specimens)), "spring/")
-  needs = ranked.map(next => Need(next))
-  for at, next in needs {
+  needs = ranked.map(next => Need { request: next })
+  var waiting = Waiting(needs)
+  for next in needs {
     var need = copy next
-    cuts.serve(edit need, needs[at + 1..])
+    cuts.serve(edit need, waiting)
+    waiting.end_turn()
   }
 
   cuts.samples.map(cut => "{cut.piece.mass_mg} {cut.piece.specimen}: {ids_of(cut.studies)}")

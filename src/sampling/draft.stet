@@ -6,6 +6,7 @@ import ./need { Need }
 import ./reasons { Reason }
 import ./round { Request }
 import ./sample { Sample }
+import ./waiting { Waiting }
 
 // A request that got fewer pieces than its count, or none, and why it got no more.
 pub data Shortfall { need: Need, reasons: List<Reason> }
@@ -23,9 +24,11 @@ pub data Draft {
 pub fn Draft.new(catalog: Catalog, label_prefix: Str, pieces: [Piece], ranked: [Request]) -> Draft {
   lending = leftovers.lend(pieces, ranked)
   var cuts = Cuts(catalog, label_prefix), shortfalls = List<Shortfall>()
-  for at, unserved in lending.unserved {
+  var waiting = Waiting(lending.unserved)
+  for unserved in lending.unserved {
     var need = unserved
-    cuts.serve(edit need, lending.unserved[at + 1..])
+    cuts.serve(edit need, waiting)
+    waiting.end_turn()
     if need.is_met() { continue }
     shortfalls.push(Shortfall { need, reasons: reasons.explain(need, pieces, cuts) })
     if need.has_too_few() { break }

@@ -7,6 +7,7 @@ import ./need { Need, times_missed }
 import ./rank_rules { could_make_way, is_ranked, serves_none_worse }
 import ./round { Request, turns_of }
 import ./sample { Sample, specimens_given, times_served }
+import ./waiting { Waiting, harm_to }
 
 pub data Lending {
   samples: List<Sample>,  // One for each leftover, even if no study gets it.
@@ -40,7 +41,7 @@ pub fn lend(pieces: [Piece], ranked: [Request]) -> Lending {
 
   var samples = pieces.map(piece => Sample(piece)), unserved = List<Need>()
   var search = Search(pieces.size, ranked)
-  needs = ranked.map(request => Need(request))
+  var waiting = Waiting(ranked.map(request => Need { request }))
   for at, request in ranked {
     // One pass is enough, since no move makes room for a request that found none.
     invariant every earlier in unserved { none_could_serve(samples, earlier) }
@@ -51,8 +52,7 @@ pub fn lend(pieces: [Piece], ranked: [Request]) -> Lending {
         and every earlier in unserved { earlier.request.rank <= ranked[at].rank }
     }
 
-    waiting = needs[at + 1..]
-    var need = needs[at]
+    var need = Need { request }
     choices = by_preference(samples, request, waiting)
     place(edit samples, edit need, choices)
 
@@ -64,6 +64,7 @@ pub fn lend(pieces: [Piece], ranked: [Request]) -> Lending {
     }
 
     if not need.is_met() { unserved.push(need) }
+    waiting.end_turn()
     prove every earlier in unserved {
       if serves_none_worse(samples, earlier.request.rank) { none_could_make_way(samples, earlier) }
     } by {
@@ -105,7 +106,7 @@ fn place(edit samples: List<Sample>, edit need: Need, choices: [Size]) {
 }
 
 // The positions of the leftovers that only their studies could keep from the request, best first.
-fn by_preference(samples: [Sample], request: Request, waiting: [Need]) -> List<Size> {
+fn by_preference(samples: [Sample], request: Request, waiting: Waiting) -> List<Size> {
   var found = List<((Int, Int, Int), Size)>()
   for at, leftover in samples {
     if request.needs_mg <= leftover.piece.mass_mg and request.can_use(leftover.piece) {
@@ -124,12 +125,10 @@ fn offer_to(need: Need, leftover: Sample) -> Sample? {
 // A piece that a waiting request may depend on goes last, and the better that request's rank, the
 // later. Otherwise the most treated one goes first, and then the lightest, to keep clean and large
 // ones for the future.
-fn worth(piece: Piece, waiting: [Need]) -> (Int, Int, Int) {
-  first_dependent = waiting.find_where(other => {
-    other.depends_on(piece.specimen)
-      and other.request.tolerates(piece.treatments)
-      and other.request.needs_mg <= piece.mass_mg
+fn worth(piece: Piece, waiting: Waiting) -> (Int, Int, Int) {
+  first_dependent = waiting.dependents_of(piece.specimen).first_where(other => {
+    other.request.tolerates(piece.treatments) and other.request.needs_mg <= piece.mass_mg
   })
 
-  (-(first_dependent else waiting.size), -piece.treatments.size, piece.mass_mg)
+  (harm_to(first_dependent?.turn), -piece.treatments.size, piece.mass_mg)
 }

@@ -58,9 +58,9 @@ fn Finding.has_somewhere_to_go(
 
 // What the study would still have if it left the leftover at `from`.
 fn need_after_leaving(samples: [Sample], from: Size, study: Request) -> Need {
-  if not study.is_series() { return Need(study) }
+  if not study.is_series() { return Need { request: study } }
   held = specimens_given(samples, study).filter(id => id != samples[from].piece.specimen)
-  Need(study, held)
+  Need { request: study, held }
 }
 
 // Lends one more piece, and returns its specimen. Returns none, and changes no leftover, if no
@@ -69,7 +69,7 @@ fn place_by_moving(
   edit samples: List<Sample>,
   need: Need,
   choices: [Size],
-  waiting: [Need],
+  waiting: Waiting,
   unserved: [Need],
   edit search: Search,
 ) -> Name? {
@@ -156,7 +156,7 @@ fn Search.try_move(
   from: Size,
   mover: Size,
   request: Request,
-  waiting: [Need],
+  waiting: Waiting,
   unserved: [Need],
 ) -> Move? {
   claim if result is some(move) {
@@ -185,7 +185,7 @@ fn Search.try_move(
 }
 
 // The position of the other leftover that the study prefers, and what that becomes with it.
-fn new_home(samples: [Sample], from: Size, study: Request, waiting: [Need]) -> (Size, Sample)? {
+fn new_home(samples: [Sample], from: Size, study: Request, waiting: Waiting) -> (Size, Sample)? {
   need = need_after_leaving(samples, from, study)
   for to in by_preference(samples, study, waiting) {
     if to != from and offer_to(need, samples[to]) is some(host) { return (to, host) }

@@ -38,9 +38,6 @@ pub fn Request.is_series(self) -> Bool { @count > 1 }
 // The fewest pieces that it may be granted.
 pub fn Request.fewest(self) -> Int { @at_least else @count }
 
-// It accepts more specimens than it wants.
-pub fn Request.has_choice(self) -> Bool { @count < Set.of(@accepts).size }
-
 // These specimens, in the order that the request lists them.
 pub fn Request.in_own_order(self, specimens: [Name]) -> List<Name> {
   Set.of(@accepts).keys().filter(id => specimens.has(id))
