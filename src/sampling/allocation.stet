@@ -1,11 +1,10 @@
-// Decides a round: which piece each request gets, if any.
+// Decides a round: which pieces each request gets, if any.
 import ./collection { Catalog, Collection, Mistake, Name, Piece, Specimen }
-import ./cut_rules { could_cut_for, keeps_reserve }
+import ./cut_rules { keeps_reserve }
 import ./cuts { Cuts }
-import ./draft { Draft, Shortfall }
-import ./leftovers { none_could_make_way, none_could_serve }
-import ./need { Need }
-import ./rank_rules { is_out_of_reach, portions }
+import ./draft { Draft, Shortfall, misses_no_cut, misses_no_leftover }
+import ./need { Need, are_within_counts }
+import ./rank_rules { is_ranked }
 import ./reasons { Reason, TooFew }
 import ./round { Request, Round, turns_of }
 import ./sample { Sample, specimens_given, times_served }
@@ -55,27 +54,33 @@ pub spec fn Allocation.has_cuts_from(self, collection: Collection) -> Bool {
   }
 }
 
+// Each request gets enough pieces, or else none and one refusal. Nobody else gets either.
 pub spec fn Allocation.answers(self, round: Round) -> Bool {
   every study: Request {
-    times_served(@leftovers, study)
-        + times_served(@cuts.samples, study)
-        + times_refused(@refused, study)
-      == round.requests.count_of(study)
-  }
-}
-
-pub spec fn Allocation.lends_by_rank(self) -> Bool {
-  every study: Request {
-    if times_served(@cuts.samples, study) + times_refused(@refused, study) > 0 {
-      none_could_make_way(@leftovers, Need { request: study })
+    pieces = times_served(@leftovers, study) + times_served(@cuts.samples, study)
+    refusals = times_refused(@refused, study)
+    if round.requests.has(study) {
+      (pieces == 0 and refusals == 1) or (pieces >= study.fewest() and refusals == 0)
+    } else {
+      pieces == 0 and refusals == 0
     }
   }
 }
 
-pub spec fn Allocation.cuts_by_rank(self, collection: Collection) -> Bool {
-  every refusal in @refused {
-    is_out_of_reach(refusal.request, portions(@cuts.samples), collection.specimens)
+pub spec fn is_withdrawal(study: Request, reasons: [Reason]) -> Bool {
+  study.count > 1 and reasons.first() is some(:too_few_specimens(_))
+}
+
+pub spec fn withdraws(refused: [Refused], study: Request) -> Bool {
+  any refusal in refused {
+    refusal.request == study and is_withdrawal(study, refusal.reasons)
   }
+}
+
+// A withdrawn series is judged by the draft that it was withdrawn from, in `Draft.new`.
+pub spec fn Allocation.is_fair_to(self, study: Request) -> Bool {
+  withdraws(@refused, study)
+    or (misses_no_leftover(study, @leftovers) and misses_no_cut(study, @leftovers, @cuts))
 }
 
 // A series that ends with too few pieces is withdrawn, and the round is drafted afresh without it.
@@ -87,31 +92,16 @@ pub fn allocate(collection: Collection, round: Round) -> Allocation {
     every specimen in collection.specimens { keeps_reserve(result.cuts.samples, specimen) }
   }
 
-  // Nothing is cut for a study that a leftover could have served.
-  claim if succeeds {
-    every study: Request {
-      if times_served(result.cuts.samples, study) > 0 {
-        none_could_serve(result.leftovers, Need { request: study })
-      }
-    }
-  }
-
-  // Every request gets exactly one answer.
+  // Every request gets exactly one answer, no more than its count, and no specimen twice.
   claim if succeeds { result.answers(round) }
+  claim if succeeds { are_within_counts(result.leftovers, result.cuts.samples) }
 
-  // Nobody is refused who could have had a leftover, a cut of their own or a share of a larger one.
+  // Nothing is cut for a study that a leftover could have served. Nobody is refused or left short
+  // who could have had a leftover, a cut of their own or a share of a larger one, or for lack of
+  // what goes to a worse rank.
   claim if succeeds {
-    every refusal in result.refused {
-      none_could_serve(result.leftovers, Need { request: refusal.request })
-        and every specimen in collection.specimens {
-          not could_cut_for(result.cuts.samples, specimen, refusal.request)
-        }
-    }
+    every study in round.requests { result.is_fair_to(study) }
   }
-
-  // Nobody misses a leftover, or is refused, for lack of what goes to a worse rank.
-  claim if succeeds { result.lends_by_rank() }
-  claim if succeeds { result.cuts_by_rank(collection) }
 
   // A Sample's own claims rest on what its piece is said to be, so the pieces match the records.
   claim if succeeds { result.has_leftovers_of(collection) }
@@ -124,32 +114,88 @@ pub fn allocate(collection: Collection, round: Round) -> Allocation {
   catalog = checked_catalog(collection, round)
   pieces = collection.leftovers.map(leftover => catalog.with_all_treatments(leftover))
   var ranked = round.ranked(), withdrawn = List<Refused>()
-  turns = turns_of(ranked)
-  var draft = Draft(catalog, round.label_prefix(), pieces, ranked)
-  while draft.shortfalls.first_where(short => short.need.has_too_few()) is some(short) {
+  loop {
+    invariant is_ranked(ranked) and ranked.all_distinct(request => request.id)
+    invariant are_parted(round.requests, ranked, withdrawn)
+
+    draft = Draft(catalog, round.label_prefix(), pieces, ranked)
+    proof draft.cuts.labels_differ()
+    short = draft.shortfalls.first_where(each => each.need.has_too_few())
+      else return settle(draft, round, ranked, withdrawn)
+
     withdrawn.push(withdrawal(short))
     ranked.retain(request => request != short.need.request)
-    draft = Draft(catalog, round.label_prefix(), pieces, ranked)
+  }
+}
+
+// Each request is either still ranked, or has been withdrawn once.
+spec fn are_parted(requests: [Request], ranked: [Request], withdrawn: [Refused]) -> Bool {
+  (every refusal in withdrawn { is_withdrawal(refusal.request, refusal.reasons) })
+    and every study: Request {
+      times_refused(withdrawn, study) + (if ranked.has(study) { 1 } else { 0 })
+        == (if requests.has(study) { 1 } else { 0 })
+    }
+}
+
+spec fn got_nothing(shortfalls: [Shortfall], study: Request) -> Int {
+  shortfalls.count(short => short.need.request == study and short.need.held.size == 0)
+}
+
+// Makes the answers from a draft of the `ranked` requests, in which no series has too few.
+fn settle(take draft: Draft, round: Round, ranked: [Request], withdrawn: [Refused]) -> Allocation {
+  proved require are_parted(round.requests, ranked, withdrawn)
+  proved require draft.is_true_to(ranked), draft.covers(ranked)
+  proved require every study in ranked { misses_no_leftover(study, draft.leftovers) }
+  proved require every short in draft.shortfalls {
+    not short.need.has_too_few() and misses_no_cut(short.need.request, draft.leftovers, draft.cuts)
   }
 
-  series = ranked.filter_map(request => granted_series(request, draft))
-  var refused = withdrawn + draft.shortfalls.filter_map(short => refusal(short))
-  refused.sort_by(each => turns.get(each.request.id) else panic("it had a turn"))
+  claim identical(result.leftovers, (old draft).leftovers)
+    and identical(result.cuts, (old draft).cuts)
+  claim result.answers(round) and every study in round.requests { result.is_fair_to(study) }
 
-  proof draft.cuts.labels_differ()
+  series = ranked.filter_map(request => granted_series(request, draft))
+  turns = turns_of(round.ranked())
+  var refused = withdrawn + refusals_in(draft)
+  refused.sort_by(each => turns.get(each.request.id) else panic("it had a turn"))
+  prove every study: Request {
+    times_refused(refused, study)
+      == times_refused(withdrawn, study) + got_nothing(draft.shortfalls, study)
+  }
+
+  prove every study: Request { got_nothing(draft.shortfalls, study) <= 1 }
+  prove every study: Request {
+    got_nothing(draft.shortfalls, study)
+      == (if ranked.has(study) and draft.times_served(study) == 0 { 1 } else { 0 })
+  }
+
+  prove every study: Request {
+    if times_refused(withdrawn, study) > 0 { withdraws(withdrawn, study) }
+  }
+
+  prove every refusal in withdrawn { refused.has(refusal) }
+  prove every study in round.requests { ranked.has(study) or withdraws(refused, study) }
+  prove every study in ranked { misses_no_cut(study, draft.leftovers, draft.cuts) }
   Allocation { leftovers: draft.leftovers, cuts: draft.cuts, series, refused }
 }
 
 fn withdrawal(short: Shortfall) -> Refused {
+  claim result.request == short.need.request
+  claim if short.need.has_too_few() { is_withdrawal(result.request, result.reasons) }
+
   Need { request, held } = short.need
   too_few = TooFew { at_least: request.fewest(), specimens: request.in_own_order(held) }
   Refused { request, reasons: [Reason.too_few_specimens(too_few)] + short.reasons }
 }
 
-// Returns none if the request got something.
-fn refusal(short: Shortfall) -> Refused? {
-  if not short.need.held.is_empty() { return none }
-  Refused { request: short.need.request, reasons: short.reasons }
+fn refusals_in(draft: Draft) -> List<Refused> {
+  claim every study: Request {
+    times_refused(result, study) == got_nothing(draft.shortfalls, study)
+  }
+
+  draft.shortfalls
+    .filter(short => short.need.held.is_empty())
+    .map(short => Refused { request: short.need.request, reasons: short.reasons })
 }
 
 // Returns none if the request isn't a series, or got nothing.

@@ -3,9 +3,9 @@ import ./chain_rules
 import ./collection { Catalog, Milligrams, Name, Piece, Specimen }
 import ./cut_rules { could_cut_for, could_join, keeps_reserve, taken_from }
 import ./need { Need }
-import ./rank_rules { has_room, makes_no_room_above, portions, serves_none_worse }
+import ./rank_rules { has_room, is_out_of_reach, makes_no_room_above, portions, serves_none_worse }
 import ./round { Rank, Request }
-import ./sample { Sample, suits, times_served }
+import ./sample { Sample, adds_piece, suits }
 import ./waiting { Waiting, harm_to }
 
 pub type Cuts {
@@ -26,24 +26,43 @@ pub spec fn Cuts.cannot_cut_for(self, need: Need) -> Bool {
   }
 }
 
-// The same, even if the cuts only served the studies down to this rank.
-pub spec fn Cuts.is_full_at(self, rank: Rank, need: Need) -> Bool {
-  every id, specimen in @catalog.specimens {
-    need.held.has(id) or not has_room(portions(@samples), rank, specimen, need.request)
+// The same, even with worse ranks struck out of the cuts.
+pub spec fn Cuts.is_full_for(self, need: Need) -> Bool {
+  @cannot_cut_for(need) and every id, specimen in @catalog.specimens {
+    need.held.has(id) or is_out_of_reach(specimen, need.request, portions(@samples))
   }
 }
 
-pub proof fn Cuts.is_full_for_later_ranks(self) {
-  claim every need: Need {
+pub proof fn Cuts.is_full_at_own_turn(self, need: Need) {
+  require serves_none_worse(@samples, need.request.rank)
+  claim if @cannot_cut_for(need) { @is_full_for(need) }
+
+  prove every _, specimen in @catalog.specimens {
     every rank: Rank {
-      if serves_none_worse(@samples, rank) and @cannot_cut_for(need) { @is_full_at(rank, need) }
+      if rank >= need.request.rank and has_room(portions(@samples), rank, specimen, need.request) {
+        could_cut_for(@samples, specimen, need.request)
+      }
     }
   } by {
-    prove every id, specimen in @catalog.specimens {
-      need.held.has(id) or not has_room(portions(@samples), rank, specimen, need.request)
-    } by {
-      rank_rules.nobody_to_strike_out(@samples, rank, specimen, need.request)
+    rank_rules.nobody_to_strike_out(@samples, rank, specimen, need.request)
+  }
+}
+
+// Ranks above the request's have it struck out, and the others have nobody to strike out.
+pub proof fn Cuts.stays_full(self, earlier: Cuts, request: Request, need: Need) {
+  require @grew_for(request, earlier), serves_none_worse(@samples, request.rank)
+  require earlier.is_full_for(need)
+  claim @is_full_for(need)
+
+  prove @cannot_cut_for(need)
+  prove every _, specimen in @catalog.specimens {
+    every rank: Rank {
+      if rank >= request.rank and has_room(portions(@samples), rank, specimen, need.request) {
+        could_cut_for(@samples, specimen, need.request)
+      }
     }
+  } by {
+    rank_rules.nobody_to_strike_out(@samples, rank, specimen, need.request)
   }
 }
 
@@ -101,49 +120,80 @@ pub fn Cuts.spare_mg(self, id: Name) -> Milligrams {
   max(0, @remaining_mg(id) - @catalog.specimen(id).reserve_mg)
 }
 
+// The later cuts make no room for anyone, and none for a better rank if the request is struck out.
+pub spec fn Cuts.grew_for(self, request: Request, earlier: Cuts) -> Bool {
+  identical(@catalog, earlier.catalog)
+    and @label_prefix == earlier.label_prefix
+    and (every specimen: Specimen {
+      every study: Request {
+        if could_cut_for(@samples, specimen, study) {
+          could_cut_for(earlier.samples, specimen, study)
+        }
+      }
+    })
+    and (if serves_none_worse(earlier.samples, request.rank) {
+      serves_none_worse(@samples, request.rank)
+    })
+    and makes_no_room_above(request.rank, earlier.samples, @samples)
+}
+
 // Provides pieces until the need is met, or no specimen that it lacks can provide for it.
 pub fn Cuts.serve(edit self, edit need: Need, waiting: Waiting) {
-  claim identical(@catalog, old @catalog) and @label_prefix == old @label_prefix
+  claim @grew_for(need.request, old self) and need.gained(old need, old @samples, @samples)
   claim need.is_met() or @cannot_cut_for(need)
-  claim every other: Need {
-    if (old self).cannot_cut_for(other) { @cannot_cut_for(other) }
-  }
-
-  claim every study: Request {
-    times_served(@samples, study) - times_served(old @samples, study)
-      == if study == need.request { need.held.size - (old need).held.size } else { 0 }
-  }
-
-  claim if serves_none_worse(old @samples, need.request.rank) {
-    serves_none_worse(@samples, need.request.rank)
-  }
-
-  claim makes_no_room_above(need.request.rank, old @samples, @samples)
 
   // A cut changes nothing on other specimens, so the offers are gathered and compared just once.
-  for offer in take best_first(@offers(need), waiting) {
+  offers = @offers(need)
+  order = best_first(offers, waiting)
+  for tried, at in order {
+    invariant @grew_for(need.request, old self) and need.gained(old need, old @samples, @samples)
+    invariant every other in offers {
+      need.held.has(other.sample.piece.specimen) or @is_sound(other, need.request)
+    }
+
+    invariant every index, other in offers {
+      order[tried..].has(index) or need.held.has(other.sample.piece.specimen)
+    }
+
     if need.is_met() { break }
-    if not need.lacks(offer.sample.piece.specimen) { continue }
-    need.held.push(offer.sample.piece.specimen)
-    @accept(offer)
+    specimen = offers[at].sample.piece.specimen
+    if not need.lacks(specimen) { continue }
+    need.held.push(specimen)
+    @accept(offers[at], need.request)
   }
 }
 
-fn Cuts.accept(edit self, take offer: Offer) {
+fn Cuts.accept(edit self, offer: Offer, request: Request) {
+  proved require @is_sound(offer, request)
+
+  spec specimen = offer.sample.piece.specimen
+  claim @grew_for(request, old self) and adds_piece(old @samples, @samples, request, specimen)
+  claim every other: Offer {
+    if other.sample.piece.specimen != specimen and (old self).is_sound(other, request) {
+      @is_sound(other, request)
+    }
+  }
+
   if offer.replaces is some(at) {
-    @samples[at] = take offer.sample
+    proof cut_rules.enlarging_makes_no_room(@samples, at, offer.sample, request)
+    proof rank_rules.worse_sharer_is_ignored(@samples, at, offer.sample, request)
+    @samples[at] = offer.sample
   } else {
-    @samples.push((take offer.sample).labeled("{@label_prefix}{@samples.size + 1}"))
+    cut = offer.sample.labeled("{@label_prefix}{@samples.size + 1}")
+    proof cut_rules.cutting_makes_no_room(@samples, cut)
+    proof rank_rules.worse_cut_is_ignored(@samples, cut, request)
+    @samples.push(cut)
   }
 }
 
-fn best_first(take offers: List<Offer>, waiting: Waiting) -> List<Offer> {
-  var judged = List<((Int, Int, Bool, Int), Offer)>()
-  for offer in take offers { judged.push((drawbacks(offer, waiting), offer)) }
-  judged.sort_by(((key, _)) => key)
-  var sorted = List<Offer>()
-  for (_, offer) in take judged { sorted.push(offer) }
-  sorted
+// Each offer is judged once, where a sort would judge it at each comparison.
+fn best_first(offers: [Offer], waiting: Waiting) -> List<Size> {
+  claim every at in 0..offers.size { result.has(at) }
+
+  List
+    .filled_by(offers.size, at => (drawbacks(offers[at], waiting), Size(at)))
+    .sorted()
+    .map(((_, at)) => at)
 }
 
 // The offer that crowds out nobody wins, or else the one that reaches furthest down the ranks
@@ -169,15 +219,24 @@ fn first_crowded_out(offer: Offer, waiting: Waiting) -> Size? {
   none
 }
 
+spec fn has_offer_from(offers: [Offer], id: Name) -> Bool {
+  any offer in offers { offer.sample.piece.specimen == id }
+}
+
 fn Cuts.offers(self, need: Need) -> List<Offer> {
   claim every offer in result { @is_sound(offer, need.request) }
-  claim result.size > 0 or @cannot_cut_for(need)
+  claim every id, specimen in @catalog.specimens {
+    need.held.has(id)
+      or has_offer_from(result, id)
+      or not could_cut_for(@samples, specimen, need.request)
+  }
 
   request = need.request
   var offers = List<Offer>()
   for at, id in request.accepts {
-    invariant offers.size > 0 or every tried in request.accepts[..at] {
+    invariant every tried in request.accepts[..at] {
       need.held.has(tried)
+        or has_offer_from(offers, tried)
         or (@catalog.specimens.get(tried) is some(specimen)
           and not could_cut_for(@samples, specimen, request))
     }
@@ -189,7 +248,10 @@ fn Cuts.offers(self, need: Need) -> List<Offer> {
 }
 
 fn Cuts.offers_from(self, id: Name, request: Request) -> List<Offer> {
-  claim every offer in result { @is_sound(offer, request) }
+  claim every offer in result {
+    @is_sound(offer, request) and offer.sample.piece.specimen == id
+  }
+
   claim result.size > 0 or not could_cut_for(@samples, @catalog.specimen(id), request)
 
   spare_mg = @spare_mg(id)

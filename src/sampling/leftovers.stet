@@ -3,10 +3,10 @@ part moves
 
 import ./chain
 import ./collection { Name, Piece }
-import ./need { Need, times_missed }
+import ./need { Need, are_within_counts }
 import ./rank_rules { could_make_way, is_ranked, serves_none_worse }
 import ./round { Request, turns_of }
-import ./sample { Sample, specimens_given, times_served }
+import ./sample { Sample, adds_piece, specimens_given, times_given, times_served }
 import ./waiting { Waiting, harm_to }
 
 pub data Lending {
@@ -26,89 +26,173 @@ pub spec fn none_could_make_way(samples: [Sample], need: Need) -> Bool {
   }
 }
 
-pub fn lend(pieces: [Piece], ranked: [Request]) -> Lending {
-  claim result.samples.map(leftover => leftover.piece) == pieces
-  claim every need in result.unserved { none_could_serve(result.samples, need) }
-  claim every study: Request {
-    times_served(result.samples, study) + times_missed(result.unserved, study)
-      == ranked.sum(request => if request == study { request.count } else { 0 })
-  }
+// The request is short, and no leftover of another specimen could serve it, even if worse ranks
+// made way.
+pub spec fn is_stuck(need: Need, samples: [Sample]) -> Bool {
+  not need.is_met()
+    and need.is_true_of(samples, [])
+    and none_could_serve(samples, need)
+    and none_could_make_way(samples, need)
+}
 
-  claim if is_ranked(ranked) {
-    is_ranked(result.unserved.map(need => need.request))
-      and every need in result.unserved { none_could_make_way(result.samples, need) }
+// What holds all through a request's turn.
+spec fn is_turn_of(need: Need, samples: [Sample]) -> Bool {
+  are_within_counts(samples, [])
+    and need.is_true_of(samples, [])
+    and serves_none_worse(samples, need.request.rank)
+}
+
+spec fn stays_stuck(earlier: Need, request: Request, before: [Sample], after: [Sample]) -> Bool {
+  if earlier.request != request and is_stuck(earlier, before) { is_stuck(earlier, after) }
+}
+
+// The pieces are the same, and every other study has as many of them as it had.
+spec fn lends_only_to(request: Request, before: [Sample], after: [Sample]) -> Bool {
+  after.map(leftover => leftover.piece) == before.map(leftover => leftover.piece)
+    and every study: Request {
+      study == request or times_served(after, study) == times_served(before, study)
+    }
+}
+
+// Each request has its count or is among the unserved, and nobody else has anything.
+pub spec fn accounts_for(ranked: [Request], samples: [Sample], unserved: [Need]) -> Bool {
+  (every need in unserved { ranked.has(need.request) })
+    and (every study in ranked {
+      times_served(samples, study) == study.count or any need in unserved { need.request == study }
+    })
+    and every study: Request { ranked.has(study) or times_served(samples, study) == 0 }
+}
+
+// No request is listed twice, or after a worse rank.
+pub spec fn are_in_turn(needs: [Need]) -> Bool {
+  every later in 0..needs.size {
+    every earlier in 0..later {
+      needs[earlier].request != needs[later].request
+        and needs[earlier].request.rank <= needs[later].request.rank
+    }
   }
+}
+
+pub fn lend(pieces: [Piece], ranked: [Request]) -> Lending {
+  proved require is_ranked(ranked), ranked.all_distinct(request => request.id)
+  claim result.samples.map(leftover => leftover.piece) == pieces
+  claim are_within_counts(result.samples, [])
+  claim accounts_for(ranked, result.samples, result.unserved) and are_in_turn(result.unserved)
+  claim every need in result.unserved { is_stuck(need, result.samples) }
 
   var samples = pieces.map(piece => Sample(piece)), unserved = List<Need>()
   var search = Search(pieces.size, ranked)
   var waiting = Waiting(ranked.map(request => Need { request }))
   for at, request in ranked {
+    invariant samples.map(leftover => leftover.piece) == pieces and are_within_counts(samples, [])
+    invariant accounts_for(ranked[..at], samples, unserved) and are_in_turn(unserved)
+
     // One pass is enough, since no move makes room for a request that found none.
-    invariant every earlier in unserved { none_could_serve(samples, earlier) }
+    invariant every earlier in unserved { is_stuck(earlier, samples) }
 
     // At a request's turn, no worse rank has been given anything.
-    invariant if is_ranked(ranked) and at < ranked.size {
-      serves_none_worse(samples, ranked[at].rank)
-        and every earlier in unserved { earlier.request.rank <= ranked[at].rank }
-    }
+    invariant if at < ranked.size { serves_none_worse(samples, ranked[at].rank) }
 
-    var need = Need { request }
-    choices = by_preference(samples, request, waiting)
-    place(edit samples, edit need, choices)
-
-    // A move frees only a specimen that the request then has, so `place` would find nothing more.
-    while not need.is_met() {
-      freed =
-        place_by_moving(edit samples, need, choices, waiting, unserved, edit search) else break
-      need.held.push(freed)
-    }
-
+    prove not ranked[..at].has(request)
+    need = take_turn(edit samples, request, waiting, unserved, edit search)
     if not need.is_met() { unserved.push(need) }
     waiting.end_turn()
-    prove every earlier in unserved {
-      if serves_none_worse(samples, earlier.request.rank) { none_could_make_way(samples, earlier) }
-    } by {
-      rank_rules.nobody_to_make_way(samples, earlier.request)
-    }
   }
 
   Lending { samples, unserved }
 }
 
+// Lends the request all the pieces that it can get, and returns what it then has.
+fn take_turn(
+  edit samples: List<Sample>,
+  request: Request,
+  waiting: Waiting,
+  unserved: [Need],
+  edit search: Search,
+) -> Need {
+  proved require is_turn_of(Need { request }, samples)
+  claim result.request == request and is_turn_of(result, samples)
+  claim lends_only_to(request, old samples, samples)
+  claim every earlier in unserved { stays_stuck(earlier, request, old samples, samples) }
+  claim result.is_met() or is_stuck(result, samples)
+
+  var need = Need { request }
+  choices = by_preference(samples, request, waiting)
+  place(edit samples, edit need, choices)
+
+  // A move frees only a specimen that the request then has, so `place` would find nothing more.
+  while not need.is_met() {
+    invariant need.request == request and is_turn_of(need, samples)
+    invariant lends_only_to(request, old samples, samples)
+    invariant every earlier in unserved { stays_stuck(earlier, request, old samples, samples) }
+    invariant need.is_met() or none_could_serve(samples, need)
+
+    if not place_by_moving(edit samples, edit need, choices, waiting, unserved, edit search) {
+      break
+    }
+  }
+
+  proof rank_rules.nobody_to_make_way(samples, request)
+  need
+}
+
 // Lends pieces until the need is met, or none of the leftovers at these positions suits it.
 fn place(edit samples: List<Sample>, edit need: Need, choices: [Size]) {
-  claim samples.map(leftover => leftover.piece) == (old samples).map(leftover => leftover.piece)
+  proved require is_turn_of(need, samples)
+  proved require every at, leftover in samples {
+    choices.has(at) or not leftover.could_serve(need.request)
+  }
+
+  claim need.request == (old need).request and is_turn_of(need, samples)
+  claim lends_only_to(need.request, old samples, samples)
+  claim every earlier: Need { stays_stuck(earlier, need.request, old samples, samples) }
   claim need.is_met() or none_could_serve(samples, need)
-  claim every other: Need {
-    if none_could_serve(old samples, other) { none_could_serve(samples, other) }
-  }
 
-  claim every study: Request {
-    times_served(samples, study) - times_served(old samples, study)
-      == if study == need.request { need.held.size - (old need).held.size } else { 0 }
-  }
+  for tried, at in choices {
+    invariant need.request == (old need).request and is_turn_of(need, samples)
+    invariant lends_only_to(need.request, old samples, samples)
+    invariant every earlier: Need { stays_stuck(earlier, need.request, old samples, samples) }
+    invariant every other, leftover in samples {
+      choices[tried..].has(other)
+        or need.held.has(leftover.piece.specimen)
+        or not leftover.could_serve(need.request)
+    }
 
-  claim if serves_none_worse(old samples, need.request.rank) {
-    serves_none_worse(samples, need.request.rank)
-  }
-
-  claim every other: Need {
-    if none_could_make_way(old samples, other) { none_could_make_way(samples, other) }
-  }
-
-  for at in choices {
     if need.is_met() { break }
     fuller = offer_to(need, samples[at]) else continue
-    proof rank_rules.borrower_makes_no_way(samples[at], fuller, need.request)
+    proof lending_keeps_the_turn(samples, at, fuller, need)
     samples[at] = fuller
     need.held.push(samples[at].piece.specimen)
   }
 }
 
+proof fn lending_keeps_the_turn(samples: [Sample], at: Size, fuller: Sample, need: Need) {
+  require is_turn_of(need, samples), not need.is_met()
+  require at < samples.size,
+    fuller.extends(samples[at], need.request),
+    need.lacks(fuller.piece.specimen)
+
+  spec after = samples.with_item_at(at, fuller)
+  claim lends_only_to(need.request, samples, after)
+  claim every earlier: Need { stays_stuck(earlier, need.request, samples, after) }
+  claim every next: Need {
+    if next.follows(need, fuller.piece.specimen) { is_turn_of(next, after) }
+  }
+
+  rank_rules.borrower_makes_no_way(samples[at], fuller, need.request)
+  prove adds_piece(samples, after, need.request, fuller.piece.specimen)
+}
+
 // The positions of the leftovers that only their studies could keep from the request, best first.
 fn by_preference(samples: [Sample], request: Request, waiting: Waiting) -> List<Size> {
+  claim every at, leftover in samples { result.has(at) or not leftover.could_serve(request) }
+
   var found = List<((Int, Int, Int), Size)>()
   for at, leftover in samples {
+    invariant every tried in 0..at {
+      not samples[tried].could_serve(request) or any (_, position) in found { position == tried }
+    }
+
     if request.needs_mg <= leftover.piece.mass_mg and request.can_use(leftover.piece) {
       found.push((worth(leftover.piece, waiting), at))
     }

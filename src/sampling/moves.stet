@@ -6,6 +6,7 @@ part of leftovers
 data Move { from: Size, freed: Sample, to: Size, host: Sample }
 
 // The study at `mover` goes to another leftover, the request takes its place, and the rest stay.
+// It doesn't go to a specimen of which it has another piece.
 spec fn Move.is_sound(self, samples: [Sample], mover: Size, request: Request) -> Bool {
   @from < samples.size
     and @to < samples.size
@@ -14,6 +15,8 @@ spec fn Move.is_sound(self, samples: [Sample], mover: Size, request: Request) ->
     and @host.extends(samples[@to], samples[@from].studies[mover])
     and @freed.piece == samples[@from].piece
     and is_permutation(@freed.studies, samples[@from].studies.without(mover) + [request])
+    and (@host.piece.specimen == @freed.piece.specimen
+      or times_given(samples, samples[@from].studies[mover], @host.piece.specimen) == 0)
 }
 
 // What the search for moves keeps from one request to the next. Studies are known by their ids.
@@ -63,56 +66,43 @@ fn need_after_leaving(samples: [Sample], from: Size, study: Request) -> Need {
   Need { request: study, held }
 }
 
-// Lends one more piece, and returns its specimen. Returns none, and changes no leftover, if no
-// single move will do.
+// Lends one more piece. Returns false, and changes no leftover, if no single move will do.
 fn place_by_moving(
   edit samples: List<Sample>,
-  need: Need,
+  edit need: Need,
   choices: [Size],
   waiting: Waiting,
   unserved: [Need],
   edit search: Search,
-) -> Name? {
-  claim result is not none or identical(samples, old samples)
-  claim samples.map(leftover => leftover.piece) == (old samples).map(leftover => leftover.piece)
+) -> Bool {
+  proved require is_turn_of(need, samples), not need.is_met(), none_could_serve(samples, need)
+  claim result or identical(samples, old samples)
+  claim need.request == (old need).request and none_could_serve(samples, need)
 
   // No study loses its leftover.
-  claim every study: Request {
-    times_served(samples, study)
-      == times_served(old samples, study)
-        + (if result is not none and study == need.request { 1 } else { 0 })
-  }
+  claim lends_only_to(need.request, old samples, samples)
+  claim need.held.size == (old need).held.size + (if result { 1 } else { 0 })
 
-  claim if serves_none_worse(old samples, need.request.rank) {
-    serves_none_worse(samples, need.request.rank)
-  }
+  // Nobody gets two pieces of one specimen.
+  claim is_turn_of(need, samples)
 
   // Nothing is freed that an earlier request should have had.
-  claim every earlier in unserved {
-    if none_could_serve(old samples, earlier) { none_could_serve(samples, earlier) }
-  }
+  claim every earlier in unserved { stays_stuck(earlier, need.request, old samples, samples) }
 
-  claim every earlier in unserved {
-    if none_could_make_way(old samples, earlier) { none_could_make_way(samples, earlier) }
-  }
-
-  request = need.request
   for from in choices {
     if not need.lacks(samples[from].piece.specimen) { continue }
-    for mover in search.worst_first(samples[from], might_make_room(samples[from], request)) {
-      move = search.try_move(samples, from, mover, request, waiting, unserved) else continue
-      spec moved = samples[from].studies[mover]
-      proof everyone_keeps_a_leftover(samples, move, mover, request)
-      proof rank_rules.borrower_makes_no_way(samples[move.to], move.host, moved)
-      proof rank_rules.serving_is_making_way(move.freed)
+    for mover in search.worst_first(samples[from], might_make_room(samples[from], need.request)) {
+      move = search.try_move(samples, from, mover, need.request, waiting, unserved) else continue
+      proof moving_keeps_the_turn(samples, move, mover, need, unserved)
       search.note_move(from, samples[from].studies[mover])
+      need.held.push(move.freed.piece.specimen)
       samples[move.from] = move.freed
       samples[move.to] = move.host
-      return samples[from].piece.specimen
+      return true
     }
   }
 
-  none
+  false
 }
 
 // A series may have left a specimen that its other pieces were kept from, so those start afresh.
@@ -159,6 +149,7 @@ fn Search.try_move(
   waiting: Waiting,
   unserved: [Need],
 ) -> Move? {
+  proved require are_within_counts(samples, [])
   claim if result is some(move) {
     move.from == from
       and move.is_sound(samples, mover, request)
@@ -186,6 +177,18 @@ fn Search.try_move(
 
 // The position of the other leftover that the study prefers, and what that becomes with it.
 fn new_home(samples: [Sample], from: Size, study: Request, waiting: Waiting) -> (Size, Sample)? {
+  proved require are_within_counts(samples, []),
+    from < samples.size,
+    samples[from].studies.has(study)
+  claim if result is some((to, host)) {
+    to < samples.size
+      and to != from
+      and host.extends(samples[to], study)
+      and (host.piece.specimen == samples[from].piece.specimen
+        or times_given(samples, study, host.piece.specimen) == 0)
+  }
+
+  proof one_piece_is_of_one_specimen(samples, from, study)
   need = need_after_leaving(samples, from, study)
   for to in by_preference(samples, study, waiting) {
     if to != from and offer_to(need, samples[to]) is some(host) { return (to, host) }
@@ -214,12 +217,96 @@ fn is_owed(leftover: Sample, unserved: [Need]) -> Bool {
   false
 }
 
+proof fn one_piece_is_of_one_specimen(samples: [Sample], from: Size, study: Request) {
+  require from < samples.size, samples[from].studies.has(study)
+  claim every id: Name {
+    if times_served(samples, study) <= 1 and id != samples[from].piece.specimen {
+      times_given(samples, study, id) == 0
+    }
+  } by {
+    prove times_given(samples.without(from), study, id)
+      <= times_served(samples.without(from), study)
+  }
+}
+
+spec fn Move.applied_to(self, samples: [Sample]) -> [Sample] {
+  require @from < samples.size, @to < samples.size
+
+  samples.with_item_at(@from, @freed).with_item_at(@to, @host)
+}
+
 proof fn everyone_keeps_a_leftover(samples: [Sample], move: Move, mover: Size, request: Request) {
   require move.is_sound(samples, mover, request)
 
-  spec after = samples.with_item_at(move.from, move.freed).with_item_at(move.to, move.host)
+  spec after = move.applied_to(samples)
+  spec moved = samples[move.from].studies[mover]
   claim every study: Request {
     times_served(after, study)
       == times_served(samples, study) + (if study == request { 1 } else { 0 })
   }
+
+  claim every study: Request {
+    every id: Name {
+      times_given(after, study, id)
+        == times_given(samples, study, id)
+          + (if study == request and id == move.freed.piece.specimen { 1 } else { 0 })
+          - (if study == moved and id == move.freed.piece.specimen { 1 } else { 0 })
+          + (if study == moved and id == move.host.piece.specimen { 1 } else { 0 })
+    }
+  }
+}
+
+proof fn moving_keeps_the_turn(
+  samples: [Sample],
+  move: Move,
+  mover: Size,
+  need: Need,
+  unserved: [Need],
+) {
+  require is_turn_of(need, samples), not need.is_met(), none_could_serve(samples, need)
+  require move.is_sound(samples, mover, need.request), need.lacks(move.freed.piece.specimen)
+  require every earlier in unserved { not is_owed_to(earlier, move.freed) }
+
+  spec after = move.applied_to(samples)
+  claim lends_only_to(need.request, samples, after)
+  claim every earlier in unserved { stays_stuck(earlier, need.request, samples, after) }
+  claim every next: Need {
+    if next.follows(need, move.freed.piece.specimen) {
+      is_turn_of(next, after) and none_could_serve(after, next)
+    }
+  }
+
+  moved = samples[move.from].studies[mover]
+  everyone_keeps_a_leftover(samples, move, mover, need.request)
+  prove times_given(samples, moved, move.freed.piece.specimen) > 0
+  prove moved != need.request
+  prove are_within_counts(after, [])
+  prove serves_none_worse(after, need.request.rank)
+  prove every earlier in unserved {
+    if earlier.request != need.request and is_stuck(earlier, samples) { is_stuck(earlier, after) }
+  } by {
+    stuck_stays_stuck(samples, move, mover, need.request, earlier)
+  }
+}
+
+// If it's the one that moves, it stays on its specimen, as no other had room for it.
+proof fn stuck_stays_stuck(
+  samples: [Sample],
+  move: Move,
+  mover: Size,
+  request: Request,
+  earlier: Need,
+) {
+  require move.is_sound(samples, mover, request), earlier.request != request
+  require is_stuck(earlier, samples), not is_owed_to(earlier, move.freed)
+  claim is_stuck(earlier, move.applied_to(samples))
+
+  moved = samples[move.from].studies[mover]
+  everyone_keeps_a_leftover(samples, move, mover, request)
+  rank_rules.borrower_makes_no_way(samples[move.to], move.host, moved)
+  rank_rules.serving_is_making_way(move.freed)
+  prove samples[move.to].could_serve(moved)
+  prove if earlier.request == moved { earlier.held.has(move.host.piece.specimen) }
+  prove if earlier.request == moved { earlier.held.count_of(move.host.piece.specimen) > 0 }
+  prove earlier.request != moved or move.host.piece.specimen == move.freed.piece.specimen
 }

@@ -2,15 +2,16 @@
 part plan_rules, plan_proofs
 
 import json { Json }
-import ./allocation { Allocation, Refused, allocate, times_refused }
+import ./allocation { Allocation, Refused, allocate, is_withdrawal, times_refused, withdraws }
 import ./chain_rules { can_share, consumed, is_chain, spoils }
 import ./collection { Collection, Milligrams, Name, Piece, Specimen, add_treatments }
 import ./cut_rules { taken_from }
 import ./cuts { Cuts }
+import ./need { are_within_counts }
 import ./rank_rules { Portion, down_to, is_out_of_reach, portions }
 import ./reasons { Reason }
 import ./round { Request, Round }
-import ./sample { Sample, suits, times_served }
+import ./sample { Sample, suits, times_given, times_served }
 
 pub data Plan {
   cutting: List<CuttingInstruction>,
@@ -79,13 +80,15 @@ pub fn Plan.new(collection: Collection, round: Round) -> Plan {
     every order in result.handovers { order.is_true_to(round) and order.is_safe(collection, round) }
   }
 
-  // Every request is granted once or refused once.
+  // Every request gets from `at_least` to `count` pieces, never two of one specimen, or else gets
+  // none and is refused once.
   claim if succeeds { result.answers(round) }
 
   // A suitable leftover is used before a cut or a refusal, and goes to the better rank.
   claim if succeeds { result.uses_leftovers_first(collection, round) }
 
-  // Nobody is refused while there's material for them, counting what's cut for worse ranks.
+  // Nobody is refused or left short while there's material for them, counting what's cut for worse
+  // ranks.
   claim if succeeds { result.refuses_only_for_lack(collection, round) }
 
   // No cut is heavier than its studies need, in any order.

@@ -105,7 +105,7 @@ test "a plan with series does no harm, and gives each request enough or nothing"
   }
 }
 
-fn is_withdrawal(refusal: Refusal) -> Bool { refusal.reasons[0] is :too_few_specimens(_) }
+fn is_withdrawn(refusal: Refusal) -> Bool { refusal.reasons[0] is :too_few_specimens(_) }
 
 test "a withdrawn series changes nothing but the refusals" (seed: u64) {
   var rng = random.new(seed)
@@ -113,11 +113,11 @@ test "a withdrawn series changes nothing but the refusals" (seed: u64) {
     (holdings, round) = model.round_with_series(edit rng)
     plan = Plan(holdings, round)
     others = round.requests.filter(asked => {
-      not plan.refusals.any(refusal => refusal.request == asked.id and is_withdrawal(refusal))
+      not plan.refusals.any(refusal => refusal.request == asked.id and is_withdrawn(refusal))
     })
 
     expect Plan(holdings, spring(others))
-      == Plan { ..plan, refusals: plan.refusals.filter(refusal => not is_withdrawal(refusal)) }
+      == Plan { ..plan, refusals: plan.refusals.filter(refusal => not is_withdrawn(refusal)) }
   }
 }
 

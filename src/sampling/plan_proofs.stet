@@ -14,6 +14,7 @@ spec fn fits_records(decided: Allocation, collection: Collection, round: Round) 
     and decided.has_leftovers_of(collection)
     and decided.has_cuts_from(collection)
     and decided.answers(round)
+    and are_within_counts(decided.leftovers, decided.cuts.samples)
 }
 
 spec fn Cut.yields(self, piece: Piece) -> Bool { @sample == piece.id and @mass_mg == piece.mass_mg }
@@ -223,8 +224,9 @@ proof fn orders_are_safe(plan: Plan, decided: Allocation, collection: Collection
 }
 
 spec fn refuses(refusals: [Refusal], refused: [Refused]) -> Bool {
-  refusals.size == refused.size
-    and every at, refusal in refusals { refusal.is_to(refused[at].request) }
+  refusals.size == refused.size and every at, refusal in refusals {
+    refusal.is_to(refused[at].request) and refusal.reasons == refused[at].reasons
+  }
 }
 
 spec fn all_follow(orders: [HandoverOrder], samples: [Sample]) -> Bool {
@@ -252,6 +254,9 @@ proof fn steps_count_studies(
   require all_follow(orders, samples), serves_only(samples, round)
   require round.requests.all_distinct(request => request.id), round.requests.has(study)
   claim times_named(orders, study.id) == times_served(samples, study)
+  claim every specimen: Name {
+    times_named_for(orders, study.id, specimen) == times_given(samples, study, specimen)
+  }
 
   prove every at, order in orders {
     order.steps.count(step => step.request == study.id) == samples[at].studies.count_of(study)
@@ -271,6 +276,12 @@ proof fn all_are_answered(plan: Plan, decided: Allocation, collection: Collectio
 
   prove every study in round.requests { plan.counts_agree(decided, study) } by {
     steps_count_studies(plan.orders_from(:leftover), in_use(decided.leftovers), round, study)
+    steps_count_studies(plan.orders_from(:new_cut), decided.cuts.samples, round, study)
+    prove every specimen: Name {
+      times_given(in_use(decided.leftovers), study, specimen)
+        == times_given(decided.leftovers, study, specimen)
+    }
+
     prove every at, refusal in plan.refusals {
       (refusal.request == study.id) == (decided.refused[at].request == study)
     }
@@ -281,6 +292,12 @@ spec fn Plan.counts_agree(self, decided: Allocation, study: Request) -> Bool {
   @times_granted(study.id, :leftover) == times_served(decided.leftovers, study)
     and @times_granted(study.id, :new_cut) == times_served(decided.cuts.samples, study)
     and @times_refused(study.id) == times_refused(decided.refused, study)
+    and (if withdraws(decided.refused, study) { @withdraws(study) })
+    and every specimen: Name {
+      @times_given(study.id, :leftover, specimen) == times_given(decided.leftovers, study, specimen)
+        and @times_given(study.id, :new_cut, specimen)
+          == times_given(decided.cuts.samples, study, specimen)
+    }
 }
 
 proof fn labels_find_studies(
@@ -304,7 +321,8 @@ proof fn leftovers_come_first(
   collection: Collection,
   round: Round,
 ) {
-  require plan.reports(decided), fits_records(decided, collection, round), decided.lends_by_rank()
+  require plan.reports(decided), fits_records(decided, collection, round)
+  require every study in round.requests { decided.is_fair_to(study) }
   claim plan.uses_leftovers_first(collection, round)
 
   all_are_answered(plan, decided, collection, round)
@@ -319,9 +337,9 @@ proof fn leftovers_come_first(
 }
 
 proof fn refusals_are_fair(plan: Plan, decided: Allocation, collection: Collection, round: Round) {
-  require plan.reports(decided),
-    fits_records(decided, collection, round),
-    decided.cuts_by_rank(collection)
+  require plan.reports(decided), fits_records(decided, collection, round)
+  require every study in round.requests { decided.is_fair_to(study) }
+  require every specimen in collection.specimens { decided.cuts.catalog.lists(specimen) }
   claim identical(plan.new_cuts(round), portions(decided.cuts.samples))
   claim plan.refuses_only_for_lack(collection, round)
 

@@ -129,8 +129,36 @@ spec fn Plan.times_granted(self, id: Name, origin: Origin) -> Int {
   times_named(@orders_from(origin), id)
 }
 
+// These two count only the pieces of one specimen.
+spec fn Plan.times_given(self, id: Name, origin: Origin, specimen: Name) -> Int {
+  times_named_for(@orders_from(origin), id, specimen)
+}
+
+spec fn times_named_for(orders: [HandoverOrder], id: Name, specimen: Name) -> Int {
+  orders.sum(order => if order.specimen == specimen {
+    order.steps.count(step => step.request == id)
+  } else {
+    0
+  })
+}
+
+spec fn Plan.pieces_for(self, id: Name) -> Int {
+  @times_granted(id, :leftover) + @times_granted(id, :new_cut)
+}
+
+spec fn Plan.pieces_of(self, specimen: Name, id: Name) -> Int {
+  @times_given(id, :leftover, specimen) + @times_given(id, :new_cut, specimen)
+}
+
 spec fn Plan.times_refused(self, id: Name) -> Int {
   @refusals.count(refusal => refusal.request == id)
+}
+
+// The study is a series, and its refusal says that it had too few specimens.
+spec fn Plan.withdraws(self, study: Request) -> Bool {
+  any refusal in @refusals {
+    refusal.request == study.id and is_withdrawal(study, refusal.reasons)
+  }
 }
 
 spec fn Refusal.is_to(self, study: Request) -> Bool {
@@ -140,13 +168,17 @@ spec fn Refusal.is_to(self, study: Request) -> Bool {
 spec fn Plan.answers(self, round: Round) -> Bool {
   (every refusal in @refusals {
     any study in round.requests { refusal.is_to(study) }
-  })
-    and every study in round.requests {
-      @times_granted(study.id, :leftover)
-          + @times_granted(study.id, :new_cut)
-          + @times_refused(study.id)
-        == 1
-    }
+  }) and every study in round.requests { @grants(study) or @refuses(study) }
+}
+
+spec fn Plan.grants(self, study: Request) -> Bool {
+  (study.at_least else study.count) <= @pieces_for(study.id) <= study.count
+    and @times_refused(study.id) == 0
+    and every specimen: Name { @pieces_of(specimen, study.id) <= 1 }
+}
+
+spec fn Plan.refuses(self, study: Request) -> Bool {
+  @pieces_for(study.id) == 0 and @times_refused(study.id) == 1
 }
 
 // The studies that the piece with this label goes to, if any.
@@ -172,7 +204,9 @@ spec fn Plan.uses_leftovers_first(self, collection: Collection, round: Round) ->
   every study in round.requests {
     every leftover in collection.leftovers {
       if @could_lend(leftover, study, collection, round) {
-        @times_granted(study.id, :leftover) == 1
+        @times_granted(study.id, :leftover) == study.count
+          or @times_given(study.id, :leftover, leftover.specimen) > 0
+          or @withdraws(study)
       }
     }
   }
@@ -188,8 +222,10 @@ spec fn Plan.new_cuts(self, round: Round) -> [Portion] {
 
 spec fn Plan.refuses_only_for_lack(self, collection: Collection, round: Round) -> Bool {
   every study in round.requests {
-    if @times_refused(study.id) > 0 {
-      is_out_of_reach(study, @new_cuts(round), collection.specimens)
+    if @pieces_for(study.id) < study.count and not @withdraws(study) {
+      every specimen in collection.specimens {
+        @pieces_of(specimen.id, study.id) > 0 or is_out_of_reach(specimen, study, @new_cuts(round))
+      }
     }
   }
 }

@@ -75,12 +75,10 @@ spec fn Portion.could_take(self, study: Request, rank: Rank, extra_mg: Int) -> B
   can_share(kept + [study], shaved_mg(kept, @mass_mg) + extra_mg)
 }
 
-// No specimen has room for the study, however many of the worse ranks are struck out.
-pub spec fn is_out_of_reach(study: Request, cuts: [Portion], specimens: [Specimen]) -> Bool {
-  every specimen in specimens {
-    every rank: Rank {
-      if rank >= study.rank { not has_room(cuts, rank, specimen, study) }
-    }
+// The specimen has no room for the study, however many of the worse ranks are struck out.
+pub spec fn is_out_of_reach(specimen: Specimen, study: Request, cuts: [Portion]) -> Bool {
+  every rank: Rank {
+    if rank >= study.rank { not has_room(cuts, rank, specimen, study) }
   }
 }
 

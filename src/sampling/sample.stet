@@ -41,8 +41,31 @@ pub spec fn times_served(samples: [Sample], study: Request) -> Int {
   samples.sum(sample => sample.studies.count_of(study))
 }
 
+// The same, counting only the pieces of one specimen.
+pub spec fn times_given(samples: [Sample], study: Request, specimen: Name) -> Int {
+  samples.sum(sample => if sample.piece.specimen == specimen {
+    sample.studies.count_of(study)
+  } else {
+    0
+  })
+}
+
+// The study has one more piece, of this specimen, and the others have what they had.
+pub spec fn adds_piece(before: [Sample], after: [Sample], study: Request, specimen: Name) -> Bool {
+  every other: Request {
+    times_served(after, other) == times_served(before, other) + (if other == study { 1 } else { 0 })
+      and every id: Name {
+        times_given(after, other, id)
+          == times_given(before, other, id)
+            + (if other == study and id == specimen { 1 } else { 0 })
+      }
+  }
+}
+
 // The specimen of each of these pieces that goes to the study.
 pub fn specimens_given(samples: [Sample], study: Request) -> List<Name> {
+  claim every id: Name { result.has(id) == (times_given(samples, study, id) > 0) }
+
   samples.filter_map(given => if given.studies.has(study) { given.piece.specimen } else { none })
 }
 
@@ -110,6 +133,7 @@ fn Sample.order_with(self, study: Request, mass_mg: Milligrams) -> List<Request>
   if not study.can_use(@piece) { return none }
 
   // Most pieces that turn a study down are used up, and that shows without copying their studies.
+  proof chain_rules.someone_can_go_last(@studies + [study], mass_mg)
   if study.consumes_mg > try chain.mass_left(@studies, mass_mg) { return none }
   chain.arrange(@studies + [study], mass_mg)
 }
