@@ -163,7 +163,6 @@ fn settle(take draft: Draft, round: Round, ranked: [Request], withdrawn: [Refuse
       == times_refused(withdrawn, study) + got_nothing(draft.shortfalls, study)
   }
 
-  prove every study: Request { got_nothing(draft.shortfalls, study) <= 1 }
   prove every study: Request {
     got_nothing(draft.shortfalls, study)
       == (if ranked.has(study) and draft.times_served(study) == 0 { 1 } else { 0 })
@@ -173,7 +172,6 @@ fn settle(take draft: Draft, round: Round, ranked: [Request], withdrawn: [Refuse
     if times_refused(withdrawn, study) > 0 { withdraws(withdrawn, study) }
   }
 
-  prove every refusal in withdrawn { refused.has(refusal) }
   prove every study in round.requests { ranked.has(study) or withdraws(refused, study) }
   prove every study in ranked { misses_no_cut(study, draft.leftovers, draft.cuts) }
   Allocation { leftovers: draft.leftovers, cuts: draft.cuts, series, refused }

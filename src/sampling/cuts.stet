@@ -54,7 +54,6 @@ pub proof fn Cuts.stays_full(self, earlier: Cuts, request: Request, need: Need) 
   require earlier.is_full_for(need)
   claim @is_full_for(need)
 
-  prove @cannot_cut_for(need)
   prove every _, specimen in @catalog.specimens {
     every rank: Rank {
       if rank >= request.rank and has_room(portions(@samples), rank, specimen, need.request) {

@@ -117,9 +117,7 @@ proof fn no_leftover_is_missed(ranked: [Request], lending: Lending) {
 
   claim every study in ranked { misses_no_leftover(study, lent) }
 
-  prove every need in lending.unserved { misses_no_leftover(need.request, lent) } by {
-    need.holds_what_it_is_given(lent, [])
-  }
+  prove every need in lending.unserved { misses_no_leftover(need.request, lent) }
 }
 
 proof fn no_cut_is_missed(shortfalls: [Shortfall], lent: [Sample], cuts: Cuts) {
@@ -127,9 +125,7 @@ proof fn no_cut_is_missed(shortfalls: [Shortfall], lent: [Sample], cuts: Cuts) {
     short.need.is_true_of(lent, cuts.samples) and cuts.is_full_for(short.need)
   }
 
-  claim every short in shortfalls { misses_no_cut(short.need.request, lent, cuts) } by {
-    short.need.holds_what_it_is_given(lent, cuts.samples)
-  }
+  claim every short in shortfalls { misses_no_cut(short.need.request, lent, cuts) }
 }
 
 // These requests have had their turn among the cuts, and no others.

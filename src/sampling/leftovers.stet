@@ -122,11 +122,6 @@ fn take_turn(
 
   // A move frees only a specimen that the request then has, so `place` would find nothing more.
   while not need.is_met() {
-    invariant need.request == request and is_turn_of(need, samples)
-    invariant lends_only_to(request, old samples, samples)
-    invariant every earlier in unserved { stays_stuck(earlier, request, old samples, samples) }
-    invariant need.is_met() or none_could_serve(samples, need)
-
     if not place_by_moving(edit samples, edit need, choices, waiting, unserved, edit search) {
       break
     }
@@ -150,8 +145,6 @@ fn place(edit samples: List<Sample>, edit need: Need, choices: [Size]) {
 
   for tried, at in choices {
     invariant need.request == (old need).request and is_turn_of(need, samples)
-    invariant lends_only_to(need.request, old samples, samples)
-    invariant every earlier: Need { stays_stuck(earlier, need.request, old samples, samples) }
     invariant every other, leftover in samples {
       choices[tried..].has(other)
         or need.held.has(leftover.piece.specimen)

@@ -188,7 +188,6 @@ fn new_home(samples: [Sample], from: Size, study: Request, waiting: Waiting) -> 
         or times_given(samples, study, host.piece.specimen) == 0)
   }
 
-  proof one_piece_is_of_one_specimen(samples, from, study)
   need = need_after_leaving(samples, from, study)
   for to in by_preference(samples, study, waiting) {
     if to != from and offer_to(need, samples[to]) is some(host) { return (to, host) }
@@ -215,18 +214,6 @@ fn is_owed(leftover: Sample, unserved: [Need]) -> Bool {
   }
 
   false
-}
-
-proof fn one_piece_is_of_one_specimen(samples: [Sample], from: Size, study: Request) {
-  require from < samples.size, samples[from].studies.has(study)
-  claim every id: Name {
-    if times_served(samples, study) <= 1 and id != samples[from].piece.specimen {
-      times_given(samples, study, id) == 0
-    }
-  } by {
-    prove times_given(samples.without(from), study, id)
-      <= times_served(samples.without(from), study)
-  }
 }
 
 spec fn Move.applied_to(self, samples: [Sample]) -> [Sample] {

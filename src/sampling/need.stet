@@ -42,15 +42,6 @@ pub spec fn Need.is_true_of(self, lent: [Sample], cuts: [Sample]) -> Bool {
   }
 }
 
-pub proof fn Need.holds_what_it_is_given(self, lent: [Sample], cuts: [Sample]) {
-  require @is_true_of(lent, cuts)
-  claim every id: Name {
-    @held.has(id) == (times_given(lent, @request, id) + times_given(cuts, @request, id) > 0)
-  } by {
-    prove @held.has(id) == (@held.count_of(id) > 0)
-  }
-}
-
 // Of these leftovers and cuts, nobody gets more than their count, or two pieces of one specimen.
 pub spec fn are_within_counts(lent: [Sample], cuts: [Sample]) -> Bool {
   every study: Request {

@@ -328,12 +328,6 @@ proof fn leftovers_come_first(
   all_are_answered(plan, decided, collection, round)
   labels_find_studies(plan, decided, collection, round)
   fitness_is_as_recorded(decided, collection)
-  prove every at, leftover in collection.leftovers {
-    every study: Request {
-      plan.could_lend(leftover, study, collection, round)
-        == rank_rules.could_make_way(decided.leftovers[at], study)
-    }
-  }
 }
 
 proof fn refusals_are_fair(plan: Plan, decided: Allocation, collection: Collection, round: Round) {
