@@ -178,6 +178,7 @@ fn Cuts.accept(edit self, offer: Offer, request: Request) {
     proof rank_rules.worse_sharer_is_ignored(@samples, at, offer.sample, request)
     @samples[at] = offer.sample
   } else {
+    // allow(slow-guard): a label is short, and is checked once for each cut.
     cut = offer.sample.labeled("{@label_prefix}{@samples.size + 1}")
     proof cut_rules.cutting_makes_no_room(@samples, cut)
     proof rank_rules.worse_cut_is_ignored(@samples, cut, request)
