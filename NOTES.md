@@ -43,8 +43,7 @@ None.
   withdrawn before the round is planned afresh. One that gets no piece stays in the round, so others
   still steer for it, and it may be granted or withdrawn in the next plan.
 - The reasons for a refusal or a short series are about the request's own turn. The studies that had
-  a leftover then may have moved since. A withdrawn series' reasons are about the plan that it was
-  withdrawn from, so a new sample's label there may mean another piece, or none, in the final plan.
+  a leftover then may have moved since.
 - A series' specimens and reasons are in the order of `accepts`. Granted series, like refusals, are
   listed by rank and listing.
 - `count` and `at_least` may be left out, but can't be null.

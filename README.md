@@ -44,8 +44,8 @@ error.
 
 ## The records
 
-The two files in demo/ show every field. All but `past_rounds` are required, and masses are whole
-milligrams.
+The two files in demo/ show every field but `count` and `at_least`. Those two and `past_rounds` may
+be left out. The others are required, and masses are whole milligrams.
 
 | Field | Meaning |
 |-|-|
@@ -56,7 +56,9 @@ milligrams.
 | `past_rounds` | The names of the rounds that have been carried out. None, if it's left out |
 | the round's `name` | The start of each new sample's label. One that's in `past_rounds` is rejected |
 | `rank` | 1 is served first |
-| `accepts` | The specimens that will do. The study gets a piece of one |
+| `accepts` | The specimens that will do |
+| `count` | How many different specimens it wants, one piece of each. From 1, the default, to all that it accepts |
+| `at_least` | The fewest that are worth having. From 1 to `count`, which is the default |
 | `needs_mg` | The least that the piece may weigh when it arrives |
 | `consumes_mg` | How much doesn't come back. A harmless test has 0 |
 | `applies` | The treatments that the study leaves on the whole piece |
@@ -68,10 +70,29 @@ Cyrillic letter for a Latin one, aren't caught, and names are otherwise compared
 
 Requests are placed one at a time, by rank. One that has a choice steers away from material that
 later ones depend on. If no leftover can serve a request at its turn, it still gets one where moving
-a single study from there to another leftover makes room. The limit is one move for each request,
+a single study from there to another leftover makes room. The limit is one move for each piece,
 though a study may move again for a later one, and nobody is moved to or from a new cut. So a plan
 isn't always the one that grants the most requests or makes the fewest cuts. NOTES.md has the
 details.
+
+## Series
+
+A request with a `count` above 1 is a series, and its masses and treatments apply to each piece. If
+any is granted, the plan has one more section, with reasons under a series that's short:
+
+    SERIES
+    diet (Moreau) gets 2 of 3 specimens: b, a
+      - a new cut would take 30 mg and 5 mg of waste, but specimen d can spare 20 mg
+      - specimen c is spoiled for this study by glue
+
+The JSON plan always has the list `series`. A series that gets some pieces, but fewer than
+`at_least`, is withdrawn and refused, and the round is planned afresh without it. Its first reason
+names the specimens that it could have had.
+
+A withdrawn series isn't tried again. The rules on refusals and rank judge it by the plan that it
+was withdrawn from, and so do its reasons. The final plan may give its pieces to worse ranks, and
+after further withdrawals may even have room for all of it. A new sample that its reasons name may
+be another piece in the final plan, or none.
 
 ## Using the library
 
@@ -110,12 +131,19 @@ Of the plan that `Plan.new` returns, judged by the curator's own records, it's p
 - On each piece, the round's harmless tests come before its destructive ones.
 - Each study gets a specimen that it accepts, and at least the mass that it needs. Its step has the
   right researcher, masses and treatments.
-- No request is cut for, or refused, if a leftover could serve it in any order, along with the
-  studies of its own or a better rank that the leftover was given.
-- Each request is granted once or refused once. It isn't refused if a suitable specimen could spare
-  a new cut for it, or enlarge a planned one to share. That holds even with all worse ranks struck
-  out of the plan, and each cut shrunk to what the other studies need.
+- Each request gets from `at_least` to `count` pieces, never two of one specimen, or else is refused
+  once and is in no handover order. So nothing is cut, lent or treated for a refused request.
+- No request is cut for, refused or left short if a leftover could serve it in any order, along with
+  the studies of its own or a better rank that the leftover was given. For a series, that's a
+  leftover of a specimen that it has no leftover of.
+- No request is refused or left short if a suitable specimen that it has no piece of could spare a
+  new cut for it, or enlarge a planned one to share. That holds even with all worse ranks struck out
+  of the plan, and each cut shrunk to what the other studies need.
 - No cut is heavier than its studies need, in any order.
+
+The two rules on being refused leave out a series whose refusal says that it was withdrawn. Claims
+in draft.stet prove both for such a series in the plan that it was withdrawn from, whose cuts are
+worked out only as far as its own turn.
 
 Of the collection that `collection_after` returns, it's proved that:
 
@@ -138,9 +166,12 @@ its leftover.
   sway which pieces those are, and so cost a better one its grant. See steering in NOTES.md.
 - That a move is found whenever one will do, and which study moves where, are only tested, by
   examples and against a slow model.
+- That a series is withdrawn only when it has too few, which one goes first, and that the rest are
+  then planned as if it had never asked, are only tested, by examples and against a slow model. So
+  are the list of granted series, and the order of the refusals.
 - That studies share a cut when there's material for one each, which piece or specimen is preferred,
   and who wins between equal ranks, are only tested, by examples and against a slow model of a whole
-  round. That the reasons for refusals are true is tested against that model too.
+  round. That the reasons for refusals and short series are true is tested against that model too.
 - Which mistake is reported, what counts as a name, which names spell one treatment, reading JSON,
   the printed text and JSON, and the exit codes are only tested, mostly by examples.
 
@@ -150,10 +181,13 @@ There are no size limits, but the time grows faster than the round does.
 
 | Round | Takes about | Grows with |
 |-|-|-|
-| 10,000 requests on 100,000 specimens, each accepting one | 2 s | the square of the requests |
-| The same, each accepting 20 | 30 s | that, times the specimens that each accepts |
-| The first again, with 100,000 leftovers | 20 s | the requests times the leftovers |
-| 1,000 requests that could each use any of 1,000 leftovers | 3 s | the cube of that number |
-| 1,000 requests competing for 500 leftovers, with moves | 1 s | the cube of the requests |
-| The same, each accepting hundreds of specimens | 5 to 15 s | that, times the specimens that each accepts |
-| 1,000 studies on a single piece | 1 to 3 s | the cube of that number |
+| 10,000 requests on 100,000 specimens, each accepting one | 1 s | the square of the requests |
+| The same, each accepting 20 | 5 s | that, times the specimens that each accepts |
+| The first again, with 100,000 leftovers | 6 s | the requests times the leftovers |
+| 1,000 requests that could each use any of 1,000 leftovers | under 1 s | up to the cube of that number |
+| 1,000 requests competing for 500 leftovers, with moves | under 1 s | the cube of the requests |
+| The same, each accepting 200 specimens | 1 s | that, times the specimens that each accepts |
+| 1,000 studies on a single piece | 1 s | the cube of that number |
+| 200 series of 10 specimens, half of them withdrawn | 1 to 5 s | the round's own time, for each withdrawal |
+| The same, each accepting 100, and competing for 500 leftovers | 12 s | that, times the specimens that each accepts |
+| One series of 10,000 specimens | 8 s, and 6 GB | its `count` times the specimens that it accepts |
