@@ -1,10 +1,14 @@
 # Notes
 
 ## Open questions
-None.
+- What should happen when a specimen can't spare a margin? The margin ticket makes every cut heavier
+  and changes no grant, but a cut may already reach the reserve. Rule 1 wins, so the margin is
+  trimmed, to nothing if need be. The plan's forms don't change, so its only sign of that is a
+  specimen that ends exactly at its reserve. Should the plan point such a cut out?
 
 ## Rules that must always hold
-1. No cut takes a specimen below its protected reserve, in whole milligrams with waste included.
+1. No cut takes a specimen below its protected reserve, in whole milligrams with waste and margins
+   included.
 2. A sample never goes to a study after a treatment that spoils it for that study.
 3. Nothing is cut for a study that a suitable leftover could serve. For a series, that's a leftover
    of any specimen that it has no leftover of.
@@ -19,6 +23,8 @@ None.
    too light.
 10. A request gets nothing, or from `at_least` to `count` pieces, and never two of one specimen.
 11. Nothing is cut, lent or treated for a refused request.
+12. A margin never changes who is granted or refused, or which piece a study gets.
+13. The records after a round account for every milligram of its margins.
 
 ## Other rules
 - Requests of equal rank are served in the order that they're listed in.
@@ -57,6 +63,9 @@ None.
 - Steering only guesses what others need. It overlooks harmless tests, and requests that have a
   choice themselves. So rank 1 may steer away from what rank 3 depends on, and use up what such a
   rank 2 would have had. The material goes to rank 1, so rule 7 holds.
+- Margins come out of what a specimen can spare once all its cuts and their waste are counted. Its
+  cuts take theirs in the order of their labels, and so of their best ranks. Each gets its whole
+  margin, or else all that's left above the reserve.
 - Studies that share a cut pay its waste once. Passing a piece on wastes nothing, so a study's own
   losses belong in its `consumes_mg`.
 - A piece travels whole. Leftovers are neither split nor pooled.
