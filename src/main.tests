@@ -246,3 +246,23 @@ test "the JSON plan has the series that are granted, and the reason for a withdr
     )
   })
 }
+
+fn with_margin(percent: Str) -> Text { `"spring","margin_percent":` + percent }
+
+test "margin_percent is a whole number from 0 to 100" with scenarios {
+  with_tool(() => {
+    field = `r: "margin_percent"`
+    expect complaint(`"spring"`, with_margin(each("-1", "101"))) == "{field}: must be 0 to 100"
+    expect complaint(`"spring"`, with_margin("2.5")) == "{field}: must be a whole number"
+    expect complaint(`"spring"`, with_margin(each("null", `"10"`, "true", "[]"))).starts_with(field)
+  })
+}
+
+test "a margin of 0 is the same as none" with scenarios {
+  with_tool(() => {
+    command = each("c r", "c r --print json", "c r --print after")
+    plain = run_command(command)
+    write_file("r", requests.replace(`"spring"`, with_margin("0")))
+    expect run_command(command) == plain
+  })
+}

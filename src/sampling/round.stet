@@ -3,6 +3,7 @@ import json { Json }
 import ./collection { Catalog, Collection, Milligrams, Mistake, Name, Piece }
 
 pub type Rank = Int where it >= 1
+pub type Percent = Int where 0 <= it <= 100
 
 // A request for material for one study. Once it's granted, the code calls it a study.
 pub data Request {
@@ -27,7 +28,11 @@ pub data Request {
 
 pub Request is Json { null_is_none = false }
 
-pub data Round { name: Name, requests: List<Request> }
+pub data Round {
+  name: Name,
+  requests: List<Request>,
+  margin_percent: Percent = 0,  // How much heavier each new cut is made than its studies need.
+}
 
 pub Round is Json
 
