@@ -266,3 +266,45 @@ test "a margin of 0 is the same as none" with scenarios {
     expect run_command(command) == plain
   })
 }
+
+test "the JSON plan shows the heavier cut" with scenarios {
+  with_tool(() => {
+    write_file(
+      "c",
+      `{"treatments":[],"specimens":[` + specimens_of([("a", 400)]) + `],"leftovers":[]}`,
+    )
+    write_file(
+      "r",
+      `{"name":"y","margin_percent":100,"requests":[{"id":"dna","researcher":"Okafor","rank":1,`
+        + `"accepts":["a"],"needs_mg":30,"consumes_mg":30,"applies":[],"spoiled_by":[]}]}`,
+    )
+    expect run_command("c r --print json") == prints_json(
+      `{"cutting":[{"specimen":"a","before_mg":400,"after_mg":335,"reserve_mg":100,`
+        + `"cuts":[{"sample":"y/1","mass_mg":60,"waste_mg":5}]}],`
+        + `"handovers":[{"sample":"y/1","specimen":"a","origin":"new_cut","steps":[`
+        + `{"request":"dna","researcher":"Okafor","receives_mg":60,"passes_on_mg":30,`
+        + `"applies":[]}]}],"series":[],"refusals":[]}`
+    )
+  })
+}
+
+test "margins come back as leftovers, and the percentage isn't kept" with scenarios {
+  with_tool(() => {
+    start = `{"treatments":["x-ray"],"specimens":[`
+    write_file("c", start + specimens_of([("a", 400)]) + `],"leftovers":[]}`)
+    write_file(
+      "r",
+      `{"name":"y","margin_percent":20,"requests":[`
+        + `{"id":"ct","researcher":"Tanaka","rank":1,"accepts":["a"],`
+        + `"needs_mg":50,"consumes_mg":0,"applies":["x-ray"],"spoiled_by":[]},`
+        + `{"id":"dna","researcher":"Okafor","rank":2,"accepts":["a"],`
+        + `"needs_mg":30,"consumes_mg":30,"applies":[],"spoiled_by":["x-ray"]}]}`,
+    )
+    expect run_command("c r --print after") == prints_json(
+      start
+        + specimens_of([("a", 294)])
+        + `],"leftovers":[{"id":"y/1","specimen":"a","mass_mg":60,"treatments":["x-ray"]},`
+        + `{"id":"y/2","specimen":"a","mass_mg":6,"treatments":[]}],"past_rounds":["y"]}`
+    )
+  })
+}

@@ -187,3 +187,106 @@ test "a series is listed with the specimens that it has after a move" {
     None.
     """
 }
+
+fn plan_with_margin(margin_percent: Int, holdings: Collection, requests: List<Request>) -> Text {
+  describe(Plan(holdings, Round { name: "y", requests, margin_percent }))
+}
+
+test "each cut gets a margin that's rounded up, and its study returns it" {
+  holdings = museum([
+    specimen("a", 200),
+    Specimen { id: "b", remaining_mg: 50, reserve_mg: 30, cut_waste_mg: 1, treatments: [] },
+    Specimen { ..specimen("c", 200), cut_waste_mg: 20 },
+  ])
+  expect plan_with_margin(10, holdings, [
+    request("dna", 30, 30, ["a"]).by("Okafor"),
+    request("stomata", 6, 0, ["b"], rank: 2).by("Silva"),
+    request("proteins", 41, 20, ["c"], rank: 3).by("Haddad"),
+  ]) == """
+    CUTTING INSTRUCTIONS
+    a: 300 mg before, 262 mg after, 100 mg reserved
+      - cut 33 mg as sample y/1, with 5 mg of waste
+    b: 50 mg before, 42 mg after, 30 mg reserved
+      - cut 7 mg as sample y/2, with 1 mg of waste
+    c: 300 mg before, 234 mg after, 100 mg reserved
+      - cut 46 mg as sample y/3, with 20 mg of waste
+
+    HANDOVER ORDERS
+    Sample y/1, newly cut from a
+      1. dna (Okafor) receives 33 mg and returns 3 mg
+    Sample y/2, newly cut from b
+      1. stomata (Silva) receives 7 mg and returns 7 mg
+    Sample y/3, newly cut from c
+      1. proteins (Haddad) receives 46 mg and returns 26 mg
+
+    REFUSALS
+    None.
+    """
+}
+
+test "a shared cut gets one margin, which travels with the piece" {
+  expect plan_with_margin(10, museum([specimen("a", 200)]), [
+    request("dna", 25, 25, ["a"]).by("Okafor"),
+    request("c14", 25, 25, ["a"], rank: 2).by("Lindqvist"),
+    request("microscopy", 20, 0, ["a"], rank: 3).by("Tanaka"),
+  ]) == """
+    CUTTING INSTRUCTIONS
+    a: 300 mg before, 240 mg after, 100 mg reserved
+      - cut 55 mg as sample y/1, with 5 mg of waste
+
+    HANDOVER ORDERS
+    Sample y/1, newly cut from a
+      1. microscopy (Tanaka) receives 55 mg and passes on 55 mg
+      2. dna (Okafor) receives 55 mg and passes on 30 mg
+      3. c14 (Lindqvist) receives 30 mg and returns 5 mg
+
+    REFUSALS
+    None.
+    """
+}
+
+test "each cut for a series gets a margin, and its leftover gets none" {
+  holdings =
+    museum([specimen("a", 200), specimen("b", 150), specimen("c", 100)], [piece("old", "c", 30)])
+  expect plan_with_margin(5, holdings, [diet(3, ["a", "b", "c"])]) == """
+    CUTTING INSTRUCTIONS
+    a: 300 mg before, 263 mg after, 100 mg reserved
+      - cut 32 mg as sample y/1, with 5 mg of waste
+    b: 250 mg before, 213 mg after, 100 mg reserved
+      - cut 32 mg as sample y/2, with 5 mg of waste
+
+    HANDOVER ORDERS
+    Sample old, left over from c
+      1. diet (Moreau) receives 30 mg and uses it up
+    Sample y/1, newly cut from a
+      1. diet (Moreau) receives 32 mg and returns 2 mg
+    Sample y/2, newly cut from b
+      1. diet (Moreau) receives 32 mg and returns 2 mg
+
+    SERIES
+    diet (Moreau) gets 3 of 3 specimens: a, b, c
+
+    REFUSALS
+    None.
+    """
+}
+
+test "the figures in a refusal leave out the margins" {
+  expect plan_with_margin(25, museum([specimen("a", 100)]), [
+    request("dna", 40, 40, ["a"]).by("Okafor"),
+    request("c14", 60, 60, ["a"], rank: 2).by("Lindqvist"),
+  ]) == """
+    CUTTING INSTRUCTIONS
+    a: 200 mg before, 145 mg after, 100 mg reserved
+      - cut 50 mg as sample y/1, with 5 mg of waste
+
+    HANDOVER ORDERS
+    Sample y/1, newly cut from a
+      1. dna (Okafor) receives 50 mg and returns 10 mg
+
+    REFUSALS
+    c14 (Lindqvist)
+      - sharing sample y/1 would take 60 mg more, but its specimen can spare 55 mg
+      - a new cut would take 60 mg and 5 mg of waste, but specimen a can spare 55 mg
+    """
+}

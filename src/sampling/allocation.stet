@@ -83,7 +83,7 @@ pub spec fn Allocation.is_fair_to(self, study: Request) -> Bool {
     or (misses_no_leftover(study, @leftovers) and misses_no_cut(study, @leftovers, @cuts))
 }
 
-// A series that ends with too few pieces is withdrawn, and the round is drafted afresh without it.
+// The round is decided without its margin, which is then added to the cuts.
 pub fn allocate(collection: Collection, round: Round) -> Allocation {
   claim succeeds == (collection.is_sound() and round.is_sound_for(collection))
 
@@ -111,6 +111,13 @@ pub fn allocate(collection: Collection, round: Round) -> Allocation {
       and every specimen in collection.specimens { result.cuts.catalog.lists(specimen) }
   }
 
+  var allocation = decide(collection, round.without_margin())
+  allocation.cuts.add_margins(round.margin_percent)
+  allocation
+}
+
+// A series that ends with too few pieces is withdrawn, and the round is drafted afresh without it.
+fn decide(collection: Collection, round: Round) -> Allocation {
   catalog = checked_catalog(collection, round)
   pieces = collection.leftovers.map(leftover => catalog.with_all_treatments(leftover))
   var ranked = round.ranked(), withdrawn = List<Refused>()

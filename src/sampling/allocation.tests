@@ -252,3 +252,44 @@ test "a withdrawn series isn't tried again, even if there's room for it in the e
   expect allocation.refused_requests() == [diet, kinship]
   expect allocation.cut_specimens() == ["bone"]
 }
+
+// The mass of each cut, in the order of their labels.
+fn masses_with_margin(
+  margin_percent: Int,
+  specimens: List<Specimen>,
+  requests: List<Request>,
+) -> List<Int> {
+  allocation = allocate(museum(specimens), Round { ..spring(requests), margin_percent })
+  allocation.cuts.samples.map(cut => cut.piece.mass_mg)
+}
+
+test "a margin stops at the reserve, and the cut is made all the same" {
+  (spare_mg, mass_mg) = each((35, 30), (36, 31), (37, 32), (38, 33), (39, 33))
+  expect masses_with_margin(10, [specimen("bone", spare_mg)], [request("dna", 30, 30)]) == [mass_mg]
+}
+
+test "scarce margins go to the better rank, but never at the cost of another's cut" {
+  scan = request("scan", 20, 0, applies: ["x-ray"], rank: 2)
+  dna = request("dna", 10, 10, spoiled_by: ["x-ray"])
+  expect masses_with_margin(50, [specimen("bone", 40)], [scan, dna]) == [10, 20]
+  expect masses_with_margin(50, [specimen("bone", 44)], [scan, dna]) == [14, 20]
+  expect masses_with_margin(50, [specimen("bone", 47)], [scan, dna]) == [15, 22]
+  expect masses_with_margin(50, [specimen("bone", 56)], [scan, dna]) == [15, 30]
+}
+
+test "a specimen that can't spare a margin isn't passed over, and costs no other its own" {
+  specimens: List<Specimen> = [
+    specimen("bone", 15),
+    Specimen { ..specimen("tooth", 900), cut_waste_mg: 6 },
+  ]
+  requests = [request("dna", 10, 10, ["tooth", "bone"]), request("date", 20, 20, ["tooth"])]
+  expect masses_with_margin(100, specimens, requests) == [10, 40]
+}
+
+test "the margin on the largest masses is exact" {
+  most = Int.max_value()
+  whale = Specimen { ..specimen("bone", 0), remaining_mg: most, reserve_mg: 0 }
+  expect masses_with_margin(each(1, 100), [whale], [request("dna", most - 9, 1)]) == [most - 5]
+  expect masses_with_margin(99, [whale], [request("dna", 4_000_000_000_000_000_001, 1)])
+    == [7_960_000_000_000_000_002]
+}

@@ -4,7 +4,7 @@ import ./collection { Catalog, Milligrams, Name, Piece, Specimen }
 import ./cut_rules { could_cut_for, could_join, keeps_reserve, taken_from }
 import ./need { Need }
 import ./rank_rules { has_room, is_out_of_reach, makes_no_room_above, portions, serves_none_worse }
-import ./round { Rank, Request }
+import ./round { Percent, Rank, Request }
 import ./sample { Sample, adds_piece, suits }
 import ./waiting { Waiting, harm_to }
 
@@ -14,7 +14,6 @@ pub type Cuts {
   pub readonly samples: List<Sample>,  // One for each cut.
 }
   claim every _, specimen in @catalog.specimens { keeps_reserve(@samples, specimen) }
-  claim every cut in @samples { cut.is_lightest() }
   claim every at, cut in @samples { cut.piece.id == @label_prefix + signed_decimal(at + 1) }
   claim every cut in @samples {
     @catalog.specimens.get(cut.piece.specimen)?.treatments == cut.piece.treatments
@@ -117,6 +116,18 @@ pub fn Cuts.remaining_mg(self, id: Name) -> Milligrams {
 // A specimen that came in below its reserve has nothing to spare.
 pub fn Cuts.spare_mg(self, id: Name) -> Milligrams {
   max(0, @remaining_mg(id) - @catalog.specimen(id).reserve_mg)
+}
+
+// Makes each cut heavier by this much of its mass, rounded up, as far as its specimen's reserve
+// allows. Earlier cuts were made for better ranks, so they get their margins first.
+pub fn Cuts.add_margins(edit self, percent: Percent) {
+  if percent == 0 { return }
+  for at in 0..@samples.size {
+    piece = @samples[at].piece
+    wanted_mg = piece.mass_mg.mul_div(percent, 100, :ceiling) else never
+    margin_mg = min(wanted_mg, @spare_mg(piece.specimen))
+    @samples[at].add_margin(margin_mg)
+  }
 }
 
 // The later cuts make no room for anyone, and none for a better rank if the request is struck out.

@@ -91,8 +91,8 @@ pub fn Plan.new(collection: Collection, round: Round) -> Plan {
   // ranks.
   claim if succeeds { result.refuses_only_for_lack(collection, round) }
 
-  // No cut is heavier than its studies need, in any order.
-  claim if succeeds {
+  // Without a margin, no cut is heavier than its studies need, in any order.
+  claim if succeeds and round.margin_percent == 0 {
     every cut in result.new_cuts(round) { not can_share(cut.studies, cut.mass_mg - 1) }
   }
 

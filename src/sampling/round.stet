@@ -108,6 +108,8 @@ fn Request.check(self, catalog: Catalog) {
   catalog.check_treatments(@id, @spoiled_by)
 }
 
+pub fn Round.without_margin(self) -> Round { Round { ..self, margin_percent: 0 } }
+
 // The round's cuts are labeled with this and a number.
 pub fn Round.label_prefix(self) -> Text { "{@name}/" }
 

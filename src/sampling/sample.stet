@@ -120,6 +120,9 @@ pub fn Sample.labeled(take self, id: Name) -> Sample {
   Sample { piece: Piece { ..@piece, id }, studies: take @studies }
 }
 
+// For a piece that hasn't been cut yet. Its studies keep their order.
+pub fn Sample.add_margin(edit self, margin_mg: Milligrams) { @piece.mass_mg += margin_mg }
+
 // The other studies keep their order.
 pub fn Sample.without(self, at: Size) -> Sample {
   require at < @studies.size
