@@ -45,6 +45,16 @@ expect_lines 2500 'a new cut would take'
 expect_lines 2500 '"remaining_mg": 100,'
 expect_lines 97500 '"remaining_mg": 125,'
 
+# Each of 10,000 cuts wants a margin of 10 mg, and its specimen can spare 3 mg of that.
+write_inputs 100000 10000 10000 106
+sed 's/"needs_mg":10,/"needs_mg":98,/; s/"spring",/"spring","margin_percent":10,/' round.json \
+  > margin.json
+"$PROGRAM" collection.json margin.json > out
+expect_lines 10000 'cut 101 mg as'
+"$PROGRAM" collection.json margin.json --print after > out
+expect_lines 10000 '"remaining_mg": 100,'
+expect_lines 10000 '"mass_mg": 91,'
+
 # A thousand studies share one cut.
 write_inputs 1 1 1001 10005
 "$PROGRAM" collection.json round.json > out

@@ -293,3 +293,11 @@ test "the margin on the largest masses is exact" {
   expect masses_with_margin(99, [whale], [request("dna", 4_000_000_000_000_000_001, 1)])
     == [7_960_000_000_000_000_002]
 }
+
+test "margins are added as a curator would add them" (seed: u64) {
+  var rng = random.new(seed)
+  for _ in 0..10 {
+    (holdings, round) = model.round_with_margin(edit rng)
+    expect_as_by_hand(holdings, round)
+  }
+}

@@ -46,7 +46,7 @@ pub fn decide(collection: Collection, round: Round) -> Decision {
   withdrawn = ranked.first_where(request => {
     got = specimens_of(request, tried.leftovers + tried.cuts).size
     got > 0 and got < (request.at_least else request.count)
-  }) else return tried
+  }) else return Decision { ..tried, cuts: with_margins(tried.cuts, collection, round) }
 
   others = round.requests.filter(request => request != withdrawn)
   afresh = decide(collection, Round { ..round, requests: others })
@@ -56,6 +56,24 @@ pub fn decide(collection: Collection, round: Round) -> Decision {
     withdrawn: [(withdrawn, specimens_of(withdrawn, tried.leftovers + tried.cuts))]
       + afresh.withdrawn,
   }
+}
+
+// Each cut in turn grows by a milligram at a time, until it has its margin or reaches the reserve.
+fn with_margins(take cuts: List<Grant>, collection: Collection, round: Round) -> List<Grant> {
+  for at in 0..cuts.size {
+    source = specimen_in(collection, cuts[at].piece.specimen)
+    hundredths = cuts[at].piece.mass_mg * (100 + round.margin_percent)
+    while cuts[at].piece.mass_mg * 100 < hundredths and spare_in(source, cuts) > 0 {
+      cuts[at].piece.mass_mg += 1
+    }
+  }
+
+  cuts
+}
+
+fn spare_in(source: Specimen, cuts: [Grant]) -> Int {
+  own = cuts.filter(cut => cut.piece.specimen == source.id)
+  source.remaining_mg - own.sum(cut => cut.piece.mass_mg + source.cut_waste_mg) - source.reserve_mg
 }
 
 // Every request keeps what it can get, even if that's too little.
@@ -192,9 +210,7 @@ fn choices_in(
   request: Request,
   waiting: [Request],
 ) -> List<Choice> {
-  own = cuts.filter(cut => cut.piece.specimen == source.id)
-  taken_mg = own.sum(cut => cut.piece.mass_mg + source.cut_waste_mg)
-  spare_mg = source.remaining_mg - taken_mg - source.reserve_mg
+  spare_mg = spare_in(source, cuts)
   uncut = Grant { piece: piece(label, source.id, 0, source.treatments), studies: [] }
   lacking = waiting.filter(other => not specimens_of(other, leftovers).has(source.id))
   hopeful = provided_for(dependents(uncut.piece, lacking), spare_mg)

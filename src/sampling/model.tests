@@ -138,6 +138,18 @@ pub fn round_with_series(edit rng: random.Rng) -> (Collection, Round) {
   (museum(specimens, leftovers), spring(requests))
 }
 
+// In a busy world a specimen often has several cuts, which can't all have their margins.
+pub fn round_with_margin(edit rng: random.Rng) -> (Collection, Round) {
+  world = busy_world(edit rng)
+  (holdings, round) = if rng.below(2) == 0 {
+    round_with_series(edit rng)
+  } else {
+    (world.collection(), world.round())
+  }
+
+  (holdings, Round { ..round, margin_percent: 1 + rng.below(100) })
+}
+
 fn draw_seldom_treated(edit rng: random.Rng) -> List<Name> {
   if rng.below(4) == 0 { draw_treated(edit rng).names } else { [] }
 }

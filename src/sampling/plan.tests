@@ -210,3 +210,35 @@ test "a withdrawn series leaves no treatment on a leftover" {
   )
   expect collection_after(holdings, round) == Collection { ..shelves, past_rounds: ["y"] }
 }
+
+fn held_mg(holdings: Collection) -> Int {
+  holdings.specimens.sum(source => source.remaining_mg)
+    + holdings.leftovers.sum(leftover => leftover.mass_mg)
+}
+
+test "a plan with margins does no harm, and the museum keeps every milligram of them" (seed: u64) {
+  var rng = random.new(seed)
+  for _ in 0..10 {
+    (holdings, round) = model.round_with_margin(edit rng)
+    after = collection_after(holdings, round)
+    expect carry_out(Plan(holdings, round), holdings, round) == after
+    expect held_mg(after) == held_mg(collection_after(holdings, spring(round.requests)))
+  }
+}
+
+fn routes(plan: Plan) -> List<(Name, Name, Origin, List<Name>)> {
+  plan.handovers.map(order => {
+    (order.sample, order.specimen, order.origin, order.steps.map(step => step.request))
+  })
+}
+
+test "a margin changes no grant, order, label or reason" (seed: u64) {
+  var rng = random.new(seed)
+  for _ in 0..10 {
+    (holdings, round) = model.round_with_margin(edit rng)
+    plan = Plan(holdings, round)
+    bare = Plan(holdings, spring(round.requests))
+    expect routes(plan) == routes(bare)
+    expect plan.series == bare.series and plan.refusals == bare.refusals
+  }
+}
