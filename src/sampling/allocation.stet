@@ -6,7 +6,7 @@ import ./draft { Draft, Shortfall, misses_no_cut, misses_no_leftover }
 import ./need { Need, are_within_counts }
 import ./rank_rules { is_ranked }
 import ./reasons { Reason, TooFew }
-import ./round { Request, Round, turns_of }
+import ./round { Percent, Request, Round, turns_of }
 import ./sample { Sample, specimens_given, times_served }
 
 pub data Refused { request: Request, reasons: List<Reason> }
@@ -83,6 +83,10 @@ pub spec fn Allocation.is_fair_to(self, study: Request) -> Bool {
     or (misses_no_leftover(study, @leftovers) and misses_no_cut(study, @leftovers, @cuts))
 }
 
+pub spec fn Allocation.adds_margins_to(self, bare: Allocation, percent: Percent) -> Bool {
+  identical(self, Allocation { ..bare, cuts: @cuts }) and @cuts.adds_margins_to(bare.cuts, percent)
+}
+
 // The round is decided without its margin, which is then added to the cuts.
 pub fn allocate(collection: Collection, round: Round) -> Allocation {
   claim succeeds == (collection.is_sound() and round.is_sound_for(collection))
@@ -111,6 +115,13 @@ pub fn allocate(collection: Collection, round: Round) -> Allocation {
       and every specimen in collection.specimens { result.cuts.catalog.lists(specimen) }
   }
 
+  // Nothing but the cuts' masses depends on the margin.
+  claim if decide(collection, round.without_margin()) returns bare {
+    succeeds and result.adds_margins_to(bare, round.margin_percent)
+  }
+
+  claim if succeeds and round.margin_percent == 0 { result.cuts.are_lightest() }
+
   var allocation = decide(collection, round.without_margin())
   allocation.cuts.add_margins(round.margin_percent)
   allocation
@@ -118,6 +129,22 @@ pub fn allocate(collection: Collection, round: Round) -> Allocation {
 
 // A series that ends with too few pieces is withdrawn, and the round is drafted afresh without it.
 fn decide(collection: Collection, round: Round) -> Allocation {
+  claim succeeds == (collection.is_sound() and round.is_sound_for(collection))
+  claim if succeeds { result.answers(round) and result.cuts.are_lightest() }
+  claim if succeeds { are_within_counts(result.leftovers, result.cuts.samples) }
+  claim if succeeds {
+    every study in round.requests { result.is_fair_to(study) }
+  }
+
+  claim if succeeds {
+    result.has_leftovers_of(collection) and result.has_cuts_from(collection)
+  }
+
+  claim if succeeds {
+    result.cuts.catalog.is_for(collection)
+      and every specimen in collection.specimens { result.cuts.catalog.lists(specimen) }
+  }
+
   catalog = checked_catalog(collection, round)
   pieces = collection.leftovers.map(leftover => catalog.with_all_treatments(leftover))
   var ranked = round.ranked(), withdrawn = List<Refused>()

@@ -2,6 +2,7 @@
 import ./chain_rules
 import ./collection { Catalog, Milligrams, Name, Piece, Specimen }
 import ./cut_rules { could_cut_for, could_join, keeps_reserve, taken_from }
+import ./margin_rules { are_grown_from, has_margin, has_no_more_room, serves_alike }
 import ./need { Need }
 import ./rank_rules { has_room, is_out_of_reach, makes_no_room_above, portions, serves_none_worse }
 import ./round { Percent, Rank, Request }
@@ -14,10 +15,16 @@ pub type Cuts {
   pub readonly samples: List<Sample>,  // One for each cut.
 }
   claim every _, specimen in @catalog.specimens { keeps_reserve(@samples, specimen) }
+  claim every cut in @samples { cut.studies.size > 0 }
   claim every at, cut in @samples { cut.piece.id == @label_prefix + signed_decimal(at + 1) }
   claim every cut in @samples {
     @catalog.specimens.get(cut.piece.specimen)?.treatments == cut.piece.treatments
   }
+
+// This holds until the margins are added.
+pub spec fn Cuts.are_lightest(self) -> Bool {
+  every cut in @samples { cut.is_lightest() }
+}
 
 pub spec fn Cuts.cannot_cut_for(self, need: Need) -> Bool {
   every id, specimen in @catalog.specimens {
@@ -33,7 +40,7 @@ pub spec fn Cuts.is_full_for(self, need: Need) -> Bool {
 }
 
 pub proof fn Cuts.is_full_at_own_turn(self, need: Need) {
-  require serves_none_worse(@samples, need.request.rank)
+  require serves_none_worse(@samples, need.request.rank), @are_lightest()
   claim if @cannot_cut_for(need) { @is_full_for(need) }
 
   prove every _, specimen in @catalog.specimens {
@@ -50,7 +57,7 @@ pub proof fn Cuts.is_full_at_own_turn(self, need: Need) {
 // Ranks above the request's have it struck out, and the others have nobody to strike out.
 pub proof fn Cuts.stays_full(self, earlier: Cuts, request: Request, need: Need) {
   require @grew_for(request, earlier), serves_none_worse(@samples, request.rank)
-  require earlier.is_full_for(need)
+  require earlier.is_full_for(need), @are_lightest()
   claim @is_full_for(need)
 
   prove every _, specimen in @catalog.specimens {
@@ -118,15 +125,39 @@ pub fn Cuts.spare_mg(self, id: Name) -> Milligrams {
   max(0, @remaining_mg(id) - @catalog.specimen(id).reserve_mg)
 }
 
+// These are the `bare` cuts, each with its margin.
+pub spec fn Cuts.adds_margins_to(self, bare: Cuts, percent: Percent) -> Bool {
+  identical(@catalog, bare.catalog)
+    and are_grown_from(@samples, bare.samples)
+    and every at, cut in @samples {
+      @catalog.specimens.get(cut.piece.specimen) is some(specimen)
+        and has_margin(@samples, bare.samples, at, specimen, percent)
+    }
+}
+
 // Makes each cut heavier by this much of its mass, rounded up, as far as its specimen's reserve
 // allows. Earlier cuts were made for better ranks, so they get their margins first.
 pub fn Cuts.add_margins(edit self, percent: Percent) {
+  claim @adds_margins_to(old self, percent)
+  claim serves_alike(@samples, old @samples) and has_no_more_room(@samples, old @samples)
+
   if percent == 0 { return }
   for at in 0..@samples.size {
+    invariant are_grown_from(@samples, old @samples)
+    invariant every later in at..@samples.size { @samples[later] == (old @samples)[later] }
+    invariant every done, cut in @samples[..at] {
+      @catalog.specimens.get(cut.piece.specimen) is some(specimen)
+        and has_margin(@samples, old @samples, done, specimen, percent)
+    }
+
+    invariant serves_alike(@samples, old @samples) and has_no_more_room(@samples, old @samples)
+
+    spec before = @samples
     piece = @samples[at].piece
     wanted_mg = piece.mass_mg.mul_div(percent, 100, :ceiling) else never
     margin_mg = min(wanted_mg, @spare_mg(piece.specimen))
     @samples[at].add_margin(margin_mg)
+    proof margin_rules.margin_makes_no_room(before, at, @samples[at])
   }
 }
 
@@ -149,6 +180,8 @@ pub spec fn Cuts.grew_for(self, request: Request, earlier: Cuts) -> Bool {
 
 // Provides pieces until the need is met, or no specimen that it lacks can provide for it.
 pub fn Cuts.serve(edit self, edit need: Need, waiting: Waiting) {
+  proved require @are_lightest()
+  claim @are_lightest()
   claim @grew_for(need.request, old self) and need.gained(old need, old @samples, @samples)
   claim need.is_met() or @cannot_cut_for(need)
 
@@ -156,6 +189,7 @@ pub fn Cuts.serve(edit self, edit need: Need, waiting: Waiting) {
   offers = @offers(need)
   order = best_first(offers, waiting)
   for tried, at in order {
+    invariant @are_lightest()
     invariant @grew_for(need.request, old self) and need.gained(old need, old @samples, @samples)
     invariant every other in offers {
       need.held.has(other.sample.piece.specimen) or @is_sound(other, need.request)
@@ -174,9 +208,10 @@ pub fn Cuts.serve(edit self, edit need: Need, waiting: Waiting) {
 }
 
 fn Cuts.accept(edit self, offer: Offer, request: Request) {
-  proved require @is_sound(offer, request)
+  proved require @is_sound(offer, request), @are_lightest()
 
   spec specimen = offer.sample.piece.specimen
+  claim @are_lightest()
   claim @grew_for(request, old self) and adds_piece(old @samples, @samples, request, specimen)
   claim every other: Offer {
     if other.sample.piece.specimen != specimen and (old self).is_sound(other, request) {
@@ -235,6 +270,7 @@ spec fn has_offer_from(offers: [Offer], id: Name) -> Bool {
 }
 
 fn Cuts.offers(self, need: Need) -> List<Offer> {
+  proved require @are_lightest()
   claim every offer in result { @is_sound(offer, need.request) }
   claim every id, specimen in @catalog.specimens {
     need.held.has(id)
@@ -259,6 +295,7 @@ fn Cuts.offers(self, need: Need) -> List<Offer> {
 }
 
 fn Cuts.offers_from(self, id: Name, request: Request) -> List<Offer> {
+  proved require @are_lightest()
   claim every offer in result {
     @is_sound(offer, request) and offer.sample.piece.specimen == id
   }

@@ -160,21 +160,24 @@ pub proof fn worse_sharer_is_ignored(cuts: [Sample], at: Int, larger: Sample, ne
       }
     }
   } by {
-    growth_is_shaved_off(cuts, at, larger, newcomer, rank, specimen, study)
+    if rank < newcomer.rank {
+      growth_is_shaved_off(cuts, at, larger, rank, specimen, study)
+    }
   }
 }
 
-// Without the newcomer, the enlarged cut shaves down to the same mass as it did before it grew.
-proof fn growth_is_shaved_off(
+// A cut that grew for a worse rank, or by a margin, shaves down to the same mass as it did before.
+pub proof fn growth_is_shaved_off(
   cuts: [Sample],
   at: Int,
   larger: Sample,
-  newcomer: Request,
   rank: Rank,
   specimen: Specimen,
   study: Request,
 ) {
-  require 0 <= at < cuts.size, larger.enlarges(cuts[at], newcomer), rank < newcomer.rank
+  require 0 <= at < cuts.size, larger.piece.specimen == cuts[at].piece.specimen
+  require larger.piece.mass_mg >= cuts[at].piece.mass_mg
+  require is_permutation(down_to(rank, larger.studies), down_to(rank, cuts[at].studies))
   claim if has_room(portions(cuts.with_item_at(at, larger)), rank, specimen, study) {
     has_room(portions(cuts), rank, specimen, study)
   }
