@@ -120,7 +120,10 @@ pub fn allocate(collection: Collection, round: Round) -> Allocation {
     succeeds and result.adds_margins_to(bare, round.margin_percent)
   }
 
-  claim if succeeds and round.margin_percent == 0 { result.cuts.are_lightest() }
+  // With no margin, that's the whole answer.
+  claim if round.margin_percent == 0 and decide(collection, round) returns bare {
+    succeeds and identical(result, bare) and result.cuts.are_lightest()
+  }
 
   var allocation = decide(collection, round.without_margin())
   allocation.cuts.add_margins(round.margin_percent)

@@ -2,15 +2,18 @@
 part plan_rules, plan_proofs
 
 import json { Json }
-import ./allocation { Allocation, Refused, allocate, is_withdrawal, times_refused, withdraws }
+import ./allocation {
+  Allocation, Granted, Refused, allocate, is_withdrawal, times_refused, withdraws,
+}
 import ./chain_rules { can_share, consumed, is_chain, spoils }
 import ./collection { Collection, Milligrams, Name, Piece, Specimen, add_treatments }
 import ./cut_rules { taken_from }
 import ./cuts { Cuts }
+import ./margin_rules { full_margin_mg }
 import ./need { are_within_counts }
 import ./rank_rules { Portion, down_to, is_out_of_reach, portions }
 import ./reasons { Reason }
-import ./round { Request, Round }
+import ./round { Percent, Request, Round }
 import ./sample { Sample, suits, times_given, times_served }
 
 pub data Plan {
@@ -105,6 +108,29 @@ pub fn Plan.new(collection: Collection, round: Round) -> Plan {
   proof leftovers_come_first(plan, allocation, collection, round)
   proof refusals_are_fair(plan, allocation, collection, round)
   plan
+}
+
+// Compares a round's plan with the one that it would have without a margin.
+pub proof fn margins_change_only_masses(collection: Collection, round: Round) {
+  spec bare_round = Round { ..round, margin_percent: 0 }
+
+  // A margin never changes who is granted or refused, which piece a study gets, or any reason. Each
+  // new cut is heavier by its margin, as far as the reserve allows, and no leftover is.
+  claim if Plan.new(collection, bare_round) returns bare
+      and Plan.new(collection, round) returns plan {
+    plan.decides_as(bare) and plan.adds_margins_to(bare, collection, round.margin_percent)
+  }
+
+  if Plan.new(collection, bare_round) returns bare and Plan.new(collection, round) returns plan {
+    margins_are_reported(
+      plan,
+      bare,
+      allocate(collection, round),
+      allocate(collection, bare_round),
+      collection,
+      round,
+    )
+  }
 }
 
 fn write_out(allocation: Allocation) -> Plan {

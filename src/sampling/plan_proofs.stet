@@ -5,6 +5,7 @@ part of plan
 spec fn Plan.reports(self, decided: Allocation) -> Bool {
   instructs(@cutting, decided.cuts)
     and hands_over(@handovers, decided)
+    and lists_series(@series, decided.series)
     and refuses(@refusals, decided.refused)
 }
 
@@ -229,6 +230,16 @@ spec fn refuses(refusals: [Refusal], refused: [Refused]) -> Bool {
   }
 }
 
+spec fn lists_series(series: [GrantedSeries], granted: [Granted]) -> Bool {
+  series.size == granted.size and every at, listed in series {
+    listed.request == granted[at].request.id
+      and listed.researcher == granted[at].request.researcher
+      and listed.count == granted[at].request.count
+      and listed.specimens == granted[at].specimens
+      and listed.reasons == granted[at].reasons
+  }
+}
+
 spec fn all_follow(orders: [HandoverOrder], samples: [Sample]) -> Bool {
   orders.size == samples.size and every at, order in orders { order.follows(samples[at]) }
 }
@@ -343,6 +354,24 @@ proof fn refusals_are_fair(plan: Plan, decided: Allocation, collection: Collecti
   orders_name_their_studies(decided.cuts.samples, round)
   prove every cut in decided.cuts.samples { cut.studies.size > 0 }
   prove identical(plan.new_cuts(round), portions(decided.cuts.samples))
+}
+
+proof fn margins_are_reported(
+  plan: Plan,
+  bare: Plan,
+  decided: Allocation,
+  decided_bare: Allocation,
+  collection: Collection,
+  round: Round,
+) {
+  require plan.reports(decided), bare.reports(decided_bare)
+  require decided.adds_margins_to(decided_bare, round.margin_percent)
+  require decided.cuts.catalog.is_for(collection)
+  require every specimen in collection.specimens { decided.cuts.catalog.lists(specimen) }
+  claim plan.decides_as(bare)
+  claim plan.adds_margins_to(bare, collection, round.margin_percent)
+
+  cutting_is_safe(plan, decided.cuts, collection)
 }
 
 spec fn are_cut_down(before: [Specimen], cuts: [Sample], after: [Specimen]) -> Bool {

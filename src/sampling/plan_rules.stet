@@ -230,6 +230,45 @@ spec fn Plan.refuses_only_for_lack(self, collection: Collection, round: Round) -
   }
 }
 
+// The same piece goes to the same studies, in the same order.
+spec fn HandoverOrder.has_route_of(self, other: HandoverOrder) -> Bool {
+  @sample == other.sample
+    and @specimen == other.specimen
+    and @origin == other.origin
+    and @steps.size == other.steps.size
+    and every at, step in @steps { step.request == other.steps[at].request }
+}
+
+spec fn Plan.decides_as(self, other: Plan) -> Bool {
+  @series == other.series
+    and @refusals == other.refusals
+    and @handovers.size == other.handovers.size
+    and every at, order in @handovers { order.has_route_of(other.handovers[at]) }
+}
+
+// A margin is only less than full if its specimen ends exactly at its reserve, and then no later
+// cut of that specimen has any.
+spec fn Plan.adds_margins_to(self, bare: Plan, collection: Collection, percent: Percent) -> Bool {
+  @handovers.size == bare.handovers.size and every at, order in @handovers {
+    bare_mg = bare.handovers[at].mass_mg()
+    full_mg =
+      bare_mg + (if order.origin == :new_cut { full_margin_mg(bare_mg, percent) } else { 0 })
+    order.mass_mg() == full_mg
+      or (bare_mg <= order.mass_mg() < full_mg
+        and @reaches_reserve(order.specimen, collection)
+        and every later in at + 1..@handovers.size {
+          @handovers[later].specimen != order.specimen
+            or @handovers[later].mass_mg() == bare.handovers[later].mass_mg()
+        })
+  }
+}
+
+spec fn Plan.reaches_reserve(self, id: Name, collection: Collection) -> Bool {
+  any specimen in collection.specimens {
+    specimen.id == id and specimen.remaining_mg - @taken_from(specimen) == specimen.reserve_mg
+  }
+}
+
 spec fn Plan.leaves_specimens(self, before: [Specimen], after: [Specimen]) -> Bool {
   after.size == before.size
     and every at, specimen in before { is_lighter_by(@taken_from(specimen), specimen, after[at]) }
