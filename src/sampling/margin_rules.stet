@@ -68,12 +68,6 @@ pub proof fn margin_makes_no_room(cuts: [Sample], at: Int, heavier: Sample) {
   spec later = cuts.with_item_at(at, heavier)
   claim has_no_more_room(later, cuts)
 
-  prove every specimen: Specimen {
-    every study: Request {
-      if could_cut_for(later, specimen, study) { could_cut_for(cuts, specimen, study) }
-    }
-  }
-
   prove every rank: Rank {
     every specimen: Specimen {
       every study: Request {

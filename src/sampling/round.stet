@@ -87,6 +87,7 @@ pub fn Round.check(self, catalog: Catalog) {
 
   var ids = Set<Name>()
   for at, request in @requests {
+    // `ids` has just the ids of the requests so far, and those have no mistakes.
     invariant every earlier in @requests[..at] {
       ids.has(earlier.id) and earlier.is_known_to(catalog)
     }
