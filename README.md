@@ -44,8 +44,8 @@ error.
 
 ## The records
 
-The two files in demo/ show every field but `count` and `at_least`. Those two and `past_rounds` may
-be left out. The others are required, and masses are whole milligrams.
+The two files in demo/ show every field but `count`, `at_least` and `margin_percent`. Those three and
+`past_rounds` may be left out. The others are required, and masses are whole milligrams.
 
 | Field | Meaning |
 |-|-|
@@ -55,6 +55,7 @@ be left out. The others are required, and masses are whole milligrams.
 | `cut_waste_mg` | What each cut loses, on top of the piece itself |
 | `past_rounds` | The names of the rounds that have been carried out. None, if it's left out |
 | the round's `name` | The start of each new sample's label. One that's in `past_rounds` is rejected |
+| the round's `margin_percent` | How much heavier each new cut is made. A whole number from 0, the default, to 100 |
 | `rank` | 1 is served first |
 | `accepts` | The specimens that will do |
 | `count` | How many different specimens it wants, one piece of each. From 1, the default, to all that it accepts |
@@ -94,6 +95,17 @@ was withdrawn from, and so do its reasons. The final plan may give its pieces to
 after further withdrawals may even have room for all of it. A new sample that its reasons name may
 be another piece in the final plan, or none.
 
+## Margins
+
+A round is decided without its margin. Each new cut is then made heavier by `margin_percent` of its
+mass, rounded up, so at 10 percent 30 mg becomes 33 mg, and 6 mg becomes 7 mg. A shared cut gets one
+margin, and waste and leftovers get none. No study consumes any more, so the margin comes back as a
+leftover. The figures in reasons leave margins out.
+
+**A margin never comes out of a reserve.** If a specimen can't spare all its margins, its cuts take
+what it can spare in the order of their labels, and some get less or none. They're still made. The
+plan doesn't point them out, so check the cuts of any specimen that ends exactly at its reserve.
+
 ## Using the library
 
 The library is the folder src/sampling/, which does no input or output. It isn't a package that
@@ -122,8 +134,8 @@ the round isn't a past one, and no leftover has its label prefix.
 
 Of the plan that `Plan.new` returns, judged by the curator's own records, it's proved that:
 
-- All the cutting instructions together take nothing from a specimen's reserve, waste included. A
-  specimen gets one instruction at most, and its figures agree with the records.
+- All the cutting instructions together take nothing from a specimen's reserve, waste and margins
+  included. A specimen gets one instruction at most, and its figures agree with the records.
 - Each piece that's handed over is a recorded leftover, or has exactly one cut, of that specimen and
   mass, under a label that no leftover has. It gets one handover order, and nothing else is cut.
 - No study gets a piece after a treatment that spoils it for that study, whether the treatment was
@@ -139,7 +151,12 @@ Of the plan that `Plan.new` returns, judged by the curator's own records, it's p
 - No request is refused or left short if a suitable specimen that it has no piece of could spare a
   new cut for it, or enlarge a planned one to share. That holds even with all worse ranks struck out
   of the plan, and each cut shrunk to what the other studies need.
-- No cut is heavier than its studies need, in any order.
+- Without a margin, no cut is heavier than its studies need, in any order.
+- With one, the same pieces go to the same studies in the same order, under the same labels. The
+  granted series, the refusals and all their reasons are the same too.
+- Each new cut is heavier than without a margin by just that percentage, rounded up. It gains less
+  only if its specimen ends exactly at its reserve, and then later cuts of that specimen gain
+  nothing. No leftover is heavier.
 
 The two rules on being refused leave out a series whose refusal says that it was withdrawn. Claims
 in draft.stet prove both for such a series in the plan that it was withdrawn from, whose cuts are
@@ -147,7 +164,8 @@ worked out only as far as its own turn.
 
 Of the collection that `collection_after` returns, it's proved that:
 
-- Each specimen is lighter by exactly what the plan cuts and wastes, and is otherwise unchanged.
+- Each specimen is lighter by exactly what the plan cuts and wastes, margins included, and is
+  otherwise unchanged.
 - Its leftovers are just the old and new pieces that aren't used up. Each is lighter by what its
   studies consume, and has just the treatments that it began with and those that they apply.
 - It has no mistakes, so the next round can start from it.
@@ -171,7 +189,8 @@ its leftover.
   are the list of granted series, and the order of the refusals.
 - That studies share a cut when there's material for one each, which piece or specimen is preferred,
   and who wins between equal ranks, are only tested, by examples and against a slow model of a whole
-  round. That the reasons for refusals and short series are true is tested against that model too.
+  round. That the reasons for refusals and short series are true is tested against that model too,
+  and so is that labels, and therefore scarce margins, go by rank.
 - Which mistake is reported, what counts as a name, which names spell one treatment, reading JSON,
   the printed text and JSON, and the exit codes are only tested, mostly by examples.
 
