@@ -128,16 +128,20 @@ pub fn run_round(collection: Collection, round: Round) -> Collection {
 
 ## What's proved, and what's tested
 
-It's proved that `Plan.new` and `collection_after` accept records exactly when no list repeats an id,
-no treatment is declared in two spellings, every specimen and treatment that's named is declared,
-the round isn't a past one, and no leftover has its label prefix.
+It's proved that `Plan.new` and `collection_after` accept records exactly when all of these hold:
+
+- No two specimens have the same id, and nor do two leftovers or two requests.
+- Every specimen and treatment that's named is in the collection, and no treatment is declared in two
+  spellings.
+- The round isn't a past one, and no leftover's id begins with the round's name and a slash.
 
 Of the plan that `Plan.new` returns, judged by the curator's own records, it's proved that:
 
 - All the cutting instructions together take nothing from a specimen's reserve, waste and margins
   included. A specimen gets one instruction at most, and its figures agree with the records.
-- Each piece that's handed over is a recorded leftover, or has exactly one cut, of that specimen and
-  mass, under a label that no leftover has. It gets one handover order, and nothing else is cut.
+- Each piece that's handed over is a recorded leftover or a new cut, with that one's specimen and
+  mass, and has just one handover order. Each cut is listed once, has a label that no leftover has,
+  and is handed over.
 - No study gets a piece after a treatment that spoils it for that study, whether the treatment was
   on the specimen, on the leftover or from an earlier study.
 - On each piece, the round's harmless tests come before its destructive ones.
@@ -145,22 +149,22 @@ Of the plan that `Plan.new` returns, judged by the curator's own records, it's p
   right researcher, masses and treatments.
 - Each request gets from `at_least` to `count` pieces, never two of one specimen, or else is refused
   once and is in no handover order. So nothing is cut, lent or treated for a refused request.
-- No request is cut for, refused or left short if a leftover could serve it in any order, along with
-  the studies of its own or a better rank that the leftover was given. For a series, that's a
-  leftover of a specimen that it has no leftover of.
-- No request is refused or left short if a suitable specimen that it has no piece of could spare a
-  new cut for it, or enlarge a planned one to share. That holds even with all worse ranks struck out
-  of the plan, and each cut shrunk to what the other studies need.
-- Without a margin, no cut is heavier than its studies need, in any order.
-- With one, the same pieces go to the same studies in the same order, under the same labels. The
-  granted series, the refusals and all their reasons are the same too.
-- Each new cut is heavier than without a margin by just that percentage, rounded up. It gains less
-  only if its specimen ends exactly at its reserve, and then later cuts of that specimen gain
-  nothing. No leftover is heavier.
+- Leftovers come first. No request is cut for, refused or left short if a leftover could serve it
+  beside the equal and better ranks that have that leftover. A series isn't owed a second leftover of
+  one specimen.
+- No request is refused or left short while a suitable specimen could spare it a new cut, or a share
+  of an enlarged one. What's cut for worse ranks, or for margins, counts as spare. A series isn't owed
+  a second piece of one specimen.
+- Without a margin, no cut is heavier than its studies need, whatever order they might go in.
+- A margin changes no grant, refusal or reason. The same pieces go to the same studies in the same
+  order, under the same labels.
+- A margin adds just its percentage to each new cut, rounded up, and nothing to a leftover. A cut gets
+  less, or none, only if its specimen ends exactly at its reserve. That specimen's later cuts then get
+  none.
 
-The two rules on being refused leave out a series whose refusal says that it was withdrawn. Claims
-in draft.stet prove both for such a series in the plan that it was withdrawn from, whose cuts are
-worked out only as far as its own turn.
+**A withdrawn series is left out of the two rules on when a request may be refused.** The final plan
+may have room for all of it. Those rules are proved for it only in the earlier plan that it was
+withdrawn from, which is never printed. That it really had too few specimens there is only tested.
 
 Of the collection that `collection_after` returns, it's proved that:
 
@@ -172,27 +176,30 @@ Of the collection that `collection_after` returns, it's proved that:
 - Its past rounds are the old ones and then this one, which can't be planned on it again.
 
 The claims are in src/sampling/plan.stet, and the `_rules.stet` files beside it define their terms.
-All of them hold however studies were moved. A claim in moves.stet adds that a move costs no study
-its leftover.
+Those on a withdrawn series' plan are in draft.stet. All of them hold however studies were moved. A
+claim in moves.stet adds that a move costs no study its leftover.
 
 ### Where the proofs stop
 
 - They cover calls that return. Overflow is checked at run time, as are the limits on a single name,
-  mass or request. That valid records never cause a panic is only tested.
-- The proofs about leftovers, refusals and rank leave equal and better ranks on the pieces that they
-  end up with. Further moves might have saved a cut or a refusal. A worse rank's request can also
-  sway which pieces those are, and so cost a better one its grant. See steering in NOTES.md.
-- That a move is found whenever one will do, and which study moves where, are only tested, by
-  examples and against a slow model.
-- That a series is withdrawn only when it has too few, which one goes first, and that the rest are
-  then planned as if it had never asked, are only tested, by examples and against a slow model. So
-  are the list of granted series, and the order of the refusals.
-- That studies share a cut when there's material for one each, which piece or specimen is preferred,
-  and who wins between equal ranks, are only tested, by examples and against a slow model of a whole
-  round. That the reasons for refusals and short series are true is tested against that model too,
-  and so is that labels, and therefore scarce margins, go by rank.
-- Which mistake is reported, what counts as a name, which names spell one treatment, reading JSON,
-  the printed text and JSON, and the exit codes are only tested, mostly by examples.
+  mass or request. That valid records never cause a panic is only tested, and nothing is proved of
+  time or memory.
+- The plan isn't proved to be the best one. The rules on leftovers and refusals take the pieces that
+  equal and better ranks got as given, though other choices might have saved a cut or a refusal. A
+  worse rank's request can sway those choices, and so cost a better rank its grant. See steering in
+  NOTES.md.
+
+These are only tested, by examples or against a slow model of a whole round:
+
+- That a move is found whenever one will do, and which study moves where.
+- Which series is withdrawn first, and that the rest are then planned as if it had never asked.
+- Which piece or specimen is preferred, who wins between equal ranks, and that studies share a cut
+  even when there's material for one each.
+- That labels go by rank, and so that better ranks get scarce margins first.
+- That the reasons for refusals and short series are true, the order of the refusals, and the list of
+  granted series.
+- Which mistake is reported, what counts as a name, and which names spell one treatment.
+- Reading JSON, the printed text and JSON, and the exit codes.
 
 ## Size and speed
 
