@@ -288,6 +288,28 @@ test "the JSON plan shows the heavier cut" with scenarios {
   })
 }
 
+test "the JSON plan gives the margin that a cut got, and the one that was called for"
+    with scenarios {
+  with_tool(() => {
+    write_file(
+      "c",
+      `{"treatments":[],"specimens":[` + specimens_of([("a", 136)]) + `],"leftovers":[]}`,
+    )
+    write_file(
+      "r",
+      `{"name":"y","margin_percent":25,"requests":[{"id":"dna","researcher":"Okafor","rank":1,`
+        + `"accepts":["a"],"needs_mg":30,"consumes_mg":30,"applies":[],"spoiled_by":[]}]}`,
+    )
+    expect run_command("c r --print json") == prints_json(
+      `{"cutting":[{"specimen":"a","before_mg":136,"after_mg":100,"reserve_mg":100,`
+        + `"cuts":[{"sample":"y/1","mass_mg":31,"waste_mg":5,"margin_mg":1,"full_margin_mg":8}]}],`
+        + `"handovers":[{"sample":"y/1","specimen":"a","origin":"new_cut","steps":[`
+        + `{"request":"dna","researcher":"Okafor","receives_mg":31,"passes_on_mg":1,`
+        + `"applies":[]}]}],"series":[],"refusals":[]}`
+    )
+  })
+}
+
 test "margins come back as leftovers, and the percentage isn't kept" with scenarios {
   with_tool(() => {
     start = `{"treatments":["x-ray"],"specimens":[`

@@ -290,3 +290,48 @@ test "the figures in a refusal leave out the margins" {
       - a new cut would take 60 mg and 5 mg of waste, but specimen a can spare 55 mg
     """
 }
+
+test "a cut that has lost its margin says so" {
+  expect plan_with_margin(10, museum([specimen("a", 70)]), [
+    request("dna", 30, 30, ["a"]).by("Okafor"),
+    request("diet", 35, 35, ["a"], rank: 9).by("Moreau"),
+  ]) == """
+    CUTTING INSTRUCTIONS
+    a: 170 mg before, 100 mg after, 100 mg reserved
+      - cut 65 mg as sample y/1, with 5 mg of waste, margin trimmed from 7 mg to 0 mg
+
+    HANDOVER ORDERS
+    Sample y/1, newly cut from a
+      1. dna (Okafor) receives 65 mg and passes on 35 mg
+      2. diet (Moreau) receives 35 mg and uses it up
+
+    REFUSALS
+    None.
+    """
+}
+
+test "a cut with its whole margin isn't marked, even if its specimen ends at its reserve" {
+  expect plan_with_margin(10, museum([specimen("a", 95), specimen("b", 27)]), [
+    request("dna", 30, 30, ["a"], spoiled_by: ["x-ray"]).by("Okafor"),
+    request("scan", 50, 0, ["a"], applies: ["x-ray"], rank: 2).by("Tanaka"),
+    request("diet", 20, 20, ["b"], rank: 3).by("Moreau"),
+  ]) == """
+    CUTTING INSTRUCTIONS
+    a: 195 mg before, 100 mg after, 100 mg reserved
+      - cut 33 mg as sample y/1, with 5 mg of waste
+      - cut 52 mg as sample y/2, with 5 mg of waste, margin trimmed from 5 mg to 2 mg
+    b: 127 mg before, 100 mg after, 100 mg reserved
+      - cut 22 mg as sample y/3, with 5 mg of waste
+
+    HANDOVER ORDERS
+    Sample y/1, newly cut from a
+      1. dna (Okafor) receives 33 mg and returns 3 mg
+    Sample y/2, newly cut from a
+      1. scan (Tanaka) receives 52 mg, applies x-ray, and returns 52 mg
+    Sample y/3, newly cut from b
+      1. diet (Moreau) receives 22 mg and returns 2 mg
+
+    REFUSALS
+    None.
+    """
+}
