@@ -1,5 +1,7 @@
+import random
 import ./sampling/collection { Collection, Name, Specimen }
 import ./sampling/fixtures { museum, piece, request, series, specimen, spring }
+import ./sampling/model
 import ./sampling/round { Request, Round }
 
 test "every cut of a specimen is printed, and every treatment of a study" {
@@ -334,4 +336,28 @@ test "a cut with its whole margin isn't marked, even if its specimen ends at its
     REFUSALS
     None.
     """
+}
+
+// A cut's margin is what it weighs beyond the same cut in a round without one.
+test "a cut is marked as trimmed exactly when it has less than its whole margin" (seed: u64) {
+  var rng = random.new(seed)
+  for _ in 0..10 {
+    (holdings, round) = model.round_with_margin(edit rng)
+    plan = Plan(holdings, round)
+    printed = describe(plan)
+    lines = printed.lines().filter(line => line.starts_with("  - cut "))
+    bare = Plan(holdings, spring(round.requests)).cutting.flat_map(instruction => instruction.cuts)
+    expect lines.size == bare.size
+    for at, cut in plan.cutting.flat_map(instruction => instruction.cuts) {
+      got_mg = cut.mass_mg - bare[at].mass_mg
+      whole_mg = (bare[at].mass_mg * round.margin_percent).ceil_div(100)
+      mark = if got_mg < whole_mg {
+        ", margin trimmed from {whole_mg} mg to {got_mg} mg"
+      } else {
+        ""
+      }
+
+      expect lines[at].ends_with("of waste{mark}")
+    }
+  }
 }
