@@ -1,11 +1,5 @@
 # Notes
 
-## Open questions
-- What should happen when a specimen can't spare a margin? The margin ticket makes every cut heavier
-  and changes no grant, but a cut may already reach the reserve. Rule 1 wins, so the margin is
-  trimmed, to nothing if need be. The plan's forms don't change, so its only sign of that is a
-  specimen that ends exactly at its reserve. Should the plan point such a cut out?
-
 ## Rules that must always hold
 1. No cut takes a specimen below its protected reserve, in whole milligrams with waste and margins
    included.
@@ -25,6 +19,7 @@
 11. Nothing is cut, lent or treated for a refused request.
 12. A margin never changes who is granted or refused, or which piece a study gets.
 13. The records after a round account for every milligram of its margins.
+14. A cut is marked as trimmed exactly when it has less than its whole margin.
 
 ## Other rules
 - Requests of equal rank are served in the order that they're listed in.

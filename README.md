@@ -103,8 +103,13 @@ margin, and waste and leftovers get none. No study consumes any more, so the mar
 leftover. The figures in reasons leave margins out.
 
 **A margin never comes out of a reserve.** If a specimen can't spare all its margins, its cuts take
-what it can spare in the order of their labels, and some get less or none. They're still made. The
-plan doesn't point them out, so check the cuts of any specimen that ends exactly at its reserve.
+what it can spare in the order of their labels, and some get less or none. They're still made, and
+the plan points them out:
+
+      - cut 65 mg as sample y/1, with 5 mg of waste, margin trimmed from 7 mg to 0 mg
+
+In the JSON plan every cut has `margin_mg`, which it got, and `full_margin_mg`, which the percentage
+called for. Both are 0 in a round without a margin.
 
 ## Using the library
 
@@ -161,6 +166,8 @@ Of the plan that `Plan.new` returns, judged by the curator's own records, it's p
 - A margin adds just its percentage to each new cut, rounded up, and nothing to a leftover. A cut gets
   less, or none, only if its specimen ends exactly at its reserve. That specimen's later cuts then get
   none.
+- Each cut's `margin_mg` is just what the margin added to it, and its `full_margin_mg` is the whole
+  percentage. That the printed text marks just the cuts where they differ is only tested.
 
 **A withdrawn series is left out of the two rules on when a request may be refused.** The final plan
 may have room for all of it. Those rules are proved for it only in the earlier plan that it was

@@ -28,7 +28,8 @@ test "the plan is printed as JSON" with scenarios {
   with_tool(() => {
     expect run_command("c r --print json") == prints_json(
       `{"cutting":[{"specimen":"bone","before_mg":120,"after_mg":105,"reserve_mg":100,`
-        + `"cuts":[{"sample":"spring/1","mass_mg":10,"waste_mg":5}]}],`
+        + `"cuts":[{"sample":"spring/1","mass_mg":10,"waste_mg":5,`
+        + `"margin_mg":0,"full_margin_mg":0}]}],`
         + `"handovers":[{"sample":"spring/1","specimen":"bone","origin":"new_cut","steps":[`
         + `{"request":"dna","researcher":"Ada","receives_mg":10,"passes_on_mg":2,"applies":[]}]}],`
         + `"series":[],"refusals":[]}`
@@ -229,10 +230,10 @@ test "the JSON plan has the series that are granted, and the reason for a withdr
     expect run_command("c r --print json") == prints_json(
       `{"cutting":[{"specimen":"b",`
         + figures
-        + `"y/1","mass_mg":30,"waste_mg":5}]},`
+        + `"y/1","mass_mg":30,"waste_mg":5,"margin_mg":0,"full_margin_mg":0}]},`
         + `{"specimen":"c",`
         + figures
-        + `"y/2","mass_mg":30,"waste_mg":5}]}],`
+        + `"y/2","mass_mg":30,"waste_mg":5,"margin_mg":0,"full_margin_mg":0}]}],`
         + `"handovers":[{"sample":"y/1","specimen":"b",`
         + steps
         + `,{"sample":"y/2","specimen":"c",`
@@ -280,7 +281,8 @@ test "the JSON plan shows the heavier cut" with scenarios {
     )
     expect run_command("c r --print json") == prints_json(
       `{"cutting":[{"specimen":"a","before_mg":400,"after_mg":335,"reserve_mg":100,`
-        + `"cuts":[{"sample":"y/1","mass_mg":60,"waste_mg":5}]}],`
+        + `"cuts":[{"sample":"y/1","mass_mg":60,"waste_mg":5,`
+        + `"margin_mg":30,"full_margin_mg":30}]}],`
         + `"handovers":[{"sample":"y/1","specimen":"a","origin":"new_cut","steps":[`
         + `{"request":"dna","researcher":"Okafor","receives_mg":60,"passes_on_mg":30,`
         + `"applies":[]}]}],"series":[],"refusals":[]}`

@@ -1,5 +1,7 @@
 // Words a plan for the curator to read.
-import ./sampling/plan { CuttingInstruction, GrantedSeries, HandoverOrder, Plan, Refusal, Step }
+import ./sampling/plan {
+  Cut, CuttingInstruction, GrantedSeries, HandoverOrder, Plan, Refusal, Step,
+}
 import ./sampling/reasons { Reason }
 
 pub fn describe(plan: Plan) -> Text {
@@ -24,11 +26,14 @@ fn cutting_lines(instruction: CuttingInstruction) -> List<Text> {
   var lines: List<Text> = [
     "{specimen}: {before_mg} mg before, {after_mg} mg after, {reserve_mg} mg reserved",
   ]
-  for cut in cuts {
-    lines.push("  - cut {cut.mass_mg} mg as sample {cut.sample}, with {cut.waste_mg} mg of waste")
-  }
-
+  for cut in cuts { lines.push("  - {describe_cut(cut)}") }
   lines
+}
+
+fn describe_cut(cut: Cut) -> Text {
+  text = "cut {cut.mass_mg} mg as sample {cut.sample}, with {cut.waste_mg} mg of waste"
+  if cut.margin_mg == cut.full_margin_mg { return text }
+  "{text}, margin trimmed from {cut.full_margin_mg} mg to {cut.margin_mg} mg"
 }
 
 fn handover_lines(order: HandoverOrder) -> List<Text> {

@@ -51,6 +51,7 @@ sed 's/"needs_mg":10,/"needs_mg":98,/; s/"spring",/"spring","margin_percent":10,
   > margin.json
 "$PROGRAM" collection.json margin.json > out
 expect_lines 10000 'cut 101 mg as'
+expect_lines 10000 'margin trimmed from 10 mg to 3 mg'
 "$PROGRAM" collection.json margin.json --print after > out
 expect_lines 10000 '"remaining_mg": 100,'
 expect_lines 10000 '"mass_mg": 91,'

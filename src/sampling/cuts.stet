@@ -135,8 +135,13 @@ pub spec fn Cuts.adds_margins_to(self, bare: Cuts, percent: Percent) -> Bool {
     }
 }
 
-// Makes each cut heavier by this much of its mass, rounded up, as far as its specimen's reserve
-// allows. Earlier cuts were made for better ranks, so they get their margins first.
+// The whole margin for a cut whose studies need this mass.
+pub fn margin_for(needed_mg: Milligrams, percent: Percent) -> Milligrams {
+  needed_mg.mul_div(percent, 100, :ceiling) else never
+}
+
+// Makes each cut heavier by its margin, as far as its specimen's reserve allows. Earlier cuts were
+// made for better ranks, so they get their margins first.
 pub fn Cuts.add_margins(edit self, percent: Percent) {
   claim @adds_margins_to(old self, percent)
   claim serves_alike(@samples, old @samples) and has_no_more_room(@samples, old @samples)
@@ -154,8 +159,7 @@ pub fn Cuts.add_margins(edit self, percent: Percent) {
 
     spec before = @samples
     piece = @samples[at].piece
-    wanted_mg = piece.mass_mg.mul_div(percent, 100, :ceiling) else never
-    margin_mg = min(wanted_mg, @spare_mg(piece.specimen))
+    margin_mg = min(margin_for(piece.mass_mg, percent), @spare_mg(piece.specimen))
     @samples[at].add_margin(margin_mg)
     proof margin_rules.margin_makes_no_room(before, at, @samples[at])
   }

@@ -5,10 +5,11 @@ import json { Json }
 import ./allocation {
   Allocation, Granted, Refused, allocate, is_withdrawal, times_refused, withdraws,
 }
-import ./chain_rules { can_share, consumed, is_chain, spoils }
+import ./chain
+import ./chain_rules { can_share, consumed, has_enough, is_chain, spoils }
 import ./collection { Collection, Milligrams, Name, Piece, Specimen, add_treatments }
 import ./cut_rules { taken_from }
-import ./cuts { Cuts }
+import ./cuts { Cuts, margin_for }
 import ./margin_rules { full_margin_mg }
 import ./need { are_within_counts }
 import ./rank_rules { Portion, down_to, is_out_of_reach, portions }
@@ -32,7 +33,13 @@ pub data CuttingInstruction {
   cuts: List<Cut>,
 }
 
-pub data Cut { sample: Name, mass_mg: Milligrams, waste_mg: Milligrams }
+pub data Cut {
+  sample: Name,
+  mass_mg: Milligrams,
+  waste_mg: Milligrams,
+  margin_mg: Milligrams,       // How much of its mass is margin.
+  full_margin_mg: Milligrams,  // What the percentage called for, before any trimming.
+}
 
 // Who gets one sample, from first to last.
 pub data HandoverOrder { sample: Name, specimen: Name, origin: Origin, steps: List<Step> }
@@ -65,8 +72,11 @@ pub Plan is Json
 pub fn Plan.new(collection: Collection, round: Round) -> Plan {
   claim succeeds == (collection.is_sound() and round.is_sound_for(collection))
 
-  // This lets `collection_after` speak of the same plan.
+  // These let `collection_after` and `margins_change_only_masses` speak of the same plan.
   claim if succeeds { result.reports(allocate(collection, round)) }
+  claim if succeeds {
+    shows_margins(result.cutting, allocate(collection, round).cuts.samples, round.margin_percent)
+  }
 
   // All the instructions together take nothing from a specimen's reserve.
   claim if succeeds { result.keeps_reserves(collection) }
@@ -100,7 +110,7 @@ pub fn Plan.new(collection: Collection, round: Round) -> Plan {
   }
 
   allocation = allocate(collection, round)
-  plan = write_out(allocation)
+  plan = write_out(allocation, round.margin_percent)
   proof cutting_is_safe(plan, allocation.cuts, collection)
   proof pieces_are_real(plan, allocation, collection, round)
   proof orders_are_safe(plan, allocation, collection, round)
@@ -121,7 +131,20 @@ pub proof fn margins_change_only_masses(collection: Collection, round: Round) {
     plan.decides_as(bare) and plan.adds_margins_to(bare, collection, round.margin_percent)
   }
 
+  // Each cut says how much margin it got, and how much it should have had.
+  claim if Plan.new(collection, bare_round) returns bare
+      and Plan.new(collection, round) returns plan {
+    plan.states_margins_over(bare, round.margin_percent)
+  }
+
   if Plan.new(collection, bare_round) returns bare and Plan.new(collection, round) returns plan {
+    margins_are_stated(
+      plan,
+      bare,
+      allocate(collection, round),
+      allocate(collection, bare_round),
+      round.margin_percent,
+    )
     margins_are_reported(
       plan,
       bare,
@@ -133,13 +156,14 @@ pub proof fn margins_change_only_masses(collection: Collection, round: Round) {
   }
 }
 
-fn write_out(allocation: Allocation) -> Plan {
+fn write_out(allocation: Allocation, percent: Percent) -> Plan {
   claim result.reports(allocation)
+  claim shows_margins(result.cutting, allocation.cuts.samples, percent)
 
   cuts = allocation.cuts
   lent = allocation.leftovers.filter(leftover => not leftover.studies.is_empty())
   Plan {
-    cutting: instructions_for(cuts),
+    cutting: instructions_for(cuts, percent),
     handovers: lent.map(leftover => order_for(leftover, :leftover))
       + cuts.samples.map(cut => order_for(cut, :new_cut)),
     series: allocation.series.map(granted => GrantedSeries {
@@ -157,14 +181,15 @@ fn write_out(allocation: Allocation) -> Plan {
   }
 }
 
-fn instructions_for(cuts: Cuts) -> List<CuttingInstruction> {
-  claim instructs(result, cuts)
+fn instructions_for(cuts: Cuts, percent: Percent) -> List<CuttingInstruction> {
+  claim instructs(result, cuts) and shows_margins(result, cuts.samples, percent)
 
-  cuts.specimen_ids().keys().map(id => instruction_for(id, cuts))
+  cuts.specimen_ids().keys().map(id => instruction_for(id, cuts, percent))
 }
 
-fn instruction_for(id: Name, cuts: Cuts) -> CuttingInstruction {
+fn instruction_for(id: Name, cuts: Cuts, percent: Percent) -> CuttingInstruction {
   claim result.specimen == id and result.lists(cuts.samples)
+  claim result.shows_margins(cuts.samples, percent)
   claim result.agrees_with(cuts.catalog.specimen(id))
   claim result.taken_from(cuts.catalog.specimen(id))
     == taken_from(cuts.samples, cuts.catalog.specimen(id))
@@ -176,11 +201,22 @@ fn instruction_for(id: Name, cuts: Cuts) -> CuttingInstruction {
     before_mg: specimen.remaining_mg,
     after_mg: cuts.remaining_mg(id),
     reserve_mg: specimen.reserve_mg,
-    cuts: own.map(cut => Cut {
-      sample: cut.piece.id,
-      mass_mg: cut.piece.mass_mg,
-      waste_mg: specimen.cut_waste_mg,
-    }),
+    cuts: own.map(cut => cut_for(cut, specimen.cut_waste_mg, percent)),
+  }
+}
+
+// A cut's margin is all that it weighs beyond what its studies need.
+fn cut_for(cut: Sample, waste_mg: Milligrams, percent: Percent) -> Cut {
+  claim result.yields(cut.piece) and result.waste_mg == waste_mg
+  claim result.shows_margin(cut, percent)
+
+  needed_mg = chain.mass_needed(cut.studies)
+  Cut {
+    sample: cut.piece.id,
+    mass_mg: cut.piece.mass_mg,
+    waste_mg,
+    margin_mg: cut.piece.mass_mg - needed_mg,
+    full_margin_mg: margin_for(needed_mg, percent),
   }
 }
 

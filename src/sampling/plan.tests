@@ -11,7 +11,7 @@ test "a plan says what to cut, and what each study receives" {
       before_mg: 150,
       after_mg: 133,
       reserve_mg: 100,
-      cuts: [Cut { sample: "spring/1", mass_mg: 12, waste_mg: 5 }],
+      cuts: [Cut { sample: "spring/1", mass_mg: 12, waste_mg: 5, margin_mg: 0, full_margin_mg: 0 }],
     },
   ]
   expect plan.handovers.map(order => order.sample) == ["spring/1"]

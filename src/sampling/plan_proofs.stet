@@ -374,6 +374,47 @@ proof fn margins_are_reported(
   cutting_is_safe(plan, decided.cuts, collection)
 }
 
+// Without its margin, the cut would be just enough for its studies.
+spec fn Cut.shows_margin(self, source: Sample, percent: Percent) -> Bool {
+  bare_mg = @mass_mg - @margin_mg
+  @yields(source.piece)
+    and has_enough(source.studies, bare_mg)
+    and (bare_mg == 0 or not has_enough(source.studies, bare_mg - 1))
+    and @full_margin_mg == full_margin_mg(bare_mg, percent)
+}
+
+spec fn CuttingInstruction.shows_margins(self, cuts: [Sample], percent: Percent) -> Bool {
+  every listed in @cuts {
+    any cut in cuts { listed.shows_margin(cut, percent) }
+  }
+}
+
+spec fn shows_margins(cutting: [CuttingInstruction], cuts: [Sample], percent: Percent) -> Bool {
+  every instruction in cutting { instruction.shows_margins(cuts, percent) }
+}
+
+proof fn margins_are_stated(
+  plan: Plan,
+  bare: Plan,
+  decided: Allocation,
+  decided_bare: Allocation,
+  percent: Percent,
+) {
+  require shows_margins(plan.cutting, decided.cuts.samples, percent)
+  require bare.reports(decided_bare), decided_bare.cuts.are_lightest()
+  require decided.adds_margins_to(decided_bare, percent)
+  claim plan.states_margins_over(bare, percent)
+
+  orders_pair_with_samples(bare.handovers, decided_bare)
+  prove every at, cut in decided.cuts.samples {
+    every listed: Cut {
+      if listed.shows_margin(cut, percent) {
+        listed.mass_mg - listed.margin_mg == decided_bare.cuts.samples[at].piece.mass_mg
+      }
+    }
+  }
+}
+
 spec fn are_cut_down(before: [Specimen], cuts: [Sample], after: [Specimen]) -> Bool {
   after.size == before.size and every at, specimen in before {
     is_lighter_by(taken_from(cuts, specimen), specimen, after[at])

@@ -263,6 +263,19 @@ spec fn Plan.adds_margins_to(self, bare: Plan, collection: Collection, percent: 
   }
 }
 
+// A cut's margin is what it weighs beyond the `bare` plan's piece with the same label.
+spec fn Plan.states_margins_over(self, bare: Plan, percent: Percent) -> Bool {
+  every instruction in @cutting {
+    every cut in instruction.cuts {
+      any order in bare.handovers {
+        order.sample == cut.sample
+          and cut.margin_mg == cut.mass_mg - order.mass_mg()
+          and cut.full_margin_mg == full_margin_mg(order.mass_mg(), percent)
+      }
+    }
+  }
+}
+
 spec fn Plan.reaches_reserve(self, id: Name, collection: Collection) -> Bool {
   any specimen in collection.specimens {
     specimen.id == id and specimen.remaining_mg - @taken_from(specimen) == specimen.reserve_mg
