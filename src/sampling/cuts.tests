@@ -72,6 +72,53 @@ test "no room is left for a request that the specimen is spoiled for" {
   expect cuts_for(specimens, ranked) == ["10 bone: dna"]
 }
 
+fn wasteless(id: Name, spare_mg: Int) -> Specimen {
+  Specimen { ..specimen(id, spare_mg), cut_waste_mg: 0 }
+}
+
+test "a request with a mistyped mass doesn't cost a better rank its grant" {
+  ranked = [
+    request("dna", 10, 10, ["a", "b"]),
+    request("diet", 10, 10, ["b", "c"], rank: 2),
+    request("slip", 5000, 1, ["a"], rank: 3),
+  ]
+  expect cuts_for([wasteless("a", 10), wasteless("b", 10), wasteless("c", 0)], ranked)
+    == ["10 a: dna", "10 b: diet"]
+}
+
+test "room is left for a request only if the specimen could spare its mass and a cut's waste" {
+  ranked = [
+    request("dna", 30, 30, ["a", "b"]),
+    request("diet", 30, 30, ["c", "d"], rank: 2),
+    request("fits", 35, 35, ["a"], rank: 3),
+    request("over", 36, 36, ["c"], rank: 4),
+  ]
+  expect cuts_for(
+    [specimen("a", 40), specimen("b", 40), specimen("c", 40), specimen("d", 40)],
+    ranked,
+  ) == ["30 b: dna", "30 c: diet", "35 a: fits"]
+}
+
+test "a series isn't counted against others on a specimen that's too small for it" {
+  ranked = [
+    request("dna", 15, 15, ["a", "b"]),
+    Request { ..request("diet", 60, 20, ["a", "c"], rank: 2), count: 2, at_least: 1 },
+    request("age", 30, 30, ["a"], rank: 3),
+  ]
+  expect cuts_for([wasteless("a", 50), wasteless("b", 40), wasteless("c", 60)], ranked)
+    == ["45 a: dna age", "60 c: diet"]
+}
+
+test "a request is judged by what the specimen could spare before the round, not at this turn" {
+  ranked = [
+    request("first", 10, 10),
+    request("dna", 15, 15, ["bone", "tooth"]),
+    request("drill", 30, 10),
+  ]
+  expect cuts_for([specimen("bone", 35), specimen("tooth", 20)], ranked)
+    == ["30 bone: drill first", "15 tooth: dna"]
+}
+
 test "joining a cut for free crowds nobody out, even on a specimen that's in demand" {
   ranked = [
     request("dna", 10, 10),
