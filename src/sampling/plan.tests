@@ -1,4 +1,5 @@
 import random
+import ./curator
 import ./fixtures { museum, piece, request, specimen, spring }
 import ./model { World }
 
@@ -118,6 +119,35 @@ test "a withdrawn series changes nothing but the refusals" (seed: u64) {
 
     expect Plan(holdings, spring(others))
       == Plan { ..plan, refusals: plan.refusals.filter(refusal => not is_withdrawn(refusal)) }
+  }
+}
+
+fn could_get_a_piece_alone(asked: Request, holdings: Collection) -> Bool {
+  alone = curator.decide(holdings, spring([Request { ..asked, at_least: 1 }]))
+  alone.refused.is_empty()
+}
+
+test "a request that could get no piece, even alone, changes nothing for the others" (seed: u64) {
+  var rng = random.new(seed)
+  for _ in 0..10 {
+    (holdings, drawn) = if rng.below(4) == 0 {
+      model.scramble_for_leftovers(edit rng)
+    } else {
+      model.round_with_margin(edit rng)
+    }
+
+    // Some need far more than they consume.
+    var round = drawn
+    for edit asked in round.requests {
+      if rng.below(3) == 0 { asked.needs_mg += rng.below(30) }
+    }
+
+    plan = Plan(holdings, round)
+    for hopeless in round.requests.filter(asked => not could_get_a_piece_alone(asked, holdings)) {
+      others = round.requests.filter(asked => asked != hopeless)
+      expect Plan(holdings, Round { ..round, requests: others })
+        == Plan { ..plan, refusals: plan.refusals.filter(each => each.request != hopeless.id) }
+    }
   }
 }
 
