@@ -1,5 +1,11 @@
 # Notes
 
+## Open questions
+- Does rule 15 cover a series that, alone in its round, would get some pieces but fewer than
+  `at_least`? It's taken not to, since the ticket judges a series "specimen by specimen" and keeps
+  other steering. So room is still left for it on each specimen that could serve it, and it can sway
+  the others if it's then crowded out of them all, or if another series is withdrawn before it.
+
 ## Rules that must always hold
 1. No cut takes a specimen below its protected reserve, in whole milligrams with waste and margins
    included.
@@ -20,6 +26,7 @@
 12. A margin never changes who is granted or refused, or which piece a study gets.
 13. The records after a round account for every milligram of its margins.
 14. A cut is marked as trimmed exactly when it has less than its whole margin.
+15. A request that could get no piece, even alone in its round, changes nothing for the others.
 
 ## Other rules
 - Requests of equal rank are served in the order that they're listed in.
@@ -51,8 +58,11 @@
 - Among cuts, a request avoids one that would leave too little for what's consumed by waiting
   requests that depend on the specimen. Then it takes the one that costs the least material, then
   an enlarged cut over a new one, then the specimen with the most to spare, then its first listed.
-  No room is left for a request that the specimen is spoiled for, or that consumes more than those
-  ahead of it would leave anyway, and a cut that can be joined without growing is never avoided.
+  A cut that can be joined without growing is never avoided.
+- No room is left for a request that the specimen is spoiled for, whose `needs_mg` and one cut's waste
+  are more than the specimen could spare before the round, or that consumes more than those ahead of
+  it would leave anyway. Nor is it counted against those behind it. A series is judged specimen by
+  specimen.
 - If a request would avoid every leftover, or every cut, each is judged by the first waiting request
   that it harms, and the one whose victim is furthest down the ranks is taken.
 - Steering only guesses what others need. It overlooks harmless tests, and requests that have a

@@ -202,6 +202,7 @@ These are only tested, by examples or against a slow model of a whole round:
 - Which series is withdrawn first, and that the rest are then planned as if it had never asked.
 - Which piece or specimen is preferred, who wins between equal ranks, and that studies share a cut
   even when there's material for one each.
+- That a request that could get no piece, even alone in its round, changes nothing for the others.
 - That labels go by rank, and so that better ranks get scarce margins first.
 - That the reasons for refusals and short series are true, the order of the refusals, and the list of
   granted series.

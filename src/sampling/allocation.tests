@@ -232,13 +232,16 @@ test "of two series that leave each other short, only the one that's listed firs
   expect allocation.cut_specimens() == ["tooth", "horn"]
 }
 
-test "nobody steers away for a series once it's withdrawn, but they do for one that gets nothing" {
+test "nobody steers away for a withdrawn or hopeless series, but they do for one that's crowded out" {
   holdings = museum([specimen("bone", 20), specimen("tooth", 15), specimen("claw", 0)])
   dna = request("dna", 10, 10, ["bone", "tooth"])
   diet = series("diet", 2, ["bone", "claw"], rank: 2)
   expect allocate(holdings, spring([dna, diet])).cut_specimens() == ["bone"]
   expect allocate(holdings, spring([dna, Request { ..diet, needs_mg: 99 }])).cut_specimens()
-    == ["tooth"]
+    == ["bone"]
+
+  date = request("date", 10, 10, ["bone", "claw"])
+  expect allocate(holdings, spring([dna, date, diet])).cut_specimens() == ["tooth", "bone"]
 }
 
 // README.md gives this as a limit.

@@ -213,7 +213,10 @@ fn choices_in(
   spare_mg = spare_in(source, cuts)
   uncut = Grant { piece: piece(label, source.id, 0, source.treatments), studies: [] }
   lacking = waiting.filter(other => not specimens_of(other, leftovers).has(source.id))
-  hopeful = provided_for(dependents(uncut.piece, lacking), spare_mg)
+  possible = dependents(uncut.piece, lacking)
+    .filter(other => { other.needs_mg + source.cut_waste_mg <= spare_in(source, []) })
+
+  hopeful = provided_for(possible, spare_mg)
 
   var choices = List<Choice>()
   for at, cut in cuts + [uncut] {

@@ -191,7 +191,7 @@ pub fn Cuts.serve(edit self, edit need: Need, waiting: Waiting) {
 
   // A cut changes nothing on other specimens, so the offers are gathered and compared just once.
   offers = @offers(need)
-  order = best_first(offers, waiting)
+  order = best_first(offers, @catalog, waiting)
   for tried, at in order {
     invariant @are_lightest()
     invariant @grew_for(need.request, old self) and need.gained(old need, old @samples, @samples)
@@ -237,11 +237,11 @@ fn Cuts.accept(edit self, offer: Offer, request: Request) {
 }
 
 // Each offer is judged once, where a sort would judge it at each comparison.
-fn best_first(offers: [Offer], waiting: Waiting) -> List<Size> {
+fn best_first(offers: [Offer], catalog: Catalog, waiting: Waiting) -> List<Size> {
   claim every at in 0..offers.size { result.has(at) }
 
   List
-    .filled_by(offers.size, at => (drawbacks(offers[at], waiting), Size(at)))
+    .filled_by(offers.size, at => (drawbacks(offers[at], catalog, waiting), Size(at)))
     .sorted()
     .map(((_, at)) => at)
 }
@@ -249,24 +249,33 @@ fn best_first(offers: [Offer], waiting: Waiting) -> List<Size> {
 // The offer that crowds out nobody wins, or else the one that reaches furthest down the ranks
 // before it does. Then it's the least material, the fewest cuts, and last, the specimen with the
 // most to spare.
-fn drawbacks(offer: Offer, waiting: Waiting) -> (Int, Int, Bool, Int) {
-  harm = harm_to(first_crowded_out(offer, waiting))
+fn drawbacks(offer: Offer, catalog: Catalog, waiting: Waiting) -> (Int, Int, Bool, Int) {
+  harm = harm_to(first_crowded_out(offer, catalog.specimen(offer.sample.piece.specimen), waiting))
   (harm, offer.cost_mg, offer.replaces is none, -offer.spare_mg)
 }
 
 // The waiting requests that have no other choice take what they consume, in turn. Returns the
 // turn of the first that would get enough without this offer, but not with it.
-fn first_crowded_out(offer: Offer, waiting: Waiting) -> Size? {
-  piece = offer.sample.piece
+fn first_crowded_out(offer: Offer, specimen: Specimen, waiting: Waiting) -> Size? {
   var left_mg = offer.spare_mg
-  for other in waiting.dependents_of(piece.specimen) {
-    if other.request.tolerates(piece.treatments) and other.request.consumes_mg <= left_mg {
+  for other in waiting.dependents_of(specimen.id) {
+    if could_serve_alone(specimen, other.request.value) and other.request.consumes_mg <= left_mg {
       left_mg -= other.request.consumes_mg
       if left_mg < offer.cost_mg { return other.turn }
     }
   }
 
   none
+}
+
+// Before the round's first cut, the specimen could give a piece to a request that accepts it.
+fn could_serve_alone(specimen: Specimen, request: Request) -> Bool {
+  claim if request.accepts.has(specimen.id) { result == could_cut_for([], specimen, request) }
+
+  spare_mg = specimen.remaining_mg - specimen.reserve_mg
+  request.tolerates(specimen.treatments)
+    and request.needs_mg <= spare_mg
+    and specimen.cut_waste_mg <= spare_mg - request.needs_mg
 }
 
 spec fn has_offer_from(offers: [Offer], id: Name) -> Bool {

@@ -51,8 +51,9 @@ test "a request with a choice leaves room for one without, if that one has a cha
   dna = request("dna", 10, 10, ["bone", "tooth"])
   expect cuts_for(specimens, [dna, request("date", 6, 6)]) == ["10 tooth: dna", "6 bone: date"]
   expect cuts_for(specimens, [dna, request("date", 5, 5)]) == ["15 bone: dna date"]
-  expect cuts_for(specimens, [dna, request("date", 20, 20)]) == ["10 tooth: dna"]
-  expect cuts_for(specimens, [dna, request("date", 99, 99)]) == ["10 bone: dna"]
+  expect cuts_for(specimens, [dna, request("date", 15, 15)]) == ["10 tooth: dna", "15 bone: date"]
+  hopeless_mg = each(16, 20, 99)
+  expect cuts_for(specimens, [dna, request("date", hopeless_mg, hopeless_mg)]) == ["10 bone: dna"]
 }
 
 test "no room is left for a request that better ranks would crowd out anyway" {
