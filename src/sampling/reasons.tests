@@ -87,6 +87,30 @@ test "a request that loses a tie isn't told that it was outranked" {
   ]
 }
 
+test "a request for the largest mass is told how much more sharing would take" {
+  most = Int.max_value()
+  holdings = museum([specimen("bone", 50)])
+  dna = request("dna", 10, 10, spoiled_by: ["x-ray"])
+  huge_mg = each(most, most - 1, most - 9, most - 10)
+  expect reasons_for(holdings, [dna, request("huge", huge_mg, huge_mg)]) == [
+    "sharing sample spring/1 would take {huge_mg} mg more, but its specimen can spare 35 mg",
+    "a new cut would take {huge_mg} mg and 5 mg of waste, but specimen bone can spare 35 mg",
+  ]
+  expect reasons_for(holdings, [dna, request("scan", most, 0, applies: ["x-ray"])])[0]
+    == "no order lets it share sample spring/1 with the studies that were granted it first"
+}
+
+test "if sharing would take more than the largest mass, the reason gives that mass" {
+  most = Int.max_value()
+  requests: List<Request> = [
+    request("dna", 10, 10, spoiled_by: ["stain"]),
+    request("section", 100, 1, applies: ["glue"]),
+    request("huge", most, most, applies: ["stain"], spoiled_by: ["glue"]),
+  ]
+  expect reasons_for(museum([specimen("bone", 150)]), requests)[0]
+    == "sharing sample spring/1 would take {most} mg more, but its specimen can spare 45 mg"
+}
+
 // What a refused request found at its turn: only the studies `ahead` of it had been given anything.
 // A study may have moved since, so `lent` has the leftovers as they were then.
 data Turn {
