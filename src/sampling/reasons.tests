@@ -1,6 +1,6 @@
 import random
 import ./allocation { Allocation, allocate }
-import ./collection { Collection }
+import ./collection { Collection, Specimen }
 import ./curator { Grant, lightest_piece }
 import ./fixtures { museum, piece, request, specimen, spring }
 import ./model { any_order_works }
@@ -254,5 +254,67 @@ test "every reason that a series is given is true, even once it's withdrawn" (se
   for _ in 0..5 {
     (holdings, round) = model.round_with_series(edit rng)
     expect_true_reasons(holdings, round)
+  }
+}
+
+// No mass in the round is over `largest_mg`, and some requests need just that.
+fn round_up_to(largest_mg: Int, edit rng: random.Rng) -> (Collection, Round) {
+  var (holdings, round) = model.round_with_series(edit rng)
+  for edit source in holdings.specimens {
+    source = Specimen { ..source, remaining_mg: rng.below(largest_mg + 1), reserve_mg: 0 }
+  }
+
+  for edit asked in round.requests {
+    if rng.below(3) == 0 {
+      asked = Request { ..asked, needs_mg: largest_mg, consumes_mg: largest_mg - rng.below(3) }
+    }
+  }
+
+  (holdings, round)
+}
+
+fn all_reasons(holdings: Collection, round: Round) -> List<Reason> {
+  decided = allocate(holdings, round)
+  decided.refused.flat_map(refusal => refusal.reasons)
+    + decided.series.flat_map(granted => granted.reasons)
+}
+
+fn Shortage.times(self, scale: Int) -> Shortage {
+  needs_mg = @needs_mg.checked_mul(scale) else Int.max_value()
+  Shortage { source: @source, needs_mg, available_mg: @available_mg * scale }
+}
+
+fn Reason.times(self, scale: Int) -> Reason {
+  match self {
+    :sharing_breaks_reserve(why) => :sharing_breaks_reserve(why.times(scale))
+    :leftover_too_light(why) => :leftover_too_light(why.times(scale))
+    :cut_breaks_reserve(why) => :cut_breaks_reserve(CutShortage {
+      source: why.source,
+      needs_mg: why.needs_mg * scale,
+      waste_mg: why.waste_mg * scale,
+      available_mg: why.available_mg * scale,
+    })
+    else => self
+  }
+}
+
+test "scaling a round up to the largest masses only scales the figures in its reasons" (seed: u64) {
+  var rng = random.new(seed)
+  scale = Int.max_value() / 20
+  for _ in 0..10 {
+    var (holdings, round) = round_up_to(20, edit rng)
+    expected = all_reasons(holdings, round).map(reason => reason.times(scale))
+    for edit leftover in holdings.leftovers { leftover.mass_mg *= scale }
+    for edit source in holdings.specimens {
+      source.remaining_mg *= scale
+      source.cut_waste_mg *= scale
+    }
+
+    for edit asked in round.requests {
+      asked.needs_mg *= scale
+      asked.consumes_mg *= scale
+    }
+
+    expect all_reasons(holdings, round) == expected
   }
 }
