@@ -40,7 +40,7 @@ the plan is carried out, with its new leftovers, and with the round added to `pa
 nothing was granted. Save that under a new name, for the next round. The command changes no file. It
 exits with 1 for a mistake in the records, 2 for a wrong argument or an unreadable file, and 3 if
 output was lost. A closed pipe, as after `| head`, ends it quietly with 141. A refusal isn't an
-error.
+error. If sharing a cut would take over 9223372036854775807 mg more, its reason gives that number.
 
 ## The records
 

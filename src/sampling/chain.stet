@@ -1,20 +1,23 @@
 // Puts studies in an order in which they can all use one piece, each passing it on to the next.
 import ./chain_rules { can_go_last, can_share, consumed, has_enough, is_chain, is_safe_handover }
-import ./collection { Milligrams, Name }
+import ./collection { Name }
 import ./round { Request }
+
+// Studies may need more between them than any record can hold.
+pub type WideMilligrams = i128 where it >= 0
 
 // Returns none if no order works on a piece of this mass. Otherwise it returns the order that would
 // do with the lightest piece.
 //
 // This is Lawler's scheduling rule. The order is built from the end, and the last place goes to the
 // study that hands back the least, among those that all the others may precede.
-pub fn arrange(take waiting: List<Request>, mass_mg: Milligrams) -> List<Request>? {
+pub fn arrange(take waiting: List<Request>, mass_mg: WideMilligrams) -> List<Request>? {
   spec studies = old waiting
 
   claim if result is some(found) { is_permutation(found, studies) and is_chain(found, mass_mg) }
   claim if result is none { not can_share(studies, mass_mg) }
   claim if result is some(found) {
-    every other_mg: Milligrams {
+    every other_mg: WideMilligrams {
       if can_share(studies, other_mg) { has_enough(found, other_mg) }
     }
   }
@@ -34,7 +37,7 @@ pub fn arrange(take waiting: List<Request>, mass_mg: Milligrams) -> List<Request
       every later in order { is_safe_handover(earlier, later) }
     }
 
-    invariant every other_mg: Milligrams {
+    invariant every other_mg: WideMilligrams {
       if can_share(studies, other_mg) {
         can_share(waiting, other_mg) and has_enough(order, other_mg - consumed(waiting))
       }
@@ -42,7 +45,7 @@ pub fn arrange(take waiting: List<Request>, mass_mg: Milligrams) -> List<Request
 
     proof chain_rules.someone_can_go_last(waiting, mass_mg)
     last = try best_last(waiting, left_mg, effects)
-    prove every other_mg: Milligrams {
+    prove every other_mg: WideMilligrams {
       if can_share(waiting, other_mg) {
         can_share(waiting.without(last), other_mg)
           and can_go_last(waiting, last, other_mg - consumed(waiting))
@@ -64,7 +67,7 @@ pub fn arrange(take waiting: List<Request>, mass_mg: Milligrams) -> List<Request
 }
 
 // Returns none if the studies consume more than there is.
-pub fn mass_left(studies: [Request], mass_mg: Milligrams) -> Milligrams? {
+pub fn mass_left(studies: [Request], mass_mg: WideMilligrams) -> WideMilligrams? {
   claim if result is some(left) {
     left == mass_mg - consumed(studies)
   } else {
@@ -72,18 +75,18 @@ pub fn mass_left(studies: [Request], mass_mg: Milligrams) -> Milligrams? {
   }
 
   var left_mg = mass_mg
-  for study in studies { left_mg = try Milligrams.of(left_mg - study.consumes_mg) }
+  for study in studies { left_mg = try WideMilligrams.of(left_mg - study.consumes_mg) }
   left_mg
 }
 
 // The lightest piece that will do for an order that `arrange` returned.
-pub fn mass_needed(order: [Request]) -> Milligrams {
+pub fn mass_needed(order: [Request]) -> WideMilligrams {
   claim has_enough(order, result)
-  claim every mass_mg: Milligrams {
+  claim every mass_mg: WideMilligrams {
     if has_enough(order, mass_mg) { result <= mass_mg }
   }
 
-  var needed_mg: Milligrams = 0, consumed_mg: Milligrams = 0
+  var needed_mg: WideMilligrams = 0, consumed_mg: WideMilligrams = 0
   for study in order {
     needed_mg = max(needed_mg, consumed_mg + study.needs_mg)
     consumed_mg += study.consumes_mg
@@ -94,7 +97,7 @@ pub fn mass_needed(order: [Request]) -> Milligrams {
 
 // `left_mg` is what remains once all the studies are done. In a tie the one that's listed later
 // goes last, so that a newcomer doesn't jump the queue for no reason.
-fn best_last(studies: [Request], left_mg: Milligrams, effects: Effects) -> Size? {
+fn best_last(studies: [Request], left_mg: WideMilligrams, effects: Effects) -> Size? {
   proved require effects.are_of(studies)
   claim if result is some(last) {
     can_go_last(studies, last, left_mg) and every other in 0..studies.size {
@@ -104,7 +107,7 @@ fn best_last(studies: [Request], left_mg: Milligrams, effects: Effects) -> Size?
     every last in 0..studies.size { not can_go_last(studies, last, left_mg) }
   }
 
-  var best: Size? = none, most_mg: Int = left_mg
+  var best: Size? = none, most_mg: i128 = left_mg
   for at, study in reverse studies {
     // Nobody so far who may go last hands back less than the best one does.
     invariant every other in at..studies.size { not can_go_last(studies, other, most_mg) }

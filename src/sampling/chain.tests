@@ -1,7 +1,7 @@
 import ./fixtures { ids_of, request }
 import ./model
 
-fn order_of(studies: [Request], mass_mg: Milligrams = 99) -> Text? {
+fn order_of(studies: [Request], mass_mg: WideMilligrams = 99) -> Text? {
   ids_of(try arrange(studies, mass_mg))
 }
 
@@ -50,7 +50,8 @@ test "an order is found whenever there is one, and no other needs less" (
     expect (found is not none) == model.any_order_works(studies, mass_mg)
     order = found else continue
     expect order.sorted_by(study => study.id) == studies
-    expect mass_needed(order) <= mass_mg and model.works(order, mass_needed(order))
-    expect studies.is_empty() or not model.any_order_works(studies, mass_needed(order) - 1)
+    needed_mg = Int(mass_needed(order))
+    expect needed_mg <= mass_mg and model.works(order, needed_mg)
+    expect studies.is_empty() or not model.any_order_works(studies, needed_mg - 1)
   }
 }

@@ -210,7 +210,7 @@ fn cut_for(cut: Sample, waste_mg: Milligrams, percent: Percent) -> Cut {
   claim result.yields(cut.piece) and result.waste_mg == waste_mg
   claim result.shows_margin(cut, percent)
 
-  needed_mg = chain.mass_needed(cut.studies)
+  needed_mg = Int(chain.mass_needed(cut.studies))
   Cut {
     sample: cut.piece.id,
     mass_mg: cut.piece.mass_mg,

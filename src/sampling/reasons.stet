@@ -11,7 +11,7 @@ pub type Reason =
   | specimen_spoiled(Spoilage)
   | cut_breaks_reserve(CutShortage)
   | sharing_breaks_reserve(Shortage)  // A planned cut would have to grow by too much.
-  | incompatible_studies(Source)      // No order lets it share a planned cut, even of 2^63 - 1 mg.
+  | incompatible_studies(Source)      // No order lets it share a planned cut, however heavy.
   | leftover_spoiled(Spoilage)
   | leftover_too_light(Shortage)
   | leftover_promised(Source)
@@ -104,11 +104,13 @@ fn against_leftover(refused: Request, leftover: Piece) -> Reason {
   }
 }
 
+// A shortage that's more than the largest mass is given as that.
 fn against_sharing(refused: Request, cut: Sample, available_mg: Milligrams) -> Reason {
   source = cut.piece.id
-  order = chain.arrange(cut.studies + [refused], Int.max_value())
-    else return :incompatible_studies(Source { source })
+  studies = cut.studies + [refused]
+  ample_mg = studies.sum(study => i128(study.needs_mg))  // Enough for any order.
+  order = chain.arrange(studies, ample_mg) else return :incompatible_studies(Source { source })
 
-  needs_mg = chain.mass_needed(order) - cut.piece.mass_mg
+  needs_mg = Int(min(chain.mass_needed(order) - cut.piece.mass_mg, Int.max_value()))
   :sharing_breaks_reserve(Shortage { source, needs_mg, available_mg })
 }

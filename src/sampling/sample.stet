@@ -100,7 +100,7 @@ pub fn Sample.enlarged_for(self, study: Request, extra_mg: Milligrams) -> Sample
   }
 
   studies = try @order_with(study, @piece.mass_mg + extra_mg)
-  mass_mg = max(@piece.mass_mg, chain.mass_needed(studies))
+  mass_mg = max(@piece.mass_mg, Int(chain.mass_needed(studies)))
   prove if can_share(studies, mass_mg - 1) {
     mass_mg == @piece.mass_mg and mass_mg > 0 and not @is_lightest()
   } by {
