@@ -131,6 +131,9 @@ pub fn run_round(collection: Collection, round: Round) -> Collection {
 }
 ```
 
+Code that builds a `Request` itself writes `accepts: Frozen.of(ids)`, so that a long list is never
+copied.
+
 ## What's proved, and what's tested
 
 It's proved that `Plan.new` and `collection_after` accept records exactly when all of these hold:

@@ -13,12 +13,27 @@ pub type Cuts {
   pub readonly catalog: Catalog,
   pub readonly label_prefix: Text,
   pub readonly samples: List<Sample>,  // One for each cut.
+
+  // With these, a question about one specimen doesn't take a look at every cut.
+  positions: Map<Name, List<Size>>,  // Of each specimen's cuts in `samples`, in that order.
+  taken_mg: Map<Name, Milligrams>,   // From each specimen, waste included.
 }
   claim every _, specimen in @catalog.specimens { keeps_reserve(@samples, specimen) }
   claim every cut in @samples { cut.studies.size > 0 }
   claim every at, cut in @samples { cut.piece.id == @label_prefix + signed_decimal(at + 1) }
   claim every cut in @samples {
     @catalog.specimens.get(cut.piece.specimen)?.treatments == cut.piece.treatments
+  }
+
+  claim every id: Name {
+    every at: Size {
+      (@positions.get(id) is some(own) and own.has(at))
+        == (at < @samples.size and @samples[at].piece.specimen == id)
+    }
+  }
+
+  claim every id, specimen in @catalog.specimens {
+    (@taken_mg.get(id) else 0) == taken_from(@samples, specimen)
   }
 
 // This holds until the margins are added.
@@ -91,33 +106,31 @@ spec fn Cuts.is_sound(self, offer: Offer, request: Request) -> Bool {
   spare_mg = max(0, specimen.remaining_mg - taken_from(@samples, specimen) - specimen.reserve_mg)
   piece.treatments == specimen.treatments
     and offer.sample.is_lightest()
+    and offer.cost_mg <= spare_mg
     and if offer.replaces is some(at) {
       at < @samples.size
         and offer.sample.enlarges(@samples[at], request)
-        and piece.mass_mg - @samples[at].piece.mass_mg <= spare_mg
+        and offer.cost_mg == piece.mass_mg - @samples[at].piece.mass_mg
     } else {
-      piece.mass_mg + specimen.cut_waste_mg <= spare_mg
+      offer.cost_mg == piece.mass_mg + specimen.cut_waste_mg
         and is_permutation(offer.sample.studies, [request])
     }
 }
 
 pub fn Cuts.new(take catalog: Catalog, label_prefix: Str) -> Cuts {
-  Cuts { catalog, label_prefix, samples: [] }
+  Cuts { catalog, label_prefix, samples: [], positions: Map(), taken_mg: Map() }
 }
 
 pub fn Cuts.specimen_ids(self) -> Set<Name> { Set.of(@samples.map(cut => cut.piece.specimen)) }
+
+// The positions in `samples` of the specimen's cuts.
+pub fn Cuts.positions_of(self, id: Name) -> [Size] { @positions.get(id) else [] }
 
 // What the specimen will weigh after the cuts that are planned so far.
 pub fn Cuts.remaining_mg(self, id: Name) -> Milligrams {
   claim result == @catalog.specimen(id).remaining_mg - taken_from(@samples, @catalog.specimen(id))
 
-  specimen = @catalog.specimen(id)
-  var remaining_mg = specimen.remaining_mg
-  for cut in @samples {
-    if cut.piece.specimen == id { remaining_mg -= cut.piece.mass_mg + specimen.cut_waste_mg }
-  }
-
-  remaining_mg
+  @catalog.specimen(id).remaining_mg - (@taken_mg.get(id) else 0)
 }
 
 // A specimen that came in below its reserve has nothing to spare.
@@ -144,6 +157,7 @@ pub fn margin_for(needed_mg: Milligrams, percent: Percent) -> Milligrams {
 // made for better ranks, so they get their margins first.
 pub fn Cuts.add_margins(edit self, percent: Percent) {
   claim @adds_margins_to(old self, percent)
+  claim if percent == 0 { identical(self, old self) }
   claim serves_alike(@samples, old @samples) and has_no_more_room(@samples, old @samples)
 
   if percent == 0 { return }
@@ -160,6 +174,7 @@ pub fn Cuts.add_margins(edit self, percent: Percent) {
     spec before = @samples
     piece = @samples[at].piece
     margin_mg = min(margin_for(piece.mass_mg, percent), @spare_mg(piece.specimen))
+    @taken_mg.get_or_insert(piece.specimen, 0) += margin_mg
     @samples[at].add_margin(margin_mg)
     proof margin_rules.margin_makes_no_room(before, at, @samples[at])
   }
@@ -232,8 +247,11 @@ fn Cuts.accept(edit self, offer: Offer, request: Request) {
     cut = offer.sample.labeled("{@label_prefix}{@samples.size + 1}")
     proof cut_rules.cutting_makes_no_room(@samples, cut)
     proof rank_rules.worse_cut_is_ignored(@samples, cut, request)
+    @positions.get_or_insert(cut.piece.specimen, []).push(@samples.size)
     @samples.push(cut)
   }
+
+  @taken_mg.get_or_insert(offer.sample.piece.specimen, 0) += offer.cost_mg
 }
 
 // Each offer is judged once, where a sort would judge it at each comparison.
@@ -308,7 +326,7 @@ fn Cuts.offers(self, need: Need) -> List<Offer> {
 }
 
 fn Cuts.offers_from(self, id: Name, request: Request) -> List<Offer> {
-  proved require @are_lightest()
+  proved require @are_lightest(), request.accepts.has(id)
   claim every offer in result {
     @is_sound(offer, request) and offer.sample.piece.specimen == id
   }
@@ -317,14 +335,13 @@ fn Cuts.offers_from(self, id: Name, request: Request) -> List<Offer> {
 
   spare_mg = @spare_mg(id)
   var offers = List<Offer>()
-  for at, cut in @samples {
-    invariant offers.size > 0 or every tried in @samples[..at] {
-      not (tried.piece.specimen == id
-        and suits(tried.piece, request)
-        and could_join(tried, request, spare_mg))
+  own = @positions_of(id)
+  for done, at in own {
+    invariant offers.size > 0 or every tried in own[..done] {
+      not (suits(@samples[tried].piece, request) and could_join(@samples[tried], request, spare_mg))
     }
 
-    if cut.piece.specimen != id { continue }
+    cut = @samples[at]
     enlarged = cut.enlarged_for(request, spare_mg) else continue
     cost_mg = enlarged.piece.mass_mg - cut.piece.mass_mg
     offers.push(Offer { sample: enlarged, replaces: at, cost_mg, spare_mg })
@@ -335,6 +352,8 @@ fn Cuts.offers_from(self, id: Name, request: Request) -> List<Offer> {
 }
 
 fn new_cut(request: Request, specimen: Specimen, spare_mg: Milligrams) -> Offer? {
+  proved require request.accepts.has(specimen.id)
+
   empty = Piece {
     id: "unlabeled",  // Its number depends on which offers are accepted before it.
     specimen: specimen.id,

@@ -24,7 +24,16 @@ pub fn request(
   spoiled_by: List<Name> = [],
   rank: Rank = 1,
 ) -> Request {
-  Request { id, researcher: "Ada", rank, accepts, needs_mg, consumes_mg, applies, spoiled_by }
+  Request {
+    id,
+    researcher: "Ada",
+    rank,
+    accepts: Frozen.of(accepts),
+    needs_mg,
+    consumes_mg,
+    applies,
+    spoiled_by,
+  }
 }
 
 // Uses up 10 mg of each specimen that it gets.

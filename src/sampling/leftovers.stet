@@ -180,13 +180,16 @@ proof fn lending_keeps_the_turn(samples: [Sample], at: Size, fuller: Sample, nee
 fn by_preference(samples: [Sample], request: Request, waiting: Waiting) -> List<Size> {
   claim every at, leftover in samples { result.has(at) or not leftover.could_serve(request) }
 
+  accepted = Set.of(request.accepts)
   var found = List<((Int, Int, Int), Size)>()
   for at, leftover in samples {
     invariant every tried in 0..at {
       not samples[tried].could_serve(request) or any (_, position) in found { position == tried }
     }
 
-    if request.needs_mg <= leftover.piece.mass_mg and request.can_use(leftover.piece) {
+    if request.needs_mg <= leftover.piece.mass_mg
+        and accepted.has(leftover.piece.specimen)
+        and request.tolerates(leftover.piece.treatments) {
       found.push((worth(leftover.piece, waiting), at))
     }
   }

@@ -104,7 +104,7 @@ pub fn scramble_for_leftovers(edit rng: random.Rng) -> (Collection, Round) {
   requests = List.filled_by(10, at => Request {
     ..study_of(draw_study(edit rng), at),
     rank: 1 + rng.below(4),
-    accepts: List.filled_by(1 + rng.below(4), _ => ids[rng.below(ids.size)]),
+    accepts: Frozen.of(List.filled_by(1 + rng.below(4), _ => ids[rng.below(ids.size)])),
   })
 
   (museum(ids.map(id => specimen(id, 0)), leftovers), spring(requests))
@@ -129,7 +129,7 @@ pub fn round_with_series(edit rng: random.Rng) -> (Collection, Round) {
     Request {
       ..study_of(draw_study(edit rng), at),
       rank: 1 + rng.below(4),
-      accepts,
+      accepts: Frozen.of(accepts),
       count,
       at_least: if rng.below(2) == 0 { none } else { 1 + rng.below(count) },
     }

@@ -60,11 +60,14 @@ pub Reason is Shown {
 // by the end of its turn, so a reason never blames a cut for a worse rank.
 pub fn explain(need: Need, leftovers: [Piece], cuts: Cuts) -> List<Reason> {
   refused = need.request
+  accepted = Set.of(refused.accepts)
+  by_specimen =
+    leftovers.filter(piece => accepted.has(piece.specimen)).group_by(piece => piece.specimen)
   var reasons = List<Reason>()
-  for id in Set.of(refused.accepts) {
+  for id in accepted {
     if not need.lacks(id) { continue }
-    for leftover in leftovers {
-      if leftover.specimen == id { reasons.push(against_leftover(refused, leftover)) }
+    if by_specimen.get(id) is some(pieces) {
+      for leftover in pieces { reasons.push(against_leftover(refused, leftover)) }
     }
 
     specimen = cuts.catalog.specimen(id)
@@ -74,8 +77,8 @@ pub fn explain(need: Need, leftovers: [Piece], cuts: Cuts) -> List<Reason> {
     }
 
     available_mg = cuts.spare_mg(id)
-    for cut in cuts.samples {
-      if cut.piece.specimen == id { reasons.push(against_sharing(refused, cut, available_mg)) }
+    for at in cuts.positions_of(id) {
+      reasons.push(against_sharing(refused, cuts.samples[at], available_mg))
     }
 
     reasons.push(:cut_breaks_reserve(CutShortage {

@@ -9,11 +9,11 @@ pub type Percent = Int where 0 <= it <= 100
 pub data Request {
   id: Name,
   researcher: Name,
-  rank: Rank,               // Rank 1 is served first.
-  accepts: List<Name>,      // Any of these specimens will do.
-  needs_mg: Milligrams,     // The least that the sample may weigh when it arrives.
-  consumes_mg: Milligrams,  // How much of it doesn't come back.
-  applies: List<Name>,      // The treatments that the study leaves on the whole sample.
+  rank: Rank,                   // Rank 1 is served first.
+  accepts: Frozen<List<Name>>,  // Any of these specimens will do. Copies of a request share it.
+  needs_mg: Milligrams,         // The least that the sample may weigh when it arrives.
+  consumes_mg: Milligrams,      // How much of it doesn't come back.
+  applies: List<Name>,          // The treatments that the study leaves on the whole sample.
   spoiled_by: List<Name>,
 
   count: Int = 1,         // How many different specimens it wants, one piece of each.
@@ -40,12 +40,23 @@ pub fn Request.is_harmless(self) -> Bool { @consumes_mg == 0 }
 
 pub fn Request.is_series(self) -> Bool { @count > 1 }
 
+// It accepts more specimens than it wants. That shows without reading all of a long list.
+pub fn Request.has_choice(self) -> Bool {
+  var seen = Set<Name>()
+  for id in @accepts {
+    if seen.add(id) and seen.size > @count { return true }
+  }
+
+  false
+}
+
 // The fewest pieces that it may be granted.
 pub fn Request.fewest(self) -> Int { @at_least else @count }
 
 // These specimens, in the order that the request lists them.
 pub fn Request.in_own_order(self, specimens: [Name]) -> List<Name> {
-  Set.of(@accepts).keys().filter(id => specimens.has(id))
+  wanted = Set.of(specimens)
+  Set.of(@accepts).keys().filter(id => wanted.has(id))
 }
 
 // Returns the first of these treatments that would spoil a sample for this study.

@@ -75,6 +75,7 @@ pub fn Sample.new(piece: Piece) -> Sample { Sample { piece, studies: [] } }
 pub fn Sample.shared_with(self, study: Request) -> Sample? {
   claim if result is some(fuller) { fuller.extends(self, study) } else { not @could_serve(study) }
 
+  if not study.accepts.has(@piece.specimen) { return none }
   studies = try @order_with(study, @piece.mass_mg)
   prove every other: Request {
     if can_share(studies + [other], @piece.mass_mg) {
@@ -89,6 +90,8 @@ pub fn Sample.shared_with(self, study: Request) -> Sample? {
 
 // The same for a piece that hasn't been cut yet, and so can grow, by `extra_mg` at most.
 pub fn Sample.enlarged_for(self, study: Request, extra_mg: Milligrams) -> Sample? {
+  // Searching a long list for each would be slow.
+  proved require study.accepts.has(@piece.specimen)
   claim if result is some(larger) {
     larger.enlarges(self, study) and larger.piece.mass_mg <= @piece.mass_mg + extra_mg
   } else {
@@ -133,7 +136,7 @@ pub fn Sample.without(self, at: Size) -> Sample {
 }
 
 fn Sample.order_with(self, study: Request, mass_mg: Milligrams) -> List<Request>? {
-  if not study.can_use(@piece) { return none }
+  if not study.tolerates(@piece.treatments) { return none }
 
   // Most pieces that turn a study down are used up, and that shows without copying their studies.
   proof chain_rules.someone_can_go_last(@studies + [study], mass_mg)

@@ -12,10 +12,9 @@ pub type Waiting { by_specimen: Map<Name, List<Dependent>>, turn: Size }
 pub fn Waiting.new(needs: [Need]) -> Waiting {
   var by_specimen = Map<Name, List<Dependent>>()
   for turn, need in needs {
-    specimens = Set.of(need.request.accepts)
-    if need.request.count < specimens.size { continue }
+    if need.request.has_choice() { continue }
     request = Frozen.of(need.request)
-    for id in specimens {
+    for id in Set.of(need.request.accepts) {
       if need.lacks(id) {
         by_specimen.get_or_insert(id, []).push(Dependent { turn, request })
       }
