@@ -8,7 +8,7 @@ leftovers() {
   printf '%s\n' "$@" | awk '
     BEGIN {
       printf "{\"treatments\":[\"x-ray\"],\"specimens\":["
-      for (i = split("bone tooth skull", ids); i > 0; i--) {
+      for (i = split("bone tooth skull a b c d e f g h i j k l m n o p q r", ids); i > 0; i--) {
         printf "{\"id\":\"%s\",\"remaining_mg\":100,\"reserve_mg\":100,", ids[i]
         printf "\"cut_waste_mg\":5,\"treatments\":[]}%s\n", (i > 1 ? "," : "],\"leftovers\":[")
       }
@@ -24,15 +24,18 @@ leftovers() {
 }
 
 # requests "COUNT SECOND_CHOICE NEEDS_MG CONSUMES_MG [applies | spoiled_by]"...
-# Each accepts bone too, and ranks below the one before it. The last word is about X-rays.
+# Each accepts bone too, and any $others, and ranks below the one before it. The last word is about
+# X-rays.
+others=
 requests() {
-  printf '%s\n' "$@" | awk '
+  printf '%s\n' "$@" | awk -v others="$others" '
     function treatments(field) { return "\"" field "\":[" ($5 == field ? "\"x-ray\"" : "") "]" }
     BEGIN { printf "{\"name\":\"spring\",\"requests\":[" }
     {
       for (i = 0; i < $1; i++) {
         printf "%s{\"id\":\"r%d\",\"researcher\":\"Ada\",\"rank\":%d,", (n ? "," : ""), n, n + 1
-        printf "\"accepts\":[\"bone\",\"%s\"],\"needs_mg\":%d,\"consumes_mg\":%d,", $2, $3, $4
+        printf "\"accepts\":[\"bone\",\"%s\"%s],", $2, others
+        printf "\"needs_mg\":%d,\"consumes_mg\":%d,", $3, $4
         print treatments("applies") "," treatments("spoiled_by") "}"
         n++
       }
@@ -79,3 +82,13 @@ expect_grants 500 "each could move, but would free too little"
 
 requests "500 tooth 10 10" "1 skull 20 20" "499 skull 10 10"
 expect_grants 501 "one moves, and then an earlier request blocks the rest"
+
+others=$(printf ',"%s"' a b c d e f g h i j k l m n o p q r)
+
+leftovers "1 bone 5095" "1 tooth 10190"
+requests "1 skull 1 1" "500 tooth 100 10" "499 skull 120 30"
+expect_grants 501 "each could move, but would free too little for all but a tiny study"
+
+leftovers "1 bone 1000" "1 tooth 2000"
+requests "500 tooth 1 1" "500 skull 990 10"
+expect_grants 502 "each could move, but two that need nearly all of the bone are in the way"
