@@ -1,4 +1,6 @@
 // Puts studies in an order in which they can all use one piece, each passing it on to the next.
+part jam
+
 import ./chain_rules { can_go_last, can_share, consumed, has_enough, is_chain, is_safe_handover }
 import ./collection { Name }
 import ./round { Request }
@@ -118,7 +120,7 @@ fn best_last(studies: [Request], left_mg: WideMilligrams, effects: Effects) -> S
       most_mg == left_mg
     }
 
-    returns_mg = study.needs_mg - study.consumes_mg
+    returns_mg = study.returns_mg()
     if returns_mg <= most_mg and may_go_last(studies, at, effects) {
       best = at
       most_mg = returns_mg - 1
@@ -167,8 +169,6 @@ fn may_go_last(studies: [Request], last: Size, effects: Effects) -> Bool {
     == every at in 0..studies.size { at == last or is_safe_handover(studies[at], studies[last]) }
 
   study = studies[last]
-  if study.is_harmless() and effects.destructive > 0 { return false }
-
   prove every treatment in study.spoiled_by {
     ((effects.times_applied.get(treatment) else 0) == study.applies.count(own => own == treatment))
       == is_applied_by_no_other(studies, last, treatment)
@@ -176,9 +176,14 @@ fn may_go_last(studies: [Request], last: Size, effects: Effects) -> Bool {
     tally_shows_others(studies, last, treatment)
   }
 
-  // A study isn't spoiled by a treatment that only it applies.
+  effects.allow_last(study)
+}
+
+// The study is one of those that are counted. It isn't spoiled by a treatment that only it applies.
+fn Effects.allow_last(self, study: Request) -> Bool {
+  if study.is_harmless() and @destructive > 0 { return false }
   study.spoiled_by.all(treatment => {
-    (effects.times_applied.get(treatment) else 0) == study.applies.count(own => own == treatment)
+    (@times_applied.get(treatment) else 0) == study.applies.count(own => own == treatment)
   })
 }
 

@@ -55,3 +55,16 @@ test "an order is found whenever there is one, and no other needs less" (
     expect studies.is_empty() or not model.any_order_works(studies, needed_mg - 1)
   }
 }
+
+test "a jam clears without a study exactly when the others could share the piece" (
+  drawn: List<model.DrawnStudy>,
+) {
+  studies = List.filled_by(min(drawn.size, 6), at => model.study_of(drawn[at], at))
+  for mass_mg in 0..=36 {
+    jam = Jam(studies, mass_mg)
+    for at in 0..studies.size {
+      expect jam.clears_without(at)
+        == model.any_order_works(studies[..at] + studies[at + 1..], mass_mg)
+    }
+  }
+}

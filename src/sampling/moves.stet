@@ -28,8 +28,9 @@ type Search {
 
 // What's been found out about moving one study off one leftover.
 data Finding {
-  ruled_out: Size = 0,     // How many of the openings, from the first, can't take the study.
-  blocked: Stamp? = none,  // When an earlier request last kept it from moving.
+  ruled_out: Size = 0,      // How many of the openings, from the first, can't take the study.
+  had_room: Stamp? = none,  // When the next opening last could.
+  blocked: Stamp? = none,   // When an earlier request last kept it from moving.
 }
 
 // How many openings there are, and how many studies are on one leftover. While both stay the same,
@@ -52,7 +53,13 @@ fn Finding.has_somewhere_to_go(
   if @ruled_out == openings.size { return false }
   need = need_after_leaving(samples, from, study)
   for to in openings[@ruled_out..] {
-    if to != from and offer_to(need, samples[to]) is not none { return true }
+    now = Stamp { openings: openings.size, studies: samples[to].studies.size }
+    if @had_room == now or (to != from and offer_to(need, samples[to]) is not none) {
+      @had_room = now
+      return true
+    }
+
+    @had_room = none
     @ruled_out += 1
   }
 
@@ -91,8 +98,12 @@ fn place_by_moving(
 
   for from in choices {
     if not need.lacks(samples[from].piece.specimen) { continue }
-    for mover in search.worst_first(samples[from], might_make_room(samples[from], need.request)) {
-      move = search.try_move(samples, from, mover, need.request, waiting, unserved) else continue
+    movers = might_make_room(samples[from], need.request)
+    if movers.is_empty() { continue }
+    jam = samples[from].jam_with(need.request)
+    for mover in search.worst_first(samples[from], movers) {
+      move =
+        search.try_move(samples, from, mover, need.request, jam, waiting, unserved) else continue
       proof moving_keeps_the_turn(samples, move, mover, need, unserved)
       search.note_move(from, samples[from].studies[mover])
       need.held.push(move.freed.piece.specimen)
@@ -111,8 +122,8 @@ fn Search.note_move(edit self, from: Size, moved: Request) {
   _ = @findings.swap_remove(moved.id)
 }
 
-// The positions of the studies whose leaving might be enough. Quick tests rule the others out, as
-// ordering a crowded piece again for each of its studies would take too long.
+// The positions of the studies whose leaving might be enough. These tests are quicker than asking a
+// `Jam` about each.
 fn might_make_room(leftover: Sample, request: Request) -> List<Size> {
   Sample { piece, studies } = leftover
 
@@ -139,13 +150,15 @@ fn Search.worst_first(self, leftover: Sample, positions: [Size]) -> List<Size> {
   positions.sorted_by(at => -(@turns.get(leftover.studies[at].id) else panic("it had a turn")))
 }
 
-// `mover` is the study's position on the leftover at `from`. Returns none if the move won't do.
+// `mover` is the study's position on the leftover at `from`, and `jam` has that one's studies and
+// then the request. Returns none if the move won't do.
 fn Search.try_move(
   edit self,
   samples: [Sample],
   from: Size,
   mover: Size,
   request: Request,
+  jam: chain.Jam,
   waiting: Waiting,
   unserved: [Need],
 ) -> Move? {
@@ -163,6 +176,7 @@ fn Search.try_move(
     return none
   }
 
+  if not jam.clears_without(mover) { return none }
   rest = samples[from].without(mover)
   freed = try rest.shared_with(request)
   if is_owed(rest, unserved) {

@@ -38,6 +38,9 @@ pub Round is Json
 
 pub fn Request.is_harmless(self) -> Bool { @consumes_mg == 0 }
 
+// The least that it hands back.
+pub fn Request.returns_mg(self) -> Int { @needs_mg - @consumes_mg }
+
 pub fn Request.is_series(self) -> Bool { @count > 1 }
 
 // It accepts more specimens than it wants. That shows without reading all of a long list.

@@ -119,6 +119,11 @@ pub fn Sample.has_room_for(self, study: Request, stays: fn(Request) -> Bool) -> 
     and chain.arrange(@studies.filter(stays) + [study], @piece.mass_mg) is not none
 }
 
+// Its studies keep their positions, and the newcomer is after them.
+pub fn Sample.jam_with(self, newcomer: Request) -> chain.Jam {
+  chain.Jam(@studies + [newcomer], @piece.mass_mg)
+}
+
 pub fn Sample.labeled(take self, id: Name) -> Sample {
   Sample { piece: Piece { ..@piece, id }, studies: take @studies }
 }
