@@ -48,7 +48,8 @@ write_inputs() {
     }' > round.json
 }
 
-for seed in $(seq 30); do
+# In the round from 128, every move has to be checked against hundreds of earlier requests.
+for seed in $(seq 30) 128; do
   write_inputs "$seed"
   timeout 20 "$PROGRAM" collection.json round.json > out \
     || { echo "the round from seed $seed failed, or took over 20 s"; exit 1; }

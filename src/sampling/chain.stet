@@ -121,7 +121,8 @@ fn best_last(studies: [Request], left_mg: WideMilligrams, effects: Effects) -> S
     }
 
     returns_mg = study.returns_mg()
-    if returns_mg <= most_mg and may_go_last(studies, at, effects) {
+    proof tally_tells_who_may_go_last(effects, studies, at)
+    if returns_mg <= most_mg and effects.allow_last(study) {
       best = at
       most_mg = returns_mg - 1
     }
@@ -162,10 +163,9 @@ fn Effects.count(edit self, study: Request, times: Int) {
   for treatment in study.applies { @times_applied.get_or_insert(treatment, 0) += times }
 }
 
-fn may_go_last(studies: [Request], last: Size, effects: Effects) -> Bool {
-  require last < studies.size
-  proved require effects.are_of(studies)
-  claim result
+proof fn tally_tells_who_may_go_last(effects: Effects, studies: [Request], last: Int) {
+  require 0 <= last < studies.size, effects.are_of(studies)
+  claim effects.allow_last(studies[last])
     == every at in 0..studies.size { at == last or is_safe_handover(studies[at], studies[last]) }
 
   study = studies[last]
@@ -175,8 +175,6 @@ fn may_go_last(studies: [Request], last: Size, effects: Effects) -> Bool {
   } by {
     tally_shows_others(studies, last, treatment)
   }
-
-  effects.allow_last(study)
 }
 
 // The study is one of those that are counted. It isn't spoiled by a treatment that only it applies.

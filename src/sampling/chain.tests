@@ -48,6 +48,7 @@ test "an order is found whenever there is one, and no other needs less" (
   for mass_mg in 0..=36 {
     found = arrange(studies, mass_mg)
     expect (found is not none) == model.any_order_works(studies, mass_mg)
+    expect (found is not none) == has_order(studies, mass_mg)
     order = found else continue
     expect order.sorted_by(study => study.id) == studies
     needed_mg = Int(mass_needed(order))

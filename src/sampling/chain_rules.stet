@@ -103,3 +103,23 @@ pub spec fn has_ending(studies: [Request], mass_mg: Int) -> Bool {
   left_mg = mass_mg - consumed(studies)
   left_mg >= 0 and any last in 0..studies.size { can_go_last(studies, last, left_mg) }
 }
+
+// A study that can go last makes no difference to whether the others can share.
+pub proof fn last_is_no_obstacle(studies: [Request], last: Int, left_mg: i128) {
+  require can_go_last(studies, last, left_mg)
+
+  spec mass_mg = left_mg + consumed(studies)
+  claim can_share(studies, mass_mg) == can_share(studies.without(last), mass_mg)
+
+  fewer_can_share(studies, last, mass_mg)
+  prove every order: [Request] {
+    if is_permutation(order, studies.without(last)) and is_chain(order, mass_mg) {
+      can_share(studies, mass_mg)
+    }
+  } by {
+    prove is_permutation(order + [studies[last]], studies)
+    prove every earlier in order { is_safe_handover(earlier, studies[last]) }
+    prove consumed(order) == consumed(studies) - studies[last].consumes_mg
+    prove is_chain(order + [studies[last]], mass_mg)
+  }
+}

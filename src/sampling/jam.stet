@@ -1,8 +1,20 @@
 // Tells whether studies can share a piece, in a few passes over them, without finding their order.
 part of chain
 
+// `arrange` would find an order.
+pub fn has_order(studies: [Request], mass_mg: WideMilligrams) -> Bool {
+  claim result == can_share(studies, mass_mg)
+
+  var stuck = Unplaced(studies, mass_mg)
+  proof chain_rules.listing_is_ignored(stuck.among(studies), studies, mass_mg)
+  proof chain_rules.listing_is_ignored(studies, stuck.among(studies), mass_mg)
+  stuck.shrink(studies)
+  stuck.positions.is_empty()
+}
+
 // `stuck` has the studies that remain once all that can go last have been set aside.
 pub type Jam { studies: List<Request>, stuck: Unplaced }
+  claim @stuck.are_of(@studies)
 
 pub fn Jam.new(take studies: List<Request>, mass_mg: WideMilligrams) -> Jam {
   var stuck = Unplaced(studies, mass_mg)
@@ -24,9 +36,35 @@ pub fn Jam.clears_without(self, leaver: Size) -> Bool {
 // them all, and may be negative.
 data Unplaced { positions: List<Size>, left_mg: i128, effects: Effects }
 
+spec fn Unplaced.among(self, studies: [Request]) -> [Request] {
+  require every at in @positions { at < studies.size }
+
+  @positions.map(at => studies[at])
+}
+
+spec fn Unplaced.are_of(self, studies: [Request]) -> Bool {
+  (every at in @positions { at < studies.size }) and @effects.are_of(@among(studies))
+}
+
+spec fn Unplaced.mass_mg(self, studies: [Request]) -> Int {
+  require @are_of(studies)
+
+  @left_mg + consumed(@among(studies))
+}
+
+spec fn Unplaced.can_share(self, studies: [Request]) -> Bool {
+  @are_of(studies) and can_share(@among(studies), @mass_mg(studies))
+}
+
 fn Unplaced.new(studies: [Request], mass_mg: WideMilligrams) -> Unplaced {
+  claim result.are_of(studies) and is_permutation(result.among(studies), studies)
+  claim result.mass_mg(studies) == mass_mg
+
   var positions = List.filled_by(studies.size, at => Size(at))
+  spec listed = positions
   positions.sort_by_int(at => -studies[at].returns_mg())
+  prove identical(listed.map(at => studies[at]), studies)
+  proof permutation_map(positions, listed, at => studies[at])
   left_mg = mass_mg - studies.sum(study => i128(study.consumes_mg))
   Unplaced { positions, left_mg, effects: Effects(studies) }
 }
@@ -34,20 +72,47 @@ fn Unplaced.new(studies: [Request], mass_mg: WideMilligrams) -> Unplaced {
 // Sets aside studies until none that remains can go last. A pass only misses one that another study
 // has to follow, so there are few passes.
 fn Unplaced.shrink(edit self, studies: [Request]) {
+  proved require @are_of(studies)
+  claim @are_of(studies) and @positions.is_empty() == (old self).can_share(studies)
+
   loop {
+    invariant @are_of(studies) and @can_share(studies) == (old self).can_share(studies)
+
     size = @positions.size
     for place in reverse 0..size {
-      study = studies[@positions[place]]
-      if study.returns_mg() <= @left_mg and @effects.allow_last(study) {
+      invariant @are_of(studies) and @can_share(studies) == (old self).can_share(studies)
+      invariant place <= @positions.size <= size
+      invariant @positions.size < size
+        or every tried in place..size { not can_go_last(@among(studies), tried, @left_mg) }
+
+      if @lets_go_last(studies, place) {
+        proof chain_rules.last_is_no_obstacle(@among(studies), place, @left_mg)
         @set_aside(studies, place)
       }
+    }
+
+    proof if @positions.size > 0 {
+      chain_rules.someone_can_go_last(@among(studies), @mass_mg(studies))
     }
 
     if @positions.size == size { return }
   }
 }
 
+fn Unplaced.lets_go_last(self, studies: [Request], place: Size) -> Bool {
+  proved require @are_of(studies), place < @positions.size
+  claim result == can_go_last(@among(studies), place, @left_mg)
+
+  study = studies[@positions[place]]
+  proof tally_tells_who_may_go_last(@effects, @among(studies), place)
+  study.returns_mg() <= @left_mg and @effects.allow_last(study)
+}
+
 fn Unplaced.set_aside(edit self, studies: [Request], place: Size) {
+  proved require @are_of(studies), place < @positions.size
+  claim @are_of(studies) and @mass_mg(studies) == (old self).mass_mg(studies)
+  claim identical(@among(studies), (old self).among(studies).without(place))
+
   study = studies[@positions.remove(place)]
   @left_mg += study.consumes_mg
   @effects.count(study, -1)

@@ -54,7 +54,10 @@ fn Finding.has_somewhere_to_go(
   need = need_after_leaving(samples, from, study)
   for to in openings[@ruled_out..] {
     now = Stamp { openings: openings.size, studies: samples[to].studies.size }
-    if @had_room == now or (to != from and offer_to(need, samples[to]) is not none) {
+    if @had_room == now
+        or (to != from
+          and need.lacks(samples[to].piece.specimen)
+          and samples[to].has_room_for(study, _ => true)) {
       @had_room = now
       return true
     }
@@ -178,12 +181,12 @@ fn Search.try_move(
 
   if not jam.clears_without(mover) { return none }
   rest = samples[from].without(mover)
-  freed = try rest.shared_with(request)
   if is_owed(rest, unserved) {
     finding.blocked = now
     return none
   }
 
+  freed = try rest.shared_with(request)
   (to, host) = try new_home(samples, from, study, waiting)
   proof rank_rules.borrower_makes_no_way(rest, freed, request)
   Move { from, freed, to, host }

@@ -115,8 +115,7 @@ pub fn Sample.enlarged_for(self, study: Request, extra_mg: Milligrams) -> Sample
 
 // The piece could serve this study, if it kept only those that `stays` picks.
 pub fn Sample.has_room_for(self, study: Request, stays: fn(Request) -> Bool) -> Bool {
-  study.can_use(@piece)
-    and chain.arrange(@studies.filter(stays) + [study], @piece.mass_mg) is not none
+  study.can_use(@piece) and chain.has_order(@studies.filter(stays) + [study], @piece.mass_mg)
 }
 
 // Its studies keep their positions, and the newcomer is after them.
