@@ -118,8 +118,6 @@ pub proof fn last_is_no_obstacle(studies: [Request], last: Int, left_mg: i128) {
     }
   } by {
     prove is_permutation(order + [studies[last]], studies)
-    prove every earlier in order { is_safe_handover(earlier, studies[last]) }
-    prove consumed(order) == consumed(studies) - studies[last].consumes_mg
     prove is_chain(order + [studies[last]], mass_mg)
   }
 }

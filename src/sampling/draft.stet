@@ -83,6 +83,7 @@ pub fn Draft.new(catalog: Catalog, label_prefix: Str, pieces: [Piece], ranked: [
   var cuts = Cuts(catalog, label_prefix), shortfalls = List<Shortfall>()
   var waiting = Waiting(lending.unserved)
   for at, unserved in lending.unserved {
+    // Nobody has too many pieces, and no cut is heavier than it has to be.
     invariant are_within_counts(lending.samples, cuts.samples) and cuts.are_lightest()
     invariant has_cut_for(lending.unserved[..at], lending.samples, cuts, shortfalls)
 

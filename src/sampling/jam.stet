@@ -6,8 +6,6 @@ pub fn has_order(studies: [Request], mass_mg: WideMilligrams) -> Bool {
   claim result == can_share(studies, mass_mg)
 
   var stuck = Unplaced(studies, mass_mg)
-  proof chain_rules.listing_is_ignored(stuck.among(studies), studies, mass_mg)
-  proof chain_rules.listing_is_ignored(studies, stuck.among(studies), mass_mg)
   stuck.shrink(studies)
   stuck.positions.is_empty()
 }
@@ -64,7 +62,6 @@ fn Unplaced.new(studies: [Request], mass_mg: WideMilligrams) -> Unplaced {
   spec listed = positions
   positions.sort_by_int(at => -studies[at].returns_mg())
   prove identical(listed.map(at => studies[at]), studies)
-  proof permutation_map(positions, listed, at => studies[at])
   left_mg = mass_mg - studies.sum(study => i128(study.consumes_mg))
   Unplaced { positions, left_mg, effects: Effects(studies) }
 }
@@ -76,8 +73,6 @@ fn Unplaced.shrink(edit self, studies: [Request]) {
   claim @are_of(studies) and @positions.is_empty() == (old self).can_share(studies)
 
   loop {
-    invariant @are_of(studies) and @can_share(studies) == (old self).can_share(studies)
-
     size = @positions.size
     for place in reverse 0..size {
       invariant @are_of(studies) and @can_share(studies) == (old self).can_share(studies)
