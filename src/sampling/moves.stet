@@ -54,10 +54,7 @@ fn Finding.has_somewhere_to_go(
   need = need_after_leaving(samples, from, study)
   for to in openings[@ruled_out..] {
     now = Stamp { openings: openings.size, studies: samples[to].studies.size }
-    if @had_room == now
-        or (to != from
-          and need.lacks(samples[to].piece.specimen)
-          and samples[to].has_room_for(study, _ => true)) {
+    if @had_room == now or (to != from and could_host(samples[to], need)) {
       @had_room = now
       return true
     }
@@ -67,6 +64,14 @@ fn Finding.has_somewhere_to_go(
   }
 
   false
+}
+
+// Most leftovers that turn a study down are used up, which is quickest to see.
+fn could_host(leftover: Sample, need: Need) -> Bool {
+  need.lacks(leftover.piece.specimen)
+    and chain.mass_left(leftover.studies, leftover.piece.mass_mg) is some(left_mg)
+    and need.request.consumes_mg <= left_mg
+    and leftover.has_room_for(need.request, _ => true)
 }
 
 // What the study would still have if it left the leftover at `from`.
