@@ -67,7 +67,8 @@ The two files in demo/ show every field but `count`, `at_least` and `margin_perc
 
 Two declared treatments that differ only in letter case, in how an accent is encoded, or in both, are
 a mistake in the records. The very same spelling twice is accepted. Other look-alikes, such as a
-Cyrillic letter for a Latin one, aren't caught, and names are otherwise compared exactly.
+Cyrillic letter for a Latin one or a no-break space for a plain one, aren't caught, and names are
+otherwise compared exactly.
 
 Requests are placed one at a time, by rank. One that has a choice steers away from material that
 later ones depend on. If no leftover can serve a request at its turn, it still gets one where moving
@@ -110,6 +111,19 @@ the plan points them out:
 
 In the JSON plan every cut has `margin_mg`, which it got, and `full_margin_mg`, which the percentage
 called for. Both are 0 in a round without a margin.
+
+## Limits
+
+Besides those above, on moves and on withdrawn series:
+
+- Steering for a worse rank can cost a better one its grant. Rank 1 may leave a specimen for rank 3,
+  and so use up the one that rank 2 would have had.
+- Steering overlooks harmless tests, and the waste of a waiting request's own cut. Such a request can
+  be refused where an earlier one's other choice would have served both.
+- A leftover is used before any cut, and is never split. So a 2 mg study can spoil a 900 mg leftover
+  for everyone after it, where a 2 mg cut would have served.
+- A new sample's label is only checked against leftovers' ids, so it can be a specimen's id too. The
+  program keeps them apart, but a reader might not.
 
 ## Using the library
 
@@ -218,13 +232,22 @@ There are no size limits, but the time grows faster than the round does.
 
 | Round | Takes about | Grows with |
 |-|-|-|
-| 10,000 requests on 100,000 specimens, each accepting one | 1 s | the square of the requests |
-| The same, each accepting 20 | 5 s | that, times the specimens that each accepts |
-| The first again, with 100,000 leftovers | 6 s | the requests times the leftovers |
+| 10,000 requests on 100,000 specimens, each accepting up to 20 | under 1 s | the square of the specimens that are cut |
+| The same, with 100,000 leftovers | 6 s | the requests times the leftovers |
+| 100 requests, each accepting the same 5,000 | under 1 s | the requests times the specimens that each accepts |
+| One series of 10,000 specimens | under 1 s | the square of its `count` |
+| 200 series of any 10 of 1,000 specimens, half of them withdrawn | 2 to 6 s | the round's own time, for each withdrawal |
+| The same, of 100 specimens, and competing for 500 leftovers | 3 s | the same |
 | 1,000 requests that could each use any of 1,000 leftovers | under 1 s | up to the cube of that number |
 | 1,000 requests competing for 500 leftovers, with moves | under 1 s | the cube of the requests |
-| The same, each accepting 200 specimens | 1 s | that, times the specimens that each accepts |
-| 1,000 studies on a single piece | 1 s | the cube of that number |
-| 200 series of 10 specimens, half of them withdrawn | 1 to 5 s | the round's own time, for each withdrawal |
-| The same, each accepting 100, and competing for 500 leftovers | 12 s | that, times the specimens that each accepts |
-| One series of 10,000 specimens | 8 s, and 6 GB | its `count` times the specimens that it accepts |
+| The same, each accepting 5,000 specimens | 8 s | that, times the specimens that each accepts |
+| 1,000 studies on a single piece | under 1 s | the cube of that number |
+| 1,000 requests competing for one leftover that 500 share | 1 to 5 s | the cube of the requests |
+
+**One shape is still slow.** Hundreds of studies share a leftover, and their treatments force them
+into many stages, against the order that their masses would favor. Hundreds more requests then fail
+to get it, each only after a move has almost made room. With 1,000 requests that takes about 15 s for
+5 stages and 40 s for 20. It grows with the stages, and with the cube of the requests.
+
+Memory grows with the input and the plan. A refusal has a reason for each specimen that the request
+accepts, so a million reasons take about 400 MB.

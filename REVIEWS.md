@@ -1,5 +1,8 @@
 # Reviews
 
+These are records of earlier versions. Their three bugs and gaps 1 and 6 have since been fixed, and
+README.md gives the other gaps as limits.
+
 ## 2027-01-08, of b56475d
 
 Two bugs, both of time or memory. No wrong plan, lost milligram or panic was found.
