@@ -120,6 +120,8 @@ Besides those above, on moves and on withdrawn series:
   and so use up the one that rank 2 would have had.
 - Steering overlooks harmless tests, and the waste of a waiting request's own cut. Such a request can
   be refused where an earlier one's other choice would have served both.
+- A series that alone would get some pieces, but too few, is still steered for on each specimen that
+  could serve it. So it can sway the others, though it could never be granted.
 - A leftover is used before any cut, and is never split. So a 2 mg study can spoil a 900 mg leftover
   for everyone after it, where a 2 mg cut would have served.
 - A new sample's label is only checked against leftovers' ids, so it can be a specimen's id too. The
@@ -210,8 +212,7 @@ claim in moves.stet adds that a move costs no study its leftover.
   time or memory.
 - The plan isn't proved to be the best one. The rules on leftovers and refusals take the pieces that
   equal and better ranks got as given, though other choices might have saved a cut or a refusal. A
-  worse rank's request can sway those choices, and so cost a better rank its grant. See steering in
-  NOTES.md.
+  worse rank's request can sway those choices, and so cost a better rank its grant.
 
 These are only tested, by examples or against a slow model of a whole round:
 

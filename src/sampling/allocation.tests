@@ -76,7 +76,7 @@ test "where only one request has a choice, worse ranks cost nobody a grant" (see
   }
 }
 
-// NOTES.md gives this as a limit of steering.
+// README.md gives this as a limit of steering.
 test "steering for a worse rank can use up what a middle rank would have had" {
   holdings = museum([specimen("bone", 20), specimen("tooth", 15)])
   dna = request("dna", 10, 10, ["bone", "tooth"], spoiled_by: ["x-ray"])

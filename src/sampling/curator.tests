@@ -1,5 +1,5 @@
-// A curator who decides a whole round by hand, following NOTES.md and trying every order of
-// studies. Like the rest of the model, it calls none of the library's code.
+// A curator who decides a whole round by hand, following README.md and NOTES.md and trying every
+// order of studies. Like the rest of the model, it calls none of the library's code.
 import ./collection { Collection, Name, Piece, Specimen }
 import ./fixtures { piece }
 import ./model { any_order_works }
