@@ -1,6 +1,6 @@
 import random
 import ./curator
-import ./fixtures { ids_of, museum, piece, request, series, specimen, spring }
+import ./fixtures { ids_of, museum, piece, request, specimen, spring }
 import ./model { World }
 
 fn Allocation.refused_requests(self) -> List<Request> { @refused.map(refused => refused.request) }
@@ -197,20 +197,20 @@ test "a series is cut for only on specimens that it has no piece of" {
     [specimen("bone", 900), specimen("tooth", 800), specimen("horn", 15), specimen("claw", 16)],
     [piece("chip", "bone", 10)],
   )
-  diet = series("diet", 3, ["bone", "tooth", "tooth", "horn", "claw"])
+  diet = request("diet", 10, 10, ["bone", "tooth", "tooth", "horn", "claw"], count: 3)
   expect allocate(holdings, spring([diet])).cut_specimens() == ["tooth", "claw"]
 }
 
 test "cuts steer away from each specimen that a series can't do without, until it has a piece" {
   specimens: List<Specimen> = [specimen("bone", 20), specimen("tooth", 15), specimen("horn", 15)]
   dna = request("dna", 10, 10, ["bone", "tooth"], spoiled_by: ["glue"])
-  both = spring([dna, series("diet", 2, ["bone", "horn"])])
+  both = spring([dna, request("diet", 10, 10, ["bone", "horn"], count: 2)])
   expect allocate(museum(specimens), both).cut_specimens() == ["tooth", "bone", "horn"]
 
   lent = museum(specimens, [piece("chip", "bone", 10, ["glue"])])
   expect allocate(lent, both).cut_specimens() == ["bone", "horn"]
 
-  any_two = spring([dna, series("diet", 2, ["bone", "tooth", "horn"])])
+  any_two = spring([dna, request("diet", 10, 10, ["bone", "tooth", "horn"], count: 2)])
   expect allocate(museum(specimens), any_two).cut_specimens() == ["bone", "tooth", "horn"]
 }
 
@@ -225,8 +225,8 @@ test "a round with series is decided as a curator would decide it" (seed: u64) {
 test "of two series that leave each other short, only the one that's listed first is withdrawn" {
   holdings =
     museum([specimen("bone", 15), specimen("tooth", 15), specimen("horn", 15), specimen("claw", 0)])
-  first = series("first", 3, ["bone", "tooth", "claw"])
-  second = series("second", 2, ["tooth", "horn"])
+  first = request("first", 10, 10, ["bone", "tooth", "claw"], count: 3)
+  second = request("second", 10, 10, ["tooth", "horn"], count: 2)
   allocation = allocate(holdings, spring([first, second]))
   expect allocation.refused_requests() == [first]
   expect allocation.cut_specimens() == ["tooth", "horn"]
@@ -235,7 +235,7 @@ test "of two series that leave each other short, only the one that's listed firs
 test "nobody steers away for a withdrawn or hopeless series, but they do for one that's crowded out" {
   holdings = museum([specimen("bone", 20), specimen("tooth", 15), specimen("claw", 0)])
   dna = request("dna", 10, 10, ["bone", "tooth"])
-  diet = series("diet", 2, ["bone", "claw"], rank: 2)
+  diet = request("diet", 10, 10, ["bone", "claw"], rank: 2, count: 2)
   expect allocate(holdings, spring([dna, diet])).cut_specimens() == ["bone"]
   expect allocate(holdings, spring([dna, Request { ..diet, needs_mg: 99 }])).cut_specimens()
     == ["bone"]
@@ -249,8 +249,8 @@ test "a withdrawn series isn't tried again, even if there's room for it in the e
   holdings =
     museum([specimen("bone", 20), specimen("tooth", 15), specimen("horn", 15), specimen("claw", 0)])
   dna = request("dna", 10, 10, ["bone", "tooth"])
-  diet = series("diet", 2, ["tooth", "horn", "claw"], rank: 2)
-  kinship = series("kinship", 2, ["bone", "claw"], rank: 3)
+  diet = request("diet", 10, 10, ["tooth", "horn", "claw"], rank: 2, count: 2)
+  kinship = request("kinship", 10, 10, ["bone", "claw"], rank: 3, count: 2)
   allocation = allocate(holdings, spring([dna, diet, kinship]))
   expect allocation.refused_requests() == [diet, kinship]
   expect allocation.cut_specimens() == ["bone"]

@@ -103,7 +103,7 @@ test "room is left for a request only if the specimen could spare its mass and a
 test "a series isn't counted against others on a specimen that's too small for it" {
   ranked = [
     request("dna", 15, 15, ["a", "b"]),
-    Request { ..request("diet", 60, 20, ["a", "c"], rank: 2), count: 2, at_least: 1 },
+    request("diet", 60, 20, ["a", "c"], rank: 2, count: 2, at_least: 1),
     request("age", 30, 30, ["a"], rank: 3),
   ]
   expect cuts_for([wasteless("a", 50), wasteless("b", 40), wasteless("c", 60)], ranked)

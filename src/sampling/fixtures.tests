@@ -15,6 +15,7 @@ pub fn museum(specimens: List<Specimen>, leftovers: List<Piece> = []) -> Collect
   Collection { treatments: ["x-ray", "stain", "glue"], specimens, leftovers }
 }
 
+// With a `count` above 1, it's a series.
 pub fn request(
   id: Name,
   needs_mg: Milligrams,
@@ -23,6 +24,8 @@ pub fn request(
   applies: List<Name> = [],
   spoiled_by: List<Name> = [],
   rank: Rank = 1,
+  count: Int = 1,
+  at_least: Int? = none,
 ) -> Request {
   Request {
     id,
@@ -33,18 +36,9 @@ pub fn request(
     consumes_mg,
     applies,
     spoiled_by,
+    count,
+    at_least,
   }
-}
-
-// Uses up 10 mg of each specimen that it gets.
-pub fn series(
-  id: Name,
-  count: Int,
-  accepts: List<Name>,
-  at_least: Int? = none,
-  rank: Rank = 1,
-) -> Request {
-  Request { ..request(id, 10, 10, accepts, rank: rank), count, at_least }
 }
 
 pub fn spring(requests: List<Request>) -> Round { Round { name: "spring", requests } }

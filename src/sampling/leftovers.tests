@@ -1,6 +1,6 @@
 import random
 import ./curator
-import ./fixtures { ids_of, piece, request, series }
+import ./fixtures { ids_of, piece, request }
 import ./model
 
 // The studies on each leftover, and last, the requests that are short.
@@ -175,38 +175,43 @@ test "a move that was blocked will do once a tied request has taken the room" {
 
 test "a series takes the leftovers that it prefers, but only one of each specimen" {
   pieces = [piece("chip", "bone", 30), piece("flake", "bone", 20), piece("root", "tooth", 50)]
-  expect lent(pieces, [series("diet", 2, ["bone", "tooth"])]) == ["", "diet", "diet", ""]
-  expect lent(pieces, [series("diet", 3, ["bone", "tooth", "horn"])])
+  expect lent(pieces, [request("diet", 10, 10, ["bone", "tooth"], count: 2)])
+    == ["", "diet", "diet", ""]
+  expect lent(pieces, [request("diet", 10, 10, ["bone", "tooth", "horn"], count: 3)])
     == ["", "diet", "diet", "diet"]
 }
 
 test "leftovers are left for a series only if it wants all of its specimens" {
   pieces = [piece("chip", "bone", 10), piece("root", "tooth", 50)]
   dna = request("dna", 1, 0, ["bone", "tooth"])
-  every_one = series("diet", 2, each(["bone", "skull"], ["skull", "bone"]))
+  every_one = request("diet", 10, 10, each(["bone", "skull"], ["skull", "bone"]), count: 2)
   expect lent(pieces, [dna, every_one]) == ["diet", "dna", "diet"]
-  expect lent(pieces, [dna, series("diet", 2, ["bone", "skull", "bone"], 1)])
-    == ["diet", "dna", "diet"]
-  expect lent(pieces, [dna, series("diet", 2, ["bone", "skull", "horn"])])
-    == ["dna diet", "", "diet"]
+  repeating = request("diet", 10, 10, ["bone", "skull", "bone"], count: 2, at_least: 1)
+  expect lent(pieces, [dna, repeating]) == ["diet", "dna", "diet"]
+  any_two = request("diet", 10, 10, ["bone", "skull", "horn"], count: 2)
+  expect lent(pieces, [dna, any_two]) == ["dna diet", "", "diet"]
 }
 
 test "a study may be moved for each piece of a series" {
   pieces = [piece("chip", "bone", 10), piece("root", "tooth", 10), piece("tip", "horn", 50)]
-  ranked = [flexible("dna", 10), flexible("rna", 10), series("diet", 2, ["bone", "tooth", "skull"])]
+  ranked = [
+    flexible("dna", 10),
+    flexible("rna", 10),
+    request("diet", 10, 10, ["bone", "tooth", "skull"], count: 2),
+  ]
   expect lent(pieces, ranked) == ["diet", "diet", "dna rna", ""]
 }
 
 test "a series' piece may move, but not to a specimen of which it has another" {
   pieces = [piece("chip", "bone", 10), piece("root", "tooth", 12), piece("crown", "tooth", 14)]
-  ranked = [series("diet", 2, ["bone", "tooth", "horn"]), wanting_bone("date", 10)]
+  ranked = [request("diet", 10, 10, ["bone", "tooth", "horn"], count: 2), wanting_bone("date", 10)]
   expect lent(pieces, ranked) == ["diet", "diet", "", "date"]
   expect lent(pieces[..] + [piece("tip", "horn", 50)], ranked) == ["date", "diet", "", "diet", ""]
 }
 
 test "a series that's short blocks a move only on a specimen that it has no piece of" {
   pieces = [piece("chip", "bone", 100), piece("root", "tooth", 200)]
-  diet = Request { ..request("diet", 100, 100, ["bone", "skull", "claw"], rank: 3), count: 2 }
+  diet = request("diet", 100, 100, ["bone", "skull", "claw"], rank: 3, count: 2)
   ranked = [flexible("dna", 30), flexible("rna", 30), diet, wanting_bone("date", 60, rank: 4)]
   later = ranked[..] + [wanting_bone("lipids", 40, rank: 5)]
   expect lent(pieces, later) == ["dna date", "rna", "diet lipids"]
@@ -224,7 +229,7 @@ test "a series' piece can move to a specimen that its other piece has since left
   ]
   ranked = [
     request("dna", 20, 20, ["horn", "claw"]),
-    series("diet", 2, ["bone", "tooth", "horn"]),
+    request("diet", 10, 10, ["bone", "tooth", "horn"], count: 2),
     request("rna", 10, 10, ["bone", "horn"]),
     request("date", 10, 10, ["tooth", "skull"], spoiled_by: ["stain"]),
     wanting_bone("lipids", 10),

@@ -231,9 +231,9 @@ test "cuts are grouped by specimen, but their leftovers are listed by label" {
 test "a withdrawn series leaves no treatment on a leftover" {
   holdings =
     museum([specimen("a", 0), specimen("b", 10), specimen("c", 30)], [piece("old/1", "a", 60)])
-  scan = Request { ..request("scan", 50, 0, ["a", "b"], applies: ["x-ray"]), count: 2 }
-  kinship = request("kinship", 20, 15, ["a", "c"], spoiled_by: ["x-ray"], rank: 2)
-  round = Round { name: "y", requests: [scan, Request { ..kinship, count: 2 }] }
+  scan = request("scan", 50, 0, ["a", "b"], applies: ["x-ray"], count: 2)
+  kinship = request("kinship", 20, 15, ["a", "c"], spoiled_by: ["x-ray"], rank: 2, count: 2)
+  round = Round { name: "y", requests: [scan, kinship] }
   shelves = museum(
     [specimen("a", 0), specimen("b", 10), specimen("c", 5)],
     [piece("old/1", "a", 45), piece("y/1", "c", 5)],
