@@ -1,7 +1,7 @@
 import random
 import ./sampling/collection { Collection, Name, Specimen }
 import ./sampling/fixtures { museum, piece, request, specimen, spring }
-import ./sampling/model
+import ./sampling/generators
 import ./sampling/round { Percent, Request, Round }
 
 test "every cut of a specimen is printed, and every treatment of a study" {
@@ -347,7 +347,7 @@ test "a cut with its whole margin isn't marked, even if its specimen ends at its
 test "a cut is marked as trimmed exactly when it has less than its whole margin" (seed: u64) {
   var rng = random.new(seed)
   for _ in 0..10 {
-    (holdings, round) = model.round_with_margin(edit rng)
+    (holdings, round) = generators.round_with_margin(edit rng)
     plan = Plan(holdings, round)
     printed = describe(plan)
     lines = printed.lines().filter(line => line.starts_with("  - cut "))

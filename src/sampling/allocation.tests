@@ -1,7 +1,8 @@
 import random
 import ./curator
 import ./fixtures { ids_of, museum, piece, request, specimen, spring }
-import ./model { World }
+import ./generators { World }
+import ./model
 
 fn Allocation.refused_requests(self) -> List<Request> { @refused.map(refused => refused.request) }
 
@@ -179,7 +180,7 @@ fn expect_as_by_hand(holdings: Collection, round: Round) {
 test "a round is decided as a curator would decide it by hand" (seed: u64) {
   var rng = random.new(seed)
   for _ in 0..10 {
-    world = model.busy_world(edit rng)
+    world = generators.busy_world(edit rng)
     expect_as_by_hand(world.collection(), world.round())
   }
 }
@@ -187,7 +188,7 @@ test "a round is decided as a curator would decide it by hand" (seed: u64) {
 test "studies are moved between leftovers as a curator would move them" (seed: u64) {
   var rng = random.new(seed)
   for _ in 0..20 {
-    (holdings, round) = model.scramble_for_leftovers(edit rng)
+    (holdings, round) = generators.scramble_for_leftovers(edit rng)
     expect_as_by_hand(holdings, round)
   }
 }
@@ -217,7 +218,7 @@ test "cuts steer away from each specimen that a series can't do without, until i
 test "a round with series is decided as a curator would decide it" (seed: u64) {
   var rng = random.new(seed)
   for _ in 0..10 {
-    (holdings, round) = model.round_with_series(edit rng)
+    (holdings, round) = generators.round_with_series(edit rng)
     expect_as_by_hand(holdings, round)
   }
 }
@@ -300,7 +301,7 @@ test "the margin on the largest masses is exact" {
 test "margins are added as a curator would add them" (seed: u64) {
   var rng = random.new(seed)
   for _ in 0..10 {
-    (holdings, round) = model.round_with_margin(edit rng)
+    (holdings, round) = generators.round_with_margin(edit rng)
     expect_as_by_hand(holdings, round)
   }
 }

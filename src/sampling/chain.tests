@@ -1,4 +1,5 @@
 import ./fixtures { ids_of, request }
+import ./generators
 import ./model
 
 fn order_of(studies: [Request], mass_mg: WideMilligrams = 99) -> Text? {
@@ -42,9 +43,9 @@ test "the largest masses don't overflow" {
 }
 
 test "an order is found whenever there is one, and no other needs less" (
-  drawn: List<model.DrawnStudy>,
+  drawn: List<generators.DrawnStudy>,
 ) {
-  studies = List.filled_by(min(drawn.size, 5), at => model.study_of(drawn[at], at))
+  studies = List.filled_by(min(drawn.size, 5), at => generators.study_of(drawn[at], at))
   for mass_mg in 0..=36 {
     found = arrange(studies, mass_mg)
     expect (found is not none) == model.any_order_works(studies, mass_mg)
@@ -58,9 +59,9 @@ test "an order is found whenever there is one, and no other needs less" (
 }
 
 test "a jam clears without a study exactly when the others could share the piece" (
-  drawn: List<model.DrawnStudy>,
+  drawn: List<generators.DrawnStudy>,
 ) {
-  studies = List.filled_by(min(drawn.size, 6), at => model.study_of(drawn[at], at))
+  studies = List.filled_by(min(drawn.size, 6), at => generators.study_of(drawn[at], at))
   for mass_mg in 0..=36 {
     jam = Jam(studies, mass_mg)
     for at in 0..studies.size {

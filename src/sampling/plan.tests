@@ -1,7 +1,7 @@
 import random
 import ./curator
 import ./fixtures { museum, piece, request, specimen, spring }
-import ./model { World }
+import ./generators { World }
 
 test "a plan says what to cut, and what each study receives" {
   requests = spring([request("dna", 12, 10), request("scan", 8, 0, applies: ["x-ray"])])
@@ -80,7 +80,7 @@ test "carrying out a plan does no harm, and leaves what was predicted" (world: W
 test "a plan that moves studies does no harm either" (seed: u64) {
   var rng = random.new(seed)
   for _ in 0..10 {
-    (holdings, round) = model.scramble_for_leftovers(edit rng)
+    (holdings, round) = generators.scramble_for_leftovers(edit rng)
     expect carry_out(Plan(holdings, round), holdings, round) == collection_after(holdings, round)
   }
 }
@@ -88,7 +88,7 @@ test "a plan that moves studies does no harm either" (seed: u64) {
 test "a plan with series does no harm, and gives each request enough or nothing" (seed: u64) {
   var rng = random.new(seed)
   for _ in 0..10 {
-    (holdings, round) = model.round_with_series(edit rng)
+    (holdings, round) = generators.round_with_series(edit rng)
     plan = Plan(holdings, round)
     expect carry_out(plan, holdings, round) == collection_after(holdings, round)
     for asked in round.requests {
@@ -111,7 +111,7 @@ fn is_withdrawn(refusal: Refusal) -> Bool { refusal.reasons[0] is :too_few_speci
 test "a withdrawn series changes nothing but the refusals" (seed: u64) {
   var rng = random.new(seed)
   for _ in 0..10 {
-    (holdings, round) = model.round_with_series(edit rng)
+    (holdings, round) = generators.round_with_series(edit rng)
     plan = Plan(holdings, round)
     others = round.requests.filter(asked => {
       not plan.refusals.any(refusal => refusal.request == asked.id and is_withdrawn(refusal))
@@ -131,9 +131,9 @@ test "a request that could get no piece, even alone, changes nothing for the oth
   var rng = random.new(seed)
   for _ in 0..10 {
     (holdings, drawn) = if rng.below(4) == 0 {
-      model.scramble_for_leftovers(edit rng)
+      generators.scramble_for_leftovers(edit rng)
     } else {
-      model.round_with_margin(edit rng)
+      generators.round_with_margin(edit rng)
     }
 
     // Some need far more than they consume.
@@ -153,10 +153,10 @@ test "a request that could get no piece, even alone, changes nothing for the oth
 
 test "round after round does no harm, and the records keep up with the shelves" (seed: u64) {
   var rng = random.new(seed)
-  var records = model.busy_world(edit rng).collection()
+  var records = generators.busy_world(edit rng).collection()
   var shelves = records
   for year in 1..=5 {
-    round = Round { ..model.busy_world(edit rng).round(), name: "year {year}" }
+    round = Round { ..generators.busy_world(edit rng).round(), name: "year {year}" }
     shelves = carry_out(Plan(records, round), shelves, round)
     records = collection_after(records, round)
     expect records == shelves
@@ -249,7 +249,7 @@ fn held_mg(holdings: Collection) -> Int {
 test "a plan with margins does no harm, and the museum keeps every milligram of them" (seed: u64) {
   var rng = random.new(seed)
   for _ in 0..10 {
-    (holdings, round) = model.round_with_margin(edit rng)
+    (holdings, round) = generators.round_with_margin(edit rng)
     after = collection_after(holdings, round)
     expect carry_out(Plan(holdings, round), holdings, round) == after
     expect held_mg(after) == held_mg(collection_after(holdings, spring(round.requests)))
@@ -265,7 +265,7 @@ fn routes(plan: Plan) -> List<(Name, Name, Origin, List<Name>)> {
 test "a margin changes no grant, order, label or reason" (seed: u64) {
   var rng = random.new(seed)
   for _ in 0..10 {
-    (holdings, round) = model.round_with_margin(edit rng)
+    (holdings, round) = generators.round_with_margin(edit rng)
     plan = Plan(holdings, round)
     bare = Plan(holdings, spring(round.requests))
     expect routes(plan) == routes(bare)

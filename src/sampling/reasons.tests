@@ -3,6 +3,7 @@ import ./allocation { Allocation, allocate }
 import ./collection { Collection, Specimen }
 import ./curator { Grant, lightest_piece }
 import ./fixtures { museum, piece, request, specimen, spring }
+import ./generators
 import ./model { any_order_works }
 import ./round { Round }
 
@@ -242,9 +243,9 @@ fn expect_true_reasons(holdings: Collection, round: Round) {
 test "every reason for a refusal is true" (seed: u64) {
   var rng = random.new(seed)
   for _ in 0..5 {
-    world = model.busy_world(edit rng)
+    world = generators.busy_world(edit rng)
     expect_true_reasons(world.collection(), world.round())
-    (holdings, round) = model.scramble_for_leftovers(edit rng)
+    (holdings, round) = generators.scramble_for_leftovers(edit rng)
     expect_true_reasons(holdings, round)
   }
 }
@@ -252,14 +253,14 @@ test "every reason for a refusal is true" (seed: u64) {
 test "every reason that a series is given is true, even once it's withdrawn" (seed: u64) {
   var rng = random.new(seed)
   for _ in 0..5 {
-    (holdings, round) = model.round_with_series(edit rng)
+    (holdings, round) = generators.round_with_series(edit rng)
     expect_true_reasons(holdings, round)
   }
 }
 
 // No mass in the round is over `largest_mg`, and some requests need just that.
 fn round_up_to(largest_mg: Int, edit rng: random.Rng) -> (Collection, Round) {
-  var (holdings, round) = model.round_with_series(edit rng)
+  var (holdings, round) = generators.round_with_series(edit rng)
   for edit source in holdings.specimens {
     source = Specimen { ..source, remaining_mg: rng.below(largest_mg + 1), reserve_mg: 0 }
   }
