@@ -1,7 +1,6 @@
-import random
 import ./sampling/collection { Collection, Name, Specimen }
 import ./sampling/fixtures { museum, piece, request, specimen, spring }
-import ./sampling/generators
+import ./sampling/generators { drawn_rounds }
 import ./sampling/round { Percent, Request, Round }
 
 test "every cut of a specimen is printed, and every treatment of a study" {
@@ -345,9 +344,7 @@ test "a cut with its whole margin isn't marked, even if its specimen ends at its
 
 // A cut's margin is what it weighs beyond the same cut in a round without one.
 test "a cut is marked as trimmed exactly when it has less than its whole margin" (seed: u64) {
-  var rng = random.new(seed)
-  for _ in 0..10 {
-    (holdings, round) = generators.round_with_margin(edit rng)
+  for (holdings, round) in drawn_rounds(:with_margin, 10, seed) {
     plan = Plan(holdings, round)
     printed = describe(plan)
     lines = printed.lines().filter(line => line.starts_with("  - cut "))

@@ -1,7 +1,7 @@
 import random
 import ./curator
 import ./fixtures { ids_of, museum, piece, request, specimen, spring }
-import ./generators { World }
+import ./generators { Kind, World, drawn_rounds }
 import ./model
 
 fn Allocation.refused_requests(self) -> List<Request> { @refused.map(refused => refused.request) }
@@ -176,19 +176,8 @@ fn expect_as_by_hand(holdings: Collection, round: Round) {
   }
 }
 
-// Preferences only matter in a busy round, which generated worlds seldom are.
-test "a round is decided as a curator would decide it by hand" (seed: u64) {
-  var rng = random.new(seed)
-  for _ in 0..10 {
-    world = generators.busy_world(edit rng)
-    expect_as_by_hand(world.collection(), world.round())
-  }
-}
-
-test "studies are moved between leftovers as a curator would move them" (seed: u64) {
-  var rng = random.new(seed)
-  for _ in 0..20 {
-    (holdings, round) = generators.scramble_for_leftovers(edit rng)
+test "every kind of round is decided as a curator would decide it by hand" (seed: u64) {
+  for (holdings, round) in drawn_rounds(each(Kind.all), 20, seed) {
     expect_as_by_hand(holdings, round)
   }
 }
@@ -213,14 +202,6 @@ test "cuts steer away from each specimen that a series can't do without, until i
 
   any_two = spring([dna, request("diet", 10, 10, ["bone", "tooth", "horn"], count: 2)])
   expect allocate(museum(specimens), any_two).cut_specimens() == ["bone", "tooth", "horn"]
-}
-
-test "a round with series is decided as a curator would decide it" (seed: u64) {
-  var rng = random.new(seed)
-  for _ in 0..10 {
-    (holdings, round) = generators.round_with_series(edit rng)
-    expect_as_by_hand(holdings, round)
-  }
 }
 
 test "of two series that leave each other short, only the one that's listed first is withdrawn" {
@@ -296,12 +277,4 @@ test "the margin on the largest masses is exact" {
   expect masses_with_margin(each(1, 100), [whale], [request("dna", most - 9, 1)]) == [most - 5]
   expect masses_with_margin(99, [whale], [request("dna", 4_000_000_000_000_000_001, 1)])
     == [7_960_000_000_000_000_002]
-}
-
-test "margins are added as a curator would add them" (seed: u64) {
-  var rng = random.new(seed)
-  for _ in 0..10 {
-    (holdings, round) = generators.round_with_margin(edit rng)
-    expect_as_by_hand(holdings, round)
-  }
 }

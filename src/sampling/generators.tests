@@ -69,8 +69,26 @@ pub fn World.round(self) -> Round {
   spring(List.filled_by(drawn.size, at => study_of(drawn[at], at)))
 }
 
+// Preferences and moves only matter in a busy round, which a generated `World` seldom is. Each of
+// these kinds is busy in its own way.
+pub type Kind = busy | scramble | with_series | with_margin
+
+pub fn Kind.draw(self, edit rng: random.Rng) -> (Collection, Round) {
+  match self {
+    :busy => busy_round(edit rng)
+    :scramble => scramble_for_leftovers(edit rng)
+    :with_series => round_with_series(edit rng)
+    :with_margin => round_with_margin(edit rng)
+  }
+}
+
+pub fn drawn_rounds(kind: Kind, count: Size, seed: u64) -> List<(Collection, Round)> {
+  var rng = random.new(seed)
+  List.filled_by(count, _ => kind.draw(edit rng))
+}
+
 // A world with every request and most leftovers present, and every value equally likely.
-pub fn busy_world(edit rng: random.Rng) -> World {
+fn busy_round(edit rng: random.Rng) -> (Collection, Round) {
   var world = World {
     bone: draw_specimen(edit rng),
     leaf: draw_specimen(edit rng),
@@ -88,12 +106,12 @@ pub fn busy_world(edit rng: random.Rng) -> World {
   }
 
   for edit study in world.studies { study = draw_study(edit rng) }
-  world
+  (world.collection(), world.round())
 }
 
 // Requests with overlapping choices and many ties compete for a few leftovers, so that studies
 // often have to move. Nothing can be cut.
-pub fn scramble_for_leftovers(edit rng: random.Rng) -> (Collection, Round) {
+fn scramble_for_leftovers(edit rng: random.Rng) -> (Collection, Round) {
   ids: List<Name> = ["bone", "tooth", "skull", "horn"]
   leftovers = List.filled_by(2 + rng.below(4), at => {
     treatments = draw_seldom_treated(edit rng)
@@ -111,7 +129,7 @@ pub fn scramble_for_leftovers(edit rng: random.Rng) -> (Collection, Round) {
 
 // About half of the requests are series. They compete for leftovers, of which a specimen may have
 // several, and for the little that can be cut.
-pub fn round_with_series(edit rng: random.Rng) -> (Collection, Round) {
+fn round_with_series(edit rng: random.Rng) -> (Collection, Round) {
   ids: List<Name> = ["bone", "tooth", "skull", "horn", "claw"]
   specimens = ids.map(id => Specimen {
     ..specimen(id, rng.below(22) - 2, draw_seldom_treated(edit rng)),
@@ -137,13 +155,12 @@ pub fn round_with_series(edit rng: random.Rng) -> (Collection, Round) {
   (museum(specimens, leftovers), spring(requests))
 }
 
-// In a busy world a specimen often has several cuts, which can't all have their margins.
-pub fn round_with_margin(edit rng: random.Rng) -> (Collection, Round) {
-  world = busy_world(edit rng)
+// In a busy round a specimen often has several cuts, which can't all have their margins.
+fn round_with_margin(edit rng: random.Rng) -> (Collection, Round) {
   (holdings, round) = if rng.below(2) == 0 {
     round_with_series(edit rng)
   } else {
-    (world.collection(), world.round())
+    busy_round(edit rng)
   }
 
   (holdings, Round { ..round, margin_percent: 1 + rng.below(100) })

@@ -1,7 +1,6 @@
-import random
 import ./curator
 import ./fixtures { ids_of, piece, request }
-import ./generators
+import ./generators { drawn_rounds }
 
 // The studies on each leftover, and last, the requests that are short.
 fn lent(pieces: [Piece], ranked: [Request]) -> List<Text> {
@@ -238,9 +237,7 @@ test "a series' piece can move to a specimen that its other piece has since left
 }
 
 test "series are lent leftovers as a curator would lend them" (seed: u64) {
-  var rng = random.new(seed)
-  for _ in 0..20 {
-    (holdings, round) = generators.round_with_series(edit rng)
+  for (holdings, round) in drawn_rounds(:with_series, 20, seed) {
     (by_hand, short) = curator.lent_after(round.requests.size, holdings, round)
     lending = lend(by_hand.map(grant => grant.piece), round.ranked())
     expect lending.samples.map(leftover => ids_of(leftover.studies.sorted_by(study => study.id)))

@@ -1,7 +1,7 @@
 import random
 import ./curator
 import ./fixtures { museum, piece, request, specimen, spring }
-import ./generators { World }
+import ./generators { Kind, World, drawn_rounds }
 
 test "a plan says what to cut, and what each study receives" {
   requests = spring([request("dna", 12, 10), request("scan", 8, 0, applies: ["x-ray"])])
@@ -71,26 +71,23 @@ fn hand_over(steps: [Step], edit held: Piece, source: Specimen, round: Round) {
   }
 }
 
-test "carrying out a plan does no harm, and leaves what was predicted" (world: World) {
-  plan = Plan(world.collection(), world.round())
-  expect carry_out(plan, world.collection(), world.round())
-    == collection_after(world.collection(), world.round())
+fn expect_no_harm(holdings: Collection, round: Round) {
+  expect carry_out(Plan(holdings, round), holdings, round) == collection_after(holdings, round)
 }
 
-test "a plan that moves studies does no harm either" (seed: u64) {
-  var rng = random.new(seed)
-  for _ in 0..10 {
-    (holdings, round) = generators.scramble_for_leftovers(edit rng)
-    expect carry_out(Plan(holdings, round), holdings, round) == collection_after(holdings, round)
+test "carrying out a plan does no harm, and leaves what was predicted" (world: World) {
+  expect_no_harm(world.collection(), world.round())
+}
+
+test "every kind of round is carried out with no harm, and as predicted" (seed: u64) {
+  for (holdings, round) in drawn_rounds(each(Kind.all), 10, seed) {
+    expect_no_harm(holdings, round)
   }
 }
 
-test "a plan with series does no harm, and gives each request enough or nothing" (seed: u64) {
-  var rng = random.new(seed)
-  for _ in 0..10 {
-    (holdings, round) = generators.round_with_series(edit rng)
+test "a plan with series gives each request enough or nothing" (seed: u64) {
+  for (holdings, round) in drawn_rounds(:with_series, 10, seed) {
     plan = Plan(holdings, round)
-    expect carry_out(plan, holdings, round) == collection_after(holdings, round)
     for asked in round.requests {
       got = plan.handovers.flat_map(order => {
         order.steps.filter(step => step.request == asked.id).map(_ => order.specimen)
@@ -109,9 +106,7 @@ test "a plan with series does no harm, and gives each request enough or nothing"
 fn is_withdrawn(refusal: Refusal) -> Bool { refusal.reasons[0] is :too_few_specimens(_) }
 
 test "a withdrawn series changes nothing but the refusals" (seed: u64) {
-  var rng = random.new(seed)
-  for _ in 0..10 {
-    (holdings, round) = generators.round_with_series(edit rng)
+  for (holdings, round) in drawn_rounds(:with_series, 10, seed) {
     plan = Plan(holdings, round)
     others = round.requests.filter(asked => {
       not plan.refusals.any(refusal => refusal.request == asked.id and is_withdrawn(refusal))
@@ -130,14 +125,10 @@ fn could_get_a_piece_alone(asked: Request, holdings: Collection) -> Bool {
 test "a request that could get no piece, even alone, changes nothing for the others" (seed: u64) {
   var rng = random.new(seed)
   for _ in 0..10 {
-    (holdings, drawn) = if rng.below(4) == 0 {
-      generators.scramble_for_leftovers(edit rng)
-    } else {
-      generators.round_with_margin(edit rng)
-    }
+    kind: Kind = if rng.below(4) == 0 { :scramble } else { :with_margin }
+    var (holdings, round) = kind.draw(edit rng)
 
     // Some need far more than they consume.
-    var round = drawn
     for edit asked in round.requests {
       if rng.below(3) == 0 { asked.needs_mg += rng.below(30) }
     }
@@ -153,10 +144,11 @@ test "a request that could get no piece, even alone, changes nothing for the oth
 
 test "round after round does no harm, and the records keep up with the shelves" (seed: u64) {
   var rng = random.new(seed)
-  var records = generators.busy_world(edit rng).collection()
+  var (records, _) = Kind.busy.draw(edit rng)
   var shelves = records
   for year in 1..=5 {
-    round = Round { ..generators.busy_world(edit rng).round(), name: "year {year}" }
+    (_, drawn) = Kind.busy.draw(edit rng)
+    round = Round { ..drawn, name: "year {year}" }
     shelves = carry_out(Plan(records, round), shelves, round)
     records = collection_after(records, round)
     expect records == shelves
@@ -193,7 +185,7 @@ test "the largest masses overflow nothing, from the plan to the next round's rec
     Request { ..dna, id: "rna" },
     request("diet", 1, 1),
   ])
-  expect carry_out(Plan(holdings, round), holdings, round) == collection_after(holdings, round)
+  expect_no_harm(holdings, round)
 }
 
 test "every request gets one answer, and every refusal a reason" (world: World) {
@@ -246,12 +238,9 @@ fn held_mg(holdings: Collection) -> Int {
     + holdings.leftovers.sum(leftover => leftover.mass_mg)
 }
 
-test "a plan with margins does no harm, and the museum keeps every milligram of them" (seed: u64) {
-  var rng = random.new(seed)
-  for _ in 0..10 {
-    (holdings, round) = generators.round_with_margin(edit rng)
+test "the museum keeps every milligram of a plan's margins" (seed: u64) {
+  for (holdings, round) in drawn_rounds(:with_margin, 10, seed) {
     after = collection_after(holdings, round)
-    expect carry_out(Plan(holdings, round), holdings, round) == after
     expect held_mg(after) == held_mg(collection_after(holdings, spring(round.requests)))
   }
 }
@@ -263,9 +252,7 @@ fn routes(plan: Plan) -> List<(Name, Name, Origin, List<Name>)> {
 }
 
 test "a margin changes no grant, order, label or reason" (seed: u64) {
-  var rng = random.new(seed)
-  for _ in 0..10 {
-    (holdings, round) = generators.round_with_margin(edit rng)
+  for (holdings, round) in drawn_rounds(:with_margin, 10, seed) {
     plan = Plan(holdings, round)
     bare = Plan(holdings, spring(round.requests))
     expect routes(plan) == routes(bare)

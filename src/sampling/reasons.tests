@@ -3,7 +3,7 @@ import ./allocation { Allocation, allocate }
 import ./collection { Collection, Specimen }
 import ./curator { Grant, lightest_piece }
 import ./fixtures { museum, piece, request, specimen, spring }
-import ./generators
+import ./generators { Kind, drawn_rounds }
 import ./model { any_order_works }
 import ./round { Round }
 
@@ -240,27 +240,15 @@ fn expect_true_reasons(holdings: Collection, round: Round) {
   }
 }
 
-test "every reason for a refusal is true" (seed: u64) {
-  var rng = random.new(seed)
-  for _ in 0..5 {
-    world = generators.busy_world(edit rng)
-    expect_true_reasons(world.collection(), world.round())
-    (holdings, round) = generators.scramble_for_leftovers(edit rng)
-    expect_true_reasons(holdings, round)
-  }
-}
-
-test "every reason that a series is given is true, even once it's withdrawn" (seed: u64) {
-  var rng = random.new(seed)
-  for _ in 0..5 {
-    (holdings, round) = generators.round_with_series(edit rng)
+test "every reason is true, even for a series that's short or withdrawn" (seed: u64) {
+  for (holdings, round) in drawn_rounds(each<Kind>(:busy, :scramble, :with_series), 5, seed) {
     expect_true_reasons(holdings, round)
   }
 }
 
 // No mass in the round is over `largest_mg`, and some requests need just that.
 fn round_up_to(largest_mg: Int, edit rng: random.Rng) -> (Collection, Round) {
-  var (holdings, round) = generators.round_with_series(edit rng)
+  var (holdings, round) = Kind.with_series.draw(edit rng)
   for edit source in holdings.specimens {
     source = Specimen { ..source, remaining_mg: rng.below(largest_mg + 1), reserve_mg: 0 }
   }
