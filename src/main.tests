@@ -1,17 +1,31 @@
 // These tests run the real main on a simulated machine.
 import server/scenarios { CommandResult, run_command, write_file }
+import ./sampling/fixtures { museum, request, specimen }
 
-const holdings = `{"treatments":["glue"],"specimens":[{"id":"bone","remaining_mg":120,`
-  + `"reserve_mg":100,"cut_waste_mg":5,"treatments":[]}],"leftovers":[]}`
+// The files c and r start as these.
+const holdings = `
+  {"treatments":["glue"],"leftovers":[],"specimens":[
+    {"id":"bone","remaining_mg":120,"reserve_mg":100,"cut_waste_mg":5,"treatments":[]}]}
+  `
 
-const requests = `{"name":"spring","requests":[{"id":"dna","researcher":"Ada","rank":1,`
-  + `"accepts":["bone"],"needs_mg":10,"consumes_mg":8,"applies":[],"spoiled_by":["glue"]}]}`
+const requests = `
+  {"name":"spring","requests":[
+    {"id":"dna","researcher":"Ada","rank":1,"accepts":["bone"],
+     "needs_mg":10,"consumes_mg":8,"applies":[],"spoiled_by":["glue"]}]}
+  `
 
 fn with_tool(scene: fn()) {
   scenarios.run(main, autostart: false, files: [("c", holdings), ("r", requests)], scene)
 }
 
-fn prints_json(compact: Str) -> CommandResult {
+fn write_records(collection: Collection, round: Round) {
+  write_file("c", json.encode(collection))
+  write_file("r", json.encode(round))
+}
+
+// `expected` may be laid out in any way, but can't have a space in a string.
+fn prints_json(expected: Str) -> CommandResult {
+  compact = expected.words().list().join("")
   CommandResult { stdout: "{json.pretty(compact)}\n" }
 }
 
@@ -26,52 +40,69 @@ fn complaint(part: Str, replacement: Str) -> Text {
 
 test "the plan is printed as JSON" with scenarios {
   with_tool(() => {
-    expect run_command("c r --print json") == prints_json(
-      `{"cutting":[{"specimen":"bone","before_mg":120,"after_mg":105,"reserve_mg":100,`
-        + `"cuts":[{"sample":"spring/1","mass_mg":10,"waste_mg":5,`
-        + `"margin_mg":0,"full_margin_mg":0}]}],`
-        + `"handovers":[{"sample":"spring/1","specimen":"bone","origin":"new_cut","steps":[`
-        + `{"request":"dna","researcher":"Ada","receives_mg":10,"passes_on_mg":2,"applies":[]}]}],`
-        + `"series":[],"refusals":[]}`
-    )
+    expect run_command("c r --print json") == prints_json(`
+      {"cutting": [
+         {"specimen": "bone", "before_mg": 120, "after_mg": 105, "reserve_mg": 100, "cuts": [
+           {"sample": "spring/1", "mass_mg": 10, "waste_mg": 5,
+            "margin_mg": 0, "full_margin_mg": 0}]}],
+       "handovers": [
+         {"sample": "spring/1", "specimen": "bone", "origin": "new_cut", "steps": [
+           {"request": "dna", "researcher": "Ada",
+            "receives_mg": 10, "passes_on_mg": 2, "applies": []}]}],
+       "series": [],
+       "refusals": []}
+      `)
   })
 }
 
 test "a refusal isn't an error" with scenarios {
   with_tool(() => {
     write_file("c", holdings.replace("120", "114"))
-    expect run_command("c r --print json") == prints_json(
-      `{"cutting":[],"handovers":[],"series":[],`
-        + `"refusals":[{"request":"dna","researcher":"Ada","reasons":[`
-        + `{"kind":"cut_breaks_reserve","source":"bone","needs_mg":10,"waste_mg":5,`
-        + `"available_mg":14}]}]}`
-    )
+    expect run_command("c r --print json") == prints_json(`
+      {"cutting": [],
+       "handovers": [],
+       "series": [],
+       "refusals": [
+         {"request": "dna", "researcher": "Ada", "reasons": [
+           {"kind": "cut_breaks_reserve", "source": "bone",
+            "needs_mg": 10, "waste_mg": 5, "available_mg": 14}]}]}
+      `)
   })
 }
 
 test "the collection after one round is the input of the next" with scenarios {
   with_tool(() => {
-    leftover = `"leftovers":[{"id":"spring/1","specimen":"bone","mass_mg":2,"treatments":[]}]`
-    expected = holdings
-      .replace("120", "105")
-      .replace(`"leftovers":[]`, leftover + `,"past_rounds":["spring"]`)
+    expected = `
+      {"treatments": ["glue"],
+       "specimens": [
+         {"id": "bone", "remaining_mg": 105, "reserve_mg": 100, "cut_waste_mg": 5,
+          "treatments": []}],
+       "leftovers": [{"id": "spring/1", "specimen": "bone", "mass_mg": 2, "treatments": []}],
+       "past_rounds": ["spring"]}
+      `
     after = run_command("c r --print after")
     expect after == prints_json(expected)
 
     write_file("c", after.stdout)
     write_file("r", `{"name":"autumn","requests":[]}`)
     expect run_command("c r --print after")
-      == prints_json(expected.replace(`["spring"]`, `["spring","autumn"]`))
+      == prints_json(expected.replace(`["spring"]`, `["spring", "autumn"]`))
   })
 }
 
 test "past rounds are compared exactly, and are kept as they were" with scenarios {
   with_tool(() => {
-    past = `[],"past_rounds":["Spring","2026","Spring"`
-    write_file("c", holdings.replace(`"leftovers":[]`, `"leftovers":` + past + "]"))
+    past = `"leftovers":[],"past_rounds":["Spring","2026","Spring"]`
+    write_file("c", holdings.replace(`"leftovers":[]`, past))
     write_file("r", `{"name":"spring","requests":[]}`)
-    expect run_command("c r --print after")
-      == prints_json(holdings.replace(`"leftovers":[]`, `"leftovers":` + past + `,"spring"]`))
+    expect run_command("c r --print after") == prints_json(`
+      {"treatments": ["glue"],
+       "specimens": [
+         {"id": "bone", "remaining_mg": 120, "reserve_mg": 100, "cut_waste_mg": 5,
+          "treatments": []}],
+       "leftovers": [],
+       "past_rounds": ["Spring", "2026", "Spring", "spring"]}
+      `)
   })
 }
 
@@ -141,11 +172,8 @@ test "an empty round has an empty plan" with scenarios {
 
 test "a glued bone isn't cut because its glue is spelled with a capital" with scenarios {
   with_tool(() => {
-    declared = `{"treatments":["glue","x-ray","Glue"]`
-    write_file(
-      "c",
-      holdings.replace(`{"treatments":["glue"]`, declared).replace(`:[]}],`, `:["Glue"]}],`),
-    )
+    glued = museum([specimen("bone", 20, ["Glue"])])
+    write_file("c", json.encode(Collection { ..glued, treatments: ["glue", "x-ray", "Glue"] }))
     expect run_command(each("c r", "c r --print json", "c r --print after")) == CommandResult {
       exit_code: 1,
       stderr: "sampling: the treatments glue and Glue differ only in letter case "
@@ -196,55 +224,38 @@ test "a count of 1 is the same as none" with scenarios {
   })
 }
 
-// Each specimen has a reserve of 100 mg, and loses 5 mg at each cut.
-fn specimens_of(masses: [(Str, Int)]) -> Text {
-  masses
-    .map(
-      ((id, mass_mg)) => `{"id":"`
-        + id
-        + `","remaining_mg":`
-        + "{mass_mg},"
-        + `"reserve_mg":100,"cut_waste_mg":5,"treatments":[]}`
-    )
-    .join(",")
-}
-
 test "the JSON plan has the series that are granted, and the reason for a withdrawal"
     with scenarios {
   with_tool(() => {
-    specimens = specimens_of([("a", 135), ("b", 135), ("c", 135), ("d", 100)])
-    write_file("c", `{"treatments":[],"specimens":[` + specimens + `],"leftovers":[]}`)
-    masses = `"needs_mg":30,"consumes_mg":30,"applies":[],"spoiled_by":[]`
-    write_file(
-      "r",
-      `{"name":"y","requests":[`
-        + `{"id":"kinship","researcher":"Okafor","rank":2,"accepts":["b","c","d"],"count":2,`
-        + masses
-        + `},{"id":"diet","researcher":"Moreau","rank":1,"accepts":["a","b","d"],"count":3,`
-        + masses
-        + "}]}",
+    kinship = request("kinship", 30, 30, ["b", "c", "d"], rank: 2, count: 2, by: "Okafor")
+    diet = request("diet", 30, 30, ["a", "b", "d"], count: 3, by: "Moreau")
+    round = Round { name: "y", requests: [kinship, diet] }
+    write_records(
+      museum([specimen("a", 35), specimen("b", 35), specimen("c", 35), specimen("d", 0)]),
+      round,
     )
-    figures = `"before_mg":135,"after_mg":100,"reserve_mg":100,"cuts":[{"sample":`
-    steps = `"origin":"new_cut","steps":[{"request":"kinship","researcher":"Okafor",`
-      + `"receives_mg":30,"passes_on_mg":0,"applies":[]}]}`
-    expect run_command("c r --print json") == prints_json(
-      `{"cutting":[{"specimen":"b",`
-        + figures
-        + `"y/1","mass_mg":30,"waste_mg":5,"margin_mg":0,"full_margin_mg":0}]},`
-        + `{"specimen":"c",`
-        + figures
-        + `"y/2","mass_mg":30,"waste_mg":5,"margin_mg":0,"full_margin_mg":0}]}],`
-        + `"handovers":[{"sample":"y/1","specimen":"b",`
-        + steps
-        + `,{"sample":"y/2","specimen":"c",`
-        + steps
-        + `],"series":[{"request":"kinship","researcher":"Okafor","count":2,`
-        + `"specimens":["b","c"],"reasons":[]}],`
-        + `"refusals":[{"request":"diet","researcher":"Moreau","reasons":[`
-        + `{"kind":"too_few_specimens","at_least":3,"specimens":["a","b"]},`
-        + `{"kind":"cut_breaks_reserve","source":"d","needs_mg":30,"waste_mg":5,`
-        + `"available_mg":0}]}]}`
-    )
+    expect run_command("c r --print json") == prints_json(`
+      {"cutting": [
+         {"specimen": "b", "before_mg": 135, "after_mg": 100, "reserve_mg": 100, "cuts": [
+           {"sample": "y/1", "mass_mg": 30, "waste_mg": 5, "margin_mg": 0, "full_margin_mg": 0}]},
+         {"specimen": "c", "before_mg": 135, "after_mg": 100, "reserve_mg": 100, "cuts": [
+           {"sample": "y/2", "mass_mg": 30, "waste_mg": 5, "margin_mg": 0, "full_margin_mg": 0}]}],
+       "handovers": [
+         {"sample": "y/1", "specimen": "b", "origin": "new_cut", "steps": [
+           {"request": "kinship", "researcher": "Okafor",
+            "receives_mg": 30, "passes_on_mg": 0, "applies": []}]},
+         {"sample": "y/2", "specimen": "c", "origin": "new_cut", "steps": [
+           {"request": "kinship", "researcher": "Okafor",
+            "receives_mg": 30, "passes_on_mg": 0, "applies": []}]}],
+       "series": [
+         {"request": "kinship", "researcher": "Okafor", "count": 2,
+          "specimens": ["b", "c"], "reasons": []}],
+       "refusals": [
+         {"request": "diet", "researcher": "Moreau", "reasons": [
+           {"kind": "too_few_specimens", "at_least": 3, "specimens": ["a", "b"]},
+           {"kind": "cut_breaks_reserve", "source": "d",
+            "needs_mg": 30, "waste_mg": 5, "available_mg": 0}]}]}
+      `)
   })
 }
 
@@ -270,65 +281,70 @@ test "a margin of 0 is the same as none" with scenarios {
 
 test "the JSON plan shows the heavier cut" with scenarios {
   with_tool(() => {
-    write_file(
-      "c",
-      `{"treatments":[],"specimens":[` + specimens_of([("a", 400)]) + `],"leftovers":[]}`,
-    )
-    write_file(
-      "r",
-      `{"name":"y","margin_percent":100,"requests":[{"id":"dna","researcher":"Okafor","rank":1,`
-        + `"accepts":["a"],"needs_mg":30,"consumes_mg":30,"applies":[],"spoiled_by":[]}]}`,
-    )
-    expect run_command("c r --print json") == prints_json(
-      `{"cutting":[{"specimen":"a","before_mg":400,"after_mg":335,"reserve_mg":100,`
-        + `"cuts":[{"sample":"y/1","mass_mg":60,"waste_mg":5,`
-        + `"margin_mg":30,"full_margin_mg":30}]}],`
-        + `"handovers":[{"sample":"y/1","specimen":"a","origin":"new_cut","steps":[`
-        + `{"request":"dna","researcher":"Okafor","receives_mg":60,"passes_on_mg":30,`
-        + `"applies":[]}]}],"series":[],"refusals":[]}`
-    )
+    dna = request("dna", 30, 30, ["a"], by: "Okafor")
+    write_records(museum([specimen("a", 300)]), Round {
+      name: "y",
+      requests: [dna],
+      margin_percent: 100,
+    })
+
+    expect run_command("c r --print json") == prints_json(`
+      {"cutting": [
+         {"specimen": "a", "before_mg": 400, "after_mg": 335, "reserve_mg": 100, "cuts": [
+           {"sample": "y/1", "mass_mg": 60, "waste_mg": 5,
+            "margin_mg": 30, "full_margin_mg": 30}]}],
+       "handovers": [
+         {"sample": "y/1", "specimen": "a", "origin": "new_cut", "steps": [
+           {"request": "dna", "researcher": "Okafor",
+            "receives_mg": 60, "passes_on_mg": 30, "applies": []}]}],
+       "series": [],
+       "refusals": []}
+      `)
   })
 }
 
 test "the JSON plan gives the margin that a cut got, and the one that was called for"
     with scenarios {
   with_tool(() => {
-    write_file(
-      "c",
-      `{"treatments":[],"specimens":[` + specimens_of([("a", 136)]) + `],"leftovers":[]}`,
-    )
-    write_file(
-      "r",
-      `{"name":"y","margin_percent":25,"requests":[{"id":"dna","researcher":"Okafor","rank":1,`
-        + `"accepts":["a"],"needs_mg":30,"consumes_mg":30,"applies":[],"spoiled_by":[]}]}`,
-    )
-    expect run_command("c r --print json") == prints_json(
-      `{"cutting":[{"specimen":"a","before_mg":136,"after_mg":100,"reserve_mg":100,`
-        + `"cuts":[{"sample":"y/1","mass_mg":31,"waste_mg":5,"margin_mg":1,"full_margin_mg":8}]}],`
-        + `"handovers":[{"sample":"y/1","specimen":"a","origin":"new_cut","steps":[`
-        + `{"request":"dna","researcher":"Okafor","receives_mg":31,"passes_on_mg":1,`
-        + `"applies":[]}]}],"series":[],"refusals":[]}`
-    )
+    dna = request("dna", 30, 30, ["a"], by: "Okafor")
+    write_records(museum([specimen("a", 36)]), Round {
+      name: "y",
+      requests: [dna],
+      margin_percent: 25,
+    })
+
+    expect run_command("c r --print json") == prints_json(`
+      {"cutting": [
+         {"specimen": "a", "before_mg": 136, "after_mg": 100, "reserve_mg": 100, "cuts": [
+           {"sample": "y/1", "mass_mg": 31, "waste_mg": 5, "margin_mg": 1, "full_margin_mg": 8}]}],
+       "handovers": [
+         {"sample": "y/1", "specimen": "a", "origin": "new_cut", "steps": [
+           {"request": "dna", "researcher": "Okafor",
+            "receives_mg": 31, "passes_on_mg": 1, "applies": []}]}],
+       "series": [],
+       "refusals": []}
+      `)
   })
 }
 
 test "margins come back as leftovers, and the percentage isn't kept" with scenarios {
   with_tool(() => {
-    start = `{"treatments":["x-ray"],"specimens":[`
-    write_file("c", start + specimens_of([("a", 400)]) + `],"leftovers":[]}`)
-    write_file(
-      "r",
-      `{"name":"y","margin_percent":20,"requests":[`
-        + `{"id":"ct","researcher":"Tanaka","rank":1,"accepts":["a"],`
-        + `"needs_mg":50,"consumes_mg":0,"applies":["x-ray"],"spoiled_by":[]},`
-        + `{"id":"dna","researcher":"Okafor","rank":2,"accepts":["a"],`
-        + `"needs_mg":30,"consumes_mg":30,"applies":[],"spoiled_by":["x-ray"]}]}`,
-    )
-    expect run_command("c r --print after") == prints_json(
-      start
-        + specimens_of([("a", 294)])
-        + `],"leftovers":[{"id":"y/1","specimen":"a","mass_mg":60,"treatments":["x-ray"]},`
-        + `{"id":"y/2","specimen":"a","mass_mg":6,"treatments":[]}],"past_rounds":["y"]}`
-    )
+    ct = request("ct", 50, 0, ["a"], applies: ["x-ray"])
+    dna = request("dna", 30, 30, ["a"], spoiled_by: ["x-ray"], rank: 2)
+    write_records(museum([specimen("a", 300)]), Round {
+      name: "y",
+      requests: [ct, dna],
+      margin_percent: 20,
+    })
+
+    expect run_command("c r --print after") == prints_json(`
+      {"treatments": ["x-ray", "stain", "glue"],
+       "specimens": [
+         {"id": "a", "remaining_mg": 294, "reserve_mg": 100, "cut_waste_mg": 5, "treatments": []}],
+       "leftovers": [
+         {"id": "y/1", "specimen": "a", "mass_mg": 60, "treatments": ["x-ray"]},
+         {"id": "y/2", "specimen": "a", "mass_mg": 6, "treatments": []}],
+       "past_rounds": ["y"]}
+      `)
   })
 }

@@ -25,8 +25,6 @@ test "every cut of a specimen is printed, and every treatment of a study" {
     """
 }
 
-fn Request.by(self, researcher: Name) -> Request { Request { ..self, researcher } }
-
 fn plan_for(holdings: Collection, requests: List<Request>, margin_percent: Percent = 0) -> Text {
   describe(Plan(holdings, Round { name: "y", requests, margin_percent }))
 }
@@ -40,8 +38,8 @@ test "a series gets one leftover of a specimen, and cuts of others that it may s
     [auk("auk-1", 1100, 5), auk("auk-2", 1200, 10), auk("auk-3", 1080, 5), auk("auk-4", 1500, 20)],
     [piece("old/1", "auk-4", 40), piece("old/2", "auk-4", 35)],
   )
-  diet = request("diet", 30, 30, ["auk-1", "auk-2", "auk-3", "auk-4"], count: 3).by("Moreau")
-  microscopy = request("microscopy", 20, 0, ["auk-2", "auk-3"], rank: 2).by("Tanaka")
+  diet = request("diet", 30, 30, ["auk-1", "auk-2", "auk-3", "auk-4"], count: 3, by: "Moreau")
+  microscopy = request("microscopy", 20, 0, ["auk-2", "auk-3"], rank: 2, by: "Tanaka")
   expect plan_for(holdings, [diet, microscopy]) == """
     CUTTING INSTRUCTIONS
     auk-1: 1100 mg before, 1065 mg after, 1000 mg reserved
@@ -72,11 +70,11 @@ fn plan_for_scarce_diet(at_least: Int?) -> Text {
     [specimen("a", 0), specimen("b", 40), specimen("c", 100, ["glue"]), specimen("d", 20)],
     [piece("old/1", "a", 30)],
   )
-  diet = request("diet", 30, 30, ["d", "c", "b", "a"], spoiled_by: ["glue"], count: 3).by("Moreau")
+  diet = request("diet", 30, 30, ["d", "c", "b", "a"], spoiled_by: ["glue"], count: 3, by: "Moreau")
   plan_for(holdings, [
     Request { ..diet, at_least },
-    request("genome", 25, 25, ["a"], rank: 2).by("Okafor"),
-    request("dating", 20, 20, ["b"], rank: 3).by("Lindqvist"),
+    request("genome", 25, 25, ["a"], rank: 2, by: "Okafor"),
+    request("dating", 20, 20, ["b"], rank: 3, by: "Lindqvist"),
   ])
 }
 
@@ -129,8 +127,8 @@ test "a series that's short is told why it missed each specimen" {
 
 test "a better rank steers away from a series that wants all of its specimens" {
   holdings = museum([specimen("a", 50), specimen("b", 60), specimen("c", 40)])
-  dating = request("dating", 30, 30, ["a", "c"]).by("Lindqvist")
-  diet = request("diet", 30, 30, ["a", "b"], rank: 2, count: 2).by("Moreau")
+  dating = request("dating", 30, 30, ["a", "c"], by: "Lindqvist")
+  diet = request("diet", 30, 30, ["a", "b"], rank: 2, count: 2, by: "Moreau")
   expect plan_for(holdings, [dating, diet]) == """
     CUTTING INSTRUCTIONS
     c: 140 mg before, 105 mg after, 100 mg reserved
@@ -166,8 +164,8 @@ test "a series is listed with the specimens that it has after a move" {
       piece("old/4", "c", 50),
     ],
   )
-  diet = request("diet", 10, 10, ["a", "b", "c"], count: 2).by("Moreau")
-  genome = request("genome", 10, 10, ["a", "d"], rank: 2).by("Okafor")
+  diet = request("diet", 10, 10, ["a", "b", "c"], count: 2, by: "Moreau")
+  genome = request("genome", 10, 10, ["a", "d"], rank: 2, by: "Okafor")
   expect plan_for(holdings, [diet, genome]) == """
     CUTTING INSTRUCTIONS
     None.
@@ -195,9 +193,9 @@ test "each cut gets a margin that's rounded up, and its study returns it" {
     Specimen { ..specimen("c", 200), cut_waste_mg: 20 },
   ])
   requests: List<Request> = [
-    request("dna", 30, 30, ["a"]).by("Okafor"),
-    request("stomata", 6, 0, ["b"], rank: 2).by("Silva"),
-    request("proteins", 41, 20, ["c"], rank: 3).by("Haddad"),
+    request("dna", 30, 30, ["a"], by: "Okafor"),
+    request("stomata", 6, 0, ["b"], rank: 2, by: "Silva"),
+    request("proteins", 41, 20, ["c"], rank: 3, by: "Haddad"),
   ]
   expect plan_for(holdings, requests, margin_percent: 10) == """
     CUTTING INSTRUCTIONS
@@ -224,9 +222,9 @@ test "each cut gets a margin that's rounded up, and its study returns it" {
 test "a shared cut gets one margin, which travels with the piece" {
   holdings = museum([specimen("a", 200)])
   requests: List<Request> = [
-    request("dna", 25, 25, ["a"]).by("Okafor"),
-    request("c14", 25, 25, ["a"], rank: 2).by("Lindqvist"),
-    request("microscopy", 20, 0, ["a"], rank: 3).by("Tanaka"),
+    request("dna", 25, 25, ["a"], by: "Okafor"),
+    request("c14", 25, 25, ["a"], rank: 2, by: "Lindqvist"),
+    request("microscopy", 20, 0, ["a"], rank: 3, by: "Tanaka"),
   ]
   expect plan_for(holdings, requests, margin_percent: 10) == """
     CUTTING INSTRUCTIONS
@@ -247,7 +245,7 @@ test "a shared cut gets one margin, which travels with the piece" {
 test "each cut for a series gets a margin, and its leftover gets none" {
   holdings =
     museum([specimen("a", 200), specimen("b", 150), specimen("c", 100)], [piece("old", "c", 30)])
-  diet = request("diet", 30, 30, ["a", "b", "c"], count: 3).by("Moreau")
+  diet = request("diet", 30, 30, ["a", "b", "c"], count: 3, by: "Moreau")
   expect plan_for(holdings, [diet], margin_percent: 5) == """
     CUTTING INSTRUCTIONS
     a: 300 mg before, 263 mg after, 100 mg reserved
@@ -274,8 +272,8 @@ test "each cut for a series gets a margin, and its leftover gets none" {
 test "the figures in a refusal leave out the margins" {
   holdings = museum([specimen("a", 100)])
   requests: List<Request> = [
-    request("dna", 40, 40, ["a"]).by("Okafor"),
-    request("c14", 60, 60, ["a"], rank: 2).by("Lindqvist"),
+    request("dna", 40, 40, ["a"], by: "Okafor"),
+    request("c14", 60, 60, ["a"], rank: 2, by: "Lindqvist"),
   ]
   expect plan_for(holdings, requests, margin_percent: 25) == """
     CUTTING INSTRUCTIONS
@@ -296,8 +294,8 @@ test "the figures in a refusal leave out the margins" {
 test "a cut that has lost its margin says so" {
   holdings = museum([specimen("a", 70)])
   requests: List<Request> = [
-    request("dna", 30, 30, ["a"]).by("Okafor"),
-    request("diet", 35, 35, ["a"], rank: 9).by("Moreau"),
+    request("dna", 30, 30, ["a"], by: "Okafor"),
+    request("diet", 35, 35, ["a"], rank: 9, by: "Moreau"),
   ]
   expect plan_for(holdings, requests, margin_percent: 10) == """
     CUTTING INSTRUCTIONS
@@ -317,9 +315,9 @@ test "a cut that has lost its margin says so" {
 test "a cut with its whole margin isn't marked, even if its specimen ends at its reserve" {
   holdings = museum([specimen("a", 95), specimen("b", 27)])
   requests: List<Request> = [
-    request("dna", 30, 30, ["a"], spoiled_by: ["x-ray"]).by("Okafor"),
-    request("scan", 50, 0, ["a"], applies: ["x-ray"], rank: 2).by("Tanaka"),
-    request("diet", 20, 20, ["b"], rank: 3).by("Moreau"),
+    request("dna", 30, 30, ["a"], spoiled_by: ["x-ray"], by: "Okafor"),
+    request("scan", 50, 0, ["a"], applies: ["x-ray"], rank: 2, by: "Tanaka"),
+    request("diet", 20, 20, ["b"], rank: 3, by: "Moreau"),
   ]
   expect plan_for(holdings, requests, margin_percent: 10) == """
     CUTTING INSTRUCTIONS

@@ -26,10 +26,11 @@ pub fn request(
   rank: Rank = 1,
   count: Int = 1,
   at_least: Int? = none,
+  by: Name = "Ada",
 ) -> Request {
   Request {
     id,
-    researcher: "Ada",
+    researcher: by,
     rank,
     accepts: Frozen.of(accepts),
     needs_mg,
