@@ -1,6 +1,8 @@
 // These tests run the real main on a simulated machine.
 import server/scenarios { CommandResult, run_command, write_file }
-import ./sampling/fixtures { museum, request, specimen }
+import ./sampling/collection { Name, Piece, Specimen }
+import ./sampling/fixtures { museum, piece, request, specimen }
+import ./sampling/round { Request }
 
 // The files c and r start as these.
 const holdings = `
@@ -90,6 +92,54 @@ test "the collection after one round is the input of the next" with scenarios {
   })
 }
 
+test "a leftover's record gains its studies' treatments, but not its specimen's" with scenarios {
+  with_tool(() => {
+    specimens: List<Specimen> = [specimen("femur", -10), specimen("skull", 400, ["glue"])]
+    leftovers: List<Piece> = [
+      piece("old/1", "femur", 50, ["x-ray"]),
+      piece("old/2", "femur", 9),
+      piece("old/3", "skull", 80),
+    ]
+    dna = request("dna", 10, 1, ["skull", "femur"], spoiled_by: ["glue", "x-ray"], by: "Okafor")
+    mount = request("mount", 20, 0, ["femur"], applies: ["stain", "glue"], rank: 2, by: "Silva")
+    core = request("core", 30, 5, ["skull"], applies: ["x-ray"], rank: 3, by: "Tanaka")
+    write_records(museum(specimens, leftovers), Round { name: "y", requests: [dna, mount, core] })
+    expect run_command("c r").stdout == """
+      CUTTING INSTRUCTIONS
+      None.
+
+      HANDOVER ORDERS
+      Sample old/1, left over from femur
+        1. mount (Silva) receives 50 mg, applies stain and glue, and returns 50 mg
+      Sample old/3, left over from skull
+        1. core (Tanaka) receives 80 mg, applies x-ray, and returns 75 mg
+
+      REFUSALS
+      dna (Okafor)
+        - leftover old/3 is spoiled for this study by glue
+        - specimen skull is spoiled for this study by glue
+        - leftover old/1 is spoiled for this study by x-ray
+        - leftover old/2 weighs 9 mg, but 10 mg is needed
+        - a new cut would take 10 mg and 5 mg of waste, but specimen femur can spare 0 mg
+
+      """
+    expect run_command("c r --print after") == prints_json(`
+      {"treatments": ["x-ray", "stain", "glue"],
+       "specimens": [
+         {"id": "femur", "remaining_mg": 90, "reserve_mg": 100, "cut_waste_mg": 5,
+          "treatments": []},
+         {"id": "skull", "remaining_mg": 500, "reserve_mg": 100, "cut_waste_mg": 5,
+          "treatments": ["glue"]}],
+       "leftovers": [
+         {"id": "old/1", "specimen": "femur", "mass_mg": 50,
+          "treatments": ["x-ray", "stain", "glue"]},
+         {"id": "old/2", "specimen": "femur", "mass_mg": 9, "treatments": []},
+         {"id": "old/3", "specimen": "skull", "mass_mg": 75, "treatments": ["x-ray"]}],
+       "past_rounds": ["y"]}
+      `)
+  })
+}
+
 test "past rounds are compared exactly, and are kept as they were" with scenarios {
   with_tool(() => {
     past = `"leftovers":[],"past_rounds":["Spring","2026","Spring"]`
@@ -139,6 +189,23 @@ test "a round whose labels are taken is told just that" with scenarios {
     leftover = `"leftovers":[{"id":"spring/late/1","specimen":"bone","mass_mg":2,"treatments":[]}]`
     expect complaint(`"leftovers":[]`, leftover)
       == "leftover spring/late/1 begins as this round's labels would, so rename the round"
+  })
+}
+
+test "a past round is reported before a request's mistake, and that before a taken label"
+    with scenarios {
+  with_tool(() => {
+    taken = museum([specimen("bone", 50)], [piece("y/1", "bone", 5)])
+    misspelled = Round { name: "y", requests: [request("dna", 10, 10, ["bnoe"])] }
+    write_records(Collection { ..taken, past_rounds: ["y"] }, misspelled)
+    expect run_command("c r") == CommandResult {
+      exit_code: 1,
+      stderr: "sampling: a round named y has already been carried out\n",
+    }
+
+    write_records(taken, misspelled)
+    expect run_command("c r")
+      == CommandResult { exit_code: 1, stderr: "sampling: dna names an unknown specimen, bnoe\n" }
   })
 }
 
@@ -255,6 +322,56 @@ test "the JSON plan has the series that are granted, and the reason for a withdr
            {"kind": "too_few_specimens", "at_least": 3, "specimens": ["a", "b"]},
            {"kind": "cut_breaks_reserve", "source": "d",
             "needs_mg": 30, "waste_mg": 5, "available_mg": 0}]}]}
+      `)
+  })
+}
+
+test "the JSON plan gives a short series every kind of reason" with scenarios {
+  with_tool(() => {
+    collection = museum(
+      [specimen("a", 37), specimen("b", 50, ["glue"]), specimen("c", 15)],
+      [piece("old/1", "a", 50, ["glue"]), piece("old/2", "a", 9), piece("old/3", "a", 10)],
+    )
+    either: List<Name> = ["x-ray", "glue"]
+    diet = request("diet", 10, 10, ["a", "b", "c"], rank: 4, count: 3, at_least: 1, by: "Moreau")
+    ranked: List<Request> = [
+      request("scan", 10, 0, ["a"], applies: ["x-ray"], spoiled_by: ["glue"], by: "Tanaka"),
+      request("ct", 12, 0, ["a"], applies: ["x-ray"], spoiled_by: ["glue"], rank: 2, by: "Silva"),
+      request("dna", 10, 6, ["a"], spoiled_by: either, rank: 3, by: "Okafor"),
+      Request { ..diet, spoiled_by: either },
+    ]
+    write_records(collection, Round { name: "y", requests: ranked, margin_percent: 10 })
+    expect run_command("c r --print json") == prints_json(`
+      {"cutting": [
+         {"specimen": "a", "before_mg": 137, "after_mg": 102, "reserve_mg": 100, "cuts": [
+           {"sample": "y/1", "mass_mg": 14, "waste_mg": 5, "margin_mg": 2, "full_margin_mg": 2},
+           {"sample": "y/2", "mass_mg": 11, "waste_mg": 5, "margin_mg": 1, "full_margin_mg": 1}]},
+         {"specimen": "c", "before_mg": 115, "after_mg": 100, "reserve_mg": 100, "cuts": [
+           {"sample": "y/3", "mass_mg": 10, "waste_mg": 5, "margin_mg": 0, "full_margin_mg": 1}]}],
+       "handovers": [
+         {"sample": "old/3", "specimen": "a", "origin": "leftover", "steps": [
+           {"request": "scan", "researcher": "Tanaka",
+            "receives_mg": 10, "passes_on_mg": 10, "applies": ["x-ray"]}]},
+         {"sample": "y/1", "specimen": "a", "origin": "new_cut", "steps": [
+           {"request": "ct", "researcher": "Silva",
+            "receives_mg": 14, "passes_on_mg": 14, "applies": ["x-ray"]}]},
+         {"sample": "y/2", "specimen": "a", "origin": "new_cut", "steps": [
+           {"request": "dna", "researcher": "Okafor",
+            "receives_mg": 11, "passes_on_mg": 5, "applies": []}]},
+         {"sample": "y/3", "specimen": "c", "origin": "new_cut", "steps": [
+           {"request": "diet", "researcher": "Moreau",
+            "receives_mg": 10, "passes_on_mg": 0, "applies": []}]}],
+       "series": [
+         {"request": "diet", "researcher": "Moreau", "count": 3, "specimens": ["c"], "reasons": [
+           {"kind": "leftover_spoiled", "source": "old/1", "treatment": "glue"},
+           {"kind": "leftover_too_light", "source": "old/2", "needs_mg": 10, "available_mg": 9},
+           {"kind": "leftover_promised", "source": "old/3"},
+           {"kind": "incompatible_studies", "source": "y/1"},
+           {"kind": "sharing_breaks_reserve", "source": "y/2", "needs_mg": 6, "available_mg": 5},
+           {"kind": "cut_breaks_reserve", "source": "a",
+            "needs_mg": 10, "waste_mg": 5, "available_mg": 5},
+           {"kind": "specimen_spoiled", "source": "b", "treatment": "glue"}]}],
+       "refusals": []}
       `)
   })
 }

@@ -29,6 +29,82 @@ fn plan_for(holdings: Collection, requests: List<Request>, margin_percent: Perce
   describe(Plan(holdings, Round { name: "y", requests, margin_percent }))
 }
 
+test "a study may move off a leftover once a tied request has taken the room that blocked it" {
+  holdings = museum(
+    [specimen("bone", 0), specimen("tooth", 0), specimen("skull", 85)],
+    [piece("chip", "bone", 100), piece("root", "tooth", 200)],
+  )
+  expect plan_for(holdings, [
+    request("dna", 30, 30, ["bone", "tooth"], by: "Okafor"),
+    request("rna", 60, 60, ["bone", "tooth"], by: "Okafor"),
+    request("dating", 75, 75, ["bone", "skull"], by: "Lindqvist"),
+    request("lipids", 15, 15, ["bone", "skull"], by: "Haddad"),
+    request("proteins", 60, 60, ["bone", "skull"], by: "Haddad"),
+    request("diet", 45, 45, ["bone", "skull"], by: "Moreau"),
+    request("metals", 20, 20, ["bone", "skull"], by: "Silva"),
+  ]) == """
+    CUTTING INSTRUCTIONS
+    skull: 185 mg before, 105 mg after, 100 mg reserved
+      - cut 75 mg as sample y/1, with 5 mg of waste
+
+    HANDOVER ORDERS
+    Sample chip, left over from bone
+      1. lipids (Haddad) receives 100 mg and passes on 85 mg
+      2. diet (Moreau) receives 85 mg and passes on 40 mg
+      3. metals (Silva) receives 40 mg and returns 20 mg
+    Sample root, left over from tooth
+      1. rna (Okafor) receives 200 mg and passes on 140 mg
+      2. dna (Okafor) receives 140 mg and returns 110 mg
+    Sample y/1, newly cut from skull
+      1. dating (Lindqvist) receives 75 mg and uses it up
+
+    REFUSALS
+    proteins (Haddad)
+      - leftover chip can't be shared with the studies that were granted it first
+      - a new cut would take 60 mg and 5 mg of waste, but specimen bone can spare 0 mg
+      - sharing sample y/1 would take 60 mg more, but its specimen can spare 5 mg
+      - a new cut would take 60 mg and 5 mg of waste, but specimen skull can spare 5 mg
+    """
+}
+
+test "nothing is cut where one move after another makes room on the leftovers" {
+  holdings = museum(
+    [specimen("bone", 0), specimen("tooth", 0), specimen("horn", 0), specimen("skull", 500)],
+    [
+      piece("flake", "bone", 10),
+      piece("chip", "bone", 12),
+      piece("root", "tooth", 50),
+      piece("tip", "horn", 100),
+    ],
+  )
+  expect plan_for(holdings, [
+    request("dna", 10, 10, ["bone", "tooth"], by: "Okafor"),
+    request("rna", 10, 10, ["bone", "tooth", "horn"], rank: 2, by: "Okafor"),
+    request("proteins", 50, 50, ["bone", "tooth", "horn"], rank: 3, by: "Haddad"),
+    request("dating", 10, 10, ["bone", "skull"], rank: 4, by: "Lindqvist"),
+    request("diet", 10, 10, ["tooth", "skull"], rank: 5, by: "Moreau"),
+    request("lipids", 10, 10, ["bone", "skull"], rank: 6, by: "Haddad"),
+  ]) == """
+    CUTTING INSTRUCTIONS
+    None.
+
+    HANDOVER ORDERS
+    Sample flake, left over from bone
+      1. lipids (Haddad) receives 10 mg and uses it up
+    Sample chip, left over from bone
+      1. dating (Lindqvist) receives 12 mg and returns 2 mg
+    Sample root, left over from tooth
+      1. diet (Moreau) receives 50 mg and passes on 40 mg
+      2. dna (Okafor) receives 40 mg and returns 30 mg
+    Sample tip, left over from horn
+      1. rna (Okafor) receives 100 mg and passes on 90 mg
+      2. proteins (Haddad) receives 90 mg and returns 40 mg
+
+    REFUSALS
+    None.
+    """
+}
+
 fn auk(id: Name, remaining_mg: Int, cut_waste_mg: Int) -> Specimen {
   Specimen { id, remaining_mg, reserve_mg: 1000, cut_waste_mg, treatments: [] }
 }
@@ -151,6 +227,34 @@ test "a better rank steers away from a series that wants all of its specimens" {
 
     REFUSALS
     None.
+    """
+}
+
+// README.md gives this as a limit.
+test "a series that could only ever get too few is still steered for" {
+  holdings = museum([specimen("bone", 20), specimen("tooth", 15), specimen("claw", 0)])
+  expect plan_for(holdings, [
+    request("dna", 10, 10, ["bone", "tooth"], by: "Okafor"),
+    request("dating", 10, 10, ["bone", "claw"], rank: 2, by: "Lindqvist"),
+    request("diet", 10, 10, ["bone", "claw"], rank: 3, count: 2, by: "Moreau"),
+  ]) == """
+    CUTTING INSTRUCTIONS
+    tooth: 115 mg before, 100 mg after, 100 mg reserved
+      - cut 10 mg as sample y/1, with 5 mg of waste
+    bone: 120 mg before, 105 mg after, 100 mg reserved
+      - cut 10 mg as sample y/2, with 5 mg of waste
+
+    HANDOVER ORDERS
+    Sample y/1, newly cut from tooth
+      1. dna (Okafor) receives 10 mg and uses it up
+    Sample y/2, newly cut from bone
+      1. dating (Lindqvist) receives 10 mg and uses it up
+
+    REFUSALS
+    diet (Moreau)
+      - sharing sample y/2 would take 10 mg more, but its specimen can spare 5 mg
+      - a new cut would take 10 mg and 5 mg of waste, but specimen bone can spare 5 mg
+      - a new cut would take 10 mg and 5 mg of waste, but specimen claw can spare 0 mg
     """
 }
 
