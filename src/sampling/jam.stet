@@ -2,29 +2,31 @@
 part of chain
 
 // `arrange` would find an order.
-pub fn has_order(studies: [Request], mass_mg: WideMilligrams) -> Bool {
-  claim result == can_share(studies, mass_mg)
+pub fn has_order(take studies: List<Request>, mass_mg: WideMilligrams) -> Bool {
+  claim result == can_share(old studies, mass_mg)
 
-  var stuck = Unplaced(studies, mass_mg)
-  stuck.shrink(studies)
-  stuck.positions.is_empty()
+  Jam(studies, mass_mg).is_clear()
 }
 
-// `stuck` has the studies that remain once all that can go last have been set aside.
-pub type Jam { studies: List<Request>, stuck: Unplaced }
-  claim @stuck.are_of(@studies)
+// `unplaced` has the studies that remain once all that can go last have been set aside.
+pub type Jam { studies: List<Request>, unplaced: Unplaced }
+  claim @unplaced.are_of(@studies)
 
 pub fn Jam.new(take studies: List<Request>, mass_mg: WideMilligrams) -> Jam {
-  var stuck = Unplaced(studies, mass_mg)
-  stuck.shrink(studies)
-  Jam { studies, stuck }
+  claim result.is_clear() == can_share(old studies, mass_mg)
+
+  var unplaced = Unplaced(studies, mass_mg)
+  unplaced.shrink(studies)
+  Jam { studies, unplaced }
 }
 
+fn Jam.is_clear(self) -> Bool { @unplaced.positions.is_empty() }
+
 // The others could share the piece, if the study at this position left. Those that were set aside
-// could still go last, so only the stuck ones are looked at again.
+// could still go last, so only the unplaced ones are looked at again.
 pub fn Jam.clears_without(self, leaver: Size) -> Bool {
-  place = @stuck.positions.find(leaver) else return @stuck.positions.is_empty()
-  var rest = copy @stuck
+  place = @unplaced.positions.find(leaver) else return @is_clear()
+  var rest = copy @unplaced
   rest.set_aside(@studies, place)
   rest.shrink(@studies)
   rest.positions.is_empty()

@@ -152,7 +152,8 @@ fn place(edit samples: List<Sample>, edit need: Need, choices: [Size]) {
     }
 
     if need.is_met() { break }
-    fuller = offer_to(need, samples[at]) else continue
+    if not need.lacks(samples[at].piece.specimen) { continue }
+    fuller = samples[at].shared_with(need.request) else continue
     proof lending_keeps_the_turn(samples, at, fuller, need)
     samples[at] = fuller
     need.held.push(samples[at].piece.specimen)
@@ -195,11 +196,6 @@ fn by_preference(samples: [Sample], request: Request, waiting: Waiting) -> List<
   }
 
   found.sorted().map(((_, at)) => at)
-}
-
-// What the leftover would become with the request. Nobody gets two pieces of one specimen.
-fn offer_to(need: Need, leftover: Sample) -> Sample? {
-  if need.lacks(leftover.piece.specimen) { leftover.shared_with(need.request) } else { none }
 }
 
 // A piece that a waiting request may depend on goes last, and the better that request's rank, the

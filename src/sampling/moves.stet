@@ -54,7 +54,8 @@ fn Finding.has_somewhere_to_go(
   need = need_after_leaving(samples, from, study)
   for to in openings[@ruled_out..] {
     now = Stamp { openings: openings.size, studies: samples[to].studies.size }
-    if @had_room == now or (to != from and could_host(samples[to], need)) {
+    is_allowed = to != from and need.lacks(samples[to].piece.specimen)
+    if @had_room == now or (is_allowed and samples[to].can_take(study)) {
       @had_room = now
       return true
     }
@@ -64,14 +65,6 @@ fn Finding.has_somewhere_to_go(
   }
 
   false
-}
-
-// Most leftovers that turn a study down are used up, which is quickest to see.
-fn could_host(leftover: Sample, need: Need) -> Bool {
-  need.lacks(leftover.piece.specimen)
-    and chain.mass_left(leftover.studies, leftover.piece.mass_mg) is some(left_mg)
-    and need.request.consumes_mg <= left_mg
-    and leftover.has_room_for(need.request, _ => true)
 }
 
 // What the study would still have if it left the leftover at `from`.
@@ -137,19 +130,15 @@ fn might_make_room(leftover: Sample, request: Request) -> List<Size> {
 
   // When all are done, there has to be enough for the last one to hand back.
   left_mg = piece.mass_mg - studies.sum(study => study.consumes_mg) - request.consumes_mg
-  var least_mg = request.needs_mg - request.consumes_mg
-  for study in studies { least_mg = min(least_mg, study.needs_mg - study.consumes_mg) }
+  var least_mg = request.returns_mg()
+  for study in studies { least_mg = min(least_mg, study.returns_mg()) }
   positions = List.filled_by(studies.size, at => Size(at))
   enough = positions.filter(at => left_mg + studies[at].consumes_mg >= least_mg)
   if enough.size < 2 { return enough }  // Trying one is no slower than the next test.
 
   // A study that the request couldn't share with, even as a pair, has to be the one that leaves.
-  clashing = positions.filter(at => not can_pair(studies[at], request, piece))
+  clashing = positions.filter(at => not chain.has_order([studies[at], copy request], piece.mass_mg))
   enough.filter(at => clashing.all(other => other == at))
-}
-
-fn can_pair(a: Request, b: Request, piece: Piece) -> Bool {
-  chain.arrange([a, b], piece.mass_mg) is not none
 }
 
 // From the worst-ranked of the studies at these positions, and in a tie the one that's listed
@@ -212,7 +201,8 @@ fn new_home(samples: [Sample], from: Size, study: Request, waiting: Waiting) -> 
 
   need = need_after_leaving(samples, from, study)
   for to in by_preference(samples, study, waiting) {
-    if to != from and offer_to(need, samples[to]) is some(host) { return (to, host) }
+    if to == from or not need.lacks(samples[to].piece.specimen) { continue }
+    if samples[to].shared_with(study) is some(host) { return (to, host) }
   }
 
   none
@@ -229,8 +219,7 @@ fn is_owed(leftover: Sample, unserved: [Need]) -> Bool {
 
   // The latest go first, since one that was denied a move is itself owed the piece.
   for earlier in reverse unserved {
-    if earlier.lacks(leftover.piece.specimen)
-        and leftover.has_room_for(earlier.request, study => study.rank <= earlier.request.rank) {
+    if earlier.lacks(leftover.piece.specimen) and leftover.can_make_way_for(earlier.request) {
       return true
     }
   }

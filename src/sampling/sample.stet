@@ -1,7 +1,11 @@
 // A piece, and the studies that it goes to.
+//
+// To add a study, call `shared_with`, or `enlarged_for` on a piece that hasn't been cut yet. Those
+// work out the new order, so if you only need to know whether it would fit, ask `can_take`.
 import ./chain
 import ./chain_rules { can_share, is_chain, spoils }
 import ./collection { Milligrams, Name, Piece }
+import ./rank_rules { could_make_way }
 import ./round { Request }
 
 // The studies are in handover order.
@@ -113,9 +117,21 @@ pub fn Sample.enlarged_for(self, study: Request, extra_mg: Milligrams) -> Sample
   Sample { piece: Piece { ..@piece, mass_mg }, studies }
 }
 
-// The piece could serve this study, if it kept only those that `stays` picks.
-pub fn Sample.has_room_for(self, study: Request, stays: fn(Request) -> Bool) -> Bool {
-  study.can_use(@piece) and chain.has_order(@studies.filter(stays) + [study], @piece.mass_mg)
+// `shared_with` would succeed.
+pub fn Sample.can_take(self, study: Request) -> Bool {
+  claim result == @could_serve(study)
+
+  not @is_used_up_for(study, @piece.mass_mg)
+    and study.can_use(@piece)
+    and chain.has_order(@studies + [study], @piece.mass_mg)
+}
+
+// It could take the study if it gave up those of a worse rank.
+pub fn Sample.can_make_way_for(self, study: Request) -> Bool {
+  claim result == could_make_way(self, study)
+
+  study.can_use(@piece)
+    and chain.has_order(@studies.filter(kept => kept.rank <= study.rank) + [study], @piece.mass_mg)
 }
 
 // Its studies keep their positions, and the newcomer is after them.
@@ -140,10 +156,16 @@ pub fn Sample.without(self, at: Size) -> Sample {
 }
 
 fn Sample.order_with(self, study: Request, mass_mg: Milligrams) -> List<Request>? {
-  if not study.tolerates(@piece.treatments) { return none }
-
-  // Most pieces that turn a study down are used up, and that shows without copying their studies.
-  proof chain_rules.someone_can_go_last(@studies + [study], mass_mg)
-  if study.consumes_mg > try chain.mass_left(@studies, mass_mg) { return none }
+  if not study.tolerates(@piece.treatments) or @is_used_up_for(study, mass_mg) { return none }
   chain.arrange(@studies + [study], mass_mg)
+}
+
+// At this mass, its studies would leave less than this one consumes. That's why most pieces turn a
+// study down, and it shows without copying their studies.
+fn Sample.is_used_up_for(self, study: Request, mass_mg: Milligrams) -> Bool {
+  claim if result { not can_share(@studies + [study], mass_mg) }
+
+  proof chain_rules.someone_can_go_last(@studies + [study], mass_mg)
+  left_mg = chain.mass_left(@studies, mass_mg) else return true
+  left_mg < study.consumes_mg
 }
