@@ -1,18 +1,33 @@
 // Serves requests from the pieces that are left from earlier sampling.
-part moves
+part moves, move_proofs
 
 import ./chain
 import ./collection { Name, Piece }
-import ./need { Need, are_within_counts }
+import ./findings { Findings }
+import ./need { Need, are_within_counts, need_after_leaving }
 import ./rank_rules { could_make_way, is_ranked, serves_none_worse }
 import ./round { Request, turns_of }
-import ./sample { Sample, adds_piece, specimens_given, times_given, times_served }
+import ./sample { Sample, adds_piece, times_given, times_served }
 import ./waiting { Waiting, harm_to }
 
 pub data Lending {
   samples: List<Sample>,  // One for each leftover, even if no study gets it.
   unserved: List<Need>,   // Those that are short of their count, still in order of rank.
 }
+
+// Where the other requests stand, at one request's turn.
+data Queue {
+  turns: Map<Name, Size>,  // Every request's, by its id.
+  waiting: Waiting,
+  unserved: List<Need>,  // The earlier ones that were left short.
+}
+
+fn Queue.new(ranked: [Request]) -> Queue {
+  waiting = Waiting(ranked.map(request => Need { request }))
+  Queue { turns: turns_of(ranked), waiting, unserved: [] }
+}
+
+fn Queue.turn_of(self, study: Request) -> Size { @turns.get(study.id) else panic("it had a turn") }
 
 pub spec fn none_could_serve(samples: [Sample], need: Need) -> Bool {
   every leftover in samples {
@@ -80,51 +95,47 @@ pub fn lend(pieces: [Piece], ranked: [Request]) -> Lending {
   claim accounts_for(ranked, result.samples, result.unserved) and are_in_turn(result.unserved)
   claim every need in result.unserved { is_stuck(need, result.samples) }
 
-  var samples = pieces.map(piece => Sample(piece)), unserved = List<Need>()
-  var search = Search(pieces.size, ranked)
-  var waiting = Waiting(ranked.map(request => Need { request }))
+  var samples = pieces.map(piece => Sample(piece))
+  var queue = Queue(ranked), findings = Findings(pieces.size)
   for at, request in ranked {
     invariant samples.map(leftover => leftover.piece) == pieces and are_within_counts(samples, [])
-    invariant accounts_for(ranked[..at], samples, unserved) and are_in_turn(unserved)
+    invariant accounts_for(ranked[..at], samples, queue.unserved) and are_in_turn(queue.unserved)
 
     // One pass is enough, since no move makes room for a request that found none.
-    invariant every earlier in unserved { is_stuck(earlier, samples) }
+    invariant every earlier in queue.unserved { is_stuck(earlier, samples) }
 
     // At a request's turn, no worse rank has been given anything.
     invariant if at < ranked.size { serves_none_worse(samples, ranked[at].rank) }
 
     prove not ranked[..at].has(request)
-    need = take_turn(edit samples, request, waiting, unserved, edit search)
-    if not need.is_met() { unserved.push(need) }
-    waiting.end_turn()
+    need = take_turn(edit samples, request, queue, edit findings)
+    if not need.is_met() { queue.unserved.push(need) }
+    queue.waiting.end_turn()
   }
 
-  Lending { samples, unserved }
+  Lending { samples, unserved: queue.unserved }
 }
 
 // Lends the request all the pieces that it can get, and returns what it then has.
 fn take_turn(
   edit samples: List<Sample>,
   request: Request,
-  waiting: Waiting,
-  unserved: [Need],
-  edit search: Search,
+  queue: Queue,
+  edit findings: Findings,
 ) -> Need {
   proved require is_turn_of(Need { request }, samples)
   claim result.request == request and is_turn_of(result, samples)
   claim lends_only_to(request, old samples, samples)
-  claim every earlier in unserved { stays_stuck(earlier, request, old samples, samples) }
+  claim every earlier in queue.unserved { stays_stuck(earlier, request, old samples, samples) }
   claim result.is_met() or is_stuck(result, samples)
 
   var need = Need { request }
-  choices = by_preference(samples, request, waiting)
+  choices = by_preference(samples, request, queue.waiting)
   place(edit samples, edit need, choices)
 
   // A move frees only a specimen that the request then has, so `place` would find nothing more.
   while not need.is_met() {
-    if not place_by_moving(edit samples, edit need, choices, waiting, unserved, edit search) {
-      break
-    }
+    if not place_by_moving(edit samples, edit need, choices, queue, edit findings) { break }
   }
 
   proof rank_rules.nobody_to_make_way(samples, request)

@@ -1,7 +1,7 @@
 // How far a request has got with the specimens that it wants.
 import ./collection { Name }
 import ./round { Request }
-import ./sample { Sample, times_given, times_served }
+import ./sample { Sample, specimens_given, times_given, times_served }
 
 // `held` has the specimens that the request has a piece of.
 pub data Need { request: Request, held: List<Name> = [] }
@@ -11,6 +11,13 @@ pub fn Need.is_met(self) -> Bool { @held.size >= @request.count }
 pub fn Need.has_too_few(self) -> Bool { 0 < @held.size < @request.fewest() }
 
 pub fn Need.lacks(self, specimen: Name) -> Bool { not @held.has(specimen) }
+
+// What the study would still have if it left the leftover at `from`.
+pub fn need_after_leaving(samples: [Sample], from: Size, study: Request) -> Need {
+  if not study.is_series() { return Need { request: study } }
+  held = specimens_given(samples, study).filter(id => id != samples[from].piece.specimen)
+  Need { request: study, held }
+}
 
 // It's the `earlier` need, with a piece of this specimen too.
 pub spec fn Need.follows(self, earlier: Need, specimen: Name) -> Bool {
