@@ -122,7 +122,7 @@ pub fn allocate(collection: Collection, round: Round) -> Allocation {
 
   // With no margin, that's the whole answer.
   claim if round.margin_percent == 0 and decide(collection, round) returns bare {
-    succeeds and identical(result, bare) and result.cuts.are_lightest()
+    succeeds and identical(result, bare) and result.cuts.are_bare()
   }
 
   var allocation = decide(collection, round.without_margin())
@@ -133,7 +133,7 @@ pub fn allocate(collection: Collection, round: Round) -> Allocation {
 // A series that ends with too few pieces is withdrawn, and the round is drafted afresh without it.
 fn decide(collection: Collection, round: Round) -> Allocation {
   claim succeeds == (collection.is_sound() and round.is_sound_for(collection))
-  claim if succeeds { result.answers(round) and result.cuts.are_lightest() }
+  claim if succeeds { result.answers(round) and result.cuts.are_bare() }
   claim if succeeds { are_within_counts(result.leftovers, result.cuts.samples) }
   claim if succeeds {
     every study in round.requests { result.is_fair_to(study) }

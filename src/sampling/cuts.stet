@@ -2,7 +2,7 @@
 import ./chain_rules
 import ./collection { Catalog, Milligrams, Name, Piece, Specimen }
 import ./cut_rules { could_cut_for, could_join, keeps_reserve, taken_from }
-import ./margin_rules { are_grown_from, has_margin, has_no_more_room, serves_alike }
+import ./margin_rules { are_grown_from, full_margin_mg, has_margin, has_no_more_room, serves_alike }
 import ./need { Need }
 import ./rank_rules { has_room, is_out_of_reach, makes_no_room_above, portions, serves_none_worse }
 import ./round { Percent, Rank, Request }
@@ -13,6 +13,7 @@ pub type Cuts {
   pub readonly catalog: Catalog,
   pub readonly label_prefix: Text,
   pub readonly samples: List<Sample>,  // One for each cut.
+  margins: Map<Name, Margin>,          // By label, for the cuts that have been given theirs.
 
   // With these, a question about one specimen doesn't take a look at every cut.
   positions: Map<Name, List<Size>>,  // Of each specimen's cuts in `samples`, in that order.
@@ -36,9 +37,14 @@ pub type Cuts {
     (@taken_mg.get(id) else 0) == taken_from(@samples, specimen)
   }
 
-// This holds until the margins are added.
-pub spec fn Cuts.are_lightest(self) -> Bool {
-  every cut in @samples { cut.is_lightest() }
+pub data Margin {
+  given_mg: Milligrams,  // How much of the cut's mass is margin.
+  full_mg: Milligrams,   // What the percentage called for, before any trimming.
+}
+
+// No margin has been added, and no cut is heavier than its studies need.
+pub spec fn Cuts.are_bare(self) -> Bool {
+  @margins.is_empty() and every cut in @samples { cut.is_lightest() }
 }
 
 pub spec fn Cuts.cannot_cut_for(self, need: Need) -> Bool {
@@ -55,7 +61,7 @@ pub spec fn Cuts.is_full_for(self, need: Need) -> Bool {
 }
 
 pub proof fn Cuts.is_full_at_own_turn(self, need: Need) {
-  require serves_none_worse(@samples, need.request.rank), @are_lightest()
+  require serves_none_worse(@samples, need.request.rank), @are_bare()
   claim if @cannot_cut_for(need) { @is_full_for(need) }
 
   prove every _, specimen in @catalog.specimens {
@@ -72,7 +78,7 @@ pub proof fn Cuts.is_full_at_own_turn(self, need: Need) {
 // Ranks above the request's have it struck out, and the others have nobody to strike out.
 pub proof fn Cuts.stays_full(self, earlier: Cuts, request: Request, need: Need) {
   require @grew_for(request, earlier), serves_none_worse(@samples, request.rank)
-  require earlier.is_full_for(need), @are_lightest()
+  require earlier.is_full_for(need), @are_bare()
   claim @is_full_for(need)
 
   prove every _, specimen in @catalog.specimens {
@@ -118,7 +124,7 @@ spec fn Cuts.is_sound(self, offer: Offer, request: Request) -> Bool {
 }
 
 pub fn Cuts.new(take catalog: Catalog, label_prefix: Str) -> Cuts {
-  Cuts { catalog, label_prefix, samples: [], positions: Map(), taken_mg: Map() }
+  Cuts { catalog, label_prefix, samples: [], margins: Map(), positions: Map(), taken_mg: Map() }
 }
 
 pub fn Cuts.specimen_ids(self) -> Set<Name> { Set.of(@samples.map(cut => cut.piece.specimen)) }
@@ -138,6 +144,17 @@ pub fn Cuts.spare_mg(self, id: Name) -> Milligrams {
   max(0, @remaining_mg(id) - @catalog.specimen(id).reserve_mg)
 }
 
+pub fn Cuts.margin_of(self, label: Name) -> Margin {
+  @margins.get(label) else Margin { given_mg: 0, full_mg: 0 }
+}
+
+// The margin that's on record for the cut is what it weighs beyond the `bare` one.
+spec fn Cuts.records_margin(self, cut: Sample, bare: Sample, percent: Percent) -> Bool {
+  margin = @margin_of(cut.piece.id)
+  margin.given_mg == cut.piece.mass_mg - bare.piece.mass_mg
+    and margin.full_mg == full_margin_mg(bare.piece.mass_mg, percent)
+}
+
 // These are the `bare` cuts, each with its margin.
 pub spec fn Cuts.adds_margins_to(self, bare: Cuts, percent: Percent) -> Bool {
   identical(@catalog, bare.catalog)
@@ -145,17 +162,19 @@ pub spec fn Cuts.adds_margins_to(self, bare: Cuts, percent: Percent) -> Bool {
     and every at, cut in @samples {
       @catalog.specimens.get(cut.piece.specimen) is some(specimen)
         and has_margin(@samples, bare.samples, at, specimen, percent)
+        and @records_margin(cut, bare.samples[at], percent)
     }
 }
 
 // The whole margin for a cut whose studies need this mass.
-pub fn margin_for(needed_mg: Milligrams, percent: Percent) -> Milligrams {
+fn margin_for(needed_mg: Milligrams, percent: Percent) -> Milligrams {
   needed_mg.mul_div(percent, 100, :ceiling) else never
 }
 
 // Makes each cut heavier by its margin, as far as its specimen's reserve allows. Earlier cuts were
 // made for better ranks, so they get their margins first.
 pub fn Cuts.add_margins(edit self, percent: Percent) {
+  proved require @are_bare()
   claim @adds_margins_to(old self, percent)
   claim if percent == 0 { identical(self, old self) }
   claim serves_alike(@samples, old @samples) and has_no_more_room(@samples, old @samples)
@@ -167,15 +186,18 @@ pub fn Cuts.add_margins(edit self, percent: Percent) {
     invariant every done, cut in @samples[..at] {
       @catalog.specimens.get(cut.piece.specimen) is some(specimen)
         and has_margin(@samples, old @samples, done, specimen, percent)
+        and @records_margin(cut, (old @samples)[done], percent)
     }
 
     invariant serves_alike(@samples, old @samples) and has_no_more_room(@samples, old @samples)
 
     spec before = @samples
     piece = @samples[at].piece
-    margin_mg = min(margin_for(piece.mass_mg, percent), @spare_mg(piece.specimen))
-    @taken_mg.get_or_insert(piece.specimen, 0) += margin_mg
-    @samples[at].add_margin(margin_mg)
+    full_mg = margin_for(piece.mass_mg, percent)
+    given_mg = min(full_mg, @spare_mg(piece.specimen))
+    @margins[piece.id] = Margin { given_mg, full_mg }
+    @taken_mg.get_or_insert(piece.specimen, 0) += given_mg
+    @samples[at].add_margin(given_mg)
     proof margin_rules.margin_makes_no_room(before, at, @samples[at])
   }
 }
@@ -199,8 +221,8 @@ pub spec fn Cuts.grew_for(self, request: Request, earlier: Cuts) -> Bool {
 
 // Provides pieces until the need is met, or no specimen that it lacks can provide for it.
 pub fn Cuts.serve(edit self, edit need: Need, waiting: Waiting) {
-  proved require @are_lightest()
-  claim @are_lightest()
+  proved require @are_bare()
+  claim @are_bare()
   claim @grew_for(need.request, old self) and need.gained(old need, old @samples, @samples)
   claim need.is_met() or @cannot_cut_for(need)
 
@@ -208,7 +230,7 @@ pub fn Cuts.serve(edit self, edit need: Need, waiting: Waiting) {
   offers = @offers(need)
   order = best_first(offers, @catalog, waiting)
   for tried, at in order {
-    invariant @are_lightest()
+    invariant @are_bare()
     invariant @grew_for(need.request, old self) and need.gained(old need, old @samples, @samples)
     invariant every other in offers {
       need.held.has(other.sample.piece.specimen) or @is_sound(other, need.request)
@@ -227,10 +249,10 @@ pub fn Cuts.serve(edit self, edit need: Need, waiting: Waiting) {
 }
 
 fn Cuts.accept(edit self, offer: Offer, request: Request) {
-  proved require @is_sound(offer, request), @are_lightest()
+  proved require @is_sound(offer, request), @are_bare()
 
   spec specimen = offer.sample.piece.specimen
-  claim @are_lightest()
+  claim @are_bare()
   claim @grew_for(request, old self) and adds_piece(old @samples, @samples, request, specimen)
   claim every other: Offer {
     if other.sample.piece.specimen != specimen and (old self).is_sound(other, request) {
@@ -301,7 +323,7 @@ spec fn has_offer_from(offers: [Offer], id: Name) -> Bool {
 }
 
 fn Cuts.offers(self, need: Need) -> List<Offer> {
-  proved require @are_lightest()
+  proved require @are_bare()
   claim every offer in result { @is_sound(offer, need.request) }
   claim every id, specimen in @catalog.specimens {
     need.held.has(id)
@@ -326,7 +348,7 @@ fn Cuts.offers(self, need: Need) -> List<Offer> {
 }
 
 fn Cuts.offers_from(self, id: Name, request: Request) -> List<Offer> {
-  proved require @are_lightest(), request.accepts.has(id)
+  proved require @are_bare(), request.accepts.has(id)
   claim every offer in result {
     @is_sound(offer, request) and offer.sample.piece.specimen == id
   }

@@ -68,7 +68,7 @@ pub fn Draft.new(catalog: Catalog, label_prefix: Str, pieces: [Piece], ranked: [
   proved require is_ranked(ranked), ranked.all_distinct(request => request.id)
   claim result.leftovers.map(leftover => leftover.piece) == pieces
   claim identical(result.cuts.catalog, catalog) and result.cuts.label_prefix == label_prefix
-  claim result.cuts.are_lightest()
+  claim result.cuts.are_bare()
   claim are_within_counts(result.leftovers, result.cuts.samples) and result.is_true_to(ranked)
   claim result.covers(ranked) or any short in result.shortfalls { short.need.has_too_few() }
 
@@ -84,7 +84,7 @@ pub fn Draft.new(catalog: Catalog, label_prefix: Str, pieces: [Piece], ranked: [
   var waiting = Waiting(lending.unserved)
   for at, unserved in lending.unserved {
     // Nobody has too many pieces, and no cut is heavier than it has to be.
-    invariant are_within_counts(lending.samples, cuts.samples) and cuts.are_lightest()
+    invariant are_within_counts(lending.samples, cuts.samples) and cuts.are_bare()
     invariant has_cut_for(lending.unserved[..at], lending.samples, cuts, shortfalls)
 
     // At a request's turn, nothing has been cut for a worse rank.
@@ -167,7 +167,7 @@ proof fn turn_is_recorded(
   require at < needs.size, are_in_turn(needs), is_stuck(needs[at], lent)
   require are_within_counts(lent, before.samples), has_cut_for(needs[..at], lent, before, earlier)
   require after.grew_for(need.request, before), serves_none_worse(after.samples, need.request.rank)
-  require need.gained(needs[at], before.samples, after.samples), after.are_lightest()
+  require need.gained(needs[at], before.samples, after.samples), after.are_bare()
   require if need.is_met() {
     identical(shortfalls, earlier)
   } else {

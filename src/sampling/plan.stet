@@ -5,11 +5,10 @@ import json { Json }
 import ./allocation {
   Allocation, Granted, Refused, allocate, is_withdrawal, times_refused, withdraws,
 }
-import ./chain
-import ./chain_rules { can_share, consumed, has_enough, is_chain, spoils }
+import ./chain_rules { can_share, consumed, is_chain, spoils }
 import ./collection { Collection, Milligrams, Name, Piece, Specimen, add_treatments }
 import ./cut_rules { taken_from }
-import ./cuts { Cuts, margin_for }
+import ./cuts { Cuts, Margin }
 import ./margin_rules { full_margin_mg }
 import ./need { are_within_counts }
 import ./rank_rules { Portion, down_to, is_out_of_reach, portions }
@@ -72,11 +71,8 @@ pub Plan is Json
 pub fn Plan.new(collection: Collection, round: Round) -> Plan {
   claim succeeds == (collection.is_sound() and round.is_sound_for(collection))
 
-  // These let `collection_after` and `margins_change_only_masses` speak of the same plan.
+  // This lets `collection_after` and `margins_change_only_masses` speak of the same plan.
   claim if succeeds { result.reports(allocate(collection, round)) }
-  claim if succeeds {
-    shows_margins(result.cutting, allocate(collection, round).cuts.samples, round.margin_percent)
-  }
 
   // All the instructions together take nothing from a specimen's reserve.
   claim if succeeds { result.keeps_reserves(collection) }
@@ -110,7 +106,7 @@ pub fn Plan.new(collection: Collection, round: Round) -> Plan {
   }
 
   allocation = allocate(collection, round)
-  plan = write_out(allocation, round.margin_percent)
+  plan = write_out(allocation)
   proof cutting_is_safe(plan, allocation.cuts, collection)
   proof pieces_are_real(plan, allocation, collection, round)
   proof orders_are_safe(plan, allocation, collection, round)
@@ -138,32 +134,20 @@ pub proof fn margins_change_only_masses(collection: Collection, round: Round) {
   }
 
   if Plan.new(collection, bare_round) returns bare and Plan.new(collection, round) returns plan {
-    margins_are_stated(
-      plan,
-      bare,
-      allocate(collection, round),
-      allocate(collection, bare_round),
-      round.margin_percent,
-    )
-    margins_are_reported(
-      plan,
-      bare,
-      allocate(collection, round),
-      allocate(collection, bare_round),
-      collection,
-      round,
-    )
+    decided = allocate(collection, round)
+    decided_bare = allocate(collection, bare_round)
+    handovers_differ_only_by_margins(plan, bare, decided, decided_bare, collection, round)
+    instructions_state_true_margins(plan, bare, decided, decided_bare, round.margin_percent)
   }
 }
 
-fn write_out(allocation: Allocation, percent: Percent) -> Plan {
+fn write_out(allocation: Allocation) -> Plan {
   claim result.reports(allocation)
-  claim shows_margins(result.cutting, allocation.cuts.samples, percent)
 
   cuts = allocation.cuts
   lent = allocation.leftovers.filter(leftover => not leftover.studies.is_empty())
   Plan {
-    cutting: instructions_for(cuts, percent),
+    cutting: instructions_for(cuts),
     handovers: lent.map(leftover => order_for(leftover, :leftover))
       + cuts.samples.map(cut => order_for(cut, :new_cut)),
     series: allocation.series.map(granted => GrantedSeries {
@@ -181,15 +165,14 @@ fn write_out(allocation: Allocation, percent: Percent) -> Plan {
   }
 }
 
-fn instructions_for(cuts: Cuts, percent: Percent) -> List<CuttingInstruction> {
-  claim instructs(result, cuts) and shows_margins(result, cuts.samples, percent)
+fn instructions_for(cuts: Cuts) -> List<CuttingInstruction> {
+  claim instructs(result, cuts)
 
-  cuts.specimen_ids().keys().map(id => instruction_for(id, cuts, percent))
+  cuts.specimen_ids().keys().map(id => instruction_for(id, cuts))
 }
 
-fn instruction_for(id: Name, cuts: Cuts, percent: Percent) -> CuttingInstruction {
-  claim result.specimen == id and result.lists(cuts.samples)
-  claim result.shows_margins(cuts.samples, percent)
+fn instruction_for(id: Name, cuts: Cuts) -> CuttingInstruction {
+  claim result.specimen == id and result.lists(cuts.samples) and result.lists_margins(cuts)
   claim result.agrees_with(cuts.catalog.specimen(id))
   claim result.taken_from(cuts.catalog.specimen(id))
     == taken_from(cuts.samples, cuts.catalog.specimen(id))
@@ -201,22 +184,17 @@ fn instruction_for(id: Name, cuts: Cuts, percent: Percent) -> CuttingInstruction
     before_mg: specimen.remaining_mg,
     after_mg: cuts.remaining_mg(id),
     reserve_mg: specimen.reserve_mg,
-    cuts: own.map(cut => cut_for(cut, specimen.cut_waste_mg, percent)),
+    cuts: own.map(cut => cut_for(cut.piece, specimen.cut_waste_mg, cuts.margin_of(cut.piece.id))),
   }
 }
 
-// A cut's margin is all that it weighs beyond what its studies need.
-fn cut_for(cut: Sample, waste_mg: Milligrams, percent: Percent) -> Cut {
-  claim result.yields(cut.piece) and result.waste_mg == waste_mg
-  claim result.shows_margin(cut, percent)
-
-  needed_mg = Int(chain.mass_needed(cut.studies))
+fn cut_for(piece: Piece, waste_mg: Milligrams, margin: Margin) -> Cut {
   Cut {
-    sample: cut.piece.id,
-    mass_mg: cut.piece.mass_mg,
+    sample: piece.id,
+    mass_mg: piece.mass_mg,
     waste_mg,
-    margin_mg: cut.piece.mass_mg - needed_mg,
-    full_margin_mg: margin_for(needed_mg, percent),
+    margin_mg: margin.given_mg,
+    full_margin_mg: margin.full_mg,
   }
 }
 

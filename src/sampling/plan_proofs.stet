@@ -26,6 +26,13 @@ spec fn CuttingInstruction.lists(self, cuts: [Sample]) -> Bool {
   @cuts.size == own.size and every at, cut in @cuts { cut.yields(own[at].piece) }
 }
 
+spec fn CuttingInstruction.lists_margins(self, cuts: Cuts) -> Bool {
+  every cut in @cuts {
+    cut.margin_mg == cuts.margin_of(cut.sample).given_mg
+      and cut.full_margin_mg == cuts.margin_of(cut.sample).full_mg
+  }
+}
+
 spec fn instructs(cutting: [CuttingInstruction], cuts: Cuts) -> Bool {
   cutting.all_distinct(instruction => instruction.specimen)
     and (every cut in cuts.samples {
@@ -34,6 +41,7 @@ spec fn instructs(cutting: [CuttingInstruction], cuts: Cuts) -> Bool {
     and every instruction in cutting {
       cuts.catalog.specimens.get(instruction.specimen) is some(specimen)
         and instruction.lists(cuts.samples)
+        and instruction.lists_margins(cuts)
         and instruction.agrees_with(specimen)
         and instruction.taken_from(specimen) == taken_from(cuts.samples, specimen)
     }
@@ -356,7 +364,7 @@ proof fn refusals_are_fair(plan: Plan, decided: Allocation, collection: Collecti
   prove identical(plan.new_cuts(round), portions(decided.cuts.samples))
 }
 
-proof fn margins_are_reported(
+proof fn handovers_differ_only_by_margins(
   plan: Plan,
   bare: Plan,
   decided: Allocation,
@@ -374,45 +382,18 @@ proof fn margins_are_reported(
   cutting_is_safe(plan, decided.cuts, collection)
 }
 
-// Without its margin, the cut would be just enough for its studies.
-spec fn Cut.shows_margin(self, source: Sample, percent: Percent) -> Bool {
-  bare_mg = @mass_mg - @margin_mg
-  @yields(source.piece)
-    and has_enough(source.studies, bare_mg)
-    and (bare_mg == 0 or not has_enough(source.studies, bare_mg - 1))
-    and @full_margin_mg == full_margin_mg(bare_mg, percent)
-}
-
-spec fn CuttingInstruction.shows_margins(self, cuts: [Sample], percent: Percent) -> Bool {
-  every listed in @cuts {
-    any cut in cuts { listed.shows_margin(cut, percent) }
-  }
-}
-
-spec fn shows_margins(cutting: [CuttingInstruction], cuts: [Sample], percent: Percent) -> Bool {
-  every instruction in cutting { instruction.shows_margins(cuts, percent) }
-}
-
-proof fn margins_are_stated(
+proof fn instructions_state_true_margins(
   plan: Plan,
   bare: Plan,
   decided: Allocation,
   decided_bare: Allocation,
   percent: Percent,
 ) {
-  require shows_margins(plan.cutting, decided.cuts.samples, percent)
-  require bare.reports(decided_bare), decided_bare.cuts.are_lightest()
+  require plan.reports(decided), bare.reports(decided_bare)
   require decided.adds_margins_to(decided_bare, percent)
   claim plan.states_margins_over(bare, percent)
 
   orders_pair_with_samples(bare.handovers, decided_bare)
-  prove every at, cut in decided.cuts.samples {
-    every listed: Cut {
-      if listed.shows_margin(cut, percent) {
-        listed.mass_mg - listed.margin_mg == decided_bare.cuts.samples[at].piece.mass_mg
-      }
-    }
-  }
 }
 
 spec fn are_cut_down(before: [Specimen], cuts: [Sample], after: [Specimen]) -> Bool {
