@@ -3,6 +3,7 @@ import ./collection { Catalog, Collection, Mistake, Name, Piece, Specimen }
 import ./cut_rules { keeps_reserve }
 import ./cuts { Cuts }
 import ./draft { Draft, Shortfall, misses_no_cut, misses_no_leftover }
+import ./margins { add_margins }
 import ./need { Need, are_within_counts }
 import ./rank_rules { is_ranked }
 import ./reasons { Reason, TooFew }
@@ -126,7 +127,7 @@ pub fn allocate(collection: Collection, round: Round) -> Allocation {
   }
 
   var allocation = decide(collection, round.without_margin())
-  allocation.cuts.add_margins(round.margin_percent)
+  add_margins(edit allocation.cuts, round.margin_percent)
   allocation
 }
 

@@ -4,6 +4,7 @@ import ./cut_rules { could_cut_for }
 import ./cuts { Cuts }
 import ./leftovers { Lending, accounts_for, are_in_turn, is_stuck }
 import ./need { Need, are_within_counts }
+import ./offers
 import ./rank_rules { could_make_way, is_out_of_reach, is_ranked, portions, serves_none_worse }
 import ./reasons { Reason }
 import ./round { Request }
@@ -95,7 +96,7 @@ pub fn Draft.new(catalog: Catalog, label_prefix: Str, pieces: [Piece], ranked: [
     spec before = cuts
     spec earlier = shortfalls
     var need = unserved
-    cuts.serve(edit need, waiting)
+    offers.serve(edit cuts, edit need, waiting)
     waiting.end_turn()
     if not need.is_met() {
       shortfalls.push(Shortfall { need, reasons: reasons.explain(need, pieces, cuts) })

@@ -5,10 +5,11 @@ import ./chain
 import ./collection { Name, Piece }
 import ./findings { Findings }
 import ./need { Need, are_within_counts, need_after_leaving }
+import ./preferences { LeftoverDrawbacks, drawbacks_of_leftover }
 import ./rank_rules { could_make_way, is_ranked, serves_none_worse }
 import ./round { Request, turns_of }
 import ./sample { Sample, adds_piece, times_given, times_served }
-import ./waiting { Waiting, harm_to }
+import ./waiting { Waiting }
 
 pub data Lending {
   samples: List<Sample>,  // One for each leftover, even if no study gets it.
@@ -193,7 +194,7 @@ fn by_preference(samples: [Sample], request: Request, waiting: Waiting) -> List<
   claim every at, leftover in samples { result.has(at) or not leftover.could_serve(request) }
 
   accepted = Set.of(request.accepts)
-  var found = List<((Int, Int, Int), Size)>()
+  var found = List<(LeftoverDrawbacks, Size)>()
   for at, leftover in samples {
     invariant every tried in 0..at {
       not samples[tried].could_serve(request) or any (_, position) in found { position == tried }
@@ -202,20 +203,9 @@ fn by_preference(samples: [Sample], request: Request, waiting: Waiting) -> List<
     if request.needs_mg <= leftover.piece.mass_mg
         and accepted.has(leftover.piece.specimen)
         and request.tolerates(leftover.piece.treatments) {
-      found.push((worth(leftover.piece, waiting), at))
+      found.push((drawbacks_of_leftover(leftover.piece, waiting), at))
     }
   }
 
   found.sorted().map(((_, at)) => at)
-}
-
-// A piece that a waiting request may depend on goes last, and the better that request's rank, the
-// later. Otherwise the most treated one goes first, and then the lightest, to keep clean and large
-// ones for the future.
-fn worth(piece: Piece, waiting: Waiting) -> (Int, Int, Int) {
-  first_dependent = waiting.dependents_of(piece.specimen).first_where(other => {
-    other.request.tolerates(piece.treatments) and other.request.needs_mg <= piece.mass_mg
-  })
-
-  (harm_to(first_dependent?.turn), -piece.treatments.size, piece.mass_mg)
 }

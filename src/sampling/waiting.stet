@@ -31,6 +31,3 @@ pub fn Waiting.dependents_of(self, specimen: Name) -> [Dependent] {
   all = @by_specimen.get(specimen) else return []
   all[all.partition_point(dependent => dependent.turn <= @turn)..]
 }
-
-// How bad it is to harm the request with this turn, if any. The later its turn, the less.
-pub fn harm_to(turn: Size?) -> Int { -(turn else Int.max_value()) }

@@ -7,7 +7,7 @@ fn cuts_for(specimens: List<Specimen>, ranked: [Request]) -> List<Text> {
   var waiting = Waiting(needs)
   for next in needs {
     var need = copy next
-    cuts.serve(edit need, waiting)
+    serve(edit cuts, edit need, waiting)
     waiting.end_turn()
   }
 
