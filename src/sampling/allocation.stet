@@ -1,5 +1,5 @@
 // Decides a round: which pieces each request gets, if any.
-import ./collection { Catalog, Collection, Mistake, Name, Piece, Specimen }
+import ./collection { Catalog, Collection, Name, Piece, Specimen }
 import ./cut_rules { keeps_reserve }
 import ./cuts { Cuts }
 import ./draft { Draft, Shortfall, misses_no_cut, misses_no_leftover }
@@ -149,7 +149,8 @@ fn decide(collection: Collection, round: Round) -> Allocation {
       and every specimen in collection.specimens { result.cuts.catalog.lists(specimen) }
   }
 
-  catalog = checked_catalog(collection, round)
+  catalog = Catalog(collection)
+  round.check(collection, catalog)
   pieces = collection.leftovers.map(leftover => catalog.with_all_treatments(leftover))
   var ranked = round.ranked(), withdrawn = List<Refused>()
   loop {
@@ -242,22 +243,4 @@ fn granted_series(request: Request, draft: Draft) -> Granted? {
 
   shortfall = draft.shortfalls.first_where(short => short.need.request == request)
   Granted { request, specimens: request.in_own_order(held), reasons: shortfall?.reasons else [] }
-}
-
-fn checked_catalog(collection: Collection, round: Round) -> Catalog {
-  claim succeeds == (collection.is_sound() and round.is_sound_for(collection))
-  claim if succeeds {
-    result.is_for(collection) and every specimen in collection.specimens { result.lists(specimen) }
-  }
-
-  catalog = Catalog(collection)
-  if collection.past_rounds.has(round.name) { fail Mistake.round_repeated(round.name) }
-  round.check(catalog)
-
-  // Otherwise a new cut could get the same label as a leftover.
-  for leftover in collection.leftovers {
-    if leftover.id.starts_with(round.label_prefix()) { fail Mistake.round_name_reused(leftover.id) }
-  }
-
-  catalog
 }

@@ -94,7 +94,20 @@ spec fn Request.is_known_to(self, catalog: Catalog) -> Bool {
 }
 
 // Fails at the round's first mistake.
-pub fn Round.check(self, catalog: Catalog) {
+pub fn Round.check(self, collection: Collection, catalog: Catalog) {
+  proved require catalog.is_for(collection)
+  claim succeeds == @is_sound_for(collection)
+
+  if collection.past_rounds.has(@name) { fail Mistake.round_repeated(@name) }
+  @check_requests(catalog)
+
+  // Otherwise a new cut could get the same label as a leftover.
+  for leftover in collection.leftovers {
+    if leftover.id.starts_with(@label_prefix()) { fail Mistake.round_name_reused(leftover.id) }
+  }
+}
+
+fn Round.check_requests(self, catalog: Catalog) {
   claim succeeds
     == (@requests.all_distinct(request => request.id)
       and every request in @requests { request.is_known_to(catalog) })

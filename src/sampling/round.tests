@@ -1,7 +1,8 @@
 import ./fixtures { ids_of, museum, request, specimen, spring }
 
 fn check_requests(requests: List<Request>) {
-  spring(requests).check(Catalog(museum([specimen("bone", 9)])))
+  holdings = museum([specimen("bone", 9)])
+  spring(requests).check(holdings, Catalog(holdings))
 }
 
 test "requests are taken by rank, and a tie goes to the one listed first" {
