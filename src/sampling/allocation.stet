@@ -13,12 +13,12 @@ import ./sample { Sample, specimens_given, times_served }
 pub data Refused { request: Request, reasons: List<Reason> }
 
 // `reasons` are for the specimens that it didn't get, if it's short of its count.
-pub data Granted { request: Request, specimens: List<Name>, reasons: List<Reason> }
+pub data ServedSeries { request: Request, specimens: List<Name>, reasons: List<Reason> }
 
 pub type Allocation {
   pub readonly leftovers: List<Sample>,  // One for each of the collection's, in its order.
   pub readonly cuts: Cuts,
-  pub readonly series: List<Granted>,
+  pub readonly series: List<ServedSeries>,
   pub readonly refused: List<Refused>,
 }
 
@@ -193,7 +193,7 @@ fn settle(take draft: Draft, round: Round, ranked: [Request], withdrawn: [Refuse
     and identical(result.cuts, (old draft).cuts)
   claim result.answers(round) and every study in round.requests { result.is_fair_to(study) }
 
-  series = ranked.filter_map(request => granted_series(request, draft))
+  series = ranked.filter_map(request => served_series(request, draft))
   turns = turns_of(round.ranked())
   var refused = withdrawn + refusals_in(draft)
   refused.sort_by(each => turns.get(each.request.id) else panic("it had a turn"))
@@ -236,11 +236,15 @@ fn refusals_in(draft: Draft) -> List<Refused> {
 }
 
 // Returns none if the request isn't a series, or got nothing.
-fn granted_series(request: Request, draft: Draft) -> Granted? {
+fn served_series(request: Request, draft: Draft) -> ServedSeries? {
   if not request.is_series() { return none }
   held = specimens_given(draft.leftovers, request) + specimens_given(draft.cuts.samples, request)
   if held.is_empty() { return none }
 
   shortfall = draft.shortfalls.first_where(short => short.need.request == request)
-  Granted { request, specimens: request.in_own_order(held), reasons: shortfall?.reasons else [] }
+  ServedSeries {
+    request,
+    specimens: request.in_own_order(held),
+    reasons: shortfall?.reasons else [],
+  }
 }

@@ -122,7 +122,7 @@ fn best_last(studies: [Request], left_mg: WideMilligrams, effects: Effects) -> S
     }
 
     returns_mg = study.returns_mg()
-    proof tally_tells_who_may_go_last(effects, studies, at)
+    proof effects_tell_who_may_go_last(effects, studies, at)
     if returns_mg <= most_mg and effects.allow_last(study) {
       best = at
       most_mg = returns_mg - 1
@@ -164,7 +164,7 @@ fn Effects.count(edit self, study: Request, times: Int) {
   for treatment in study.applies { @times_applied.get_or_insert(treatment, 0) += times }
 }
 
-proof fn tally_tells_who_may_go_last(effects: Effects, studies: [Request], last: Int) {
+proof fn effects_tell_who_may_go_last(effects: Effects, studies: [Request], last: Int) {
   require 0 <= last < studies.size, effects.are_of(studies)
   claim effects.allow_last(studies[last])
     == every at in 0..studies.size { at == last or is_safe_handover(studies[at], studies[last]) }
@@ -174,7 +174,7 @@ proof fn tally_tells_who_may_go_last(effects: Effects, studies: [Request], last:
     ((effects.times_applied.get(treatment) else 0) == study.applies.count(own => own == treatment))
       == is_applied_by_no_other(studies, last, treatment)
   } by {
-    tally_shows_others(studies, last, treatment)
+    times_applied_shows_others(studies, last, treatment)
   }
 }
 
@@ -190,7 +190,7 @@ spec fn is_applied_by_no_other(studies: [Request], own: Int, treatment: Name) ->
   every at in 0..studies.size { at == own or not studies[at].applies.has(treatment) }
 }
 
-proof fn tally_shows_others(studies: [Request], own: Int, treatment: Name) {
+proof fn times_applied_shows_others(studies: [Request], own: Int, treatment: Name) {
   require 0 <= own < studies.size
   claim is_applied_by_no_other(studies, own, treatment)
     == (studies.sum(study => study.applies.count_of(treatment))

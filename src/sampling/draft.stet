@@ -86,7 +86,7 @@ pub fn Draft.new(catalog: Catalog, label_prefix: Str, pieces: [Piece], ranked: [
   for at, unserved in lending.unserved {
     // Nobody has too many pieces, and no cut is heavier than it has to be.
     invariant are_within_counts(lending.samples, cuts.samples) and cuts.are_bare()
-    invariant has_cut_for(lending.unserved[..at], lending.samples, cuts, shortfalls)
+    invariant have_had_their_turns(lending.unserved[..at], lending.samples, cuts, shortfalls)
 
     // At a request's turn, nothing has been cut for a worse rank.
     invariant if at < lending.unserved.size {
@@ -131,7 +131,12 @@ proof fn no_cut_is_missed(shortfalls: [Shortfall], lent: [Sample], cuts: Cuts) {
 }
 
 // These requests have had their turn among the cuts, and no others.
-spec fn has_cut_for(done: [Need], lent: [Sample], cuts: Cuts, shortfalls: [Shortfall]) -> Bool {
+spec fn have_had_their_turns(
+  done: [Need],
+  lent: [Sample],
+  cuts: Cuts,
+  shortfalls: [Shortfall],
+) -> Bool {
   shortfalls.all_distinct(short => short.need.request)
     and (every short in shortfalls {
       is_among(done, short.need.request)
@@ -166,7 +171,8 @@ proof fn turn_is_recorded(
   spec needs = lending.unserved
 
   require at < needs.size, are_in_turn(needs), is_stuck(needs[at], lent)
-  require are_within_counts(lent, before.samples), has_cut_for(needs[..at], lent, before, earlier)
+  require are_within_counts(lent, before.samples),
+    have_had_their_turns(needs[..at], lent, before, earlier)
   require after.grew_for(need.request, before), serves_none_worse(after.samples, need.request.rank)
   require need.gained(needs[at], before.samples, after.samples), after.are_bare()
   require if need.is_met() {
@@ -179,7 +185,7 @@ proof fn turn_is_recorded(
   }
 
   claim are_within_counts(lent, after.samples)
-  claim has_cut_for(needs[..at + 1], lent, after, shortfalls)
+  claim have_had_their_turns(needs[..at + 1], lent, after, shortfalls)
 
   prove not is_among(needs[..at], need.request)
   prove every id: Name { times_given(before.samples, need.request, id) == 0 }

@@ -101,7 +101,7 @@ fn Unplaced.lets_go_last(self, studies: [Request], place: Size) -> Bool {
   claim result == can_go_last(@among(studies), place, @left_mg)
 
   study = studies[@positions[place]]
-  proof tally_tells_who_may_go_last(@effects, @among(studies), place)
+  proof effects_tell_who_may_go_last(@effects, @among(studies), place)
   study.returns_mg() <= @left_mg and @effects.allow_last(study)
 }
 

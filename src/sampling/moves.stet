@@ -42,7 +42,7 @@ fn place_by_moving(
 }
 
 // Finds the worst-ranked study that could leave the leftover at `from`, and so make room there for
-// the request. The quickest tests come first.
+// the request. In a tie it's the one that's listed later. The quickest tests come first.
 fn find_move(
   samples: [Sample],
   from: Size,
@@ -74,7 +74,7 @@ fn find_move(
     }
 
     freed = rest.shared_with(request) else continue
-    (to, host) = new_home(samples, from, study, queue.waiting) else continue
+    (to, host) = find_host(samples, from, study, queue.waiting) else continue
     proof rank_rules.borrower_makes_no_way(rest, freed, request)
     return Move { from, mover, freed, to, host }
   }
@@ -101,7 +101,7 @@ fn might_make_room(leftover: Sample, request: Request) -> List<Size> {
 }
 
 // The position of the other leftover that the study prefers, and what that becomes with it.
-fn new_home(samples: [Sample], from: Size, study: Request, waiting: Waiting) -> (Size, Sample)? {
+fn find_host(samples: [Sample], from: Size, study: Request, waiting: Waiting) -> (Size, Sample)? {
   proved require are_within_counts(samples, []),
     from < samples.size,
     samples[from].studies.has(study)

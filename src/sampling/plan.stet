@@ -3,7 +3,7 @@ part plan_rules, plan_proofs
 
 import json { Json }
 import ./allocation {
-  Allocation, Granted, Refused, allocate, is_withdrawal, times_refused, withdraws,
+  Allocation, Refused, ServedSeries, allocate, is_withdrawal, times_refused, withdraws,
 }
 import ./chain_rules { can_share, consumed, is_chain, spoils }
 import ./collection { Collection, Milligrams, Name, Piece, Specimen, add_treatments }

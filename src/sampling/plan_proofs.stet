@@ -6,7 +6,7 @@ spec fn Plan.reports(self, decided: Allocation) -> Bool {
   instructs(@cutting, decided.cuts)
     and hands_over(@handovers, decided)
     and lists_series(@series, decided.series)
-    and refuses(@refusals, decided.refused)
+    and lists_refusals(@refusals, decided.refused)
 }
 
 spec fn fits_records(decided: Allocation, collection: Collection, round: Round) -> Bool {
@@ -232,13 +232,13 @@ proof fn orders_are_safe(plan: Plan, decided: Allocation, collection: Collection
   fitness_is_as_recorded(decided, collection)
 }
 
-spec fn refuses(refusals: [Refusal], refused: [Refused]) -> Bool {
+spec fn lists_refusals(refusals: [Refusal], refused: [Refused]) -> Bool {
   refusals.size == refused.size and every at, refusal in refusals {
     refusal.is_to(refused[at].request) and refusal.reasons == refused[at].reasons
   }
 }
 
-spec fn lists_series(series: [GrantedSeries], granted: [Granted]) -> Bool {
+spec fn lists_series(series: [GrantedSeries], granted: [ServedSeries]) -> Bool {
   series.size == granted.size and every at, listed in series {
     listed.request == granted[at].request.id
       and listed.researcher == granted[at].request.researcher

@@ -58,7 +58,7 @@ spec fn HandoverOrder.is_of_cut(self, cut: Cut, specimen: Name) -> Bool {
     and @mass_mg() == cut.mass_mg
 }
 
-spec fn Plan.has_cut_for(self, order: HandoverOrder) -> Bool {
+spec fn Plan.lists_cut_of(self, order: HandoverOrder) -> Bool {
   any instruction in @cutting {
     any cut in instruction.cuts { order.is_of_cut(cut, instruction.specimen) }
   }
@@ -68,7 +68,7 @@ spec fn Plan.hands_over_real_pieces(self, collection: Collection) -> Bool {
   @handovers.all_distinct(order => order.sample) and every order in @handovers {
     match order.origin {
       :leftover => any leftover in collection.leftovers { order.is_of_leftover(leftover) }
-      :new_cut => @has_cut_for(order)
+      :new_cut => @lists_cut_of(order)
         and every leftover in collection.leftovers { leftover.id != order.sample }
     }
   }
@@ -142,11 +142,11 @@ spec fn times_named_for(orders: [HandoverOrder], id: Name, specimen: Name) -> In
   })
 }
 
-spec fn Plan.pieces_for(self, id: Name) -> Int {
+spec fn Plan.pieces_in_all(self, id: Name) -> Int {
   @times_granted(id, :leftover) + @times_granted(id, :new_cut)
 }
 
-spec fn Plan.pieces_of(self, specimen: Name, id: Name) -> Int {
+spec fn Plan.pieces_from_specimen(self, id: Name, specimen: Name) -> Int {
   @times_given(id, :leftover, specimen) + @times_given(id, :new_cut, specimen)
 }
 
@@ -172,13 +172,13 @@ spec fn Plan.answers(self, round: Round) -> Bool {
 }
 
 spec fn Plan.grants(self, study: Request) -> Bool {
-  (study.at_least else study.count) <= @pieces_for(study.id) <= study.count
+  (study.at_least else study.count) <= @pieces_in_all(study.id) <= study.count
     and @times_refused(study.id) == 0
-    and every specimen: Name { @pieces_of(specimen, study.id) <= 1 }
+    and every specimen: Name { @pieces_from_specimen(study.id, specimen) <= 1 }
 }
 
 spec fn Plan.refuses(self, study: Request) -> Bool {
-  @pieces_for(study.id) == 0 and @times_refused(study.id) == 1
+  @pieces_in_all(study.id) == 0 and @times_refused(study.id) == 1
 }
 
 // The studies that the piece with this label goes to, if any.
@@ -222,9 +222,10 @@ spec fn Plan.new_cuts(self, round: Round) -> [Portion] {
 
 spec fn Plan.refuses_only_for_lack(self, collection: Collection, round: Round) -> Bool {
   every study in round.requests {
-    if @pieces_for(study.id) < study.count and not @withdraws(study) {
+    if @pieces_in_all(study.id) < study.count and not @withdraws(study) {
       every specimen in collection.specimens {
-        @pieces_of(specimen.id, study.id) > 0 or is_out_of_reach(specimen, study, @new_cuts(round))
+        @pieces_from_specimen(study.id, specimen.id) > 0
+          or is_out_of_reach(specimen, study, @new_cuts(round))
       }
     }
   }
