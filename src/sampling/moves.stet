@@ -91,13 +91,18 @@ fn might_make_room(leftover: Sample, request: Request) -> List<Size> {
   left_mg = piece.mass_mg - studies.sum(study => study.consumes_mg) - request.consumes_mg
   var least_mg = request.returns_mg()
   for study in studies { least_mg = min(least_mg, study.returns_mg()) }
-  positions = List.filled_by(studies.size, at => Size(at))
-  enough = positions.filter(at => left_mg + studies[at].consumes_mg >= least_mg)
-  if enough.size < 2 { return enough }  // Trying one is no slower than the next test.
+  var movers = List.filled_by(studies.size, at => Size(at))
+  movers.retain(at => left_mg + studies[at].consumes_mg >= least_mg)
+  if movers.size < 2 { return movers }  // Trying one is no slower than the next test.
 
   // A study that the request couldn't share with, even as a pair, has to be the one that leaves.
-  clashing = positions.filter(at => not chain.has_order([studies[at], copy request], piece.mass_mg))
-  enough.filter(at => clashing.all(other => other == at))
+  for at, study in studies {
+    if chain.has_order([study, copy request], piece.mass_mg) { continue }
+    movers.retain(mover => mover == at)
+    if movers.is_empty() { break }
+  }
+
+  movers
 }
 
 // The position of the other leftover that the study prefers, and what that becomes with it.
