@@ -19,13 +19,15 @@
 12. A margin never changes who is granted or refused, or which piece a study gets.
 13. The records after a round account for every milligram of its margins.
 14. A cut is marked as trimmed exactly when it has less than its whole margin.
-15. A request that could get no piece at all, even alone in its round, changes nothing for the others.
+15. A request that could get no piece at all, even alone in its round, changes nothing for the
+    others.
 
 ## Other rules
 
 ### Choosing a piece
 - Requests of equal rank take their turns in the order that they're listed in. A series chooses its
-  pieces one at a time within its turn, each from the specimens that it has no piece of yet.
+  pieces one at a time, each from the specimens that it has no piece of yet, and
+  with the same later requests waiting.
 - A request steers by the waiting requests that depend on a specimen. One does if its `count` is all
   the different specimens that it accepts, whatever its `at_least`, and it has no piece of that one.
   If every choice would harm such a request, each is judged by the first that it harms, and the one
@@ -33,17 +35,17 @@
 - Among suitable leftovers, a request avoids one that would suit a dependent. Then it takes the most
   treated, then the lightest, then the first listed.
 - Among cuts, a request avoids one that would leave too little for what the dependents consume, so a
-  cut that it can join without enlarging is never avoided. Then it takes the one that costs the least
-  material, then an enlarged cut over a new one, then the specimen with the most to spare, then its
-  first listed. A dependent isn't counted on a specimen that's spoiled for it, that couldn't spare its
-  `needs_mg` and one cut's waste before the round, or on which those ahead of it leave less than it
-  consumes anyway.
+  cut that it can join without enlarging is never avoided. Then it takes the one that costs the
+  least material, then an enlarged cut over a new one, then the specimen with the most to spare,
+  then its first listed. A dependent isn't counted on a specimen that's spoiled for it, that
+  couldn't spare its `needs_mg` and one cut's waste before the round, or on which those ahead of it
+  leave less than it consumes anyway.
 
 ### Moves
 - A request chooses among the leftovers that a move could free, and the study that moves chooses its
-  new one, by the preferences above and with the same requests waiting. That study is the worst-ranked
-  that will do, and in a tie the one listed later. Where the order makes no difference, it's handed
-  its new piece after those that were there, whatever its rank.
+  new one, by the preferences above and with the same requests waiting. That study is the
+  worst-ranked that will do, and in a tie the one listed later. Where the order makes no difference,
+  it's handed its new piece after those that were there, whatever its rank.
 - A series' piece may move, even to another leftover of the same specimen, but never to a specimen
   of which it has another piece.
 - A move won't do if an earlier request, left short of leftovers and with none of that specimen,
@@ -72,7 +74,8 @@
   as they count toward neither its remaining mass nor its reserve.
 
 ### Mistakes in the records
-- Any mistake stops the whole round, as skipping one request could give its material to a worse rank.
+- Any mistake stops the whole round, as skipping one request could give its material to a worse
+  rank.
 - `count` and `at_least` can't be null.
 - Names can't be blank, padded or hold control characters. An invisible character counts as padding,
   unless it's part of the last letter, as a joiner is.

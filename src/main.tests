@@ -220,12 +220,18 @@ test "a missing file or operand exits with 2" with scenarios {
 const demo_collection: [u8] = embed "../demo/collection.json"
 const demo_round: [u8] = embed "../demo/round.json"
 const demo_plan: [u8] = embed "../demo/plan.txt"
+const demo_next_round: [u8] = embed "../demo/next_round.json"
+const demo_next_plan: [u8] = embed "../demo/next_plan.txt"
 
-test "the demo prints its plan" with scenarios {
+test "the demo prints its plan, and its next round starts from what that leaves" with scenarios {
   with_tool(() => {
     write_file("c", demo_collection)
     write_file("r", demo_round)
     expect run_command("c r") == CommandResult { stdout: demo_plan.utf8_lossy() }
+
+    write_file("c", run_command("c r --print after").stdout)
+    write_file("r", demo_next_round)
+    expect run_command("c r") == CommandResult { stdout: demo_next_plan.utf8_lossy() }
   })
 }
 
