@@ -26,8 +26,8 @@
 
 ### Choosing a piece
 - Requests of equal rank take their turns in the order that they're listed in. A series chooses its
-  pieces one at a time, each from the specimens that it has no piece of yet, and
-  with the same later requests waiting.
+  pieces one at a time, each from the specimens that it has no piece of yet, and with the same
+  later requests waiting.
 - A request steers by the waiting requests that depend on a specimen. One does if its `count` is all
   the different specimens that it accepts, whatever its `at_least`, and it has no piece of that one.
   If every choice would harm such a request, each is judged by the first that it harms, and the one

@@ -99,6 +99,7 @@ pub fn lend(pieces: [Piece], ranked: [Request]) -> Lending {
   var samples = pieces.map(piece => Sample(piece))
   var queue = Queue(ranked), findings = Findings(pieces.size)
   for at, request in ranked {
+    // The pieces stay the same, and the requests so far have just what they were lent.
     invariant samples.map(leftover => leftover.piece) == pieces and are_within_counts(samples, [])
     invariant accounts_for(ranked[..at], samples, queue.unserved) and are_in_turn(queue.unserved)
 
